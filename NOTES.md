@@ -1,0 +1,22 @@
+# Notes
+
+## Open questions
+- Does "execution stops only at marked statement starts" cover stops that the caller never sees? It's
+  taken to mean where a step ends. On its way, a step may pause the machine at a return address, a
+  tail call or a computed jump, since nothing else shows where those lead.
+- Where does finish end? A return lands in the middle of the caller's statement, so finish goes on to
+  the caller's next statement start, and steps over any calls on the way.
+- What if the program exits or faults during a step? No statement start is left to reach, so the step
+  ends at that instruction, even inside a call, and says why.
+- What if a line never ends? Then neither does the step, unless the caller gave it a budget of
+  instructions. A step that uses up its budget ends wherever it is, and says so.
+
+## Rules that must always hold
+1. Stepping over a line never leaves me inside a function that it calls, inlined or not, unless I hit
+   one of my breakpoints.
+2. I'm only ever stopped at the start of a marked statement.
+3. When a step ends, however it ends, its temporary stops are gone and my breakpoints are still there.
+4. A step never runs past the statement or the breakpoint where single stepping would have stopped.
+5. The stack shows every call that I'm in, inlined or not, each at its own line.
+6. Stepping doesn't change what my program computes.
+7. Stepping over a long loop or call doesn't stop the machine at each instruction.
