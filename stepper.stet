@@ -2,6 +2,7 @@
 
 pub module
 
+import ./src/image
 import ./src/instruction
 import ./src/machine
 
@@ -12,3 +13,13 @@ pub type Instruction = instruction.Instruction
 pub type Capacity = machine.Capacity
 pub type Ending = machine.Ending
 pub type Fault = machine.Fault
+
+// What a compiler hands over.
+pub type Image = image.Image
+pub type Scope = image.Scope
+pub type ScopeId = image.ScopeId
+pub type Range = image.Range
+pub type CallSite = image.CallSite
+pub type Marker = image.Marker
+pub type Line = image.Line
+pub type Invalid = image.Invalid
