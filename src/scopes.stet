@@ -16,6 +16,8 @@ pub fn ScopeTree.new(scopes: [Scope], code_size: Size) -> ScopeTree fails Invali
   ScopeTree { nodes: ranked(scopes), innermost: innermost_scopes(scopes, code_size) }
 }
 
+pub fn ScopeTree.size(self) -> Size { @nodes.size }
+
 // The innermost scope whose ranges include the address.
 pub fn ScopeTree.at(self, address: Address) -> ScopeId { @innermost[address] }
 
