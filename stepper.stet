@@ -5,6 +5,17 @@ pub module
 import ./src/image
 import ./src/instruction
 import ./src/machine
+import ./src/program
+import ./src/session
+
+// The debugger. Its commands are Session's methods.
+pub type Session = session.Session
+pub type Budget = session.Budget
+pub type Stop = session.Stop
+pub type Reason = session.Reason
+pub type NoStatement = session.NoStatement
+pub type Position = program.Position
+pub type Frame = program.Frame
 
 // The machine.
 pub type Address = instruction.Address

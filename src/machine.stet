@@ -19,7 +19,7 @@ pub type Machine {
 }
 
 // The count leaves out an instruction that ended the program.
-pub data Run { instructions: Size, ending: Ending? }
+pub data Run { instructions: Int, ending: Ending? }
 
 pub fn Machine.new(entry: Address, capacity: Capacity) -> Machine {
   Machine {
@@ -36,10 +36,11 @@ pub fn Machine.depth(self) -> Size { @returns.size }
 
 // Runs up to `limit` instructions, or until it arrives at a stop. A stop where it starts doesn't
 // hold it. If the program ends, `pc` stays on the instruction that ended it.
-pub fn Machine.run(edit self, code: [Instruction], stops: Stops, limit: Size) -> Run {
+pub fn Machine.run(edit self, code: [Instruction], stops: Stops, limit: Int) -> Run {
+  require limit >= 0
   claim result.instructions <= limit
 
-  var pc = @pc, instructions: Size = 0
+  var pc = @pc, instructions = 0
   while instructions < limit {
     pc = @execute(code, pc) catch ending {
       @pc = pc

@@ -97,6 +97,16 @@ pub fn Program.statements_at(self, address: Address) -> (Size, Size) {
   (@statements_before[address], @statements_before[Int(address) + 1])
 }
 
+// The positions, in `statements`, of those on this line.
+pub fn Program.statements_on(self, file: Str, line: Line) -> List<Size> {
+  var found = List<Size>()
+  for index, statement in @statements {
+    if statement.line == line and @scopes[statement.scope].file == file { found.push(index) }
+  }
+
+  found
+}
+
 // Where one machine frame is in the source.
 pub data Place { address: Address, scope: ScopeId, line: Line? }
 
@@ -104,6 +114,11 @@ pub fn Statement.place(self) -> Place { Place { address: @address, scope: @scope
 
 pub fn Program.place_of(self, address: Address) -> Place {
   Place { address, scope: @tree.at(address), line: @lines[address] }
+}
+
+// A return address itself may already belong to the next line, or be past an inlined call's end.
+pub fn Program.place_of_call(self, return_address: Address) -> Place {
+  @place_of(return_address - 1)
 }
 
 pub fn Program.position(self, place: Place) -> Position {
