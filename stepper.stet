@@ -13,6 +13,7 @@ pub type Session = session.Session
 pub type Budget = session.Budget
 pub type Stop = session.Stop
 pub type Reason = session.Reason
+pub type Work = session.Work
 pub type NoStatement = session.NoStatement
 pub type Position = program.Position
 pub type Frame = program.Frame

@@ -21,9 +21,12 @@ pub fn ScopeTree.size(self) -> Size { @nodes.size }
 // The innermost scope whose ranges include the address.
 pub fn ScopeTree.at(self, address: Address) -> ScopeId { @innermost[address] }
 
+// The machine function whose ranges include the address.
+pub fn ScopeTree.function_at(self, address: Address) -> ScopeId { @nodes[@at(address)].function }
+
 // Whether the address is in the machine function that holds this scope.
 pub fn ScopeTree.shares_function(self, scope: ScopeId, address: Address) -> Bool {
-  @nodes[scope].function == @nodes[@at(address)].function
+  @nodes[scope].function == @function_at(address)
 }
 
 // Whether `inner` is `outer`, or was inlined into it through any number of calls.

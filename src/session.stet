@@ -1,8 +1,10 @@
 // One run of a program under the debugger.
 
+import ./goal { Goal, run_on }
 import ./image { Image, Invalid, Line }
 import ./instruction { Address }
 import ./machine { Capacity, Ending, Machine }
+import ./planner { Planner }
 import ./program { Frame, Place, Position, Program }
 import ./stops { Stops }
 
@@ -11,10 +13,17 @@ pub type Budget = Int where it >= 1
 
 const unlimited: Budget = Int.max_value()
 
-pub type Reason = breakpoint | out_of_budget | ended(Ending)
+pub type Reason = stepped | breakpoint | out_of_budget | ended(Ending)
 
 // Why and where a command ended.
-pub data Stop { reason: Reason, position: Position }
+pub data Stop { reason: Reason, position: Position, work: Work }
+
+// What a command did to the machine.
+pub data Work {
+  instructions: Int = 0,
+  pauses: Int = 0,  // This counts the times that the machine stopped, including the last.
+  planted: List<Address> = [],  // These temporary stops have all been removed again.
+}
 
 pub data NoStatement { file: Text, line: Line }
 
@@ -29,6 +38,7 @@ pub type Session {
   program: Program,
   machine: Machine,
   stops: Stops,
+  planner: Planner,
   has_breakpoint: List<Bool>,  // This has an item for each statement.
   progress: Progress = :not_started,
 }
@@ -39,16 +49,20 @@ pub fn Session.new(take image: Image, capacity: Capacity = Capacity {}) -> Sessi
   Session {
     machine: Machine(program.entry, capacity),
     stops: Stops(program.code.size),
+    planner: Planner(program.code.size),
     has_breakpoint: List.filled(program.statements.size, false),
     program,
   }
 }
 
-// Runs until a breakpoint is hit or the program ends.
-pub fn Session.resume(edit self, budget: Budget = unlimited) -> Stop {
-  reason = @run(budget)
-  Stop { reason, position: @position() }
+// Runs to a statement on another line of the current function, or to any statement of a caller.
+pub fn Session.next_line(edit self, budget: Budget = unlimited) -> Stop {
+  place = @place()
+  @step(Goal { depth: @machine.depth(), scope: place.scope, skipped_line: place.line }, budget)
 }
+
+// Runs until a breakpoint is hit or the program ends.
+pub fn Session.resume(edit self, budget: Budget = unlimited) -> Stop { @step(run_on, budget) }
 
 // Stops at every statement on this line, in every inlined copy of it.
 pub fn Session.add_breakpoint(edit self, file: Str, line: Line) fails NoStatement {
@@ -87,8 +101,12 @@ pub fn Session.registers(self) -> edit [Int] { @machine.registers[..] }
 pub fn Session.memory(self) -> edit [Int] { @machine.memory[..] }
 
 fn Session.place(self) -> Place {
-  if @progress is :at_statement(index) { return @program.statements[index].place() }
-  @program.place_of(@machine.pc)
+  address = @machine.pc
+  match @progress {
+    :not_started => Place { address, scope: @program.tree.function_at(address), line: none }
+    :at_statement(index) => @program.statements[index].place()
+    :mid_statement | :ended(_) => @program.place_of(address)
+  }
 }
 
 fn Session.set_breakpoint(edit self, file: Str, line: Line, is_set: Bool) fails NoStatement {
@@ -104,23 +122,42 @@ fn Session.set_breakpoint(edit self, file: Str, line: Line, is_set: Bool) fails 
   }
 }
 
-fn Session.run(edit self, budget: Budget) -> Reason {
-  if @progress is :ended(ending) { return :ended(ending) }
-  if @pass_statements(@first_unpassed()) is some(reason) { return reason }
+fn Session.step(edit self, goal: Goal, budget: Budget) -> Stop {
+  var work = Work {}
+  reason = @run(goal, budget, edit work)
+  @drop_plan(edit work)
+  Stop { reason, position: @position(), work }
+}
 
-  var instructions = 0
-  while instructions < budget {
-    run = @machine.run(@program.code, @stops, budget - instructions)
-    instructions += run.instructions
+fn Session.run(edit self, first_goal: Goal, budget: Budget, edit work: Work) -> Reason {
+  if @progress is :ended(ending) { return :ended(ending) }
+
+  var goal = first_goal, first = @first_unpassed()
+  loop {
+    if @pass_statements(goal, first) is some(reason) { return reason }
+    if work.instructions >= budget { return :out_of_budget }
+
+    move = @planner.plan(@program, @machine, goal, edit @stops)
+    is_tail_call = move is :one_instruction and @program.code[@machine.pc] is :tail_call(_)
+    limit = if move is :one_instruction { 1 } else { budget - work.instructions }
+    run = @machine.run(@program.code, @stops, limit)
+    work.instructions += run.instructions
+    work.pauses += 1
     if run.ending is some(ending) {
       @progress = :ended(ending)
       return :ended(ending)
     }
 
-    if @pass_statements(@program.statements_at(@machine.pc).0) is some(reason) { return reason }
+    next_goal = goal.after_move(@program, @machine, is_tail_call)
+    if next_goal != goal { @drop_plan(edit work) }
+    goal = next_goal
+    first = @program.statements_at(@machine.pc).0
   }
+}
 
-  :out_of_budget
+fn Session.drop_plan(edit self, edit work: Work) {
+  work.planted.extend(@stops.planted)
+  @planner.clear(edit @stops)
 }
 
 // The first statement at the machine's address that earlier commands didn't reach.
@@ -134,10 +171,12 @@ fn Session.first_unpassed(self) -> Size {
 }
 
 // Goes through the statements at the machine's address, until one is a reason to stop.
-fn Session.pass_statements(edit self, first: Size) -> Reason? {
+fn Session.pass_statements(edit self, goal: Goal, first: Size) -> Reason? {
+  level = goal.level(@machine)
   for index in first..@program.statements_at(@machine.pc).1 {
     @progress = :at_statement(index)
     if @has_breakpoint[index] { return :breakpoint }
+    if goal.accepts(@program.tree, @program.statements[index], level) { return :stepped }
   }
 
   @progress = :mid_statement

@@ -1,6 +1,6 @@
 // Small programs that several test files step through.
 
-import stepper { Image, Session, Stop }
+import stepper { Image, Instruction, Marker, Session, Stop }
 import ../src/build { function, inlined, moved, statement }
 
 // main.c:2 calls outer, which calls inner at outer.c:11, which calls leaf at inner.c:20. Only leaf
@@ -28,6 +28,43 @@ pub fn nested() -> Image {
       statement(10, 31),
     ],
   }
+}
+
+// main.c:1 calls count(3), which calls itself at count.c:11 until its argument is 0.
+pub fn recursive() -> Image {
+  Image {
+    code: [
+      :set(1, 3),
+      :call(3),
+      :halt,
+      :jump_if_zero(1, 6),
+      :add_constant(1, 1, -1),
+      :call(3),
+      :ret,
+    ],
+    scopes: [function("main", [(0, 3)]), function("count", [(3, 7)])],
+    markers: [
+      statement(0, 1),
+      statement(2, 2),
+      statement(3, 10),
+      statement(4, 11),
+      statement(6, 12),
+    ],
+  }
+}
+
+// main.c:1 calls leaf twice.
+pub fn two_calls() -> Image {
+  Image {
+    code: [:call(4), :call(4), :nop, :halt, :nop, :ret],
+    scopes: [function("main", [(0, 4)]), function("leaf", [(4, 6)])],
+    markers: [statement(0, 1), statement(3, 2), statement(4, 10), statement(5, 11)],
+  }
+}
+
+// A program whose only function is main.
+pub fn flat(code: [Instruction], markers: [Marker]) -> Image {
+  Image { code, scopes: [function("main", [(0, u32(code.size))])], markers }
 }
 
 // Runs to a line, and leaves no breakpoint there.
