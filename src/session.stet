@@ -61,6 +61,12 @@ pub fn Session.next_line(edit self, budget: Budget = unlimited) -> Stop {
   @step(Goal { depth: @machine.depth(), scope: place.scope, skipped_line: place.line }, budget)
 }
 
+// Runs out of the current call, inlined or not, to the next statement of a caller.
+pub fn Session.finish(edit self, budget: Budget = unlimited) -> Stop {
+  caller = @program.scopes[@place().scope].inlined_at?.scope
+  @step(Goal { depth: @machine.depth(), scope: caller }, budget)
+}
+
 // Runs until a breakpoint is hit or the program ends.
 pub fn Session.resume(edit self, budget: Budget = unlimited) -> Stop { @step(run_on, budget) }
 
