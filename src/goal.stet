@@ -14,6 +14,8 @@ pub data Goal {
   scope: ScopeId?,
   // Statements of `scope` on this line don't end the step.
   skipped_line: Line? = none,
+  // If this is true, a statement in any other scope or frame ends the step too.
+  enters_calls: Bool = false,
 }
 
 // No statement meets this goal, since the outermost frame has no caller.
@@ -27,9 +29,14 @@ pub fn Goal.level(self, machine: Machine) -> Level {
 }
 
 pub fn Goal.accepts(self, tree: ScopeTree, statement: Statement, level: Level) -> Bool {
-  if level is :callee { return false }
+  if level is :callee { return @enters_calls }
   if statement.scope == @scope { return statement.line != @skipped_line }
-  @scope is some(scope) and tree.encloses(statement.scope, scope)
+  @enters_calls or (@scope is some(scope) and tree.encloses(statement.scope, scope))
+}
+
+// Whether any statement at this level could end the step. If none could, its code isn't searched.
+pub fn Goal.may_end_in(self, level: Level) -> Bool {
+  @enters_calls or (level is :home and @scope is not none)
 }
 
 // The goal once the machine has moved. It changes when the home frame returns, or when a tail call
@@ -37,7 +44,7 @@ pub fn Goal.accepts(self, tree: ScopeTree, statement: Statement, level: Level) -
 pub fn Goal.after_move(self, program: Program, machine: Machine, was_tail_call: Bool) -> Goal {
   if machine.depth() < @depth {
     scope = program.place_of_call(machine.pc).scope
-    return Goal { depth: machine.depth(), scope, skipped_line: none }
+    return Goal { ..self, depth: machine.depth(), scope, skipped_line: none }
   }
 
   if @level(machine) is :home and (was_tail_call or @is_foreign(program.tree, machine.pc)) {

@@ -4,26 +4,31 @@
 // Each path ends at the first statement that meets the goal, or at a junction, which is an
 // instruction that has to be run before the rest can be planned.
 
-import ./goal { Goal }
+import ./goal { Goal, Level }
 import ./instruction { Address, Instruction }
 import ./machine { Machine }
 import ./program { Program }
 import ./stops { Stops }
 
+// A recursive function's code runs at both levels, and has different exits at each.
+data Point { address: Address, level: Level }
+
+fn Point.index(self) -> Size { 2 * Int(@address) + Int(@level is :callee) }
+
 // What has been searched for the current goal. It's kept between pauses and reused between steps,
 // so a step takes time for the code that it searches, once, and not for the size of the program.
 pub type Planner {
-  is_found: List<Bool>,  // This has an item for each address.
-  found: List<Address> = [],
+  is_found: List<Bool>,  // This has an item for each Point.
+  found: List<Point> = [],
 }
 
 pub fn Planner.new(code_size: Size) -> Planner {
-  Planner { is_found: List.filled(code_size, false) }
+  Planner { is_found: List.filled(2 * code_size, false) }
 }
 
 // Removes the temporary stops, and forgets the search that planted them.
 pub fn Planner.clear(edit self, edit stops: Stops) {
-  for address in @found { @is_found[address] = false }
+  for point in @found { @is_found[point.index()] = false }
   @found.clear()
   stops.remove_temporary()
 }
@@ -39,58 +44,65 @@ pub fn Planner.plan(
   goal: Goal,
   edit stops: Stops,
 ) -> Move {
-  if goal.level(machine) is :callee { return :to_next_stop }
+  start = Point { address: machine.pc, level: goal.level(machine) }
+  if not goal.may_end_in(start.level) {
+    if start.level is :home { plant_return(machine, goal, edit stops) }
+    return :to_next_stop
+  }
 
-  may_return = goal.scope is none or @search(program, goal, machine.pc, edit stops)
-  if may_return and goal.depth > 0 { stops.plant(machine.returns[goal.depth - 1]) }
-  if is_junction(program.code[machine.pc]) { :one_instruction } else { :to_next_stop }
-}
-
-// Plants a stop at each new exit after `start`, and says whether a new path returns from the home
-// frame. `start` only counts as an exit if a loop leads back to it.
-fn Planner.search(
-  edit self,
-  program: Program,
-  goal: Goal,
-  start: Address,
-  edit stops: Stops,
-) -> Bool {
-  var next = @found.size, may_return = program.code[start] is :ret
-  @find_successors(program.code[start], start)
+  // The start only counts as an exit if a loop leads back to it.
+  var next = @found.size, may_return = @follow(program, goal, start)
   while next < @found.size {
-    address = @found[next]
+    point = @found[next]
     next += 1
-    if is_exit(program, goal, address) {
-      stops.plant(address)
+    if is_exit(program, goal, point) {
+      stops.plant(point.address)
     } else {
-      may_return |= program.code[address] is :ret
-      @find_successors(program.code[address], address)
+      may_return |= @follow(program, goal, point)
     }
   }
 
-  may_return
+  if may_return { plant_return(machine, goal, edit stops) }
+  if is_junction(program, goal, start) { :one_instruction } else { :to_next_stop }
 }
 
-fn Planner.find_successors(edit self, instruction: Instruction, address: Address) {
-  if instruction.falls_through() { @find(address + 1) }
-  target = instruction.target() else return
-  if instruction is not :call(_) | :tail_call(_) { @find(target) }
+// Finds the points that can come after this one, and says whether it returns from the home frame.
+// A callee's return needs nothing, since the code after its call has been found already.
+fn Planner.follow(edit self, program: Program, goal: Goal, point: Point) -> Bool {
+  instruction = program.code[point.address]
+  if instruction.falls_through() { @find(Point { ..point, address: point.address + 1 }) }
+  if instruction is :call(address) {
+    if goal.may_end_in(:callee) { @find(Point { address, level: :callee }) }
+  } else if instruction.target() is some(address) and not is_junction(program, goal, point) {
+    @find(Point { ..point, address })
+  }
+
+  instruction is :ret and point.level is :home
 }
 
-fn Planner.find(edit self, address: Address) {
-  if @is_found[address] { return }
-  @is_found[address] = true
-  @found.push(address)
+fn Planner.find(edit self, point: Point) {
+  if @is_found[point.index()] { return }
+  @is_found[point.index()] = true
+  @found.push(point)
 }
 
-fn is_exit(program: Program, goal: Goal, address: Address) -> Bool {
-  (start, end) = program.statements_at(address)
-  program.statements[start..end].any(statement => goal.accepts(program.tree, statement, :home))
-    or is_junction(program.code[address])
-    or goal.is_foreign(program.tree, address)
+fn plant_return(machine: Machine, goal: Goal, edit stops: Stops) {
+  if goal.depth > 0 { stops.plant(machine.returns[goal.depth - 1]) }
 }
 
-// A tail call is one because its target can't show that it was made: a function may call itself.
-fn is_junction(instruction: Instruction) -> Bool {
-  instruction is :jump_register(_) | :tail_call(_)
+fn is_exit(program: Program, goal: Goal, point: Point) -> Bool {
+  (start, end) = program.statements_at(point.address)
+  program.statements[start..end].any(each => goal.accepts(program.tree, each, point.level))
+    or is_junction(program, goal, point)
+    or (point.level is :home and goal.is_foreign(program.tree, point.address))
+}
+
+fn is_junction(program: Program, goal: Goal, point: Point) -> Bool {
+  match program.code[point.address] {
+    :jump_register(_) => true
+    :call_register(_) => goal.may_end_in(:callee)
+    // Its target can't show that the home frame was handed over, as a function may call itself.
+    :tail_call(_) => point.level is :home and goal.scope is not none
+    else => false
+  }
 }

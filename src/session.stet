@@ -57,8 +57,12 @@ pub fn Session.new(take image: Image, capacity: Capacity = Capacity {}) -> Sessi
 
 // Runs to a statement on another line of the current function, or to any statement of a caller.
 pub fn Session.next_line(edit self, budget: Budget = unlimited) -> Stop {
-  place = @place()
-  @step(Goal { depth: @machine.depth(), scope: place.scope, skipped_line: place.line }, budget)
+  @step(@leave_line(), budget)
+}
+
+// Runs to the first statement that isn't on the current line of the current call.
+pub fn Session.step_into(edit self, budget: Budget = unlimited) -> Stop {
+  @step(Goal { ..@leave_line(), enters_calls: true }, budget)
 }
 
 // Runs out of the current call, inlined or not, to the next statement of a caller.
@@ -126,6 +130,11 @@ fn Session.set_breakpoint(edit self, file: Str, line: Line, is_set: Bool) fails 
     (start, end) = @program.statements_at(address)
     @stops.set_breakpoint(address, @has_breakpoint[start..end].has(true))
   }
+}
+
+fn Session.leave_line(self) -> Goal {
+  place = @place()
+  Goal { depth: @machine.depth(), scope: place.scope, skipped_line: place.line }
 }
 
 fn Session.step(edit self, goal: Goal, budget: Budget) -> Stop {
