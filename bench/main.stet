@@ -1,0 +1,77 @@
+// Times the package on large programs, including the shapes that suit it least.
+
+import stepper { CallSite, Image, Instruction, Marker, Range, Scope, Session, Stop }
+
+fn scope(name: Str, start: Int, end: Int) -> Scope {
+  Scope { function: name, file: "bench.c", ranges: [Range { start: u32(start), end: u32(end) }] }
+}
+
+fn statement(address: Int, line: Int) -> Marker {
+  Marker { address: u32(address), line: u32(line) }
+}
+
+// Each line has a branch and an inlined call.
+fn many_lines(count: Size) -> Image {
+  var image = Image { code: [], scopes: [scope("main", 0, 4 * count + 1)], markers: [] }
+  for line in 1..=count {
+    at = image.code.size
+    image.code.extend([:jump_if_not_zero(0, u32(at + 3)), :add_constant(1, 1, 1), :nop, :nop])
+    image.markers.extend([statement(at, line), statement(at + 1, count + 1)])
+    site = CallSite { scope: 0, line: u32(line) }
+    image.scopes.push(Scope { ..scope("tick", at + 1, at + 3), inlined_at: site })
+  }
+
+  image.code.push(:halt)
+  image
+}
+
+fn one_line_loop(count: i32) -> Image {
+  Image {
+    code: [:set(1, count), :add_constant(1, 1, -1), :jump_if_not_zero(1, 1), :halt],
+    scopes: [scope("main", 0, 4)],
+    markers: [statement(0, 1), statement(3, 2)],
+  }
+}
+
+// Every deeper call runs into the stop that was planted for the outermost one.
+fn recursion(depth: i32) -> Image {
+  Image {
+    code: [:set(1, depth), :jump_if_zero(1, 4), :add_constant(1, 1, -1), :call(1), :ret],
+    scopes: [scope("count", 0, 5)],
+    markers: [statement(2, 1), statement(4, 2)],
+  }
+}
+
+// Step into has to search all of the library, since it might call something that has markers.
+fn unmarked_library(size: Size) -> Image {
+  var code: List<Instruction> = [:call(2), :halt]
+  code.grow_by(size, :nop)
+  code.push(:ret)
+  scopes = [scope("main", 0, 2), scope("library", 2, code.size)]
+  Image { code, scopes, markers: [statement(0, 1), statement(1, 2)] }
+}
+
+// Repeats a command until the program ends.
+fn measure(title: Str, take image: Image, command: fn(edit Session) -> Stop) {
+  start = Clock.monotonic()
+  var session = Session(image), steps = 0, instructions = 0, pauses = 0
+  loaded = Clock.monotonic()
+  loop {
+    stop = command(edit session)
+    steps += 1
+    instructions += stop.work.instructions
+    pauses += stop.work.pauses
+    if stop.reason is :ended(_) { break }
+  }
+
+  Console.print("{title}: loaded in {loaded - start}, stepped in {Clock.monotonic() - loaded}")
+  Console.print("  {steps} steps, {instructions} instructions, {pauses} pauses")
+}
+
+fn main() {
+  measure("next line, a million lines", many_lines(1_000_000), (edit run) => run.next_line())
+  measure("step into, a million lines", many_lines(1_000_000), (edit run) => run.step_into())
+  measure("next line, a long loop", one_line_loop(500_000_000), (edit run) => run.next_line())
+  measure("next line, deep recursion", recursion(1_000_000), (edit run) => run.next_line())
+  measure("step into, no markers", unmarked_library(1_000_000), (edit run) => run.step_into())
+}
