@@ -44,6 +44,8 @@ pub fn Planner.plan(
   goal: Goal,
   edit stops: Stops,
 ) -> Move {
+  claim stops.has_same_breakpoints(old stops)
+
   start = Point { address: machine.pc, level: goal.level(machine) }
   if not goal.may_end_in(start.level) {
     if start.level is :home { plant_return(machine, goal, edit stops) }

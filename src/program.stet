@@ -33,6 +33,11 @@ pub type Program {
   statements_before: List<u32> = [],  // This has a count for each address, and one for the end.
   lines: List<Line?> = [],  // This is each address's line in its innermost scope.
 }
+  claim every end in 1..@statements_before.size {
+    every index in Int(@statements_before[end - 1])..Int(@statements_before[end]) {
+      index < @statements.size and @statements[index].address == end - 1
+    }
+  }
 
 pub fn Program.new(take image: Image) -> Program fails Invalid {
   Image { code, scopes, markers, entry } = take image
@@ -69,13 +74,18 @@ fn check_markers(markers: [Marker], tree: ScopeTree, code_size: Size) fails Inva
 }
 
 fn Program.index_markers(edit self, take unsorted: List<Marker>) {
+  require @statements.is_empty(), @statements_before.is_empty()
+
   var markers = unsorted
   markers.sort_by_int(marker => marker.address)
 
   var latest_lines = List<Line?>.filled(@scopes.size, none), next = 0
+  @statements_before.push(0)
   for address in 0..@code.size {
+    invariant @statements_before.size == address + 1
+      and @statements_before[address] == @statements.size
+
     innermost = @tree.at(u32(address))
-    @statements_before.push(u32(@statements.size))
     while markers.get(next) is some(marker) and marker.address == address {
       scope = marker.scope else innermost
       latest_lines[scope] = marker.line
@@ -87,14 +97,23 @@ fn Program.index_markers(edit self, take unsorted: List<Marker>) {
     }
 
     @lines.push(latest_lines[innermost])
+    @statements_before.push(u32(@statements.size))
   }
-
-  @statements_before.push(u32(@statements.size))
 }
 
 // The start and end, in `statements`, of those that begin at this address.
 pub fn Program.statements_at(self, address: Address) -> (Size, Size) {
+  claim every index in result.0..result.1 {
+    index < @statements.size and @statements[index].address == address
+  }
+
   (@statements_before[address], @statements_before[Int(address) + 1])
+}
+
+// Whether this is the position of one of the statements that `statements_at` gives.
+pub spec fn Program.lists_statement(self, address: Address, index: Int) -> Bool {
+  address + 1 < @statements_before.size
+    and @statements_before[address] <= index < @statements_before[address + 1]
 }
 
 // The positions, in `statements`, of those on this line.

@@ -1,7 +1,7 @@
 // One run of a program under the debugger.
 
 import ./goal { Goal, run_on }
-import ./image { Image, Invalid, Line }
+import ./image { Image, Invalid, Line, ScopeId }
 import ./instruction { Address }
 import ./machine { Capacity, Ending, Machine }
 import ./planner { Planner }
@@ -42,6 +42,7 @@ pub type Session {
   has_breakpoint: List<Bool>,  // This has an item for each statement.
   progress: Progress = :not_started,
 }
+  claim if @progress is :at_statement(index) { @program.lists_statement(@machine.pc, index) }
 
 // Checks and loads a program. Nothing runs until the first command.
 pub fn Session.new(take image: Image, capacity: Capacity = Capacity {}) -> Session fails Invalid {
@@ -57,22 +58,38 @@ pub fn Session.new(take image: Image, capacity: Capacity = Capacity {}) -> Sessi
 
 // Runs to a statement on another line of the current function, or to any statement of a caller.
 pub fn Session.next_line(edit self, budget: Budget = unlimited) -> Stop {
+  claim @ended_cleanly(old self, result)
+  claim if result.reason is :stepped {
+    @is_no_deeper_than(old @machine.depth(), (old self).place().scope)
+  }
+
   @step(@leave_line(), budget)
 }
 
 // Runs to the first statement that isn't on the current line of the current call.
 pub fn Session.step_into(edit self, budget: Budget = unlimited) -> Stop {
+  claim @ended_cleanly(old self, result)
+
   @step(Goal { ..@leave_line(), enters_calls: true }, budget)
 }
 
 // Runs out of the current call, inlined or not, to the next statement of a caller.
 pub fn Session.finish(edit self, budget: Budget = unlimited) -> Stop {
-  caller = @program.scopes[@place().scope].inlined_at?.scope
-  @step(Goal { depth: @machine.depth(), scope: caller }, budget)
+  claim @ended_cleanly(old self, result)
+  claim if result.reason is :stepped {
+    @is_no_deeper_than(old @machine.depth(), (old self).inlined_into())
+  }
+
+  @step(Goal { depth: @machine.depth(), scope: @inlined_into() }, budget)
 }
 
 // Runs until a breakpoint is hit or the program ends.
-pub fn Session.resume(edit self, budget: Budget = unlimited) -> Stop { @step(run_on, budget) }
+pub fn Session.resume(edit self, budget: Budget = unlimited) -> Stop {
+  claim @ended_cleanly(old self, result)
+  claim result.reason is not :stepped
+
+  @step(run_on, budget)
+}
 
 // Stops at every statement on this line, in every inlined copy of it.
 pub fn Session.add_breakpoint(edit self, file: Str, line: Line) fails NoStatement {
@@ -119,6 +136,8 @@ fn Session.place(self) -> Place {
   }
 }
 
+fn Session.inlined_into(self) -> ScopeId? { @program.scopes[@place().scope].inlined_at?.scope }
+
 fn Session.set_breakpoint(edit self, file: Str, line: Line, is_set: Bool) fails NoStatement {
   statements = @program.statements_on(file, line)
   if statements.is_empty() { fail NoStatement { file, line } }
@@ -145,10 +164,19 @@ fn Session.step(edit self, goal: Goal, budget: Budget) -> Stop {
 }
 
 fn Session.run(edit self, first_goal: Goal, budget: Budget, edit work: Work) -> Reason {
+  claim @keeps_setup_of(old self) and @has_grounds_for(result)
+  claim if result is :stepped and not first_goal.enters_calls {
+    @is_no_deeper_than(first_goal.depth, first_goal.scope)
+  }
+
   if @progress is :ended(ending) { return :ended(ending) }
 
   var goal = first_goal, first = @first_unpassed()
   loop {
+    invariant @keeps_setup_of(old self) and goal.enters_calls == first_goal.enters_calls
+    invariant goal.depth < first_goal.depth
+      or (goal.depth == first_goal.depth and (goal.scope is none or goal.scope == first_goal.scope))
+
     if @pass_statements(goal, first) is some(reason) { return reason }
     if work.instructions >= budget { return :out_of_budget }
 
@@ -187,6 +215,8 @@ fn Session.first_unpassed(self) -> Size {
 
 // Goes through the statements at the machine's address, until one is a reason to stop.
 fn Session.pass_statements(edit self, goal: Goal, first: Size) -> Reason? {
+  require first >= @program.statements_at(@machine.pc).0
+
   level = goal.level(@machine)
   for index in first..@program.statements_at(@machine.pc).1 {
     @progress = :at_statement(index)
@@ -196,4 +226,32 @@ fn Session.pass_statements(edit self, goal: Goal, first: Size) -> Reason? {
 
   @progress = :mid_statement
   none
+}
+
+// The claims above are written in these terms.
+
+// What every command promises, however it ends.
+spec fn Session.ended_cleanly(self, before: Session, stop: Stop) -> Bool {
+  @stops.has_only_breakpoints() and @keeps_setup_of(before) and @has_grounds_for(stop.reason)
+}
+
+spec fn Session.keeps_setup_of(self, before: Session) -> Bool {
+  identical(@program, before.program)
+    and @has_breakpoint == before.has_breakpoint
+    and @stops.has_same_breakpoints(before.stops)
+}
+
+// A step or a breakpoint leaves the machine at a statement's start, and a breakpoint was asked for.
+spec fn Session.has_grounds_for(self, reason: Reason) -> Bool {
+  if reason is :out_of_budget | :ended(_) { return true }
+  @progress is :at_statement(index)
+    and @program.statements.get(index)?.address == @machine.pc
+    and @has_breakpoint.get(index) == (reason is :breakpoint)
+}
+
+// The run is in a shallower machine frame, or else in this scope or one that it was inlined into.
+spec fn Session.is_no_deeper_than(self, depth: Int, scope: ScopeId?) -> Bool {
+  if @machine.depth() != depth { return @machine.depth() < depth }
+  current = @place().scope
+  scope is some(limit) and (current == limit or @program.tree.encloses(current, limit))
 }
