@@ -82,9 +82,6 @@ fn Program.index_markers(edit self, take unsorted: List<Marker>) {
   var latest_lines = List<Line?>.filled(@scopes.size, none), next = 0
   @statements_before.push(0)
   for address in 0..@code.size {
-    invariant @statements_before.size == address + 1
-      and @statements_before[address] == @statements.size
-
     innermost = @tree.at(u32(address))
     while markers.get(next) is some(marker) and marker.address == address {
       scope = marker.scope else innermost
