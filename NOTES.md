@@ -20,3 +20,15 @@
 5. The stack shows every call that I'm in, inlined or not, each at its own line.
 6. Stepping doesn't change what my program computes.
 7. Stepping over a long loop or call doesn't stop the machine at each instruction.
+
+## Other rules
+- A new session is in the entry's function, on no line. Its first next line goes to that function's
+  first statement, and a breakpoint there is hit.
+- Finish in the outermost function runs until a breakpoint or the program's end.
+- Once the program has ended, each command reports that ending again, and the stack stays readable.
+- A step that hits a breakpoint or uses up its budget is over. The next starts from where it stopped.
+- Any jump or fall from one function into another counts as a tail call. The function that made a
+  tail call is no longer in the stack.
+- An inlined call lasts until a caller's statement is reached. So if a loop runs one inlined copy again
+  with no caller's statement between, that counts as the same call.
+- Adding a breakpoint that's already set, or removing one that isn't, changes nothing.
