@@ -1,0 +1,60 @@
+// The rule for which statements end a step.
+
+import /src/image { Line, ScopeId }
+import ./machine { Machine }
+import ./program { Program, Statement }
+import ./scopes { ScopeTree }
+import /src/instruction { Address }
+
+// A step belongs to one machine frame, its home, which is `depth` calls deep.
+pub data Goal {
+  depth: Size,
+  // The step may end in this scope, or in one that it was inlined into. If it's none, the step
+  // waits for the home frame to return.
+  scope: ScopeId?,
+  // Statements of `scope` on this line don't end the step.
+  skipped_line: Line? = none,
+  // If this is true, a statement in any other scope or frame ends the step too.
+  enters_calls: Bool = false,
+}
+
+// No statement meets this goal, since the outermost frame has no caller.
+pub const run_on = Goal { depth: 0, scope: none }
+
+// Which machine frame some code runs in: a step's home frame, or any deeper one.
+pub type Level = home | callee
+
+pub fn Goal.level(self, machine: Machine) -> Level {
+  if machine.depth() > @depth { :callee } else { :home }
+}
+
+pub fn Goal.accepts(self, tree: ScopeTree, statement: Statement, level: Level) -> Bool {
+  if level is :callee { return @enters_calls }
+  if statement.scope == @scope { return statement.line != @skipped_line }
+  @enters_calls or (@scope is some(scope) and tree.encloses(statement.scope, scope))
+}
+
+// Whether any statement at this level could end the step. If none could, its code isn't searched.
+pub fn Goal.may_end_in(self, level: Level) -> Bool {
+  @enters_calls or (level is :home and @scope is not none)
+}
+
+// The goal once the machine has moved. It changes when the home frame returns, or when a tail call
+// or a jump hands that frame to another function. The machine has to pause at once after either.
+pub fn Goal.after_move(self, program: Program, machine: Machine, was_tail_call: Bool) -> Goal {
+  if machine.depth() < @depth {
+    scope = program.place_of_call(machine.pc).scope
+    return Goal { ..self, depth: machine.depth(), scope, skipped_line: none }
+  }
+
+  if @level(machine) is :home and (was_tail_call or @is_foreign(program.tree, machine.pc)) {
+    return Goal { ..self, scope: none }
+  }
+
+  self
+}
+
+// Whether the address is outside the function that's being stepped.
+pub fn Goal.is_foreign(self, tree: ScopeTree, address: Address) -> Bool {
+  @scope is some(scope) and not tree.shares_function(scope, address)
+}

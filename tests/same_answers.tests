@@ -1,0 +1,116 @@
+// Compares every answer with the plain version's, down to the order of the stops that were planted.
+
+import random { Rng }
+import stepper { Capacity, Image, Invalid, Range, Session }
+import ../bench/session/workload { Shape, generate }
+import ./model { Command }
+import ./plain/session as plain
+import ./programs { line_count, names, pick, random_image }
+
+type Pair { fast: Session, plain: plain.Session }
+
+fn Pair.new(image: Image, capacity: Capacity) -> Pair {
+  Pair { fast: Session(image, capacity), plain: plain.Session(image, capacity) }
+}
+
+// Gives both a random command, and returns false once the program has ended.
+fn Pair.step(edit self, budget: Int, edit rng: Rng) -> Bool {
+  command = Command.all[rng.weighted([5.0, 5.0, 1.5, 0.5]) else panic("the weights aren't 0")]
+  (stop, expected) = match command {
+    :next_line => (@fast.next_line(budget), @plain.next_line(budget))
+    :step_into => (@fast.step_into(budget), @plain.step_into(budget))
+    :finish => (@fast.finish(budget), @plain.finish(budget))
+    :resume => (@fast.resume(budget), @plain.resume(budget))
+  }
+
+  expect stop == expected
+  expect @fast.stack() == @plain.stack() and @fast.position() == @plain.position()
+  expect @fast.registers() == @plain.registers()
+  stop.reason is not :ended(_)
+}
+
+fn Pair.set_breakpoint(edit self, file: Str, line: u32, is_set: Bool) {
+  var refusals = 0
+  if is_set {
+    @fast.add_breakpoint(file, line) catch _ { refusals += 1 }
+    @plain.add_breakpoint(file, line) catch _ { refusals -= 1 }
+  } else {
+    @fast.remove_breakpoint(file, line) catch _ { refusals += 1 }
+    @plain.remove_breakpoint(file, line) catch _ { refusals -= 1 }
+  }
+
+  expect refusals == 0
+}
+
+fn Pair.expect_same_state(self) {
+  expect @fast.memory() == @plain.memory() and @fast.stop_addresses() == @plain.stop_addresses()
+}
+
+test "random programs give the same answers" (seed: u32) { compare_random(seed) }
+
+test "so do the same 600 in every run" {
+  set_time_limit(120s)
+  for seed in 0..600 { compare_random(seed) }
+}
+
+fn compare_random(seed: Int) {
+  var rng = random.new(seed)
+  capacity = Capacity { memory_words: rng.below(5), call_depth: pick([0, 3, 40, 40], edit rng) }
+  var pair = Pair(random_image(edit rng), capacity)
+  for _ in 0..30 {
+    if rng.chance(0.2) {
+      pair.set_breakpoint("{pick(names, edit rng)}.c", u32(rng.below(line_count)), rng.chance(0.4))
+    }
+
+    is_running = pair.step(1 + rng.below(pick([3, 40, 3000], edit rng)), edit rng)
+    pair.expect_same_state()
+    if not is_running { return }
+  }
+}
+
+test "a small copy of the timed session gives the same answers" {
+  set_time_limit(120s)
+  callback_chance = each(0.0, 0.2)
+  shape = Shape { functions: 500, lines_per_heavy_line: 40, heavy_instructions: 3000 }
+  workload = generate(Shape { ..shape, callback_chance }, 1)
+  var pair = Pair(workload.image, Capacity {}), rng = random.new(1)
+  pair.fast.memory().copy_from(workload.memory)
+  pair.plain.memory().copy_from(workload.memory)
+  for count in 0..3000 {
+    (file, line) = workload.breakpoints[count / 100]
+    if count % 50 == 0 { pair.set_breakpoint(file, line, count % 100 == 0) }
+    expect pair.step(if rng.chance(0.1) { 1 + rng.below(2000) } else { 20_000 }, edit rng)
+  }
+
+  pair.expect_same_state()
+}
+
+test "a damaged image is refused for the same reason" {
+  set_time_limit(120s)
+  for seed in 0..1000 {
+    var rng = random.new(seed)
+    var image = random_image(edit rng)
+    for _ in 0..1 + rng.below(3) { damage(edit image, edit rng) }
+
+    var reason: Invalid? = none, expected: Invalid? = none
+    _ = Session(image, Capacity { memory_words: 0 }) catch e { reason = e }
+    _ = plain.Session(image, Capacity { memory_words: 0 }) catch e { expected = e }
+    expect (seed, reason) == (seed, expected)
+  }
+}
+
+fn damage(edit image: Image, edit rng: Rng) {
+  address = u32(rng.below(image.code.size + 3))
+  id = u32(rng.below(image.scopes.size + 1))
+  range = Range { start: address, end: u32(max(0, address + rng.below(6) - 1)) }
+  edit scope = image.scopes[rng.below(image.scopes.size)]
+  match rng.below(8) {
+    0 => image.code[rng.below(image.code.size)] = :call(address)
+    1 => image.entry = address
+    2..=3 => scope.ranges.push(range)
+    4 => _ = scope.ranges.pop()
+    5 => if edit scope.inlined_at is some(site) { site.scope = id }
+    6 => if edit image.markers.get(rng.below(9)) is some(marker) { marker.address = address }
+    else => if edit image.markers.get(rng.below(9)) is some(marker) { marker.scope = id }
+  }
+}
