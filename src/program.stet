@@ -1,7 +1,8 @@
 // A checked Image, indexed by address.
 
-import ./image { Image, Invalid, Line, Marker, Scope, ScopeId }
+import ./image { Image, Invalid, Line, Marker, ScopeId }
 import ./instruction { Address, Instruction }
+import ./line_index { LineIndex }
 import ./scopes { ScopeTree }
 
 pub data Statement { address: Address, scope: ScopeId, line: Line }
@@ -27,11 +28,11 @@ Frame is Shown {
 pub type Program {
   pub readonly code: List<Instruction>,
   pub readonly entry: Address,
-  pub readonly scopes: List<Scope>,
   pub readonly tree: ScopeTree,
   pub readonly statements: List<Statement> = [],  // These are in order of address.
   statements_before: List<u32> = [],  // This has a count for each address, and one for the end.
   lines: List<Line?> = [],  // This is each address's line in its innermost scope.
+  by_line: LineIndex,
 }
   claim every end in 1..@statements_before.size {
     every index in Int(@statements_before[end - 1])..Int(@statements_before[end]) {
@@ -46,7 +47,7 @@ pub fn Program.new(take image: Image) -> Program fails Invalid {
   tree = ScopeTree(scopes, code.size)
   check_markers(markers, tree, code.size)
 
-  var program = Program { code, entry, scopes, tree }
+  var program = Program { code, entry, tree, by_line: LineIndex(markers.size) }
   program.index_markers(markers)
   program
 }
@@ -79,7 +80,7 @@ fn Program.index_markers(edit self, take unsorted: List<Marker>) {
   var markers = unsorted
   markers.sort_by_int(marker => marker.address)
 
-  var latest_lines = List<Line?>.filled(@scopes.size, none), next = 0
+  var latest_lines = List<Line?>.filled(@tree.size(), none), next = 0
   @statements_before.push(0)
   for address in 0..@code.size {
     innermost = @tree.at(u32(address))
@@ -88,6 +89,7 @@ fn Program.index_markers(edit self, take unsorted: List<Marker>) {
       latest_lines[scope] = marker.line
       if marker.is_statement {
         @statements.push(Statement { address: marker.address, scope, line: marker.line })
+        @by_line.push(@tree.file(scope), marker.line)
       }
 
       next += 1
@@ -115,12 +117,11 @@ pub spec fn Program.lists_statement(self, address: Address, index: Int) -> Bool 
 
 // The positions, in `statements`, of those on this line.
 pub fn Program.statements_on(self, file: Str, line: Line) -> List<Size> {
-  var found = List<Size>()
-  for index, statement in @statements {
-    if statement.line == line and @scopes[statement.scope].file == file { found.push(index) }
-  }
-
-  found
+  id = @tree.files.find(file) else return []
+  @by_line.candidates(id, line).filter(index => {
+    statement = @statements[index]
+    statement.line == line and @tree.file(statement.scope) == id
+  })
 }
 
 // Where one machine frame is in the source.
@@ -138,15 +139,15 @@ pub fn Program.place_of_call(self, return_address: Address) -> Place {
 }
 
 pub fn Program.position(self, place: Place) -> Position {
-  scope = @scopes[place.scope]
-  Position { function: scope.function, file: scope.file, line: place.line }
+  file = @tree.files.text(@tree.file(place.scope))
+  Position { function: @tree.name(place.scope), file, line: place.line }
 }
 
 // Adds the source frames that share one machine frame, innermost first.
 pub fn Program.add_frames(self, innermost: Place, edit frames: List<Frame>) {
   var place = innermost
   loop {
-    call_site = @scopes[place.scope].inlined_at
+    call_site = @tree.inlined_at(place.scope)
     is_inlined = call_site is not none
     frames.push(Frame { position: @position(place), address: place.address, is_inlined })
     site = call_site else return

@@ -1,19 +1,52 @@
 // The tree of functions and inlined calls, indexed so that each question takes constant time.
 
-import ./image { Invalid, Scope, ScopeId }
+import ./image { CallSite, Invalid, Line, Scope, ScopeId }
 import ./instruction { Address }
+import ./names { NameId, Names }
 
 // Scopes are ranked in preorder, so the `size` ranks from `rank` on are a scope and all inside it.
-type Node { function: ScopeId, rank: u32, size: u32 }
+type Node {
+  function: ScopeId,
+  caller: ScopeId,  // A function that wasn't inlined has its own id here.
+  call_line: Line,
+  name: NameId,
+  file: NameId,
+  rank: u32 = 0,
+  size: u32 = 1,
+}
 
-pub type ScopeTree { nodes: List<Node>, innermost: List<ScopeId> }
+pub type ScopeTree {
+  nodes: List<Node>,
+  innermost: List<ScopeId>,
+  names: Names,
+  pub readonly files: Names,
+}
 
 pub fn ScopeTree.new(scopes: [Scope], code_size: Size) -> ScopeTree fails Invalid {
+  var nodes = List<Node>(), names = Names(), files = Names()
+  nodes.reserve_exact(scopes.size)
   for at, scope in scopes {
-    if scope.inlined_at is some(site) and site.scope >= at { fail :caller_not_earlier(at) }
+    id = u32(at)
+    (name, file) = (names.add(scope.function), files.add(scope.file))
+    if scope.inlined_at is some(site) {
+      if site.scope >= at { fail :caller_not_earlier(at) }
+      function = nodes[site.scope].function
+      nodes.push(Node { function, caller: site.scope, call_line: site.line, name, file })
+    } else {
+      nodes.push(Node { function: id, caller: id, call_line: 0, name, file })
+    }
   }
 
-  ScopeTree { nodes: ranked(scopes), innermost: innermost_scopes(scopes, code_size) }
+  rank(edit nodes)
+  ScopeTree { nodes, innermost: innermost_scopes(scopes, code_size), names, files }
+}
+
+pub fn ScopeTree.name(self, scope: ScopeId) -> Str { @names.text(@nodes[scope].name) }
+pub fn ScopeTree.file(self, scope: ScopeId) -> NameId { @nodes[scope].file }
+
+pub fn ScopeTree.inlined_at(self, scope: ScopeId) -> CallSite? {
+  node = @nodes[scope]
+  if node.caller == scope { none } else { CallSite { scope: node.caller, line: node.call_line } }
 }
 
 pub fn ScopeTree.size(self) -> Size { @nodes.size }
@@ -35,28 +68,24 @@ pub fn ScopeTree.encloses(self, outer: ScopeId, inner: ScopeId) -> Bool {
   node.rank <= @nodes[inner].rank < Int(node.rank) + node.size
 }
 
-fn ranked(scopes: [Scope]) -> List<Node> {
-  var sizes = List.filled(scopes.size, u32(1))
-  for at, scope in reverse scopes {
-    if scope.inlined_at is some(site) { sizes[site.scope] += sizes[at] }
-  }
-
-  // Each scope hands out the ranks after its own to the calls that were inlined into it.
-  var nodes = List<Node>(), next_ranks = List<u32>(), next_function_rank: u32 = 0
-  for at, scope in scopes {
-    size = sizes[at]
-    if scope.inlined_at is some(site) {
-      nodes.push(Node { function: nodes[site.scope].function, rank: next_ranks[site.scope], size })
-      next_ranks[site.scope] += size
-    } else {
-      nodes.push(Node { function: u32(at), rank: next_function_rank, size })
+fn rank(edit nodes: [Node]) {
+  // Each scope first gets its distance from its caller's rank, and then has that rank added.
+  var next_function_rank: u32 = 0
+  for at in reverse 0..nodes.size {
+    Node { caller, size, .. } = nodes[at]
+    if caller == at {
+      nodes[at].rank = next_function_rank
       next_function_rank += size
+    } else {
+      nodes[at].rank = nodes[caller].size
+      nodes[caller].size += size
     }
-
-    next_ranks.push(nodes[at].rank + 1)
   }
 
-  nodes
+  for at in 0..nodes.size {
+    caller = nodes[at].caller
+    if caller != at { nodes[at].rank += nodes[caller].rank }
+  }
 }
 
 // A scope may only take addresses from its caller, and a function only ones that nobody has. Any

@@ -136,7 +136,7 @@ fn Session.place(self) -> Place {
   }
 }
 
-fn Session.inlined_into(self) -> ScopeId? { @program.scopes[@place().scope].inlined_at?.scope }
+fn Session.inlined_into(self) -> ScopeId? { @program.tree.inlined_at(@place().scope)?.scope }
 
 fn Session.set_breakpoint(edit self, file: Str, line: Line, is_set: Bool) fails NoStatement {
   statements = @program.statements_on(file, line)
