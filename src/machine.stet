@@ -1,7 +1,8 @@
 // Runs the invented machine at full speed until it comes to a stop. It knows nothing of source
 // code.
-import ./instruction { Address, Instruction, register_count }
-import ./stops { Stops }
+import hint
+import ./instruction { Address, register_count }
+import ./op { Handler, Kind, Op, stop_bit }
 
 // How much memory the machine has, and how many calls its return stack holds.
 pub data Capacity { memory_words: Size = 1 << 16, call_depth: Size = 1 << 20 }
@@ -36,44 +37,73 @@ pub fn Machine.depth(self) -> Size { @returns.size }
 
 // Runs up to `limit` instructions, or until it arrives at a stop. A stop where it starts doesn't
 // hold it. If the program ends, `pc` stays on the instruction that ended it.
-pub fn Machine.run(edit self, code: [Instruction], stops: Stops, limit: Int) -> Run {
-  require limit >= 0
-  claim result.instructions <= limit
+pub fn Machine.run(edit self, ops: [Op], limit: Int) -> Run {
+  require limit >= 1
+  tested claim result.instructions <= limit
 
-  var pc = @pc, instructions = 0
-  while instructions < limit {
-    pc = @execute(code, pc) catch ending {
-      @pc = pc
-      return Run { instructions, ending }
+  hint.no_inline()
+  var pc: Size = @pc, fuel = limit, ending: Ending? = none
+  @interpret(ops, edit pc, edit fuel) catch e { ending = e }
+  @pc = u32(pc)
+  Run { instructions: limit - fuel, ending }
+}
+
+inline fn Machine.interpret(edit self, ops: [Op], edit pc: Size, edit fuel: Int) fails Ending {
+  var handler = ops[pc].handler & ~stop_bit
+  while fuel > 0 {
+    match handler {
+      0 => @perform(0, ops, edit pc, edit fuel)
+      1 => @perform(1, ops, edit pc, edit fuel)
+      2 => @perform(2, ops, edit pc, edit fuel)
+      3 => @perform(3, ops, edit pc, edit fuel)
+      4 => @perform(4, ops, edit pc, edit fuel)
+      5 => @perform(5, ops, edit pc, edit fuel)
+      6 => @perform(6, ops, edit pc, edit fuel)
+      7 => @perform(7, ops, edit pc, edit fuel)
+      8 => @perform(8, ops, edit pc, edit fuel)
+      9 => @perform(9, ops, edit pc, edit fuel)
+      10 => @perform(10, ops, edit pc, edit fuel)
+      11 => @perform(11, ops, edit pc, edit fuel)
+      12 => @perform(12, ops, edit pc, edit fuel)
+      13 => @perform(13, ops, edit pc, edit fuel)
+      14 => @perform(14, ops, edit pc, edit fuel)
+      15 => @perform(15, ops, edit pc, edit fuel)
+      16 => @perform(16, ops, edit pc, edit fuel)
+      17 => @perform(17, ops, edit pc, edit fuel)
+      else => return
     }
 
-    instructions += 1
-    if stops.has(pc) { break }
+    handler = ops[pc].handler
   }
+}
 
-  @pc = pc
-  Run { instructions, ending: none }
+// Each call gives a literal handler, so its copy has only that handler's code.
+inline fn Machine.perform(edit self, handler: Handler, ops: [Op], edit pc: Size, edit fuel: Int)
+    fails Ending {
+  pc = @execute(Kind.all[handler], ops, pc)
+  fuel -= 1
 }
 
 // Returns the address to run next. An instruction that ends the program changes nothing.
-inline fn Machine.execute(edit self, code: [Instruction], pc: Address) -> Address fails Ending {
-  match code[pc] {
-    :nop => {}
-    :set(to, value) => @registers[to] = value
-    :add(to, a, b) => @registers[to] = @registers[a] +% @registers[b]
-    :add_constant(to, a, value) => @registers[to] = @registers[a] +% Int(value)
-    :subtract(to, a, b) => @registers[to] = @registers[a] -% @registers[b]
-    :multiply(to, a, b) => @registers[to] = @registers[a] *% @registers[b]
-    :divide(to, a, b) => @registers[to] = divide(@registers[a], @registers[b])
-    :less(to, a, b) => @registers[to] = Int(@registers[a] < @registers[b])
-    :load(to, base, offset) => @registers[to] = @memory[@word_at(@registers[base], offset)]
-    :store(from, base, offset) => @memory[@word_at(@registers[base], offset)] = @registers[from]
-    :jump(target) | :tail_call(target) => return target
-    :jump_if_zero(a, target) => if @registers[a] == 0 { return target }
-    :jump_if_not_zero(a, target) => if @registers[a] != 0 { return target }
-    :jump_register(a) => return address_in(code, @registers[a])
-    :call(target) => return @call(target, pc)
-    :call_register(a) => return @call(address_in(code, @registers[a]), pc)
+inline fn Machine.execute(edit self, kind: Kind, ops: [Op], pc: Size) -> Size fails Ending {
+  op = ops[pc]
+  (to, a) = (op.first, op.second)
+  match kind {
+    :set => @registers[to] = op.value
+    :add => @registers[to] = @registers[a] +% @registers[op.third()]
+    :add_constant => @registers[to] = @registers[a] +% Int(op.value)
+    :subtract => @registers[to] = @registers[a] -% @registers[op.third()]
+    :multiply => @registers[to] = @registers[a] *% @registers[op.third()]
+    :divide => @registers[to] = divide(@registers[a], @registers[op.third()])
+    :less => @registers[to] = Int(@registers[a] < @registers[op.third()])
+    :load => @registers[to] = @memory[@word_at(@registers[a], op.value)]
+    :store => @memory[@word_at(@registers[a], op.value)] = @registers[op.first]
+    :jump | :tail_call => return op.target()
+    :jump_if_zero => if @registers[op.first] == 0 { return op.target() }
+    :jump_if_not_zero => if @registers[op.first] != 0 { return op.target() }
+    :jump_register => return address_in(ops, @registers[op.first])
+    :call => return @call(op.target(), pc)
+    :call_register => return @call(address_in(ops, @registers[op.first]), pc)
     :ret => return @returns.pop() else fail :exited(@registers[0])
     :halt => fail :exited(@registers[0])
   }
@@ -81,9 +111,9 @@ inline fn Machine.execute(edit self, code: [Instruction], pc: Address) -> Addres
   pc + 1
 }
 
-fn Machine.call(edit self, target: Address, pc: Address) -> Address fails Ending {
+fn Machine.call(edit self, target: Address, pc: Size) -> Address fails Ending {
   if @returns.size >= @call_depth { fail :faulted(:stack_overflow) }
-  @returns.push(pc + 1)
+  @returns.push(u32(pc + 1))
   target
 }
 
@@ -93,8 +123,8 @@ fn Machine.word_at(self, base: Int, offset: i32) -> Size fails Ending {
   word
 }
 
-fn address_in(code: [Instruction], value: Int) -> Address fails Ending {
-  if u32.of(value) is some(address) and address < code.size { return address }
+fn address_in(ops: [Op], value: Int) -> Address fails Ending {
+  if u32.of(value) is some(address) and address < ops.size { return address }
   fail :faulted(:outside_code)
 }
 

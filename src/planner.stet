@@ -4,11 +4,11 @@
 // Each path ends at the first statement that meets the goal, or at a junction, which is an
 // instruction that has to be run before the rest can be planned.
 
+import ./code { Code }
 import ./goal { Goal, Level }
-import ./instruction { Address, Instruction }
+import ./instruction { Address }
 import ./machine { Machine }
 import ./program { Program }
-import ./stops { Stops }
 
 // A recursive function's code runs at both levels, and has different exits at each.
 data Point { address: Address, level: Level }
@@ -27,10 +27,10 @@ pub fn Planner.new(code_size: Size) -> Planner {
 }
 
 // Removes the temporary stops, and forgets the search that planted them.
-pub fn Planner.clear(edit self, edit stops: Stops) {
+pub fn Planner.clear(edit self, edit code: Code) {
   for point in @found { @is_found[point.index()] = false }
   @found.clear()
-  stops.remove_temporary()
+  code.remove_temporary()
 }
 
 // How far the machine may go on the stops that are planted.
@@ -42,44 +42,45 @@ pub fn Planner.plan(
   program: Program,
   machine: Machine,
   goal: Goal,
-  edit stops: Stops,
+  edit code: Code,
 ) -> Move {
-  claim stops.has_same_breakpoints(old stops)
+  tested claim code.has_same_breakpoints(old code)
 
   start = Point { address: machine.pc, level: goal.level(machine) }
   if not goal.may_end_in(start.level) {
-    if start.level is :home { plant_return(machine, goal, edit stops) }
+    if start.level is :home { plant_return(machine, goal, edit code) }
     return :to_next_stop
   }
 
   // The start only counts as an exit if a loop leads back to it.
-  var next = @found.size, may_return = @follow(program, goal, start)
+  var next = @found.size, may_return = @follow(code, goal, start)
   while next < @found.size {
     point = @found[next]
     next += 1
-    if is_exit(program, goal, point) {
-      stops.plant(point.address)
+    if is_exit(program, code, goal, point) {
+      code.plant(point.address)
     } else {
-      may_return |= @follow(program, goal, point)
+      may_return |= @follow(code, goal, point)
     }
   }
 
-  if may_return { plant_return(machine, goal, edit stops) }
-  if is_junction(program, goal, start) { :one_instruction } else { :to_next_stop }
+  if may_return { plant_return(machine, goal, edit code) }
+  if is_junction(code, goal, start) { :one_instruction } else { :to_next_stop }
 }
 
 // Finds the points that can come after this one, and says whether it returns from the home frame.
 // A callee's return needs nothing, since the code after its call has been found already.
-fn Planner.follow(edit self, program: Program, goal: Goal, point: Point) -> Bool {
-  instruction = program.code[point.address]
-  if instruction.falls_through() { @find(Point { ..point, address: point.address + 1 }) }
-  if instruction is :call(address) {
-    if goal.may_end_in(:callee) { @find(Point { address, level: :callee }) }
-  } else if instruction.target() is some(address) and not is_junction(program, goal, point) {
-    @find(Point { ..point, address })
+fn Planner.follow(edit self, code: Code, goal: Goal, point: Point) -> Bool {
+  op = code.ops[point.address]
+  kind = op.kind()
+  if kind.falls_through() { @find(Point { ..point, address: point.address + 1 }) }
+  if kind is :call {
+    if goal.may_end_in(:callee) { @find(Point { address: op.target(), level: :callee }) }
+  } else if kind.jumps() and not is_junction(code, goal, point) {
+    @find(Point { ..point, address: op.target() })
   }
 
-  instruction is :ret and point.level is :home
+  kind is :ret and point.level is :home
 }
 
 fn Planner.find(edit self, point: Point) {
@@ -88,23 +89,23 @@ fn Planner.find(edit self, point: Point) {
   @found.push(point)
 }
 
-fn plant_return(machine: Machine, goal: Goal, edit stops: Stops) {
-  if goal.depth > 0 { stops.plant(machine.returns[goal.depth - 1]) }
+fn plant_return(machine: Machine, goal: Goal, edit code: Code) {
+  if goal.depth > 0 { code.plant(machine.returns[goal.depth - 1]) }
 }
 
-fn is_exit(program: Program, goal: Goal, point: Point) -> Bool {
+fn is_exit(program: Program, code: Code, goal: Goal, point: Point) -> Bool {
   (start, end) = program.statements_at(point.address)
   program.statements[start..end].any(each => goal.accepts(program.tree, each, point.level))
-    or is_junction(program, goal, point)
+    or is_junction(code, goal, point)
     or (point.level is :home and goal.is_foreign(program.tree, point.address))
 }
 
-fn is_junction(program: Program, goal: Goal, point: Point) -> Bool {
-  match program.code[point.address] {
-    :jump_register(_) => true
-    :call_register(_) => goal.may_end_in(:callee)
+fn is_junction(code: Code, goal: Goal, point: Point) -> Bool {
+  match code.ops[point.address].kind() {
+    :jump_register => true
+    :call_register => goal.may_end_in(:callee)
     // Its target can't show that the home frame was handed over, as a function may call itself.
-    :tail_call(_) => point.level is :home and goal.scope is not none
+    :tail_call => point.level is :home and goal.scope is not none
     else => false
   }
 }

@@ -1,6 +1,6 @@
-// A checked Image, indexed by address.
+// A checked Image's debug information, indexed by address.
 
-import ./image { Image, Invalid, Line, Marker, ScopeId }
+import ./image { Invalid, Line, Marker, Scope, ScopeId }
 import ./instruction { Address, Instruction }
 import ./line_index { LineIndex }
 import ./scopes { ScopeTree }
@@ -26,8 +26,6 @@ Frame is Shown {
 }
 
 pub type Program {
-  pub readonly code: List<Instruction>,
-  pub readonly entry: Address,
   pub readonly tree: ScopeTree,
   pub readonly statements: List<Statement> = [],  // These are in order of address.
   statements_before: List<u32> = [],  // This has a count for each address, and one for the end.
@@ -40,15 +38,21 @@ pub type Program {
     }
   }
 
-pub fn Program.new(take image: Image) -> Program fails Invalid {
-  Image { code, scopes, markers, entry } = take image
+// The code is only checked. A session keeps its own form of it.
+pub fn Program.new(
+  code: [Instruction],
+  entry: Address,
+  take scopes: List<Scope>,
+  take markers: List<Marker>,
+) -> Program fails Invalid {
   if max(code.size, max(scopes.size, markers.size)) > u32.max_value() { fail :too_large }
   check_code(code, entry)
   tree = ScopeTree(scopes, code.size)
+  _ = take scopes
   check_markers(markers, tree, code.size)
 
-  var program = Program { code, entry, tree, by_line: LineIndex(markers.size) }
-  program.index_markers(markers)
+  var program = Program { tree, by_line: LineIndex(markers.size) }
+  program.index_markers(markers, code.size)
   program
 }
 
@@ -74,7 +78,7 @@ fn check_markers(markers: [Marker], tree: ScopeTree, code_size: Size) fails Inva
   }
 }
 
-fn Program.index_markers(edit self, take unsorted: List<Marker>) {
+fn Program.index_markers(edit self, take unsorted: List<Marker>, code_size: Size) {
   require @statements.is_empty(), @statements_before.is_empty()
 
   var markers = unsorted
@@ -82,7 +86,7 @@ fn Program.index_markers(edit self, take unsorted: List<Marker>) {
 
   var latest_lines = List<Line?>.filled(@tree.size(), none), next = 0
   @statements_before.push(0)
-  for address in 0..@code.size {
+  for address in 0..code_size {
     innermost = @tree.at(u32(address))
     while markers.get(next) is some(marker) and marker.address == address {
       scope = marker.scope else innermost

@@ -1,4 +1,9 @@
 import ./build { function, inlined, moved, statement }
+import ./image { Image }
+
+fn load(image: Image) -> Program {
+  Program(image.code, image.entry, image.scopes, image.markers)
+}
 
 fn sample() -> Image {
   Image {
@@ -20,14 +25,14 @@ fn sample() -> Image {
 }
 
 fn frames_at(address: Address) -> List<Text> {
-  program = Program(sample())
+  program = load(sample())
   var frames = List<Frame>()
   program.add_frames(program.place_of(address), edit frames)
   frames.map(frame => "{frame}")
 }
 
 test "markers are sorted, and those at one address keep their order" {
-  program = Program(sample())
+  program = load(sample())
   expect program.statements.map(each => each.line) == [2, 10, 20, 3]
   expect program.statements_at(0) == (0, 0) and program.statements_at(1) == (0, 2)
 }
@@ -44,15 +49,15 @@ test "code takes its line from the latest marker of its own scope" {
 }
 
 test "code that leads outside itself is refused" {
-  expect Program(Image { code: [], scopes: [], markers: [] }) fails :entry_outside_code
-  expect Program(Image { ..sample(), entry: 6 }) fails :entry_outside_code
-  expect Program(Image { ..sample(), code: [:call(0)] }) fails :runs_past_end
-  expect Program(Image { ..sample(), code: [:nop, :jump(2)] }) fails :target_outside_code(1)
+  expect load(Image { code: [], scopes: [], markers: [] }) fails :entry_outside_code
+  expect load(Image { ..sample(), entry: 6 }) fails :entry_outside_code
+  expect load(Image { ..sample(), code: [:call(0)] }) fails :runs_past_end
+  expect load(Image { ..sample(), code: [:nop, :jump(2)] }) fails :target_outside_code(1)
 }
 
 test "a marker has to be in the code, and in its own function" {
-  expect Program(Image { ..sample(), markers: [statement(6, 1)] }) fails :marker_outside_code(0)
+  expect load(Image { ..sample(), markers: [statement(6, 1)] }) fails :marker_outside_code(0)
 
   stray = statement(0, 1, scope: each(u32(3), u32(4)))
-  expect Program(Image { ..sample(), markers: [stray] }) fails :marker_outside_function(0)
+  expect load(Image { ..sample(), markers: [stray] }) fails :marker_outside_function(0)
 }

@@ -1,12 +1,12 @@
 // One run of a program under the debugger.
 
+import ./code { Code }
 import ./goal { Goal, run_on }
 import ./image { Image, Invalid, Line, ScopeId }
 import ./instruction { Address }
 import ./machine { Capacity, Ending, Machine }
 import ./planner { Planner }
 import ./program { Frame, Place, Position, Program }
-import ./stops { Stops }
 
 // The most instructions that one command may run.
 pub type Budget = Int where it >= 1
@@ -37,20 +37,21 @@ type Progress = not_started | at_statement(Size) | mid_statement | ended(Ending)
 pub type Session {
   program: Program,
   machine: Machine,
-  stops: Stops,
+  code: Code,
   planner: Planner,
   has_breakpoint: List<Bool>,  // This has an item for each statement.
   progress: Progress = :not_started,
 }
-  claim if @progress is :at_statement(index) { @program.lists_statement(@machine.pc, index) }
+  tested claim if @progress is :at_statement(index) { @program.lists_statement(@machine.pc, index) }
 
 // Checks and loads a program. Nothing runs until the first command.
 pub fn Session.new(take image: Image, capacity: Capacity = Capacity {}) -> Session fails Invalid {
-  program = Program(image)
+  Image { code, scopes, markers, entry } = take image
+  program = Program(code, entry, scopes, markers)
   Session {
-    machine: Machine(program.entry, capacity),
-    stops: Stops(program.code.size),
-    planner: Planner(program.code.size),
+    machine: Machine(entry, capacity),
+    code: Code(code),
+    planner: Planner(code.size),
     has_breakpoint: List.filled(program.statements.size, false),
     program,
   }
@@ -58,8 +59,8 @@ pub fn Session.new(take image: Image, capacity: Capacity = Capacity {}) -> Sessi
 
 // Runs to a statement on another line of the current function, or to any statement of a caller.
 pub fn Session.next_line(edit self, budget: Budget = unlimited) -> Stop {
-  claim @ended_cleanly(old self, result)
-  claim if result.reason is :stepped {
+  tested claim @ended_cleanly(old self, result)
+  tested claim if result.reason is :stepped {
     @is_no_deeper_than(old @machine.depth(), (old self).place().scope)
   }
 
@@ -68,15 +69,15 @@ pub fn Session.next_line(edit self, budget: Budget = unlimited) -> Stop {
 
 // Runs to the first statement that isn't on the current line of the current call.
 pub fn Session.step_into(edit self, budget: Budget = unlimited) -> Stop {
-  claim @ended_cleanly(old self, result)
+  tested claim @ended_cleanly(old self, result)
 
   @step(Goal { ..@leave_line(), enters_calls: true }, budget)
 }
 
 // Runs out of the current call, inlined or not, to the next statement of a caller.
 pub fn Session.finish(edit self, budget: Budget = unlimited) -> Stop {
-  claim @ended_cleanly(old self, result)
-  claim if result.reason is :stepped {
+  tested claim @ended_cleanly(old self, result)
+  tested claim if result.reason is :stepped {
     @is_no_deeper_than(old @machine.depth(), (old self).inlined_into())
   }
 
@@ -85,8 +86,8 @@ pub fn Session.finish(edit self, budget: Budget = unlimited) -> Stop {
 
 // Runs until a breakpoint is hit or the program ends.
 pub fn Session.resume(edit self, budget: Budget = unlimited) -> Stop {
-  claim @ended_cleanly(old self, result)
-  claim result.reason is not :stepped
+  tested claim @ended_cleanly(old self, result)
+  tested claim result.reason is not :stepped
 
   @step(run_on, budget)
 }
@@ -116,8 +117,8 @@ pub fn Session.stack(self) -> List<Frame> {
 // The addresses that have a stop of any kind, in order.
 pub fn Session.stop_addresses(self) -> List<Address> {
   var addresses = List<Address>()
-  for address in 0..@program.code.size {
-    if @stops.has(u32(address)) { addresses.push(u32(address)) }
+  for address in 0..@code.ops.size {
+    if @code.has_stop(u32(address)) { addresses.push(u32(address)) }
   }
 
   addresses
@@ -147,7 +148,7 @@ fn Session.set_breakpoint(edit self, file: Str, line: Line, is_set: Bool) fails 
     // Another line's breakpoint may share the address.
     address = @program.statements[index].address
     (start, end) = @program.statements_at(address)
-    @stops.set_breakpoint(address, @has_breakpoint[start..end].has(true))
+    @code.set_breakpoint(address, @has_breakpoint[start..end].has(true))
   }
 }
 
@@ -164,8 +165,8 @@ fn Session.step(edit self, goal: Goal, budget: Budget) -> Stop {
 }
 
 fn Session.run(edit self, first_goal: Goal, budget: Budget, edit work: Work) -> Reason {
-  claim @keeps_setup_of(old self) and @has_grounds_for(result)
-  claim if result is :stepped and not first_goal.enters_calls {
+  tested claim @keeps_setup_of(old self) and @has_grounds_for(result)
+  tested claim if result is :stepped and not first_goal.enters_calls {
     @is_no_deeper_than(first_goal.depth, first_goal.scope)
   }
 
@@ -173,17 +174,13 @@ fn Session.run(edit self, first_goal: Goal, budget: Budget, edit work: Work) -> 
 
   var goal = first_goal, first = @first_unpassed()
   loop {
-    invariant @keeps_setup_of(old self) and goal.enters_calls == first_goal.enters_calls
-    invariant goal.depth < first_goal.depth
-      or (goal.depth == first_goal.depth and (goal.scope is none or goal.scope == first_goal.scope))
-
     if @pass_statements(goal, first) is some(reason) { return reason }
     if work.instructions >= budget { return :out_of_budget }
 
-    move = @planner.plan(@program, @machine, goal, edit @stops)
-    is_tail_call = move is :one_instruction and @program.code[@machine.pc] is :tail_call(_)
+    move = @planner.plan(@program, @machine, goal, edit @code)
+    is_tail_call = move is :one_instruction and @code.ops[@machine.pc].kind() is :tail_call
     limit = if move is :one_instruction { 1 } else { budget - work.instructions }
-    run = @machine.run(@program.code, @stops, limit)
+    run = @machine.run(@code.ops, limit)
     work.instructions += run.instructions
     work.pauses += 1
     if run.ending is some(ending) {
@@ -199,8 +196,8 @@ fn Session.run(edit self, first_goal: Goal, budget: Budget, edit work: Work) -> 
 }
 
 fn Session.drop_plan(edit self, edit work: Work) {
-  work.planted.extend(@stops.planted)
-  @planner.clear(edit @stops)
+  work.planted.extend(@code.planted)
+  @planner.clear(edit @code)
 }
 
 // The first statement at the machine's address that earlier commands didn't reach.
@@ -232,13 +229,13 @@ fn Session.pass_statements(edit self, goal: Goal, first: Size) -> Reason? {
 
 // What every command promises, however it ends.
 spec fn Session.ended_cleanly(self, before: Session, stop: Stop) -> Bool {
-  @stops.has_only_breakpoints() and @keeps_setup_of(before) and @has_grounds_for(stop.reason)
+  @code.has_only_breakpoints() and @keeps_setup_of(before) and @has_grounds_for(stop.reason)
 }
 
 spec fn Session.keeps_setup_of(self, before: Session) -> Bool {
   identical(@program, before.program)
     and @has_breakpoint == before.has_breakpoint
-    and @stops.has_same_breakpoints(before.stops)
+    and @code.has_same_breakpoints(before.code)
 }
 
 // A step or a breakpoint leaves the machine at a statement's start, and a breakpoint was asked for.

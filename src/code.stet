@@ -1,0 +1,63 @@
+// The machine's code, with its stops patched in, so that running it takes no test for them. The
+// user's breakpoints and a step's temporary stops have separate flags, so that removing one kind
+// never removes the other.
+import ./instruction { Address, Instruction }
+import ./op { Op, breakpoint_flag, stop_bit, temporary_flag }
+
+// `planted` lists the temporary stops, so that removing them doesn't take a pass over the code.
+pub type Code { pub readonly ops: List<Op>, pub readonly planted: List<Address> = [] }
+  tested claim every address in @planted { address < @ops.size }
+  tested claim every at, op in @ops {
+    if op.has(temporary_flag) { @planted.has(u32(at)) }
+  }
+  tested claim every op in @ops { op.is_stop() == op.has(temporary_flag | breakpoint_flag) }
+
+pub fn Code.new(instructions: [Instruction]) -> Code {
+  Code { ops: instructions.map(instruction => Op(instruction)) }
+}
+
+pub fn Code.has_stop(self, address: Address) -> Bool { @ops[address].is_stop() }
+
+pub fn Code.set_breakpoint(edit self, address: Address, is_set: Bool) {
+  edit op = @ops[address]
+  op.flags = if is_set { op.flags | breakpoint_flag } else { op.flags & ~breakpoint_flag }
+  patch(edit @ops, address)
+}
+
+// Plants a temporary stop, unless there's one there already.
+pub fn Code.plant(edit self, address: Address) {
+  tested claim @has_stop(address) and @has_same_breakpoints(old self)
+
+  if @ops[address].has(temporary_flag) { return }
+  @ops[address].flags |= temporary_flag
+  patch(edit @ops, address)
+  @planted.push(address)
+}
+
+pub fn Code.remove_temporary(edit self) {
+  tested claim @has_only_breakpoints() and @has_same_breakpoints(old self)
+
+  for address in @planted {
+    @ops[address].flags &= ~temporary_flag
+    patch(edit @ops, address)
+  }
+
+  @planted.clear()
+}
+
+// Makes an op's handler agree with its flags.
+fn patch(edit ops: [Op], address: Address) {
+  edit op = ops[address]
+  is_stop = op.has(temporary_flag | breakpoint_flag)
+  op.handler = if is_stop { op.handler | stop_bit } else { op.handler & ~stop_bit }
+}
+
+pub spec fn Code.has_only_breakpoints(self) -> Bool {
+  every op in @ops { not op.has(temporary_flag) }
+}
+
+pub spec fn Code.has_same_breakpoints(self, other: Code) -> Bool {
+  @ops.size == other.ops.size and every at, op in @ops {
+    op.has(breakpoint_flag) == other.ops[at].has(breakpoint_flag)
+  }
+}

@@ -1,0 +1,81 @@
+// An instruction in the form that the machine runs: eight bytes, with room for a debugger's flags.
+
+import ./instruction { Address, Instruction, Register, register_count }
+
+// The first eight only compute, and the first thirteen are common enough to be fused.
+pub type Kind =
+  | set
+  | add
+  | add_constant
+  | subtract
+  | multiply
+  | less
+  | load
+  | store
+  | jump
+  | jump_if_zero
+  | jump_if_not_zero
+  | call
+  | ret
+  | jump_register
+  | call_register
+  | tail_call
+  | divide
+  | halt
+
+// Which of the machine's routines runs an op. There's one for each Kind. Adding `stop_bit` to one
+// makes the machine stop there instead.
+pub type Handler = u8
+pub const stop_bit: Handler = 128
+
+// Both registers are named as the instruction's first two are, and `value` is its last operand.
+pub data Op { handler: Handler, flags: u8 = 0, first: Register, second: Register, value: i32 }
+
+pub const temporary_flag: u8 = 1
+pub const breakpoint_flag: u8 = 2
+
+pub fn Op.new(instruction: Instruction) -> Op {
+  match instruction {
+    :nop => op(:add_constant, 0, 0, 0)
+    :set(to, value) => op(:set, to, 0, value)
+    :add(to, a, b) => op(:add, to, a, b)
+    :add_constant(to, a, value) => op(:add_constant, to, a, value)
+    :subtract(to, a, b) => op(:subtract, to, a, b)
+    :multiply(to, a, b) => op(:multiply, to, a, b)
+    :divide(to, a, b) => op(:divide, to, a, b)
+    :less(to, a, b) => op(:less, to, a, b)
+    :load(to, base, offset) => op(:load, to, base, offset)
+    :store(from, base, offset) => op(:store, from, base, offset)
+    :jump(target) => op(:jump, 0, 0, i32.wrap(target))
+    :jump_if_zero(a, target) => op(:jump_if_zero, a, 0, i32.wrap(target))
+    :jump_if_not_zero(a, target) => op(:jump_if_not_zero, a, 0, i32.wrap(target))
+    :jump_register(a) => op(:jump_register, a, 0, 0)
+    :call(target) => op(:call, 0, 0, i32.wrap(target))
+    :call_register(a) => op(:call_register, a, 0, 0)
+    :tail_call(target) => op(:tail_call, 0, 0, i32.wrap(target))
+    :ret => op(:ret, 0, 0, 0)
+    :halt => op(:halt, 0, 0, 0)
+  }
+}
+
+fn op(kind: Kind, first: Register, second: Register, value: i32) -> Op {
+  Op { handler: u8(Int(kind)), first, second, value }
+}
+
+pub fn Op.kind(self) -> Kind { Kind.all[@handler & ~stop_bit] }
+pub fn Op.is_stop(self) -> Bool { @handler >= stop_bit }
+pub fn Op.has(self, flags: u8) -> Bool { @flags & flags != 0 }
+
+// These read `value` as what it was encoded from.
+pub fn Op.third(self) -> Register { u8.wrap(@value) & u8(register_count - 1) }
+pub fn Op.target(self) -> Address { u32.wrap(@value) }
+
+// Whether this frame may go on to the following instruction, at once or when a call returns.
+pub fn Kind.falls_through(self) -> Bool {
+  self is not :jump | :jump_register | :tail_call | :ret | :halt
+}
+
+// Whether it may go to its target, without making a new frame.
+pub fn Kind.jumps(self) -> Bool {
+  self is :jump | :jump_if_zero | :jump_if_not_zero | :tail_call
+}
