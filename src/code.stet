@@ -45,6 +45,15 @@ pub fn Code.remove_temporary(edit self) {
   @planted.clear()
 }
 
+// Flags that have nothing to do with stops.
+pub type Marks = u8 where it & (temporary_flag | breakpoint_flag) == 0
+
+pub inline fn Code.mark(edit self, address: Address, marks: Marks) { @ops[address].flags |= marks }
+
+pub inline fn Code.unmark(edit self, address: Address, marks: Marks) {
+  @ops[address].flags &= ~marks
+}
+
 // Makes an op's handler agree with its flags.
 fn patch(edit ops: [Op], address: Address) {
   edit op = ops[address]

@@ -2,6 +2,7 @@
 
 import ./image { Line, ScopeId }
 import ./machine { Machine }
+import ./op { paused_at_home_flag, paused_in_callee_flag }
 import ./program { Program, Statement }
 import ./scopes { ScopeTree }
 import ./instruction { Address }
@@ -23,6 +24,10 @@ pub const run_on = Goal { depth: 0, scope: none }
 
 // Which machine frame some code runs in: a step's home frame, or any deeper one.
 pub type Level = home | callee
+
+pub fn Level.paused_flag(self) -> u8 {
+  if self is :home { paused_at_home_flag } else { paused_in_callee_flag }
+}
 
 pub fn Goal.level(self, machine: Machine) -> Level {
   if machine.depth() > @depth { :callee } else { :home }

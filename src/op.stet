@@ -33,6 +33,13 @@ pub data Op { handler: Handler, flags: u8 = 0, first: Register, second: Register
 
 pub const temporary_flag: u8 = 1
 pub const breakpoint_flag: u8 = 2
+pub const statement_flag: u8 = 4  // A statement starts here.
+pub const no_exit_flag: u8 = 8    // No path from here has a statement or a computed address.
+
+// These last as long as a step's goal does.
+pub const found_flag: u8 = 16             // The search of the home frame has come here.
+pub const paused_at_home_flag: u8 = 32    // The step went on from a pause here, in its home frame.
+pub const paused_in_callee_flag: u8 = 64  // It did so in a deeper frame.
 
 pub fn Op.new(instruction: Instruction) -> Op {
   match instruction {

@@ -4,108 +4,200 @@
 // Each path ends at the first statement that meets the goal, or at a junction, which is an
 // instruction that has to be run before the rest can be planned.
 
+import ./callees { Callees, Exit, is_exit_in_callee }
 import ./code { Code }
 import ./goal { Goal, Level }
 import ./instruction { Address }
 import ./machine { Machine }
+import ./op { Kind, found_flag, no_exit_flag, paused_at_home_flag, paused_in_callee_flag }
+import ./op { statement_flag }
 import ./program { Program }
 
-// A recursive function's code runs at both levels, and has different exits at each.
-data Point { address: Address, level: Level }
+// The search is breadth first, so stops are planted nearest first. A callee's exits are known
+// already, and a replay plants each at the turn when the search would have come to it.
+type Visit = home(Address) | callee(Address) | replay(u32)
 
-fn Point.index(self) -> Size { 2 * Int(@address) + Int(@level is :callee) }
+// The exits from `next` up to `end` are still to plant, and the replay has gone this distance.
+data Replay { next: Size, end: Size, distance: u32 = 0 }
 
 // What has been searched for the current goal. It's kept between pauses and reused between steps,
 // so a step takes time for the code that it searches, once, and not for the size of the program.
 pub type Planner {
-  is_found: List<Bool>,  // This has an item for each Point.
-  found: List<Point> = [],
+  marked: List<Address> = [],
+  queue: List<Visit> = [],
+  replays: List<Replay> = [],
+  callees: Callees = Callees(),
 }
 
-pub fn Planner.new(code_size: Size) -> Planner {
-  Planner { is_found: List.filled(2 * code_size, false) }
-}
+pub fn Planner.new() -> Planner { Planner {} }
 
 // Removes the temporary stops, and forgets the search that planted them.
 pub fn Planner.clear(edit self, edit code: Code) {
-  for point in @found { @is_found[point.index()] = false }
-  @found.clear()
+  for address in @marked {
+    code.unmark(address, found_flag | paused_at_home_flag | paused_in_callee_flag)
+  }
+
+  @marked.clear()
   code.remove_temporary()
 }
 
 // How far the machine may go on the stops that are planted.
 pub type Move = one_instruction | to_next_stop
 
-// Adds the stops that the machine needs in order to go on from where it is.
+// Adds the stops that the machine needs in order to go on from where it is. `has_paused` says that
+// it came here during this step, and so has been through all of the address's statements.
 pub fn Planner.plan(
   edit self,
   program: Program,
   machine: Machine,
   goal: Goal,
+  has_paused: Bool,
   edit code: Code,
 ) -> Move {
   tested claim code.has_same_breakpoints(old code)
 
-  start = Point { address: machine.pc, level: goal.level(machine) }
-  if not goal.may_end_in(start.level) {
-    if start.level is :home { plant_return(machine, goal, edit code) }
-    return :to_next_stop
+  level = goal.level(machine)
+  op = code.ops[machine.pc]
+  if not op.has(level.paused_flag()) {
+    if has_paused {
+      code.mark(machine.pc, level.paused_flag())
+      @marked.push(machine.pc)
+    }
+
+    may_return = if goal.may_end_in(level) {
+      @search(program, goal, machine.pc, level, edit code)
+    } else {
+      level is :home
+    }
+
+    if may_return { plant_return(machine, goal, edit code) }
   }
 
-  // The start only counts as an exit if a loop leads back to it.
-  var next = @found.size, may_return = @follow(code, goal, start)
-  while next < @found.size {
-    point = @found[next]
+  if goal.may_end_in(level) and is_junction(op.kind(), goal, level) {
+    :one_instruction
+  } else {
+    :to_next_stop
+  }
+}
+
+// Plants the exits, and says whether the home frame may return. The start only counts as an exit
+// if a loop leads back to it.
+fn Planner.search(
+  edit self,
+  program: Program,
+  goal: Goal,
+  start: Address,
+  level: Level,
+  edit code: Code,
+) -> Bool {
+  @queue.clear()
+  @replays.clear()
+  @callees.trim(code.ops.size)
+
+  var next = 0, replaying = 0, may_return = @follow(edit code, goal, start, level)
+  while @queue.size - next > replaying {
+    visit = @queue[next]
     next += 1
-    if is_exit(program, code, goal, point) {
-      code.plant(point.address)
-    } else {
-      may_return |= @follow(code, goal, point)
+    match visit {
+      :home(address) if is_exit(program, code, goal, address) => code.plant(address)
+      :home(address) => may_return |= @follow(edit code, goal, address, :home)
+      :callee(address) if is_exit_in_callee(code.ops[address]) => code.plant(address)
+      :callee(address) => {
+        (first, end) = @callees.exits_from(edit code, address)
+        @replays.push(Replay { next: first, end })
+        replaying += Int(@replay(u32(@replays.size - 1), edit code))
+      }
+      :replay(id) => replaying -= Int(not @replay(id, edit code))
     }
   }
 
-  if may_return { plant_return(machine, goal, edit code) }
-  if is_junction(code, goal, start) { :one_instruction } else { :to_next_stop }
+  if replaying > 0 { @finish_replays(next, edit code) }
+  may_return
 }
 
-// Finds the points that can come after this one, and says whether it returns from the home frame.
-// A callee's return needs nothing, since the code after its call has been found already.
-fn Planner.follow(edit self, code: Code, goal: Goal, point: Point) -> Bool {
-  op = code.ops[point.address]
+// Finds what can come after this address, and says whether it returns from the home frame. A
+// callee's return needs nothing, since the code after its call has been found already.
+inline fn Planner.follow(
+  edit self,
+  edit code: Code,
+  goal: Goal,
+  address: Address,
+  level: Level,
+) -> Bool {
+  op = code.ops[address]
   kind = op.kind()
-  if kind.falls_through() { @find(Point { ..point, address: point.address + 1 }) }
+  if kind.falls_through() { @find(edit code, address + 1, level) }
   if kind is :call {
-    if goal.may_end_in(:callee) { @find(Point { address: op.target(), level: :callee }) }
-  } else if kind.jumps() and not is_junction(code, goal, point) {
-    @find(Point { ..point, address: op.target() })
+    if goal.may_end_in(:callee) { @find(edit code, op.target(), :callee) }
+  } else if kind.jumps() and not is_junction(kind, goal, level) {
+    @find(edit code, op.target(), level)
   }
 
-  kind is :ret and point.level is :home
+  kind is :ret and level is :home
 }
 
-fn Planner.find(edit self, point: Point) {
-  if @is_found[point.index()] { return }
-  @is_found[point.index()] = true
-  @found.push(point)
+inline fn Planner.find(edit self, edit code: Code, address: Address, level: Level) {
+  op = code.ops[address]
+  if level is :callee {
+    if not op.has(no_exit_flag) { @queue.push(:callee(address)) }
+  } else if not op.has(found_flag) {
+    code.mark(address, found_flag)
+    @marked.push(address)
+    @queue.push(:home(address))
+  }
+}
+
+// Takes a replay's turn, and says whether it needs another.
+fn Planner.replay(edit self, id: u32, edit code: Code) -> Bool {
+  edit replay = @replays[id]
+  while replay.next < replay.end and @callees.exits[replay.next].distance == replay.distance {
+    code.plant(@callees.exits[replay.next].address)
+    replay.next += 1
+  }
+
+  if replay.next == replay.end { return false }
+  replay.distance += 1
+  @queue.push(:replay(id))
+  true
+}
+
+// Once the queue has only replays, a sort gives the order that taking turns would.
+fn Planner.finish_replays(self, next: Size, edit code: Code) {
+  var rest = List<Exit>()
+  for visit in @queue[next..] {
+    :replay(id) = visit else panic("only replays are left")
+    replay = @replays[id]
+    for exit in @callees.exits[replay.next..replay.end] {
+      rest.push(Exit { ..exit, distance: exit.distance - replay.distance })
+    }
+  }
+
+  if @queue.size - next > 1 { rest.sort_by(exit => exit.distance) }
+  for exit in rest { code.plant(exit.address) }
 }
 
 fn plant_return(machine: Machine, goal: Goal, edit code: Code) {
   if goal.depth > 0 { code.plant(machine.returns[goal.depth - 1]) }
 }
 
-fn is_exit(program: Program, code: Code, goal: Goal, point: Point) -> Bool {
-  (start, end) = program.statements_at(point.address)
-  program.statements[start..end].any(each => goal.accepts(program.tree, each, point.level))
-    or is_junction(code, goal, point)
-    or (point.level is :home and goal.is_foreign(program.tree, point.address))
+fn is_exit(program: Program, code: Code, goal: Goal, address: Address) -> Bool {
+  op = code.ops[address]
+  if op.has(statement_flag) {
+    (start, end) = program.statements_at(address)
+    if program.statements[start..end].any(each => goal.accepts(program.tree, each, :home)) {
+      return true
+    }
+  }
+
+  is_junction(op.kind(), goal, :home) or goal.is_foreign(program.tree, address)
 }
 
-fn is_junction(code: Code, goal: Goal, point: Point) -> Bool {
-  match code.ops[point.address].kind() {
+fn is_junction(kind: Kind, goal: Goal, level: Level) -> Bool {
+  match kind {
     :jump_register => true
     :call_register => goal.may_end_in(:callee)
     // Its target can't show that the home frame was handed over, as a function may call itself.
-    :tail_call => point.level is :home and goal.scope is not none
+    :tail_call => level is :home and goal.scope is not none
     else => false
   }
 }

@@ -5,6 +5,7 @@ import ./goal { Goal, run_on }
 import ./image { Image, Invalid, Line, ScopeId }
 import ./instruction { Address }
 import ./machine { Capacity, Ending, Machine }
+import ./op { statement_flag }
 import ./planner { Planner }
 import ./program { Frame, Place, Position, Program }
 
@@ -48,10 +49,12 @@ pub type Session {
 pub fn Session.new(take image: Image, capacity: Capacity = Capacity {}) -> Session fails Invalid {
   Image { code, scopes, markers, entry } = take image
   program = Program(code, entry, scopes, markers)
+  var patched = Code(code)
+  for statement in program.statements { patched.mark(statement.address, statement_flag) }
   Session {
     machine: Machine(entry, capacity),
-    code: Code(code),
-    planner: Planner(code.size),
+    code: patched,
+    planner: Planner(),
     has_breakpoint: List.filled(program.statements.size, false),
     program,
   }
@@ -177,7 +180,7 @@ fn Session.run(edit self, first_goal: Goal, budget: Budget, edit work: Work) -> 
     if @pass_statements(goal, first) is some(reason) { return reason }
     if work.instructions >= budget { return :out_of_budget }
 
-    move = @planner.plan(@program, @machine, goal, edit @code)
+    move = @planner.plan(@program, @machine, goal, work.pauses > 0, edit @code)
     is_tail_call = move is :one_instruction and @code.ops[@machine.pc].kind() is :tail_call
     limit = if move is :one_instruction { 1 } else { budget - work.instructions }
     run = @machine.run(@code.ops, limit)

@@ -10,7 +10,7 @@ pub const line_count = 3
 
 pub fn pick<T: Copy>(items: [T], edit rng: Rng) -> T { items[rng.below(items.size)] }
 
-pub fn random_image(edit rng: Rng) -> Image {
+pub fn random_image(edit rng: Rng, marker_chance: F64 = 0.4) -> Image {
   // `functions` has the machine function of each scope, and `owners` has that of each address.
   var scopes = List<Scope>(), functions = List<Int>(), owners = List<Int>()
   for id in 0..1 + rng.below(7) {
@@ -35,7 +35,7 @@ pub fn random_image(edit rng: Rng) -> Image {
   var code = List<Instruction>(), markers = List<Marker>()
   for address, owner in owners {
     code.push(random_instruction(owners, owner, edit rng))
-    while rng.chance(0.4) {
+    while rng.chance(marker_chance) {
       markers.push(Marker {
         address: u32(address),
         line: u32(rng.below(line_count)),

@@ -1,11 +1,13 @@
 // Compares every answer with the plain version's, down to the order of the stops that were planted.
 
 import random { Rng }
-import stepper { Capacity, Image, Invalid, Range, Session }
+import stepper { Capacity, Image, Instruction, Invalid, Marker, Range, Session }
 import ../bench/session/workload { Shape, generate }
+import ../src/build { statement }
 import ./model { Command }
 import ./plain/session as plain
 import ./programs { line_count, names, pick, random_image }
+import ./samples { flat }
 
 type Pair { fast: Session, plain: plain.Session }
 
@@ -56,7 +58,8 @@ test "so do the same 600 in every run" {
 fn compare_random(seed: Int) {
   var rng = random.new(seed)
   capacity = Capacity { memory_words: rng.below(5), call_depth: pick([0, 3, 40, 40], edit rng) }
-  var pair = Pair(random_image(edit rng), capacity)
+  marker_chance = pick([0.1, 0.4], edit rng)
+  var pair = Pair(random_image(edit rng, marker_chance), capacity)
   for _ in 0..30 {
     if rng.chance(0.2) {
       pair.set_breakpoint("{pick(names, edit rng)}.c", u32(rng.below(line_count)), rng.chance(0.4))
@@ -83,6 +86,26 @@ test "a small copy of the timed session gives the same answers" {
   }
 
   pair.expect_same_state()
+}
+
+test "lines that each reach much of a library give the same answers" {
+  // Each line enters a ladder of computed calls twice, and leaves it without making any. Together
+  // they have more exits than the planner keeps.
+  var code = List<Instruction>(), markers = List<Marker>()
+  for line in 0..40 {
+    markers.push(statement(u32(code.size), u32(line)))
+    code.extend([:call(u32(81 + 3 * line)), :call(u32(81 + 3 * (line * 7 % 40)))])
+  }
+
+  code.push(:jump(0))
+  for _ in 0..40 {
+    code.extend([:jump_if_zero(0, u32(code.size + 2)), :call_register(0), :nop])
+  }
+
+  code.push(:ret)
+
+  var pair = Pair(flat(code, markers), Capacity { memory_words: 0 })
+  for _ in 0..90 { expect pair.fast.step_into() == pair.plain.step_into() }
 }
 
 test "a damaged image is refused for the same reason" {
