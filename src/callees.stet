@@ -18,9 +18,7 @@ pub type Callees {
 
 pub fn Callees.new() -> Callees { Callees {} }
 
-pub fn is_exit_in_callee(op: Op) -> Bool {
-  op.has(statement_flag) or op.kind() is :jump_register | :call_register
-}
+pub fn is_exit_in_callee(op: Op) -> Bool { op.has(statement_flag) or op.is_computed() }
 
 // The start and end, in `exits`, of those that an address leads to, nearest first. If there are
 // none, all the code that it leads to gets `no_exit_flag`.

@@ -1,7 +1,7 @@
 // The rule for which statements end a step.
 
 import ./image { Line, ScopeId }
-import ./machine { Machine }
+import ./machine { Machine, Watch }
 import ./op { paused_at_home_flag, paused_in_callee_flag }
 import ./program { Program, Statement }
 import ./scopes { ScopeTree }
@@ -42,6 +42,10 @@ pub fn Goal.accepts(self, tree: ScopeTree, statement: Statement, level: Level) -
 // Whether any statement at this level could end the step. If none could, its code isn't searched.
 pub fn Goal.may_end_in(self, level: Level) -> Bool {
   @enters_calls or (level is :home and @scope is not none)
+}
+
+pub fn Goal.watch(self) -> Watch {
+  Watch { depth: @depth, follows_home: @may_end_in(:home), follows_callees: @may_end_in(:callee) }
 }
 
 // The goal once the machine has moved. It changes when the home frame returns, or when a tail call

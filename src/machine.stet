@@ -2,7 +2,7 @@
 // code.
 import hint
 import ./instruction { Address, register_count }
-import ./op { Handler, Kind, Op, stop_bit }
+import ./op { Handler, Kind, Op, paused_at_home_flag, paused_in_callee_flag, stop_bit }
 
 // How much memory the machine has, and how many calls its return stack holds.
 pub data Capacity { memory_words: Size = 1 << 16, call_depth: Size = 1 << 20 }
@@ -19,8 +19,12 @@ pub type Machine {
   call_depth: Size,
 }
 
-// The count leaves out an instruction that ended the program.
-pub data Run { instructions: Int, ending: Ending? }
+// The instructions leave out one that ended the program, and the pauses include the last.
+pub data Run { instructions: Int, pauses: Int, ending: Ending? }
+
+// A step's home frame is `depth` calls deep. The Bools say whether it pauses after a computed
+// address too, in that frame and in deeper ones.
+pub data Watch { depth: Size = 0, follows_home: Bool = false, follows_callees: Bool = false }
 
 pub fn Machine.new(entry: Address, capacity: Capacity) -> Machine {
   Machine {
@@ -36,19 +40,27 @@ pub fn Machine.new(entry: Address, capacity: Capacity) -> Machine {
 pub fn Machine.depth(self) -> Size { @returns.size }
 
 // Runs up to `limit` instructions, or until it arrives at a stop. A stop where it starts doesn't
-// hold it. If the program ends, `pc` stays on the instruction that ended it.
-pub fn Machine.run(edit self, ops: [Op], limit: Int) -> Run {
+// hold it. Nor does one that's flagged as a pause that the step went on from, since it would only
+// go on again. If the program ends, `pc` stays on the instruction that ended it.
+pub fn Machine.run(edit self, ops: [Op], limit: Int, watch: Watch = Watch {}) -> Run {
   require limit >= 1
   tested claim result.instructions <= limit
 
   hint.no_inline()
-  var pc: Size = @pc, fuel = limit, ending: Ending? = none
-  @interpret(ops, edit pc, edit fuel) catch e { ending = e }
+  var pc: Size = @pc, fuel = limit, pauses = 1, ending: Ending? = none
+  @interpret(ops, watch, edit pc, edit fuel, edit pauses) catch e { ending = e }
   @pc = u32(pc)
-  Run { instructions: limit - fuel, ending }
+  Run { instructions: limit - fuel, pauses, ending }
 }
 
-inline fn Machine.interpret(edit self, ops: [Op], edit pc: Size, edit fuel: Int) fails Ending {
+inline fn Machine.interpret(
+  edit self,
+  ops: [Op],
+  watch: Watch,
+  edit pc: Size,
+  edit fuel: Int,
+  edit pauses: Int,
+) fails Ending {
   var handler = ops[pc].handler & ~stop_bit
   while fuel > 0 {
     match handler {
@@ -70,11 +82,47 @@ inline fn Machine.interpret(edit self, ops: [Op], edit pc: Size, edit fuel: Int)
       15 => @perform(15, ops, edit pc, edit fuel)
       16 => @perform(16, ops, edit pc, edit fuel)
       17 => @perform(17, ops, edit pc, edit fuel)
-      else => return
+      else => if not @pass_stop(ops, watch, edit pc, edit fuel, edit pauses) {
+        return
+      } else {
+        handler = ops[pc].handler & ~stop_bit
+        continue
+      }
     }
 
     handler = ops[pc].handler
   }
+}
+
+// Counts the pauses at this stop and says to go on, if the step is known to go on from them.
+inline fn Machine.pass_stop(
+  self,
+  ops: [Op],
+  watch: Watch,
+  edit pc: Size,
+  edit fuel: Int,
+  edit pauses: Int,
+) -> Bool {
+  op = ops[pc]
+  is_home = @depth() == watch.depth
+  paused = if is_home { paused_at_home_flag } else { paused_in_callee_flag }
+  if @depth() < watch.depth or not op.has(paused) { return false }
+
+  follows = if is_home { watch.follows_home } else { watch.follows_callees }
+  if not follows or not op.is_computed() {
+    pauses += 1
+    return true
+  }
+
+  // A computed jump pauses again at its target.
+  target = @registers[op.first]
+  if op.kind() is not :jump_register or fuel < 2 { return false }
+  next = ops.get(target) else return false
+  if not next.has(paused) or next.is_computed() { return false }
+  pc = target
+  fuel -= 1
+  pauses += 2
+  true
 }
 
 // Each call gives a literal handler, so its copy has only that handler's code.

@@ -50,9 +50,9 @@ test "it stops before a planted instruction, and can go on from there" {
   var code = Code([:set(0, 2), :add_constant(0, 0, -1), :jump_if_not_zero(0, 1), :halt])
   var machine = Machine(0, small)
   code.plant(1)
-  expect machine.run(code.ops, 100) == Run { instructions: 1, ending: none }
-  expect machine.run(code.ops, 100) == Run { instructions: 2, ending: none }
+  expect machine.run(code.ops, 100) == Run { instructions: 1, pauses: 1, ending: none }
+  expect machine.run(code.ops, 100) == Run { instructions: 2, pauses: 1, ending: none }
   expect machine.pc == 1 and machine.registers[0] == 1
-  expect machine.run(code.ops, 100) == Run { instructions: 2, ending: :exited(0) }
+  expect machine.run(code.ops, 100) == Run { instructions: 2, pauses: 1, ending: :exited(0) }
   expect machine.pc == 3
 }

@@ -70,6 +70,7 @@ fn op(kind: Kind, first: Register, second: Register, value: i32) -> Op {
 }
 
 pub fn Op.kind(self) -> Kind { Kind.all[@handler & ~stop_bit] }
+pub fn Op.is_computed(self) -> Bool { @kind() is :jump_register | :call_register }
 pub fn Op.is_stop(self) -> Bool { @handler >= stop_bit }
 pub fn Op.has(self, flags: u8) -> Bool { @flags & flags != 0 }
 

@@ -45,7 +45,7 @@ pub fn Planner.clear(edit self, edit code: Code) {
 pub type Move = one_instruction | to_next_stop
 
 // Adds the stops that the machine needs in order to go on from where it is. `has_paused` says that
-// it came here during this step, and so has been through all of the address's statements.
+// it came here with this same goal, and has been through all of the address's statements.
 pub fn Planner.plan(
   edit self,
   program: Program,

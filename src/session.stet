@@ -175,24 +175,25 @@ fn Session.run(edit self, first_goal: Goal, budget: Budget, edit work: Work) -> 
 
   if @progress is :ended(ending) { return :ended(ending) }
 
-  var goal = first_goal, first = @first_unpassed()
+  var goal = first_goal, first = @first_unpassed(), has_paused = false
   loop {
     if @pass_statements(goal, first) is some(reason) { return reason }
     if work.instructions >= budget { return :out_of_budget }
 
-    move = @planner.plan(@program, @machine, goal, work.pauses > 0, edit @code)
+    move = @planner.plan(@program, @machine, goal, has_paused, edit @code)
     is_tail_call = move is :one_instruction and @code.ops[@machine.pc].kind() is :tail_call
     limit = if move is :one_instruction { 1 } else { budget - work.instructions }
-    run = @machine.run(@code.ops, limit)
+    run = @machine.run(@code.ops, limit, goal.watch())
     work.instructions += run.instructions
-    work.pauses += 1
+    work.pauses += run.pauses
     if run.ending is some(ending) {
       @progress = :ended(ending)
       return :ended(ending)
     }
 
     next_goal = goal.after_move(@program, @machine, is_tail_call)
-    if next_goal != goal { @drop_plan(edit work) }
+    has_paused = next_goal == goal
+    if not has_paused { @drop_plan(edit work) }
     goal = next_goal
     first = @program.statements_at(@machine.pc).0
   }

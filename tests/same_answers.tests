@@ -3,7 +3,7 @@
 import random { Rng }
 import stepper { Capacity, Image, Instruction, Invalid, Marker, Range, Session }
 import ../bench/session/workload { Shape, generate }
-import ../src/build { statement }
+import ../src/build { function, statement }
 import ./model { Command }
 import ./plain/session as plain
 import ./programs { line_count, names, pick, random_image }
@@ -106,6 +106,23 @@ test "lines that each reach much of a library give the same answers" {
 
   var pair = Pair(flat(code, markers), Capacity { memory_words: 0 })
   for _ in 0..90 { expect pair.fast.step_into() == pair.plain.step_into() }
+}
+
+test "a call that returns into another function gives the same answers" {
+  // The first return stays in main's frame, but the second, to the same address, hands it over.
+  image = Image {
+    code: [:jump_if_not_zero(1, 1), :call(5), :jump_if_zero(0, 0), :jump(6), :nop, :ret, :halt],
+    scopes: [
+      function("main", [(0, 2), (6, 7)]),
+      function("other", [(2, 5)]),
+      function("leaf", [(5, 6)]),
+    ],
+    markers: [statement(5, 10), statement(6, 2)],
+  }
+
+  var pair = Pair(image, Capacity { memory_words: 0 })
+  expect pair.fast.step_into() == pair.plain.step_into()
+  expect pair.fast.finish(budget: 30) == pair.plain.finish(budget: 30)
 }
 
 test "a damaged image is refused for the same reason" {

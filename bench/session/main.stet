@@ -1,8 +1,8 @@
 // Times a long scripted debugging session of a large optimized program.
 //
-// The arguments are the number of sessions, of commands in each, and of functions, and the percent
-// of library functions that have a computed call. The digest covers every answer, so two builds
-// have to print the same.
+// The optional arguments are the number of sessions, of commands in each, and of functions, the
+// percent of library functions that have a computed call, and the lines for each heavy one. The
+// digest covers every answer, so two builds have to print the same.
 
 import random
 import stepper { Session, Stop }
@@ -78,7 +78,12 @@ fn argument(at: Size, usual: Int) -> Int {
 }
 
 fn main() {
-  shape = Shape { functions: argument(2, 40_000), callback_chance: F64(argument(3, 0)) / 100.0 }
+  shape = Shape {
+    functions: argument(2, 40_000),
+    callback_chance: F64(argument(3, 0)) / 100.0,
+    lines_per_heavy_line: argument(4, 1000),
+  }
+
   for seed in 0..argument(0, 1) {
     start = Clock.monotonic()
     var workload = generate(shape, seed)
