@@ -2,7 +2,7 @@
 // user's breakpoints and a step's temporary stops have separate flags, so that removing one kind
 // never removes the other.
 import ./instruction { Address, Instruction }
-import ./op { Op, breakpoint_flag, stop_bit, temporary_flag }
+import ./op { Kind, Op, breakpoint_flag, handler_for, stop_bit, temporary_flag }
 
 // `planted` lists the temporary stops, so that removing them doesn't take a pass over the code.
 pub type Code { pub readonly ops: List<Op>, pub readonly planted: List<Address> = [] }
@@ -13,7 +13,12 @@ pub type Code { pub readonly ops: List<Op>, pub readonly planted: List<Address> 
   tested claim every op in @ops { op.is_stop() == op.has(temporary_flag | breakpoint_flag) }
 
 pub fn Code.new(instructions: [Instruction]) -> Code {
-  Code { ops: instructions.map(instruction => Op(instruction)) }
+  var ops = instructions.map(instruction => Op(instruction))
+  for at in 1..ops.size {
+    ops[at - 1].handler = handler_for(ops[at - 1].kind(), ops[at].kind())
+  }
+
+  Code { ops }
 }
 
 pub fn Code.has_stop(self, address: Address) -> Bool { @ops[address].is_stop() }
@@ -54,11 +59,15 @@ pub inline fn Code.unmark(edit self, address: Address, marks: Marks) {
   @ops[address].flags &= ~marks
 }
 
-// Makes an op's handler agree with its flags.
+// Makes an op's handler agree with its flags. The op before a stop has to run alone.
 fn patch(edit ops: [Op], address: Address) {
   edit op = ops[address]
   is_stop = op.has(temporary_flag | breakpoint_flag)
   op.handler = if is_stop { op.handler | stop_bit } else { op.handler & ~stop_bit }
+  second = if is_stop { Kind.halt } else { op.kind() }
+  if address == 0 { return }
+  edit before = ops[address - 1]
+  before.handler = (before.handler & stop_bit) | handler_for(before.kind(), second)
 }
 
 pub spec fn Code.has_only_breakpoints(self) -> Bool {

@@ -1,8 +1,9 @@
 // Runs the invented machine at full speed until it comes to a stop. It knows nothing of source
 // code.
 import hint
+import ./dispatch { Cursor, dispatch }
 import ./instruction { Address, register_count }
-import ./op { Handler, Kind, Op, paused_at_home_flag, paused_in_callee_flag, stop_bit }
+import ./op { Kind, Op, kinds_of, paused_at_home_flag, paused_in_callee_flag }
 
 // How much memory the machine has, and how many calls its return stack holds.
 pub data Capacity { memory_words: Size = 1 << 16, call_depth: Size = 1 << 20 }
@@ -46,94 +47,64 @@ pub fn Machine.run(edit self, ops: [Op], limit: Int, watch: Watch = Watch {}) ->
   require limit >= 1
   tested claim result.instructions <= limit
 
+  // With the memory in a local, its address and size stay in the processor's registers.
   hint.no_inline()
-  var pc: Size = @pc, fuel = limit, pauses = 1, ending: Ending? = none
-  @interpret(ops, watch, edit pc, edit fuel, edit pauses) catch e { ending = e }
-  @pc = u32(pc)
-  Run { instructions: limit - fuel, pauses, ending }
+  var memory = @memory.take(), at = Cursor { pc: @pc, fuel: limit }, ending: Ending? = none
+  @interpret(ops, watch, edit memory, edit at) catch e { ending = e }
+  @memory = memory
+  @pc = u32(at.pc)
+  Run { instructions: limit - at.fuel, pauses: at.pauses, ending }
 }
 
-inline fn Machine.interpret(
-  edit self,
-  ops: [Op],
-  watch: Watch,
-  edit pc: Size,
-  edit fuel: Int,
-  edit pauses: Int,
-) fails Ending {
-  var handler = ops[pc].handler & ~stop_bit
-  while fuel > 0 {
-    match handler {
-      0 => @perform(0, ops, edit pc, edit fuel)
-      1 => @perform(1, ops, edit pc, edit fuel)
-      2 => @perform(2, ops, edit pc, edit fuel)
-      3 => @perform(3, ops, edit pc, edit fuel)
-      4 => @perform(4, ops, edit pc, edit fuel)
-      5 => @perform(5, ops, edit pc, edit fuel)
-      6 => @perform(6, ops, edit pc, edit fuel)
-      7 => @perform(7, ops, edit pc, edit fuel)
-      8 => @perform(8, ops, edit pc, edit fuel)
-      9 => @perform(9, ops, edit pc, edit fuel)
-      10 => @perform(10, ops, edit pc, edit fuel)
-      11 => @perform(11, ops, edit pc, edit fuel)
-      12 => @perform(12, ops, edit pc, edit fuel)
-      13 => @perform(13, ops, edit pc, edit fuel)
-      14 => @perform(14, ops, edit pc, edit fuel)
-      15 => @perform(15, ops, edit pc, edit fuel)
-      16 => @perform(16, ops, edit pc, edit fuel)
-      17 => @perform(17, ops, edit pc, edit fuel)
-      else => if not @pass_stop(ops, watch, edit pc, edit fuel, edit pauses) {
-        return
-      } else {
-        handler = ops[pc].handler & ~stop_bit
-        continue
-      }
-    }
+inline fn Machine.interpret(edit self, ops: [Op], watch: Watch, edit memory: [Int], edit at: Cursor)
+    fails Ending {
+  loop {
+    // This op runs alone, since it may be a stop, or have the last of the fuel.
+    @execute(ops[at.pc].kind(), ops, edit memory, edit at)
+    dispatch(ops, edit at, (handler, edit now) => {
+      (first, second) = kinds_of(handler)
+      @execute(first, ops, edit memory, edit now)
+      if second is some(kind) { @execute(kind, ops, edit memory, edit now) }
+    })
 
-    handler = ops[pc].handler
+    if at.fuel == 0 { return }
+    if ops[at.pc].is_stop() and not @pass_stop(ops, watch, edit at) { return }
   }
 }
 
 // Counts the pauses at this stop and says to go on, if the step is known to go on from them.
-inline fn Machine.pass_stop(
-  self,
-  ops: [Op],
-  watch: Watch,
-  edit pc: Size,
-  edit fuel: Int,
-  edit pauses: Int,
-) -> Bool {
-  op = ops[pc]
+inline fn Machine.pass_stop(self, ops: [Op], watch: Watch, edit at: Cursor) -> Bool {
+  op = ops[at.pc]
   is_home = @depth() == watch.depth
   paused = if is_home { paused_at_home_flag } else { paused_in_callee_flag }
   if @depth() < watch.depth or not op.has(paused) { return false }
 
   follows = if is_home { watch.follows_home } else { watch.follows_callees }
   if not follows or not op.is_computed() {
-    pauses += 1
+    at.pauses += 1
     return true
   }
 
   // A computed jump pauses again at its target.
   target = @registers[op.first]
-  if op.kind() is not :jump_register or fuel < 2 { return false }
+  if op.kind() is not :jump_register or at.fuel < 2 { return false }
   next = ops.get(target) else return false
   if not next.has(paused) or next.is_computed() { return false }
-  pc = target
-  fuel -= 1
-  pauses += 2
+  at.pc = target
+  at.fuel -= 1
+  at.pauses += 2
   true
 }
 
-// Each call gives a literal handler, so its copy has only that handler's code.
-inline fn Machine.perform(edit self, handler: Handler, ops: [Op], edit pc: Size, edit fuel: Int)
+inline fn Machine.execute(edit self, kind: Kind, ops: [Op], edit memory: [Int], edit at: Cursor)
     fails Ending {
-  pc = @execute(Kind.all[handler], ops, pc)
-  fuel -= 1
+  at.pc = @apply(kind, ops, at.pc, edit memory)
+  at.fuel -= 1
 }
 
 // Returns the address to run next. An instruction that ends the program changes nothing.
-inline fn Machine.execute(edit self, kind: Kind, ops: [Op], pc: Size) -> Size fails Ending {
+inline fn Machine.apply(edit self, kind: Kind, ops: [Op], pc: Size, edit memory: [Int]) -> Size
+    fails Ending {
   op = ops[pc]
   (to, a) = (op.first, op.second)
   match kind {
@@ -144,13 +115,13 @@ inline fn Machine.execute(edit self, kind: Kind, ops: [Op], pc: Size) -> Size fa
     :multiply => @registers[to] = @registers[a] *% @registers[op.third()]
     :divide => @registers[to] = divide(@registers[a], @registers[op.third()])
     :less => @registers[to] = Int(@registers[a] < @registers[op.third()])
-    :load => @registers[to] = @memory[@word_at(@registers[a], op.value)]
-    :store => @memory[@word_at(@registers[a], op.value)] = @registers[op.first]
-    :jump | :tail_call => return op.target()
-    :jump_if_zero => if @registers[op.first] == 0 { return op.target() }
-    :jump_if_not_zero => if @registers[op.first] != 0 { return op.target() }
+    :load => @registers[to] = memory[word_at(memory, @registers[a], op.value)]
+    :store => memory[word_at(memory, @registers[a], op.value)] = @registers[op.first]
+    :jump | :tail_call => return jump_to(ops, op.target())
+    :jump_if_zero => if @registers[op.first] == 0 { return jump_to(ops, op.target()) }
+    :jump_if_not_zero => if @registers[op.first] != 0 { return jump_to(ops, op.target()) }
     :jump_register => return address_in(ops, @registers[op.first])
-    :call => return @call(op.target(), pc)
+    :call => return @call(jump_to(ops, op.target()), pc)
     :call_register => return @call(address_in(ops, @registers[op.first]), pc)
     :ret => return @returns.pop() else fail :exited(@registers[0])
     :halt => fail :exited(@registers[0])
@@ -159,15 +130,23 @@ inline fn Machine.execute(edit self, kind: Kind, ops: [Op], pc: Size) -> Size fa
   pc + 1
 }
 
+// Besides fetching the code ahead, this keeps a conditional jump from being compiled without a
+// branch, which would have every later op wait for its condition.
+inline fn jump_to(ops: [Op], target: Address) -> Address {
+  ops.prefetch(Int(target) + 8)
+  ops.prefetch(Int(target) + 16)
+  target
+}
+
 fn Machine.call(edit self, target: Address, pc: Size) -> Address fails Ending {
   if @returns.size >= @call_depth { fail :faulted(:stack_overflow) }
   @returns.push(u32(pc + 1))
   target
 }
 
-fn Machine.word_at(self, base: Int, offset: i32) -> Size fails Ending {
+fn word_at(memory: [Int], base: Int, offset: i32) -> Size fails Ending {
   word = base +% Int(offset)
-  if not 0 <= word < @memory.size { fail :faulted(:outside_memory) }
+  if not 0 <= word < memory.size { fail :faulted(:outside_memory) }
   word
 }
 

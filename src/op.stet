@@ -23,10 +23,35 @@ pub type Kind =
   | divide
   | halt
 
-// Which of the machine's routines runs an op. There's one for each Kind. Adding `stop_bit` to one
-// makes the machine stop there instead.
+// Which of the machine's routines runs an op. There's one for each Kind, and then one for each pair
+// of an op that only computes and a common one after it. Adding `stop_bit` to any of them makes the
+// machine stop there instead.
 pub type Handler = u8
 pub const stop_bit: Handler = 128
+
+const kind_count = 18
+const first_kinds = 8
+const second_kinds = 13
+
+// The kind of the first op that each handler runs, and of the second if there is one.
+const firsts = first_of_each_handler()
+
+fn first_of_each_handler() -> [Kind; 256] {
+  var kinds = [Kind.halt; 256]
+  for handler in 0..256 { kinds[handler] = kinds_of(handler % 128).0 }
+  kinds
+}
+
+pub inline fn kinds_of(handler: Int) -> (Kind, Kind?) {
+  if handler < kind_count { return (Kind.all[handler], none) }
+  pair = handler - kind_count
+  (Kind.all[pair / second_kinds], Kind.all[pair % second_kinds])
+}
+
+pub fn handler_for(first: Kind, second: Kind) -> Handler {
+  if Int(first) >= first_kinds or Int(second) >= second_kinds { return u8(Int(first)) }
+  u8(kind_count + Int(first) * second_kinds + Int(second))
+}
 
 // Both registers are named as the instruction's first two are, and `value` is its last operand.
 pub data Op { handler: Handler, flags: u8 = 0, first: Register, second: Register, value: i32 }
@@ -69,7 +94,7 @@ fn op(kind: Kind, first: Register, second: Register, value: i32) -> Op {
   Op { handler: u8(Int(kind)), first, second, value }
 }
 
-pub fn Op.kind(self) -> Kind { Kind.all[@handler & ~stop_bit] }
+pub fn Op.kind(self) -> Kind { firsts[@handler] }
 pub fn Op.is_computed(self) -> Bool { @kind() is :jump_register | :call_register }
 pub fn Op.is_stop(self) -> Bool { @handler >= stop_bit }
 pub fn Op.has(self, flags: u8) -> Bool { @flags & flags != 0 }

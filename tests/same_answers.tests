@@ -88,6 +88,55 @@ test "a small copy of the timed session gives the same answers" {
   pair.expect_same_state()
 }
 
+// Register 3 holds an address in the code, register 0 is 0, and memory has four words.
+const each_kind: List<Instruction> = [
+  :nop,
+  :set(1, -7),
+  :add(1, 2, 15),
+  :add_constant(2, 1, -3),
+  :subtract(15, 1, 2),
+  :multiply(2, 15, 1),
+  :divide(1, 15, 2),
+  :less(2, 1, 15),
+  :load(1, 2, -1),
+  :load(1, 2, 9),
+  :store(15, 2, 0),
+  :store(15, 0, -1),
+  :jump(6),
+  :jump_if_zero(0, 6),
+  :jump_if_zero(2, 6),
+  :jump_if_not_zero(0, 6),
+  :jump_if_not_zero(1, 6),
+  :jump_register(3),
+  :call(6),
+  :call_register(3),
+  :tail_call(6),
+  :ret,
+  :halt,
+]
+
+test "each pair of instructions runs the same, with or without a stop or a budget inside it" {
+  set_time_limit(120s)
+  for first in each_kind {
+    for second in each_kind {
+      code: List<Instruction> = [:call(2), :halt, first, second, :nop, :halt, :set(0, 5), :ret]
+      for (line, budget) in [(0, 2), (0, 3), (0, 9), (2, 9), (3, 9)] {
+        var pair =
+          Pair(flat(code, [statement(2, 2), statement(3, 3)]), Capacity { memory_words: 4 })
+        for (register, value) in [(1, 11), (2, 2), (3, 6), (15, 40)] {
+          pair.fast.registers()[register] = value
+          pair.plain.registers()[register] = value
+        }
+
+        pair.set_breakpoint("main.c", u32(line), true)
+        for _ in 0..2 { expect pair.fast.resume(budget) == pair.plain.resume(budget) }
+        expect pair.fast.registers() == pair.plain.registers()
+        pair.expect_same_state()
+      }
+    }
+  }
+}
+
 test "lines that each reach much of a library give the same answers" {
   // Each line enters a ladder of computed calls twice, and leaves it without making any. Together
   // they have more exits than the planner keeps.
