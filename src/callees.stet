@@ -40,7 +40,7 @@ pub fn Callees.exits_from(edit self, edit code: Code, start: Address) -> (Size, 
     // A return needs nothing, since the code after its call is searched anyway.
     kind = op.kind()
     if kind.falls_through() { @find(edit code, address + 1, distance + 1) }
-    if kind.jumps() or kind is :call { @find(edit code, op.target(), distance + 1) }
+    if kind.has_target() { @find(edit code, op.target(), distance + 1) }
   }
 
   if @exits.size > first {

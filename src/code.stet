@@ -1,6 +1,7 @@
 // The machine's code, with its stops patched in, so that running it takes no test for them. The
 // user's breakpoints and a step's temporary stops have separate flags, so that removing one kind
 // never removes the other.
+import ./image { Invalid }
 import ./instruction { Address, Instruction }
 import ./op { Kind, Op, breakpoint_flag, handler_for, stop_bit, temporary_flag }
 
@@ -12,10 +13,17 @@ pub type Code { pub readonly ops: List<Op>, pub readonly planted: List<Address> 
   }
   tested claim every op in @ops { op.is_stop() == op.has(temporary_flag | breakpoint_flag) }
 
-pub fn Code.new(instructions: [Instruction]) -> Code {
+// Makes sure that only a computed address can lead outside the code.
+pub fn Code.new(take instructions: List<Instruction>) -> Code fails Invalid {
   var ops = instructions.map(instruction => Op(instruction))
-  for at in 1..ops.size {
-    ops[at - 1].handler = handler_for(ops[at - 1].kind(), ops[at].kind())
+  if ops.last() is some(last) and last.kind().falls_through() { fail :runs_past_end }
+
+  size = ops.size
+  for at in 0..size {
+    op = ops[at]
+    kind = op.kind()
+    if (op.target() >= size) & kind.has_target() { fail :target_outside_code(at) }
+    if at + 1 < size { ops[at].handler = handler_for(kind, ops[at + 1].kind()) }
   }
 
   Code { ops }

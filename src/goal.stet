@@ -56,7 +56,7 @@ pub fn Goal.after_move(self, program: Program, machine: Machine, was_tail_call: 
     return Goal { ..self, depth: machine.depth(), scope, skipped_line: none }
   }
 
-  if @level(machine) is :home and (was_tail_call or @is_foreign(program.tree, machine.pc)) {
+  if @level(machine) is :home and (was_tail_call or @is_foreign(program, machine.pc)) {
     return Goal { ..self, scope: none }
   }
 
@@ -64,6 +64,6 @@ pub fn Goal.after_move(self, program: Program, machine: Machine, was_tail_call: 
 }
 
 // Whether the address is outside the function that's being stepped.
-pub fn Goal.is_foreign(self, tree: ScopeTree, address: Address) -> Bool {
-  @scope is some(scope) and not tree.shares_function(scope, address)
+pub fn Goal.is_foreign(self, program: Program, address: Address) -> Bool {
+  @scope is some(scope) and program.tree.function(scope) != program.function_at(address)
 }

@@ -108,6 +108,8 @@ pub fn Kind.falls_through(self) -> Bool {
   self is not :jump | :jump_register | :tail_call | :ret | :halt
 }
 
+pub fn Kind.has_target(self) -> Bool { @jumps() or self is :call }
+
 // Whether it may go to its target, without making a new frame.
 pub fn Kind.jumps(self) -> Bool {
   self is :jump | :jump_if_zero | :jump_if_not_zero | :tail_call

@@ -182,14 +182,12 @@ fn plant_return(machine: Machine, goal: Goal, edit code: Code) {
 
 fn is_exit(program: Program, code: Code, goal: Goal, address: Address) -> Bool {
   op = code.ops[address]
-  if op.has(statement_flag) {
-    (start, end) = program.statements_at(address)
-    if program.statements[start..end].any(each => goal.accepts(program.tree, each, :home)) {
-      return true
-    }
-  }
-
-  is_junction(op.kind(), goal, :home) or goal.is_foreign(program.tree, address)
+  accepts = op.has(statement_flag)
+    and program.any_statement(
+      address,
+      index => goal.accepts(program.tree, program.statements[index], :home),
+    )
+  accepts or is_junction(op.kind(), goal, :home) or goal.is_foreign(program, address)
 }
 
 fn is_junction(kind: Kind, goal: Goal, level: Level) -> Bool {

@@ -1,9 +1,10 @@
 // A checked Image's debug information, indexed by address.
 
-import ./image { Invalid, Line, Marker, Scope, ScopeId }
-import ./instruction { Address, Instruction }
+import ./image { Invalid, Line, Marker, ScopeId }
+import ./instruction { Address }
+import ./layout { Layout, Place }
 import ./line_index { LineIndex }
-import ./scopes { ScopeTree }
+import ./scopes { ScopeTree, Span }
 
 pub data Statement { address: Address, scope: ScopeId, line: Line }
 
@@ -25,98 +26,92 @@ Frame is Shown {
   }
 }
 
+const block_size = 16
+
 pub type Program {
   pub readonly tree: ScopeTree,
+  pub readonly layout: Layout,
   pub readonly statements: List<Statement> = [],  // These are in order of address.
-  statements_before: List<u32> = [],  // This has a count for each address, and one for the end.
-  lines: List<Line?> = [],  // This is each address's line in its innermost scope.
+  statements_before: List<u32> = [],  // This has a count for each block, and one for the end.
   by_line: LineIndex,
 }
-  claim every end in 1..@statements_before.size {
-    every index in Int(@statements_before[end - 1])..Int(@statements_before[end]) {
-      index < @statements.size and @statements[index].address == end - 1
-    }
+
+pub fn Program.new(
+  take tree: ScopeTree,
+  take spans: List<Span>,
+  take markers: List<Marker>,
+  code_size: Size,
+) -> Program fails Invalid {
+  var layout = Layout(tree, spans, markers, code_size)
+  _ = take spans
+  check_markers(markers, tree, layout, code_size)
+  if not markers.is_sorted_by(marker => marker.address) {
+    markers.sort_by_int(marker => marker.address)
   }
 
-// The code is only checked. A session keeps its own form of it.
-pub fn Program.new(
-  code: [Instruction],
-  entry: Address,
-  take scopes: List<Scope>,
-  take markers: List<Marker>,
-) -> Program fails Invalid {
-  if max(code.size, max(scopes.size, markers.size)) > u32.max_value() { fail :too_large }
-  check_code(code, entry)
-  tree = ScopeTree(scopes, code.size)
-  _ = take scopes
-  check_markers(markers, tree, code.size)
-
-  var program = Program { tree, by_line: LineIndex(markers.size) }
-  program.index_markers(markers, code.size)
+  layout.fill_lines(markers, tree.size())
+  count = markers.count(marker => marker.is_statement)
+  var program = Program { tree, layout, by_line: LineIndex(count) }
+  program.statements.reserve_exact(count)
+  program.index_statements(markers, code_size)
   program
 }
 
-// Makes sure that only a computed address can lead outside the code.
-fn check_code(code: [Instruction], entry: Address) fails Invalid {
-  if entry >= code.size { fail :entry_outside_code }
-  if code[code.size - 1].falls_through() { fail :runs_past_end }
-  for at, instruction in code {
-    if instruction.target() is some(target) and target >= code.size {
-      fail :target_outside_code(at)
-    }
-  }
-}
-
 // A marker needn't be inside its scope's ranges, since a whole inlined call can be optimized away.
-fn check_markers(markers: [Marker], tree: ScopeTree, code_size: Size) fails Invalid {
+fn check_markers(markers: [Marker], tree: ScopeTree, layout: Layout, code_size: Size)
+    fails Invalid {
   for at, marker in markers {
     if marker.address >= code_size { fail :marker_outside_code(at) }
     scope = marker.scope else continue
-    if scope >= tree.size() or not tree.shares_function(scope, marker.address) {
+    function = tree.function(layout.scope_at(marker.address))
+    if scope >= tree.size() or tree.function(scope) != function {
       fail :marker_outside_function(at)
     }
   }
 }
 
-fn Program.index_markers(edit self, take unsorted: List<Marker>, code_size: Size) {
-  require @statements.is_empty(), @statements_before.is_empty()
+fn Program.index_statements(edit self, markers: [Marker], code_size: Size) {
+  @statements_before = List.filled(code_size / block_size + 2, 0)
+  for marker in markers {
+    if not marker.is_statement { continue }
+    scope = marker.scope else @layout.scope_at(marker.address)
+    @statements.push(Statement { address: marker.address, scope, line: marker.line })
+    @by_line.push(@tree.file(scope), marker.line)
+    @statements_before[marker.address / block_size + 1] += 1
+  }
 
-  var markers = unsorted
-  markers.sort_by_int(marker => marker.address)
-
-  var latest_lines = List<Line?>.filled(@tree.size(), none), next = 0
-  @statements_before.push(0)
-  for address in 0..code_size {
-    innermost = @tree.at(u32(address))
-    while markers.get(next) is some(marker) and marker.address == address {
-      scope = marker.scope else innermost
-      latest_lines[scope] = marker.line
-      if marker.is_statement {
-        @statements.push(Statement { address: marker.address, scope, line: marker.line })
-        @by_line.push(@tree.file(scope), marker.line)
-      }
-
-      next += 1
-    }
-
-    @lines.push(latest_lines[innermost])
-    @statements_before.push(u32(@statements.size))
+  for block in 1..@statements_before.size {
+    @statements_before[block] += @statements_before[block - 1]
   }
 }
 
-// The start and end, in `statements`, of those that begin at this address.
-pub fn Program.statements_at(self, address: Address) -> (Size, Size) {
-  claim every index in result.0..result.1 {
-    index < @statements.size and @statements[index].address == address
-  }
-
-  (@statements_before[address], @statements_before[Int(address) + 1])
+// The position, in `statements`, of the first that begins at this address or after it.
+pub fn Program.first_statement(self, address: Address) -> Size {
+  start = @statements_before[address / block_size]
+  nearby = @statements[start..@statements_before[address / block_size + 1]]
+  start + nearby.partition_point(statement => statement.address < address)
 }
 
-// Whether this is the position of one of the statements that `statements_at` gives.
-pub spec fn Program.lists_statement(self, address: Address, index: Int) -> Bool {
-  address + 1 < @statements_before.size
-    and @statements_before[address] <= index < @statements_before[address + 1]
+// The statement at this position, if it begins at this address.
+pub fn Program.statement_at(self, address: Address, index: Size) -> Statement? {
+  statement = try @statements.get(index)
+  if statement.address == address { statement } else { none }
+}
+
+// Whether the position of any statement that begins at this address passes the test.
+pub fn Program.any_statement(self, address: Address, test: fn(Size) -> Bool) -> Bool {
+  var index = @first_statement(address)
+  while @statement_at(address, index) is not none {
+    if test(index) { return true }
+    index += 1
+  }
+
+  false
+}
+
+// The machine function whose ranges include the address.
+pub fn Program.function_at(self, address: Address) -> ScopeId {
+  @tree.function(@layout.scope_at(address))
 }
 
 // The positions, in `statements`, of those on this line.
@@ -128,18 +123,11 @@ pub fn Program.statements_on(self, file: Str, line: Line) -> List<Size> {
   })
 }
 
-// Where one machine frame is in the source.
-pub data Place { address: Address, scope: ScopeId, line: Line? }
-
 pub fn Statement.place(self) -> Place { Place { address: @address, scope: @scope, line: @line } }
-
-pub fn Program.place_of(self, address: Address) -> Place {
-  Place { address, scope: @tree.at(address), line: @lines[address] }
-}
 
 // A return address itself may already belong to the next line, or be past an inlined call's end.
 pub fn Program.place_of_call(self, return_address: Address) -> Place {
-  @place_of(return_address - 1)
+  @layout.place_of(return_address - 1)
 }
 
 pub fn Program.position(self, place: Place) -> Position {

@@ -1,8 +1,11 @@
 import ./build { function, inlined, moved, statement }
 import ./image { Image }
+import ./scopes { index_scopes }
+import ./session { Session }
 
 fn load(image: Image) -> Program {
-  Program(image.code, image.entry, image.scopes, image.markers)
+  (tree, spans) = index_scopes(image.scopes)
+  Program(tree, spans, image.markers, image.code.size)
 }
 
 fn sample() -> Image {
@@ -27,14 +30,14 @@ fn sample() -> Image {
 fn frames_at(address: Address) -> List<Text> {
   program = load(sample())
   var frames = List<Frame>()
-  program.add_frames(program.place_of(address), edit frames)
+  program.add_frames(program.layout.place_of(address), edit frames)
   frames.map(frame => "{frame}")
 }
 
 test "markers are sorted, and those at one address keep their order" {
   program = load(sample())
   expect program.statements.map(each => each.line) == [2, 10, 20, 3]
-  expect program.statements_at(0) == (0, 0) and program.statements_at(1) == (0, 2)
+  expect List.filled_by(6, at => program.first_statement(u32(at))) == [0, 0, 2, 3, 3, 4]
 }
 
 test "each inlined call has a frame, at the line where it makes the next call" {
@@ -49,10 +52,10 @@ test "code takes its line from the latest marker of its own scope" {
 }
 
 test "code that leads outside itself is refused" {
-  expect load(Image { code: [], scopes: [], markers: [] }) fails :entry_outside_code
-  expect load(Image { ..sample(), entry: 6 }) fails :entry_outside_code
-  expect load(Image { ..sample(), code: [:call(0)] }) fails :runs_past_end
-  expect load(Image { ..sample(), code: [:nop, :jump(2)] }) fails :target_outside_code(1)
+  expect Session(Image { code: [], scopes: [], markers: [] }) fails :entry_outside_code
+  expect Session(Image { ..sample(), entry: 6 }) fails :entry_outside_code
+  expect Session(Image { ..sample(), code: [:call(0)] }) fails :runs_past_end
+  expect Session(Image { ..sample(), code: [:nop, :jump(2)] }) fails :target_outside_code(1)
 }
 
 test "a marker has to be in the code, and in its own function" {

@@ -1,7 +1,6 @@
 // The tree of functions and inlined calls, indexed so that each question takes constant time.
 
-import ./image { CallSite, Invalid, Line, Scope, ScopeId }
-import ./instruction { Address }
+import ./image { CallSite, Invalid, Line, Range, Scope, ScopeId }
 import ./names { NameId, Names }
 
 // Scopes are ranked in preorder, so the `size` ranks from `rank` on are a scope and all inside it.
@@ -15,30 +14,32 @@ type Node {
   size: u32 = 1,
 }
 
-pub type ScopeTree {
-  nodes: List<Node>,
-  innermost: List<ScopeId>,
-  names: Names,
-  pub readonly files: Names,
-}
+// One of a scope's ranges, not yet checked.
+pub data Span { range: Range, scope: ScopeId }
 
-pub fn ScopeTree.new(scopes: [Scope], code_size: Size) -> ScopeTree fails Invalid {
-  var nodes = List<Node>(), names = Names(), files = Names()
+pub type ScopeTree { nodes: List<Node>, names: Names, pub readonly files: Names }
+
+// Also gives all the ranges, in the order of their scopes.
+pub fn index_scopes(take scopes: List<Scope>) -> (ScopeTree, List<Span>) fails Invalid {
+  var nodes = List<Node>(), spans = List<Span>(), names = Names(), files = Names()
   nodes.reserve_exact(scopes.size)
-  for at, scope in scopes {
-    id = u32(at)
+  spans.reserve_exact(scopes.sum(scope => scope.ranges.size))
+  for scope in take scopes {
+    id = u32(nodes.size)
     (name, file) = (names.add(scope.function), files.add(scope.file))
     if scope.inlined_at is some(site) {
-      if site.scope >= at { fail :caller_not_earlier(at) }
+      if site.scope >= id { fail :caller_not_earlier(id) }
       function = nodes[site.scope].function
       nodes.push(Node { function, caller: site.scope, call_line: site.line, name, file })
     } else {
       nodes.push(Node { function: id, caller: id, call_line: 0, name, file })
     }
+
+    for range in scope.ranges { spans.push(Span { range, scope: id }) }
   }
 
   rank(edit nodes)
-  ScopeTree { nodes, innermost: innermost_scopes(scopes, code_size), names, files }
+  (ScopeTree { nodes, names, files }, spans)
 }
 
 pub fn ScopeTree.name(self, scope: ScopeId) -> Str { @names.text(@nodes[scope].name) }
@@ -51,16 +52,8 @@ pub fn ScopeTree.inlined_at(self, scope: ScopeId) -> CallSite? {
 
 pub fn ScopeTree.size(self) -> Size { @nodes.size }
 
-// The innermost scope whose ranges include the address.
-pub fn ScopeTree.at(self, address: Address) -> ScopeId { @innermost[address] }
-
-// The machine function whose ranges include the address.
-pub fn ScopeTree.function_at(self, address: Address) -> ScopeId { @nodes[@at(address)].function }
-
-// Whether the address is in the machine function that holds this scope.
-pub fn ScopeTree.shares_function(self, scope: ScopeId, address: Address) -> Bool {
-  @nodes[scope].function == @function_at(address)
-}
+// The machine function that holds this scope.
+pub fn ScopeTree.function(self, scope: ScopeId) -> ScopeId { @nodes[scope].function }
 
 // Whether `inner` is `outer`, or was inlined into it through any number of calls.
 pub fn ScopeTree.encloses(self, outer: ScopeId, inner: ScopeId) -> Bool {
@@ -86,28 +79,4 @@ fn rank(edit nodes: [Node]) {
     caller = nodes[at].caller
     if caller != at { nodes[at].rank += nodes[caller].rank }
   }
-}
-
-// A scope may only take addresses from its caller, and a function only ones that nobody has. Any
-// other overlap would give an address two different stacks.
-fn innermost_scopes(scopes: [Scope], code_size: Size) -> List<ScopeId> fails Invalid {
-  var owners = List<ScopeId?>.filled(code_size, none)
-  for at, scope in scopes {
-    id = u32(at)
-    caller = scope.inlined_at?.scope
-    for range in scope.ranges {
-      if not range.start <= range.end <= code_size { fail :bad_range(at) }
-      for edit owner in owners[range.start..range.end] {
-        if owner != caller and owner != id { fail :misplaced_scope(at) }
-        owner = id
-      }
-    }
-  }
-
-  var innermost = List<ScopeId>()
-  for address, owner in owners {
-    innermost.push(owner else fail :code_outside_functions(address))
-  }
-
-  innermost
 }

@@ -4,10 +4,12 @@ import ./code { Code }
 import ./goal { Goal, run_on }
 import ./image { Image, Invalid, Line, ScopeId }
 import ./instruction { Address }
+import ./layout { Place }
 import ./machine { Capacity, Ending, Machine }
 import ./op { statement_flag }
 import ./planner { Planner }
-import ./program { Frame, Place, Position, Program }
+import ./program { Frame, Position, Program }
+import ./scopes { index_scopes }
 
 // The most instructions that one command may run.
 pub type Budget = Int where it >= 1
@@ -43,17 +45,30 @@ pub type Session {
   has_breakpoint: List<Bool>,  // This has an item for each statement.
   progress: Progress = :not_started,
 }
-  tested claim if @progress is :at_statement(index) { @program.lists_statement(@machine.pc, index) }
+  tested claim if @progress is :at_statement(index) {
+    @program.statement_at(@machine.pc, index) is not none
+  }
 
 // Checks and loads a program. Nothing runs until the first command.
 pub fn Session.new(take image: Image, capacity: Capacity = Capacity {}) -> Session fails Invalid {
-  Image { code, scopes, markers, entry } = take image
-  program = Program(code, entry, scopes, markers)
-  var patched = Code(code)
-  for statement in program.statements { patched.mark(statement.address, statement_flag) }
+  Image { code: instructions, scopes, markers, entry } = take image
+  size = instructions.size
+  if max(size, max(scopes.size, markers.size)) > u32.max_value() { fail :too_large }
+  if entry >= size { fail :entry_outside_code }
+
+  // Each part of the image is freed before the next is converted, and the scopes free the most. But
+  // a fault in the code is the one to report.
+  (tree, spans) = index_scopes(take scopes) catch invalid {
+    _ = Code(take instructions)
+    fail invalid
+  }
+
+  var code = Code(take instructions)
+  program = Program(tree, spans, markers, size)
+  for statement in program.statements { code.mark(statement.address, statement_flag) }
   Session {
     machine: Machine(entry, capacity),
-    code: patched,
+    code,
     planner: Planner(),
     has_breakpoint: List.filled(program.statements.size, false),
     program,
@@ -134,9 +149,9 @@ pub fn Session.memory(self) -> edit [Int] { @machine.memory[..] }
 fn Session.place(self) -> Place {
   address = @machine.pc
   match @progress {
-    :not_started => Place { address, scope: @program.tree.function_at(address), line: none }
+    :not_started => Place { address, scope: @program.function_at(address), line: none }
     :at_statement(index) => @program.statements[index].place()
-    :mid_statement | :ended(_) => @program.place_of(address)
+    :mid_statement | :ended(_) => @program.layout.place_of(address)
   }
 }
 
@@ -150,8 +165,7 @@ fn Session.set_breakpoint(edit self, file: Str, line: Line, is_set: Bool) fails 
 
     // Another line's breakpoint may share the address.
     address = @program.statements[index].address
-    (start, end) = @program.statements_at(address)
-    @code.set_breakpoint(address, @has_breakpoint[start..end].has(true))
+    @code.set_breakpoint(address, @program.any_statement(address, each => @has_breakpoint[each]))
   }
 }
 
@@ -195,7 +209,7 @@ fn Session.run(edit self, first_goal: Goal, budget: Budget, edit work: Work) -> 
     has_paused = next_goal == goal
     if not has_paused { @drop_plan(edit work) }
     goal = next_goal
-    first = @program.statements_at(@machine.pc).0
+    first = @first_here()
   }
 }
 
@@ -204,25 +218,30 @@ fn Session.drop_plan(edit self, edit work: Work) {
   @planner.clear(edit @code)
 }
 
-// The first statement at the machine's address that earlier commands didn't reach.
-fn Session.first_unpassed(self) -> Size {
-  (start, end) = @program.statements_at(@machine.pc)
+// The position of the first statement at the machine's address, if it has any.
+fn Session.first_here(self) -> Size? {
+  pc = @machine.pc
+  if @code.ops[pc].has(statement_flag) { @program.first_statement(pc) } else { none }
+}
+
+// The same, leaving out those that earlier commands reached.
+fn Session.first_unpassed(self) -> Size? {
   match @progress {
-    :not_started => start
+    :not_started => @first_here()
     :at_statement(index) => index + 1
-    :mid_statement | :ended(_) => end
+    :mid_statement | :ended(_) => none
   }
 }
 
 // Goes through the statements at the machine's address, until one is a reason to stop.
-fn Session.pass_statements(edit self, goal: Goal, first: Size) -> Reason? {
-  require first >= @program.statements_at(@machine.pc).0
-
+fn Session.pass_statements(edit self, goal: Goal, first: Size?) -> Reason? {
   level = goal.level(@machine)
-  for index in first..@program.statements_at(@machine.pc).1 {
+  var index = first else @program.statements.size
+  while @program.statement_at(@machine.pc, index) is some(statement) {
     @progress = :at_statement(index)
     if @has_breakpoint[index] { return :breakpoint }
-    if goal.accepts(@program.tree, @program.statements[index], level) { return :stepped }
+    if goal.accepts(@program.tree, statement, level) { return :stepped }
+    index += 1
   }
 
   @progress = :mid_statement
