@@ -60,6 +60,7 @@ pub const temporary_flag: u8 = 1
 pub const breakpoint_flag: u8 = 2
 pub const statement_flag: u8 = 4  // A statement starts here.
 pub const no_exit_flag: u8 = 8    // No path from here has a statement or a computed address.
+pub const border_flag: u8 = 128   // A function's range starts here.
 
 // These last as long as a step's goal does.
 pub const found_flag: u8 = 16             // The search of the home frame has come here.

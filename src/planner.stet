@@ -9,13 +9,15 @@ import ./code { Code }
 import ./goal { Goal, Level }
 import ./instruction { Address }
 import ./machine { Machine }
-import ./op { Kind, found_flag, no_exit_flag, paused_at_home_flag, paused_in_callee_flag }
+import ./op {
+  Kind, border_flag, found_flag, no_exit_flag, paused_at_home_flag, paused_in_callee_flag,
+}
 import ./op { statement_flag }
 import ./program { Program }
 
 // The search is breadth first, so stops are planted nearest first. A callee's exits are known
 // already, and a replay plants each at the turn when the search would have come to it.
-type Visit = home(Address) | callee(Address) | replay(u32)
+type Visit = home(Address) | foreign(Address) | callee(Address) | replay(u32)
 
 // The exits from `next` up to `end` are still to plant, and the replay has gone this distance.
 data Replay { next: Size, end: Size, distance: u32 = 0 }
@@ -94,13 +96,14 @@ fn Planner.search(
   @replays.clear()
   @callees.trim(code.ops.size)
 
-  var next = 0, replaying = 0, may_return = @follow(edit code, goal, start, level)
+  var next = 0, replaying = 0, may_return = @follow(program, edit code, goal, start, level)
   while @queue.size - next > replaying {
     visit = @queue[next]
     next += 1
     match visit {
+      :foreign(address) => code.plant(address)
       :home(address) if is_exit(program, code, goal, address) => code.plant(address)
-      :home(address) => may_return |= @follow(edit code, goal, address, :home)
+      :home(address) => may_return |= @follow(program, edit code, goal, address, :home)
       :callee(address) if is_exit_in_callee(code.ops[address]) => code.plant(address)
       :callee(address) => {
         (first, end) = @callees.exits_from(edit code, address)
@@ -119,6 +122,7 @@ fn Planner.search(
 // callee's return needs nothing, since the code after its call has been found already.
 inline fn Planner.follow(
   edit self,
+  program: Program,
   edit code: Code,
   goal: Goal,
   address: Address,
@@ -126,24 +130,38 @@ inline fn Planner.follow(
 ) -> Bool {
   op = code.ops[address]
   kind = op.kind()
-  if kind.falls_through() { @find(edit code, address + 1, level) }
+  if kind.falls_through() {
+    // If a return has led over a border, the start itself is in another function.
+    may_leave = op.has(border_flag) | code.ops[address + 1].has(border_flag)
+    @find(program, edit code, goal, address + 1, level, may_leave)
+  }
+
   if kind is :call {
-    if goal.may_end_in(:callee) { @find(edit code, op.target(), :callee) }
+    if goal.may_end_in(:callee) { @find(program, edit code, goal, op.target(), :callee, false) }
   } else if kind.jumps() and not is_junction(kind, goal, level) {
-    @find(edit code, op.target(), level)
+    @find(program, edit code, goal, op.target(), level, true)
   }
 
   kind is :ret and level is :home
 }
 
-inline fn Planner.find(edit self, edit code: Code, address: Address, level: Level) {
+inline fn Planner.find(
+  edit self,
+  program: Program,
+  edit code: Code,
+  goal: Goal,
+  address: Address,
+  level: Level,
+  may_leave: Bool,
+) {
   op = code.ops[address]
   if level is :callee {
     if not op.has(no_exit_flag) { @queue.push(:callee(address)) }
   } else if not op.has(found_flag) {
     code.mark(address, found_flag)
     @marked.push(address)
-    @queue.push(:home(address))
+    is_foreign = may_leave and goal.is_foreign(program, address)
+    @queue.push(if is_foreign { :foreign(address) } else { :home(address) })
   }
 }
 
@@ -187,7 +205,7 @@ fn is_exit(program: Program, code: Code, goal: Goal, address: Address) -> Bool {
       address,
       index => goal.accepts(program.tree, program.statements[index], :home),
     )
-  accepts or is_junction(op.kind(), goal, :home) or goal.is_foreign(program, address)
+  accepts or is_junction(op.kind(), goal, :home)
 }
 
 fn is_junction(kind: Kind, goal: Goal, level: Level) -> Bool {

@@ -57,6 +57,7 @@ pub fn ScopeTree.function(self, scope: ScopeId) -> ScopeId { @nodes[scope].funct
 
 // Whether `inner` is `outer`, or was inlined into it through any number of calls.
 pub fn ScopeTree.encloses(self, outer: ScopeId, inner: ScopeId) -> Bool {
+  if outer > inner { return false }  // This often saves reading a node.
   node = @nodes[outer]
   node.rank <= @nodes[inner].rank < Int(node.rank) + node.size
 }

@@ -6,10 +6,10 @@ import ./image { Image, Invalid, Line, ScopeId }
 import ./instruction { Address }
 import ./layout { Place }
 import ./machine { Capacity, Ending, Machine }
-import ./op { statement_flag }
+import ./op { border_flag, statement_flag }
 import ./planner { Planner }
 import ./program { Frame, Position, Program }
-import ./scopes { index_scopes }
+import ./scopes { Span, index_scopes }
 
 // The most instructions that one command may run.
 pub type Budget = Int where it >= 1
@@ -64,6 +64,10 @@ pub fn Session.new(take image: Image, capacity: Capacity = Capacity {}) -> Sessi
   }
 
   var code = Code(take instructions)
+  for Span { range, scope } in spans {
+    if range.start < size and tree.function(scope) == scope { code.mark(range.start, border_flag) }
+  }
+
   program = Program(tree, spans, markers, size)
   for statement in program.statements { code.mark(statement.address, statement_flag) }
   Session {
@@ -124,6 +128,7 @@ pub fn Session.position(self) -> Position { @program.position(@place()) }
 // The calls in progress, innermost first, including the inlined ones.
 pub fn Session.stack(self) -> List<Frame> {
   var frames = List<Frame>()
+  frames.reserve_exact(@machine.depth() + 8)  // This leaves room for a few inlined calls.
   @program.add_frames(@place(), edit frames)
   for return_address in reverse @machine.returns {
     @program.add_frames(@program.place_of_call(return_address), edit frames)
