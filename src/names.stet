@@ -2,16 +2,20 @@
 
 pub type NameId = u32
 
-pub type Names { ids: Map<Text, NameId> = Map(), texts: List<Text> = [] }
+pub type Names { ids: Map<Text, NameId> = Map(), texts: List<Text> = [], latest: NameId = 0 }
 
 pub fn Names.new() -> Names { Names {} }
 
 pub fn Names.add(edit self, name: Str) -> NameId {
-  if @ids.get(name) is some(id) { return id }
-  id = u32(@texts.size)
-  @ids[name] = id
-  @texts.push(name)
-  id
+  // Scopes that follow each other often share a file, and comparing costs less than hashing.
+  if @texts.get(@latest) == name { return @latest }
+  @latest = @ids.get(name) else u32(@texts.size)
+  if @latest == @texts.size {
+    @ids[name] = @latest
+    @texts.push(name)
+  }
+
+  @latest
 }
 
 pub fn Names.find(self, name: Str) -> NameId? { @ids.get(name) }

@@ -109,6 +109,7 @@ pub fn Kind.falls_through(self) -> Bool {
   self is not :jump | :jump_register | :tail_call | :ret | :halt
 }
 
+pub fn Kind.only_computes(self) -> Bool { Int(self) < first_kinds }
 pub fn Kind.has_target(self) -> Bool { @jumps() or self is :call }
 
 // Whether it may go to its target, without making a new frame.

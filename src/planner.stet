@@ -17,7 +17,7 @@ import ./program { Program }
 
 // The search is breadth first, so stops are planted nearest first. A callee's exits are known
 // already, and a replay plants each at the turn when the search would have come to it.
-type Visit = home(Address) | foreign(Address) | callee(Address) | replay(u32)
+type Visit = home(Address) | foreign(Address) | callee(Address) | replay(u32) | pause(Address)
 
 // The exits from `next` up to `end` are still to plant, and the replay has gone this distance.
 data Replay { next: Size, end: Size, distance: u32 = 0 }
@@ -25,8 +25,7 @@ data Replay { next: Size, end: Size, distance: u32 = 0 }
 // What has been searched for the current goal. It's kept between pauses and reused between steps,
 // so a step takes time for the code that it searches, once, and not for the size of the program.
 pub type Planner {
-  marked: List<Address> = [],
-  queue: List<Visit> = [],
+  queue: List<Visit> = [],  // This keeps the visits that are done, to have their flags cleared.
   replays: List<Replay> = [],
   callees: Callees = Callees(),
 }
@@ -35,11 +34,13 @@ pub fn Planner.new() -> Planner { Planner {} }
 
 // Removes the temporary stops, and forgets the search that planted them.
 pub fn Planner.clear(edit self, edit code: Code) {
-  for address in @marked {
-    code.unmark(address, found_flag | paused_at_home_flag | paused_in_callee_flag)
+  for visit in @queue {
+    if visit is :home(address) | :foreign(address) | :pause(address) {
+      code.unmark(address, found_flag | paused_at_home_flag | paused_in_callee_flag)
+    }
   }
 
-  @marked.clear()
+  @queue.clear()
   code.remove_temporary()
 }
 
@@ -63,7 +64,7 @@ pub fn Planner.plan(
   if not op.has(level.paused_flag()) {
     if has_paused {
       code.mark(machine.pc, level.paused_flag())
-      @marked.push(machine.pc)
+      @queue.push(:pause(machine.pc))
     }
 
     may_return = if goal.may_end_in(level) {
@@ -92,16 +93,20 @@ fn Planner.search(
   level: Level,
   edit code: Code,
 ) -> Bool {
-  @queue.clear()
   @replays.clear()
   @callees.trim(code.ops.size)
 
-  var next = 0, replaying = 0, may_return = @follow(program, edit code, goal, start, level)
+  var next = @queue.size
+  var replaying = 0
+  var may_return = @follow(program, edit code, goal, start, level)
   while @queue.size - next > replaying {
     visit = @queue[next]
     next += 1
     match visit {
+      :home(address) if is_plain(code, address) =>
+        @find(program, edit code, goal, address + 1, :home, false)
       :foreign(address) => code.plant(address)
+      :pause(_) => {}
       :home(address) if is_exit(program, code, goal, address) => code.plant(address)
       :home(address) => may_return |= @follow(program, edit code, goal, address, :home)
       :callee(address) if is_exit_in_callee(code.ops[address]) => code.plant(address)
@@ -159,7 +164,6 @@ inline fn Planner.find(
     if not op.has(no_exit_flag) { @queue.push(:callee(address)) }
   } else if not op.has(found_flag) {
     code.mark(address, found_flag)
-    @marked.push(address)
     is_foreign = may_leave and goal.is_foreign(program, address)
     @queue.push(if is_foreign { :foreign(address) } else { :home(address) })
   }
@@ -196,6 +200,14 @@ fn Planner.finish_replays(self, next: Size, edit code: Code) {
 
 fn plant_return(machine: Machine, goal: Goal, edit code: Code) {
   if goal.depth > 0 { code.plant(machine.returns[goal.depth - 1]) }
+}
+
+// Most instructions are no exit, and only lead to the next one, in the same function.
+inline fn is_plain(code: Code, address: Address) -> Bool {
+  op = code.ops[address]
+  op.kind().only_computes()
+    and not op.has(statement_flag | border_flag)
+    and not code.ops[address + 1].has(border_flag)
 }
 
 fn is_exit(program: Program, code: Code, goal: Goal, address: Address) -> Bool {

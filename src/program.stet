@@ -26,13 +26,16 @@ Frame is Shown {
   }
 }
 
-const block_size = 16
+const block_size = 32
+
+// The masks have a bit for each address that has at least one, two and three statements.
+data Block { statements_before: u32 = 0, masks: [u32; 3] = [0; 3] }
 
 pub type Program {
   pub readonly tree: ScopeTree,
   pub readonly layout: Layout,
-  pub readonly statements: List<Statement> = [],  // These are in order of address.
-  statements_before: List<u32> = [],  // This has a count for each block, and one for the end.
+  pub readonly statements: List<Statement>,  // These are in order of address.
+  blocks: List<Block>,
   by_line: LineIndex,
 }
 
@@ -50,11 +53,11 @@ pub fn Program.new(
   }
 
   layout.fill_lines(markers, tree.size())
-  count = markers.count(marker => marker.is_statement)
-  var program = Program { tree, layout, by_line: LineIndex(count) }
-  program.statements.reserve_exact(count)
-  program.index_statements(markers, code_size)
-  program
+  statements = statements_of(markers, layout)
+  _ = take markers
+  var by_line = LineIndex(statements.size)
+  for statement in statements { by_line.push(tree.file(statement.scope), statement.line) }
+  Program { blocks: blocks_of(statements, code_size), tree, layout, statements, by_line }
 }
 
 // A marker needn't be inside its scope's ranges, since a whole inlined call can be optimized away.
@@ -70,26 +73,40 @@ fn check_markers(markers: [Marker], tree: ScopeTree, layout: Layout, code_size: 
   }
 }
 
-fn Program.index_statements(edit self, markers: [Marker], code_size: Size) {
-  @statements_before = List.filled(code_size / block_size + 2, 0)
-  for marker in markers {
-    if not marker.is_statement { continue }
-    scope = marker.scope else @layout.scope_at(marker.address)
-    @statements.push(Statement { address: marker.address, scope, line: marker.line })
-    @by_line.push(@tree.file(scope), marker.line)
-    @statements_before[marker.address / block_size + 1] += 1
+fn statements_of(markers: [Marker], layout: Layout) -> List<Statement> {
+  var statements = List<Statement>()
+  statements.reserve_exact(markers.count(marker => marker.is_statement))
+  for Marker { address, line, is_statement, scope } in markers {
+    if not is_statement { continue }
+    statements.push(Statement { address, scope: scope else layout.scope_at(address), line })
   }
 
-  for block in 1..@statements_before.size {
-    @statements_before[block] += @statements_before[block - 1]
-  }
+  statements
 }
 
-// The position, in `statements`, of the first that begins at this address or after it.
-pub fn Program.first_statement(self, address: Address) -> Size {
-  start = @statements_before[address / block_size]
-  nearby = @statements[start..@statements_before[address / block_size + 1]]
-  start + nearby.partition_point(statement => statement.address < address)
+fn blocks_of(statements: [Statement], code_size: Size) -> List<Block> {
+  var blocks = List.filled(code_size / block_size + 1, Block {})
+  for index, statement in reverse statements {
+    edit block = blocks[statement.address / block_size]
+    bit = u32(1) << (statement.address % block_size)
+    block.statements_before = u32(index)
+    block.masks[2] |= block.masks[1] & bit
+    block.masks[1] |= block.masks[0] & bit
+    block.masks[0] |= bit
+  }
+
+  blocks
+}
+
+// The position, in `statements`, of the first that begins at this address. There has to be one.
+pub inline fn Program.first_statement(self, address: Address) -> Size {
+  block = @blocks[address / block_size]
+  earlier = (u32(1) << (address % block_size)) - 1
+  index = block.statements_before + block.masks.sum(mask => (mask & earlier).count_ones())
+  if @statements[index].address == address { return index }
+
+  // An earlier address has more statements than the masks can count.
+  index + @statements[index..].partition_point(statement => statement.address < address)
 }
 
 // The statement at this position, if it begins at this address.
@@ -98,7 +115,7 @@ pub fn Program.statement_at(self, address: Address, index: Size) -> Statement? {
   if statement.address == address { statement } else { none }
 }
 
-// Whether the position of any statement that begins at this address passes the test.
+// Whether the position of any statement at this address passes the test. It has to have one.
 pub fn Program.any_statement(self, address: Address, test: fn(Size) -> Bool) -> Bool {
   var index = @first_statement(address)
   while @statement_at(address, index) is not none {

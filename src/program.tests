@@ -1,5 +1,6 @@
 import ./build { function, inlined, moved, statement }
 import ./image { Image }
+import ./instruction { Instruction }
 import ./scopes { index_scopes }
 import ./session { Session }
 
@@ -37,7 +38,19 @@ fn frames_at(address: Address) -> List<Text> {
 test "markers are sorted, and those at one address keep their order" {
   program = load(sample())
   expect program.statements.map(each => each.line) == [2, 10, 20, 3]
-  expect List.filled_by(6, at => program.first_statement(u32(at))) == [0, 0, 2, 3, 3, 4]
+  expect [1, 2, 4].map(at => program.first_statement(u32(at))) == [0, 2, 3]
+}
+
+test "an address may have any number of statements" (counts: List<u8>) {
+  var markers = List<Marker>(), firsts = List<(Address, Size)>()
+  for address, count in counts {
+    if count % 6 > 0 { firsts.push((u32(address), markers.size)) }
+    markers.grow_by(count % 6, statement(u32(address), 1))
+  }
+
+  code = List.filled(counts.size + 1, Instruction.halt)
+  program = load(Image { code, scopes: [function("main", [(0, u32(code.size))])], markers })
+  for (address, index) in firsts { expect program.first_statement(address) == index }
 }
 
 test "each inlined call has a frame, at the line where it makes the next call" {

@@ -1,5 +1,6 @@
 // One run of a program under the debugger.
 
+import hint
 import ./code { Code }
 import ./goal { Goal, run_on }
 import ./image { Image, Invalid, Line, ScopeId }
@@ -127,6 +128,7 @@ pub fn Session.position(self) -> Position { @program.position(@place()) }
 
 // The calls in progress, innermost first, including the inlined ones.
 pub fn Session.stack(self) -> List<Frame> {
+  hint.no_inline()
   var frames = List<Frame>()
   frames.reserve_exact(@machine.depth() + 8)  // This leaves room for a few inlined calls.
   @program.add_frames(@place(), edit frames)
