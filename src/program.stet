@@ -4,6 +4,7 @@ import ./image { Invalid, Line, Marker, ScopeId }
 import ./instruction { Address }
 import ./layout { Layout, Place }
 import ./line_index { LineIndex }
+import ./names { NameId }
 import ./scopes { ScopeTree, Span }
 
 pub data Statement { address: Address, scope: ScopeId, line: Line }
@@ -24,6 +25,15 @@ Frame is Shown {
   fn text(self) -> Text {
     if @is_inlined { "{@position} (inlined)" } else { "{@position}" }
   }
+}
+
+// A frame whose names haven't been copied.
+pub data NumberedFrame {
+  function: NameId,
+  file: NameId,
+  line: Line?,
+  address: Address,
+  is_inlined: Bool,
 }
 
 const block_size = 32
@@ -148,18 +158,32 @@ pub fn Program.place_of_call(self, return_address: Address) -> Place {
 }
 
 pub fn Program.position(self, place: Place) -> Position {
-  file = @tree.files.text(@tree.file(place.scope))
-  Position { function: @tree.name(place.scope), file, line: place.line }
+  Position {
+    function: @tree.names.text(@tree.name(place.scope)),
+    file: @tree.files.text(@tree.file(place.scope)),
+    line: place.line,
+  }
 }
 
-// Adds the source frames that share one machine frame, innermost first.
-pub fn Program.add_frames(self, innermost: Place, edit frames: List<Frame>) {
+// Visits the source frames that share one machine frame, innermost first.
+pub inline fn Program.each_frame(self, innermost: Place, visit: fn(NumberedFrame)) {
   var place = innermost
   loop {
-    call_site = @tree.inlined_at(place.scope)
-    is_inlined = call_site is not none
-    frames.push(Frame { position: @position(place), address: place.address, is_inlined })
+    Place { address, scope, line } = place
+    call_site = @tree.inlined_at(scope)
+    (function, file) = (@tree.name(scope), @tree.file(scope))
+    visit(NumberedFrame { function, file, line, address, is_inlined: call_site is not none })
     site = call_site else return
-    place = Place { ..place, scope: site.scope, line: site.line }
+    place = Place { address, scope: site.scope, line: site.line }
   }
+}
+
+pub inline fn Program.named(self, frame: NumberedFrame) -> Frame {
+  NumberedFrame { function, file, line, address, is_inlined } = frame
+  position = Position { function: @tree.names.text(function), file: @tree.files.text(file), line }
+  Frame { position, address, is_inlined }
+}
+
+pub fn Program.add_frames(self, innermost: Place, edit frames: List<Frame>) {
+  @each_frame(innermost, frame => frames.push(@named(frame)))
 }

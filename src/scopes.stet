@@ -17,7 +17,7 @@ type Node {
 // One of a scope's ranges, not yet checked.
 pub data Span { range: Range, scope: ScopeId }
 
-pub type ScopeTree { nodes: List<Node>, names: Names, pub readonly files: Names }
+pub type ScopeTree { nodes: List<Node>, pub readonly names: Names, pub readonly files: Names }
 
 // Also gives all the ranges, in the order of their scopes.
 pub fn index_scopes(take scopes: List<Scope>) -> (ScopeTree, List<Span>) fails Invalid {
@@ -42,7 +42,7 @@ pub fn index_scopes(take scopes: List<Scope>) -> (ScopeTree, List<Span>) fails I
   (ScopeTree { nodes, names, files }, spans)
 }
 
-pub fn ScopeTree.name(self, scope: ScopeId) -> Str { @names.text(@nodes[scope].name) }
+pub fn ScopeTree.name(self, scope: ScopeId) -> NameId { @nodes[scope].name }
 pub fn ScopeTree.file(self, scope: ScopeId) -> NameId { @nodes[scope].file }
 
 pub fn ScopeTree.inlined_at(self, scope: ScopeId) -> CallSite? {

@@ -1,6 +1,7 @@
 // One run of a program under the debugger.
 
 import hint
+import ./callers { Callers }
 import ./code { Code }
 import ./goal { Goal, run_on }
 import ./image { Image, Invalid, Line, ScopeId }
@@ -43,6 +44,7 @@ pub type Session {
   machine: Machine,
   code: Code,
   planner: Planner,
+  callers: Callers = Callers(),
   has_breakpoint: List<Bool>,  // This has an item for each statement.
   progress: Progress = :not_started,
 }
@@ -130,12 +132,9 @@ pub fn Session.position(self) -> Position { @program.position(@place()) }
 pub fn Session.stack(self) -> List<Frame> {
   hint.no_inline()
   var frames = List<Frame>()
-  frames.reserve_exact(@machine.depth() + 8)  // This leaves room for a few inlined calls.
+  frames.reserve_exact(max(@callers.size(), @machine.depth()) + 4)  // Most stacks fit in this.
   @program.add_frames(@place(), edit frames)
-  for return_address in reverse @machine.returns {
-    @program.add_frames(@program.place_of_call(return_address), edit frames)
-  }
-
+  @callers.add_frames(@program, @machine.returns, edit frames)
   frames
 }
 
@@ -185,6 +184,7 @@ fn Session.step(edit self, goal: Goal, budget: Budget) -> Stop {
   var work = Work {}
   reason = @run(goal, budget, edit work)
   @drop_plan(edit work)
+  @callers.update(@program, @machine.returns)
   Stop { reason, position: @position(), work }
 }
 

@@ -7,7 +7,7 @@ import ../src/build { function, statement }
 import ./model { Command }
 import ./plain/session as plain
 import ./programs { line_count, names, pick, random_image }
-import ./samples { flat }
+import ./samples { flat, recursive }
 
 type Pair { fast: Session, plain: plain.Session }
 
@@ -57,7 +57,7 @@ test "so do the same 600 in every run" {
 
 fn compare_random(seed: Int) {
   var rng = random.new(seed)
-  capacity = Capacity { memory_words: rng.below(5), call_depth: pick([0, 3, 40, 40], edit rng) }
+  capacity = Capacity { memory_words: rng.below(5), call_depth: pick([0, 3, 40, 200], edit rng) }
   marker_chance = pick([0.1, 0.4], edit rng)
   var pair = Pair(random_image(edit rng, marker_chance), capacity)
   for _ in 0..30 {
@@ -155,6 +155,16 @@ test "lines that each reach much of a library give the same answers" {
 
   var pair = Pair(flat(code, markers), Capacity { memory_words: 0 })
   for _ in 0..90 { expect pair.fast.step_into() == pair.plain.step_into() }
+}
+
+test "a stack is the same when it's deeper than the part that's kept" {
+  var image = recursive()
+  image.code[0] = :set(1, 150)
+  var pair = Pair(image, Capacity { memory_words: 0 })
+  for _ in 0..460 {
+    expect pair.fast.step_into() == pair.plain.step_into()
+    expect pair.fast.stack() == pair.plain.stack()
+  }
 }
 
 test "a call that returns into another function gives the same answers" {
