@@ -42,7 +42,24 @@ fn recursion(depth: i32) -> Image {
   }
 }
 
-// Step into has to search all of the library, since it might call something that has markers.
+// The machine pauses before and after each computed jump.
+fn computed_jumps(count: i32) -> Image {
+  Image {
+    code: [
+      :set(1, count),
+      :set(2, 3),
+      :jump_register(2),
+      :add_constant(1, 1, -1),
+      :jump_if_not_zero(1, 1),
+      :halt,
+    ],
+    scopes: [scope("main", 0, 6)],
+    markers: [statement(0, 1), statement(5, 2)],
+  }
+}
+
+// The first step into has to search all of the library, since it might call something that has
+// markers.
 fn unmarked_library(size: Size) -> Image {
   var code: List<Instruction> = [:call(2), :halt]
   code.grow_by(size, :nop)
@@ -73,5 +90,6 @@ fn main() {
   measure("step into, a million lines", many_lines(1_000_000), (edit run) => run.step_into())
   measure("next line, a long loop", one_line_loop(500_000_000), (edit run) => run.next_line())
   measure("next line, deep recursion", recursion(1_000_000), (edit run) => run.next_line())
+  measure("next line, computed jumps", computed_jumps(10_000_000), (edit run) => run.next_line())
   measure("step into, no markers", unmarked_library(1_000_000), (edit run) => run.step_into())
 }
