@@ -23,6 +23,8 @@ pub fn is_exit_in_callee(op: Op) -> Bool { op.has(statement_flag) or op.is_compu
 // The start and end, in `exits`, of those that an address leads to, nearest first. If there are
 // none, all the code that it leads to gets `no_exit_flag`.
 pub fn Callees.exits_from(edit self, edit code: Code, start: Address) -> (Size, Size) {
+  claim code.has_same_breakpoints(old code)
+
   if @known.get(start) is some(span) { return span }
 
   first = @exits.size

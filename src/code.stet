@@ -7,11 +7,11 @@ import ./op { Kind, Op, breakpoint_flag, handler_for, stop_bit, temporary_flag }
 
 // `planted` lists the temporary stops, so that removing them doesn't take a pass over the code.
 pub type Code { pub readonly ops: List<Op>, pub readonly planted: List<Address> = [] }
-  tested claim every address in @planted { address < @ops.size }
-  tested claim every at, op in @ops {
-    if op.has(temporary_flag) { @planted.has(u32(at)) }
+  claim every address in @planted { address < @ops.size }
+  claim every address: Address {
+    if address < @ops.size and @ops[address].has(temporary_flag) { @planted.has(address) }
   }
-  tested claim every op in @ops { op.is_stop() == op.has(temporary_flag | breakpoint_flag) }
+  claim every op in @ops { op.is_stop() == op.has(temporary_flag | breakpoint_flag) }
 
 // Makes sure that only a computed address can lead outside the code.
 pub fn Code.new(take instructions: List<Instruction>) -> Code fails Invalid {
@@ -39,7 +39,7 @@ pub fn Code.set_breakpoint(edit self, address: Address, is_set: Bool) {
 
 // Plants a temporary stop, unless there's one there already.
 pub fn Code.plant(edit self, address: Address) {
-  tested claim @has_stop(address) and @has_same_breakpoints(old self)
+  claim @has_stop(address) and @has_same_breakpoints(old self)
 
   if @ops[address].has(temporary_flag) { return }
   @ops[address].flags |= temporary_flag
@@ -48,7 +48,7 @@ pub fn Code.plant(edit self, address: Address) {
 }
 
 pub fn Code.remove_temporary(edit self) {
-  tested claim @has_only_breakpoints() and @has_same_breakpoints(old self)
+  claim @has_only_breakpoints() and @has_same_breakpoints(old self)
 
   for address in @planted {
     @ops[address].flags &= ~temporary_flag
@@ -61,9 +61,15 @@ pub fn Code.remove_temporary(edit self) {
 // Flags that have nothing to do with stops.
 pub type Marks = u8 where it & (temporary_flag | breakpoint_flag) == 0
 
-pub inline fn Code.mark(edit self, address: Address, marks: Marks) { @ops[address].flags |= marks }
+pub inline fn Code.mark(edit self, address: Address, marks: Marks) {
+  claim @has_same_breakpoints(old self)
+
+  @ops[address].flags |= marks
+}
 
 pub inline fn Code.unmark(edit self, address: Address, marks: Marks) {
+  claim @has_same_breakpoints(old self)
+
   @ops[address].flags &= ~marks
 }
 
@@ -79,7 +85,9 @@ fn patch(edit ops: [Op], address: Address) {
 }
 
 pub spec fn Code.has_only_breakpoints(self) -> Bool {
-  every op in @ops { not op.has(temporary_flag) }
+  every address: Address {
+    if address < @ops.size { not @ops[address].has(temporary_flag) }
+  }
 }
 
 pub spec fn Code.has_same_breakpoints(self, other: Code) -> Bool {

@@ -45,7 +45,7 @@ pub fn Machine.depth(self) -> Size { @returns.size }
 // go on again. If the program ends, `pc` stays on the instruction that ended it.
 pub fn Machine.run(edit self, ops: [Op], limit: Int, watch: Watch = Watch {}) -> Run {
   require limit >= 1
-  tested claim result.instructions <= limit
+  claim result.instructions <= limit
 
   // With the memory in a local, its address and size stay in the processor's registers.
   hint.no_inline()

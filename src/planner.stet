@@ -34,6 +34,8 @@ pub fn Planner.new() -> Planner { Planner {} }
 
 // Removes the temporary stops, and forgets the search that planted them.
 pub fn Planner.clear(edit self, edit code: Code) {
+  claim code.has_only_breakpoints() and code.has_same_breakpoints(old code)
+
   for visit in @queue {
     if visit is :home(address) | :foreign(address) | :pause(address) {
       code.unmark(address, found_flag | paused_at_home_flag | paused_in_callee_flag)
@@ -57,7 +59,7 @@ pub fn Planner.plan(
   has_paused: Bool,
   edit code: Code,
 ) -> Move {
-  tested claim code.has_same_breakpoints(old code)
+  claim code.has_same_breakpoints(old code)
 
   level = goal.level(machine)
   op = code.ops[machine.pc]
@@ -93,6 +95,8 @@ fn Planner.search(
   level: Level,
   edit code: Code,
 ) -> Bool {
+  claim code.has_same_breakpoints(old code)
+
   @replays.clear()
   @callees.trim(code.ops.size)
 
@@ -171,6 +175,8 @@ inline fn Planner.find(
 
 // Takes a replay's turn, and says whether it needs another.
 fn Planner.replay(edit self, id: u32, edit code: Code) -> Bool {
+  claim code.has_same_breakpoints(old code)
+
   edit replay = @replays[id]
   while replay.next < replay.end and @callees.exits[replay.next].distance == replay.distance {
     code.plant(@callees.exits[replay.next].address)
@@ -185,6 +191,8 @@ fn Planner.replay(edit self, id: u32, edit code: Code) -> Bool {
 
 // Once the queue has only replays, a sort gives the order that taking turns would.
 fn Planner.finish_replays(self, next: Size, edit code: Code) {
+  claim code.has_same_breakpoints(old code)
+
   var rest = List<Exit>()
   for visit in @queue[next..] {
     :replay(id) = visit else panic("only replays are left")

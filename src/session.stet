@@ -48,7 +48,7 @@ pub type Session {
   has_breakpoint: List<Bool>,  // This has an item for each statement.
   progress: Progress = :not_started,
 }
-  tested claim if @progress is :at_statement(index) {
+  claim if @progress is :at_statement(index) {
     @program.statement_at(@machine.pc, index) is not none
   }
 
@@ -84,8 +84,8 @@ pub fn Session.new(take image: Image, capacity: Capacity = Capacity {}) -> Sessi
 
 // Runs to a statement on another line of the current function, or to any statement of a caller.
 pub fn Session.next_line(edit self, budget: Budget = unlimited) -> Stop {
-  tested claim @ended_cleanly(old self, result)
-  tested claim if result.reason is :stepped {
+  claim @ended_cleanly(old self, result)
+  claim if result.reason is :stepped {
     @is_no_deeper_than(old @machine.depth(), (old self).place().scope)
   }
 
@@ -94,15 +94,15 @@ pub fn Session.next_line(edit self, budget: Budget = unlimited) -> Stop {
 
 // Runs to the first statement that isn't on the current line of the current call.
 pub fn Session.step_into(edit self, budget: Budget = unlimited) -> Stop {
-  tested claim @ended_cleanly(old self, result)
+  claim @ended_cleanly(old self, result)
 
   @step(Goal { ..@leave_line(), enters_calls: true }, budget)
 }
 
 // Runs out of the current call, inlined or not, to the next statement of a caller.
 pub fn Session.finish(edit self, budget: Budget = unlimited) -> Stop {
-  tested claim @ended_cleanly(old self, result)
-  tested claim if result.reason is :stepped {
+  claim @ended_cleanly(old self, result)
+  claim if result.reason is :stepped {
     @is_no_deeper_than(old @machine.depth(), (old self).inlined_into())
   }
 
@@ -111,8 +111,8 @@ pub fn Session.finish(edit self, budget: Budget = unlimited) -> Stop {
 
 // Runs until a breakpoint is hit or the program ends.
 pub fn Session.resume(edit self, budget: Budget = unlimited) -> Stop {
-  tested claim @ended_cleanly(old self, result)
-  tested claim result.reason is not :stepped
+  claim @ended_cleanly(old self, result)
+  claim result.reason is not :stepped
 
   @step(run_on, budget)
 }
@@ -189,8 +189,8 @@ fn Session.step(edit self, goal: Goal, budget: Budget) -> Stop {
 }
 
 fn Session.run(edit self, first_goal: Goal, budget: Budget, edit work: Work) -> Reason {
-  tested claim @keeps_setup_of(old self) and @has_grounds_for(result)
-  tested claim if result is :stepped and not first_goal.enters_calls {
+  claim @keeps_setup_of(old self) and @has_grounds_for(result)
+  claim if result is :stepped and not first_goal.enters_calls {
     @is_no_deeper_than(first_goal.depth, first_goal.scope)
   }
 
@@ -198,6 +198,10 @@ fn Session.run(edit self, first_goal: Goal, budget: Budget, edit work: Work) -> 
 
   var goal = first_goal, first = @first_unpassed(), has_paused = false
   loop {
+    invariant @keeps_setup_of(old self) and goal.enters_calls == first_goal.enters_calls
+    invariant goal.depth < first_goal.depth
+      or (goal.depth == first_goal.depth and (goal.scope is none or goal.scope == first_goal.scope))
+
     if @pass_statements(goal, first) is some(reason) { return reason }
     if work.instructions >= budget { return :out_of_budget }
 

@@ -179,6 +179,7 @@ fn Builder.add_tasks(edit self) {
 }
 
 // `nesting` counts the inlined calls that the line is in.
+// allow(may-not-terminate): it only goes deeper while `nesting` is below 6.
 fn Builder.add_line(edit self, scope: u32, line: u32, nesting: Int) {
   @mark(line, scope)
   if nesting == 0 and @rng.below(@shape.lines_per_heavy_line) == 0 {
