@@ -1,6 +1,5 @@
 // Runs the invented machine at full speed until it comes to a stop. It knows nothing of source
 // code.
-import hint
 import ./dispatch { Cursor, dispatch }
 import ./instruction { Address, register_count }
 import ./op { Kind, Op, kinds_of, paused_at_home_flag, paused_in_callee_flag }
@@ -48,7 +47,6 @@ pub fn Machine.run(edit self, ops: [Op], limit: Int, watch: Watch = Watch {}) ->
   claim result.instructions <= limit
 
   // With the memory in a local, its address and size stay in the processor's registers.
-  hint.no_inline()
   var memory = @memory.take(), at = Cursor { pc: @pc, fuel: limit }, ending: Ending? = none
   @interpret(ops, watch, edit memory, edit at) catch e { ending = e }
   @memory = memory

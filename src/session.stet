@@ -1,6 +1,5 @@
 // One run of a program under the debugger.
 
-import hint
 import ./callers { Callers }
 import ./code { Code }
 import ./goal { Goal, run_on }
@@ -130,7 +129,6 @@ pub fn Session.position(self) -> Position { @program.position(@place()) }
 
 // The calls in progress, innermost first, including the inlined ones.
 pub fn Session.stack(self) -> List<Frame> {
-  hint.no_inline()
   var frames = List<Frame>()
   frames.reserve_exact(max(@callers.size(), @machine.depth()) + 4)  // Most stacks fit in this.
   @program.add_frames(@place(), edit frames)
