@@ -68,6 +68,16 @@ fn unmarked_library(size: Size) -> Image {
   Image { code, scopes, markers: [statement(0, 1), statement(1, 2)] }
 }
 
+// One line calls the same function many times, and its first statement is a long way in.
+fn many_calls(count: Size) -> Image {
+  var code = List.filled(count, Instruction.call(u32(count + 1)))
+  code.push(:halt)
+  code.grow_by(count, :nop)
+  code.push(:halt)
+  scopes = [scope("main", 0, count + 1), scope("far", count + 1, code.size)]
+  Image { code, scopes, markers: [statement(0, 1), statement(code.size - 1, 2)] }
+}
+
 // Repeats a command until the program ends.
 fn measure(title: Str, take image: Image, command: fn(edit Session) -> Stop) {
   start = Clock.monotonic()
@@ -91,5 +101,6 @@ fn main() {
   measure("next line, a long loop", one_line_loop(500_000_000), (edit run) => run.next_line())
   measure("next line, deep recursion", recursion(1_000_000), (edit run) => run.next_line())
   measure("next line, computed jumps", computed_jumps(10_000_000), (edit run) => run.next_line())
+  measure("step into, many calls", many_calls(10_000), (edit run) => run.step_into())
   measure("step into, no markers", unmarked_library(1_000_000), (edit run) => run.step_into())
 }

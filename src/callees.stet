@@ -10,9 +10,13 @@ import ./op { Op, no_exit_flag, statement_flag }
 // The distance is the fewest instructions that lead to it.
 pub data Exit { address: Address, distance: u32 }
 
+// A start and an end in `exits`, and the last search that was given them.
+data Known { first: Size, end: Size, search: Int }
+
 pub type Callees {
   pub readonly exits: List<Exit> = [],
-  known: Map<Address, (Size, Size)> = Map(),  // Each is a start and an end in `exits`.
+  known: Map<Address, Known> = Map(),
+  search: Int = 0,
   queue: List<Exit> = [],
 }
 
@@ -20,12 +24,15 @@ pub fn Callees.new() -> Callees { Callees {} }
 
 pub fn is_exit_in_callee(op: Op) -> Bool { op.has(statement_flag) or op.is_computed() }
 
-// The start and end, in `exits`, of those that an address leads to, nearest first. If there are
-// none, all the code that it leads to gets `no_exit_flag`.
+// The start and end, in `exits`, of those that an address leads to, nearest first. A search only
+// gets them once. If there are none, all the code that it leads to gets `no_exit_flag`.
 pub fn Callees.exits_from(edit self, edit code: Code, start: Address) -> (Size, Size) {
   claim code.has_same_breakpoints(old code)
 
-  if @known.get(start) is some(span) { return span }
+  if edit @known.get(start) is some(known) {
+    is_repeat = replace(edit known.search, @search) == @search
+    return (if is_repeat { known.end } else { known.first }, known.end)
+  }
 
   first = @exits.size
   var next = 0
@@ -47,7 +54,7 @@ pub fn Callees.exits_from(edit self, edit code: Code, start: Address) -> (Size, 
 
   if @exits.size > first {
     for each in @queue { code.unmark(each.address, no_exit_flag) }
-    @known[start] = (first, @exits.size)
+    @known[start] = Known { first, end: @exits.size, search: @search }
   }
 
   @queue.clear()
@@ -61,9 +68,10 @@ fn Callees.find(edit self, edit code: Code, address: Address, distance: u32) {
   @queue.push(Exit { address, distance })
 }
 
-// Forgets the exits if they've come to take more memory than the code. They're found again as
-// they're needed.
-pub fn Callees.trim(edit self, code_size: Size) {
+// This also forgets the exits if they've come to take more memory than the code. They're found
+// again as they're needed.
+pub fn Callees.start_search(edit self, code_size: Size) {
+  @search += 1
   if @exits.size <= code_size { return }
   @exits.clear()
   @known.clear()

@@ -11,12 +11,13 @@ import ./instruction { Address }
 import ./machine { Machine }
 import ./op {
   Kind, border_flag, found_flag, no_exit_flag, paused_at_home_flag, paused_in_callee_flag,
+  statement_flag,
 }
-import ./op { statement_flag }
 import ./program { Program }
 
 // The search is breadth first, so stops are planted nearest first. A callee's exits are known
 // already, and a replay plants each at the turn when the search would have come to it.
+// `foreign` is in another function, and `pause` is only there to have its flag cleared.
 type Visit = home(Address) | foreign(Address) | callee(Address) | replay(u32) | pause(Address)
 
 // The exits from `next` up to `end` are still to plant, and the replay has gone this distance.
@@ -98,7 +99,7 @@ fn Planner.search(
   claim code.has_same_breakpoints(old code)
 
   @replays.clear()
-  @callees.trim(code.ops.size)
+  @callees.start_search(code.ops.size)
 
   var next = @queue.size
   var replaying = 0
