@@ -27,3 +27,17 @@ pub type Instruction =
   | tail_call(Address)  // The callee takes over the current frame.
   | ret                 // In the outermost frame, this halts.
   | halt                // The program's result is in register 0.
+
+// The address that's written in the instruction, if there is one.
+pub fn Instruction.target(self) -> Address? {
+  match self {
+    :jump(target) | :call(target) | :tail_call(target) => target
+    :jump_if_zero(_, target) | :jump_if_not_zero(_, target) => target
+    else => none
+  }
+}
+
+// Whether this frame may go on to the following instruction, at once or when a call returns.
+pub fn Instruction.falls_through(self) -> Bool {
+  self is not :jump(_) | :jump_register(_) | :tail_call(_) | :ret | :halt
+}

@@ -7,7 +7,7 @@
 import ./goal { Goal, Level }
 import /src/instruction { Address, Instruction }
 import ./machine { Machine }
-import ./program { Program, falls_through, target_of }
+import ./program { Program }
 import ./stops { Stops }
 
 // A recursive function's code runs at both levels, and has different exits at each.
@@ -70,10 +70,10 @@ pub fn Planner.plan(
 // A callee's return needs nothing, since the code after its call has been found already.
 fn Planner.follow(edit self, program: Program, goal: Goal, point: Point) -> Bool {
   instruction = program.code[point.address]
-  if falls_through(instruction) { @find(Point { ..point, address: point.address + 1 }) }
+  if instruction.falls_through() { @find(Point { ..point, address: point.address + 1 }) }
   if instruction is :call(address) {
     if goal.may_end_in(:callee) { @find(Point { address, level: :callee }) }
-  } else if target_of(instruction) is some(address) and not is_junction(program, goal, point) {
+  } else if instruction.target() is some(address) and not is_junction(program, goal, point) {
     @find(Point { ..point, address })
   }
 

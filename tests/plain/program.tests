@@ -32,9 +32,9 @@ pub fn Program.new(take image: Image) -> Program fails Invalid {
 // Makes sure that only a computed address can lead outside the code.
 fn check_code(code: [Instruction], entry: Address) fails Invalid {
   if entry >= code.size { fail :entry_outside_code }
-  if falls_through(code[code.size - 1]) { fail :runs_past_end }
+  if code[code.size - 1].falls_through() { fail :runs_past_end }
   for at, instruction in code {
-    if target_of(instruction) is some(target) and target >= code.size {
+    if instruction.target() is some(target) and target >= code.size {
       fail :target_outside_code(at)
     }
   }
@@ -120,18 +120,4 @@ pub fn Program.add_frames(self, innermost: Place, edit frames: List<Frame>) {
     site = call_site else return
     place = Place { ..place, scope: site.scope, line: site.line }
   }
-}
-
-// The address that's written in the instruction, if there is one.
-pub fn target_of(instruction: Instruction) -> Address? {
-  match instruction {
-    :jump(target) | :call(target) | :tail_call(target) => target
-    :jump_if_zero(_, target) | :jump_if_not_zero(_, target) => target
-    else => none
-  }
-}
-
-// Whether this frame may go on to the following instruction, at once or when a call returns.
-pub fn falls_through(instruction: Instruction) -> Bool {
-  instruction is not :jump(_) | :jump_register(_) | :tail_call(_) | :ret | :halt
 }
