@@ -68,15 +68,22 @@ one if the program might loop forever. Only `:stepped` and `:breakpoint` promise
   with its `scope`, and then the callee's. Next line passes a line that has no marker of its own.
 
 ## Speed
-A step takes time for the code that it searches, whatever the program's size. In
-[bench/main.stet](bench/main.stet), a million lines with a million inlined calls load in 0.3 s, and a
-step takes about 0.15 µs. Stepping over a loop of a billion instructions pauses the machine once, and
-takes 2 s.
+[bench/session](bench/session/main.stet) loads a program of 4 million instructions and a million
+markers in 0.15 s. It then gives a million commands, and reads the stack after each, in about 3.3 s.
+Two thirds of that is the machine running 1.2 billion instructions, and a fifth is the stack, whose
+frames each own a copy of their names. The session holds 77 MB. The peak is 131 MB, while the 111 MB
+image is being converted, so don't use the image again, or it will be copied.
 
-Three things cost more. Each computed jump in the code that's being stepped pauses the machine. So
-does each recursive call that runs into a stop that was planted for its caller, at about 20 ns a
-time. And step into searches all the unmarked code that a line can call, at about 15 ms for a million
-instructions.
+A step takes time for the code that it searches, whatever the program's size.
+[bench/main.stet](bench/main.stet) times the extremes.
+- A short step takes about 0.1 µs.
+- Stepping over a loop of a billion instructions pauses the machine once, and takes 1.2 s.
+- Each computed jump in the code that's being stepped pauses the machine, and so does each recursive
+  call that runs into a stop that was planted for its caller. After the first time at an address,
+  that takes a few nanoseconds.
+- Step into searches the unmarked code that a line can call, at about 7 ms for a million
+  instructions. It remembers the result for each function that's called, and never searches code
+  again that leads to no statement or computed address.
 
 ## What's proved
 These hold for every program, whenever a command returns.
@@ -90,13 +97,15 @@ These hold for every program, whenever a command returns.
 
 ## What's only tested
 The tests have examples of these, and compare each command with a plain single stepper on random
-programs.
+programs. They also compare every answer, including its `work`, with the untuned package in
+[tests/plain](tests/plain/session.tests).
 - Loading builds the right statement table and scope tree, and a breakpoint goes on the right
   statements.
-- The planted stops cover every exit, so a step never runs past its statement or a breakpoint.
+- The planted stops cover every exit, and the machine heeds them, so a step never runs past its
+  statement or a breakpoint.
 - Next line and finish step over a tail call that comes back to the same function, and over the calls
   that a caller makes once the current function has returned.
-- Positions and stacks are right.
+- Positions and stacks are right, including the callers that are kept between commands.
 - The machine computes the same whether or not it's stepped.
 
-Refusing a bad image is tested by examples alone. Indexes and sums are checked at run time.
+Refusing a bad image is tested by examples, and against the untuned package. Indexes and sums are checked at run time.

@@ -1,4 +1,4 @@
-// Gives each handler its own machine code.
+// Gives each handler its own machine code. There's an arm for each one that `kinds_of` knows.
 
 import ./op { Handler, Op }
 
