@@ -141,8 +141,7 @@ inline fn Planner.follow(
   op = code.ops[address]
   kind = op.kind()
   if kind.falls_through() {
-    // If a return has led over a border, the start itself is in another function.
-    may_leave = op.has(border_flag) | code.ops[address + 1].has(border_flag)
+    may_leave = code.ops[address + 1].has(border_flag)
     @find(program, edit code, goal, address + 1, level, may_leave)
   }
 
@@ -215,7 +214,7 @@ fn plant_return(machine: Machine, goal: Goal, edit code: Code) {
 inline fn is_plain(code: Code, address: Address) -> Bool {
   op = code.ops[address]
   op.kind().only_computes()
-    and not op.has(statement_flag | border_flag)
+    and not op.has(statement_flag)
     and not code.ops[address + 1].has(border_flag)
 }
 

@@ -1,3 +1,5 @@
+import stepper { Image }
+import ../src/build { function, statement }
 import ./samples { nested, recursive, session_at, stack_of, summary, two_calls }
 
 test "it leaves one inlined call at a time" {
@@ -38,4 +40,20 @@ test "a deeper call that returns to the same address doesn't finish it" {
 test "in the outermost function, it runs to the end" {
   var session = session_at(nested(), "main.c", 1)
   expect session.finish().reason == :ended(:exited(7))
+}
+
+test "a return that falls into another function is a tail call, even if that jumps back" {
+  image = Image {
+    code: [:call(3), :jump(2), :halt, :ret],
+    scopes: [
+      function("main", [(0, 1), (2, 3)]),
+      function("other", [(1, 2)]),
+      function("leaf", [(3, 4)]),
+    ],
+    markers: [statement(2, 2), statement(3, 10)],
+  }
+
+  var session = session_at(image, "leaf.c", 10)
+  stop = if each(false, true) { session.finish() } else { session.next_line() }
+  expect stop.reason == :ended(:exited(0))
 }

@@ -44,7 +44,11 @@ pub fn Goal.may_end_in(self, level: Level) -> Bool {
 pub fn Goal.after_move(self, program: Program, machine: Machine, was_tail_call: Bool) -> Goal {
   if machine.depth() < @depth {
     scope = program.place_of_call(machine.pc).scope
-    return Goal { ..self, depth: machine.depth(), scope, skipped_line: none }
+    caller = Goal { ..self, depth: machine.depth(), scope, skipped_line: none }
+
+    // A call at the end of a range may return into another function.
+    if caller.is_foreign(program.tree, machine.pc) { return Goal { ..caller, scope: none } }
+    return caller
   }
 
   if @level(machine) is :home and (was_tail_call or @is_foreign(program.tree, machine.pc)) {
