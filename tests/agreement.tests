@@ -33,7 +33,7 @@ fn compare(seed: Int) {
   }
 }
 
-fn run(edit session: Session, command: Command, budget: Int) -> Stop {
+pub fn run(edit session: Session, command: Command, budget: Int) -> Stop {
   match command {
     :next_line => session.next_line(budget)
     :step_into => session.step_into(budget)

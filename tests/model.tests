@@ -11,6 +11,9 @@ pub type Command = next_line | step_into | finish | resume
 // One machine frame. In a caller, the address is that of its call.
 data Call { number: Int, address: Int }
 
+// One instruction that was run. Depths count the calls that haven't returned.
+pub data Move { from: Int, to: Int, depth_before: Int, depth_after: Int }
+
 pub type Model {
   image: Image,
   calls: List<Call>,
@@ -19,6 +22,7 @@ pub type Model {
   pub registers: [Int; 16] = [0; 16],
   pub memory: [Int; memory_words] = [0; memory_words],
   pub instructions: Int = 0,
+  pub moves: List<Move> = [],  // These are the latest command's.
   is_started: Bool = false,
   waiting: List<Int> = [],  // These are the statement markers still to pass at this address.
   marker: Int? = none,
@@ -30,6 +34,7 @@ pub fn Model.new(take image: Image) -> Model {
 }
 
 pub fn Model.run(edit self, command: Command, budget: Int) -> Reason {
+  @moves.clear()
   if @ending is some(ending) { return :ended(ending) }
   before = @frames()
   if not @is_started { @waiting = @statement_markers() }
@@ -47,12 +52,14 @@ pub fn Model.run(edit self, command: Command, budget: Int) -> Reason {
 
     @marker = none
     if @instructions == deadline { return :out_of_budget }
+    (from, depth_before) = (@top().address, @calls.size - 1)
     @execute() catch ending {
       @ending = ending
       return :ended(ending)
     }
 
     @instructions += 1
+    @moves.push(Move { from, to: @top().address, depth_before, depth_after: @calls.size - 1 })
     @waiting = @statement_markers()
   }
 }
@@ -174,7 +181,7 @@ fn Model.execute(edit self) fails Ending {
   @top().address = next
 }
 
-fn Model.function_at(self, address: Int) -> Int {
+pub fn Model.function_at(self, address: Int) -> Int {
   var scope = @scope_at(address)
   while @image.scopes[scope].inlined_at is some(site) { scope = site.scope }
   scope

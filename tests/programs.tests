@@ -95,3 +95,20 @@ fn random_instruction(owners: [Int], owner: Int, edit rng: Rng) -> Instruction {
 fn pick_position(values: [Int], value: Int, edit rng: Rng) -> u32 {
   u32(pick(List.filled_by(values.size, at => at).filter(at => values[at] == value), edit rng))
 }
+
+// Makes one change, which may or may not leave the image valid.
+pub fn damage(edit image: Image, edit rng: Rng) {
+  address = u32(rng.below(image.code.size + 3))
+  id = u32(rng.below(image.scopes.size + 1))
+  range = Range { start: address, end: u32(max(0, address + rng.below(6) - 1)) }
+  edit scope = image.scopes[rng.below(image.scopes.size)]
+  match rng.below(8) {
+    0 => image.code[rng.below(image.code.size)] = :call(address)
+    1 => image.entry = address
+    2..=3 => scope.ranges.push(range)
+    4 => _ = scope.ranges.pop()
+    5 => if edit scope.inlined_at is some(site) { site.scope = id }
+    6 => if edit image.markers.get(rng.below(9)) is some(marker) { marker.address = address }
+    else => if edit image.markers.get(rng.below(9)) is some(marker) { marker.scope = id }
+  }
+}

@@ -1,12 +1,12 @@
 // Compares every answer with the plain version's, down to the order of the stops that were planted.
 
 import random { Rng }
-import stepper { Capacity, Image, Instruction, Invalid, Marker, Range, Session }
+import stepper { Capacity, Image, Instruction, Invalid, Marker, Session }
 import ../bench/session/workload { Shape, generate }
 import ../src/build { function, statement }
 import ./model { Command }
 import ./plain/session as plain
-import ./programs { line_count, names, pick, random_image }
+import ./programs { damage, line_count, names, pick, random_image }
 import ./samples { flat, recursive }
 
 type Pair { fast: Session, plain: plain.Session }
@@ -195,21 +195,5 @@ test "a damaged image is refused for the same reason" {
     _ = Session(image, Capacity { memory_words: 0 }) catch e { reason = e }
     _ = plain.Session(image, Capacity { memory_words: 0 }) catch e { expected = e }
     expect (seed, reason) == (seed, expected)
-  }
-}
-
-fn damage(edit image: Image, edit rng: Rng) {
-  address = u32(rng.below(image.code.size + 3))
-  id = u32(rng.below(image.scopes.size + 1))
-  range = Range { start: address, end: u32(max(0, address + rng.below(6) - 1)) }
-  edit scope = image.scopes[rng.below(image.scopes.size)]
-  match rng.below(8) {
-    0 => image.code[rng.below(image.code.size)] = :call(address)
-    1 => image.entry = address
-    2..=3 => scope.ranges.push(range)
-    4 => _ = scope.ranges.pop()
-    5 => if edit scope.inlined_at is some(site) { site.scope = id }
-    6 => if edit image.markers.get(rng.below(9)) is some(marker) { marker.address = address }
-    else => if edit image.markers.get(rng.below(9)) is some(marker) { marker.scope = id }
   }
 }
