@@ -3,18 +3,32 @@
 // never removes the other.
 import ./image { Invalid }
 import ./instruction { Address, Instruction }
-import ./op { Kind, Op, breakpoint_flag, handler_for, stop_bit, temporary_flag }
+import ./op { Flag, Kind, Op, breakpoint_flag, setup_flags, temporary_flag }
 
 // `planted` lists the temporary stops, so that removing them doesn't take a pass over the code.
-pub type Code { pub readonly ops: List<Op>, pub readonly planted: List<Address> = [] }
+pub type Code {
+  pub readonly ops: List<Op>,
+  pub readonly planted: List<Address> = [],
+  pub readonly instructions: ProofOnly<List<Instruction>>,
+}
+  claim @ops.size == @instructions.size
+  claim every at, op in @ops { op.encodes(@instructions[at]) }
+  claim has_sound_pairs(@ops)
   claim every address in @planted { address < @ops.size }
-  claim every address: Address {
-    if address < @ops.size and @ops[address].has(temporary_flag) { @planted.has(address) }
+  claim every at, op in @ops {
+    if op.has(temporary_flag) {
+      any address in @planted { address == at }
+    }
   }
   claim every op in @ops { op.is_stop() == op.has(temporary_flag | breakpoint_flag) }
 
 // Makes sure that only a computed address can lead outside the code.
 pub fn Code.new(take instructions: List<Instruction>) -> Code fails Invalid {
+  claim if succeeds {
+    result.instructions == instructions and every flag: Flag { result.lacks(flag) }
+  }
+
+  spec given = instructions
   var ops = instructions.map(instruction => Op(instruction))
   if ops.last() is some(last) and last.kind().falls_through() { fail :runs_past_end }
 
@@ -23,15 +37,21 @@ pub fn Code.new(take instructions: List<Instruction>) -> Code fails Invalid {
     op = ops[at]
     kind = op.kind()
     if (op.target() >= size) & kind.has_target() { fail :target_outside_code(at) }
-    if at + 1 < size { ops[at].handler = handler_for(kind, ops[at + 1].kind()) }
+    if at + 1 < size { ops[at].pair_with(ops[at + 1].kind()) }
   }
 
-  Code { ops }
+  Code { ops, instructions: proof_only(given) }
 }
 
 pub fn Code.has_stop(self, address: Address) -> Bool { @ops[address].is_stop() }
 
 pub fn Code.set_breakpoint(edit self, address: Address, is_set: Bool) {
+  claim @differs_only_in(old self, breakpoint_flag)
+  claim every at: Int {
+    @has(at, breakpoint_flag)
+      == if at == address { is_set } else { (old self).has(at, breakpoint_flag) }
+  }
+
   edit op = @ops[address]
   op.flags = if is_set { op.flags | breakpoint_flag } else { op.flags & ~breakpoint_flag }
   patch(edit @ops, address)
@@ -39,7 +59,7 @@ pub fn Code.set_breakpoint(edit self, address: Address, is_set: Bool) {
 
 // Plants a temporary stop, unless there's one there already.
 pub fn Code.plant(edit self, address: Address) {
-  claim @has_stop(address) and @has_same_breakpoints(old self)
+  claim @adds(old self, address, temporary_flag) and @has_setup_of(old self)
 
   if @ops[address].has(temporary_flag) { return }
   @ops[address].flags |= temporary_flag
@@ -48,13 +68,21 @@ pub fn Code.plant(edit self, address: Address) {
 }
 
 pub fn Code.remove_temporary(edit self) {
-  claim @has_only_breakpoints() and @has_same_breakpoints(old self)
+  claim @lacks(temporary_flag) and @differs_only_in(old self, temporary_flag)
+  claim @has_setup_of(old self)
 
-  for address in @planted {
+  for done, address in @planted {
+    invariant every at, op in @ops {
+      op.flags | temporary_flag == (old @ops)[at].flags | temporary_flag
+    }
+
+    invariant every i in 0..done { not @ops[@planted[i]].has(temporary_flag) }
+
     @ops[address].flags &= ~temporary_flag
     patch(edit @ops, address)
   }
 
+  prove every at, op in @ops { op.flags & setup_flags == (old @ops)[at].flags & setup_flags }
   @planted.clear()
 }
 
@@ -62,36 +90,82 @@ pub fn Code.remove_temporary(edit self) {
 pub type Marks = u8 where it & (temporary_flag | breakpoint_flag) == 0
 
 pub inline fn Code.mark(edit self, address: Address, marks: Marks) {
-  claim @has_same_breakpoints(old self)
+  claim @adds(old self, address, marks)
+  claim if marks & setup_flags == 0 { @has_setup_of(old self) }
 
   @ops[address].flags |= marks
 }
 
 pub inline fn Code.unmark(edit self, address: Address, marks: Marks) {
-  claim @has_same_breakpoints(old self)
+  claim if marks & setup_flags == 0 { @has_setup_of(old self) }
+  claim every at: Int, flag: Flag {
+    @has(at, flag) == ((old self).has(at, flag) and (at != address or flag & marks == 0))
+  }
 
   @ops[address].flags &= ~marks
 }
 
 // Makes an op's handler agree with its flags. The op before a stop has to run alone.
 fn patch(edit ops: [Op], address: Address) {
+  claim if has_sound_pairs(old ops) { has_sound_pairs(ops) }
+  claim every at, op in ops {
+    spec was = (old ops)[at]
+    op.has_same_work(was)
+      and op.is_stop()
+        == if at == address { op.has(temporary_flag | breakpoint_flag) } else { was.is_stop() }
+  }
+
   edit op = ops[address]
   is_stop = op.has(temporary_flag | breakpoint_flag)
-  op.handler = if is_stop { op.handler | stop_bit } else { op.handler & ~stop_bit }
+  op.set_stop(is_stop)
   second = if is_stop { Kind.halt } else { op.kind() }
-  if address == 0 { return }
-  edit before = ops[address - 1]
-  before.handler = (before.handler & stop_bit) | handler_for(before.kind(), second)
+  if address > 0 { ops[address - 1].pair_with(second) }
 }
 
-pub spec fn Code.has_only_breakpoints(self) -> Bool {
-  every address: Address {
-    if address < @ops.size { not @ops[address].has(temporary_flag) }
+pub spec fn Code.has(self, at: Int, flag: u8) -> Bool {
+  opaque
+  0 <= at < @ops.size and @ops[at].has(flag)
+}
+
+// The instructions are the same, and so are all flags but these.
+pub spec fn Code.differs_only_in(self, other: Code, flags: u8) -> Bool {
+  @instructions == other.instructions and every at: Int, flag: Flag {
+    if flag & flags == 0 { @has(at, flag) == other.has(at, flag) }
   }
 }
 
-pub spec fn Code.has_same_breakpoints(self, other: Code) -> Bool {
-  @ops.size == other.ops.size and every at, op in @ops {
-    op.has(breakpoint_flag) == other.ops[at].has(breakpoint_flag)
+// All that's new is that the address has these flags.
+pub spec fn Code.adds(self, before: Code, address: Address, flags: u8) -> Bool {
+  @instructions == before.instructions and every at: Int, flag: Flag {
+    @has(at, flag) == (before.has(at, flag) or (at == address and flag & flags != 0))
+  }
+}
+
+pub spec fn Code.lacks(self, flag: Flag) -> Bool {
+  every at: Int { not @has(at, flag) }
+}
+
+// The part of the code that no step changes.
+pub spec data Setup { instructions: List<Instruction>, flags: List<u8> }
+
+pub spec fn Code.setup(self) -> Setup {
+  opaque
+
+  claim result.instructions == @instructions
+
+  Setup { instructions: @instructions, flags: @ops.map(op => op.flags & setup_flags) }
+}
+
+pub spec fn Code.has_setup_of(self, other: Code) -> Bool { @setup() == other.setup() }
+
+// A handler only runs the next op too if it has that op's kind right, and that's no stop.
+pub spec fn has_sound_pairs(ops: [Op]) -> Bool {
+  every at, op in ops {
+    if op.partner() is some(kind) {
+      op.kind().only_computes()
+        and at + 1 < ops.size
+        and ops[at + 1].kind() == kind
+        and not ops[at + 1].is_stop()
+    }
   }
 }

@@ -43,12 +43,20 @@ fn first_of_each_handler() -> [Kind; 256] {
 }
 
 pub inline fn kinds_of(handler: Int) -> (Kind, Kind?) {
+  require 0 <= handler < stop_bit
+  claim never panics
+
   if handler < kind_count { return (Kind.all[handler], none) }
   pair = handler - kind_count
   (Kind.all[pair / second_kinds], Kind.all[pair % second_kinds])
 }
 
 pub fn handler_for(first: Kind, second: Kind) -> Handler {
+  claim result < stop_bit and kinds_of(result).0 == first
+  claim if kinds_of(result).1 is some(kind) {
+    kind == second and first.only_computes() and second is not :halt
+  }
+
   if Int(first) >= first_kinds or Int(second) >= second_kinds { return u8(Int(first)) }
   u8(kind_count + Int(first) * second_kinds + Int(second))
 }
@@ -61,13 +69,20 @@ pub const breakpoint_flag: u8 = 2
 pub const statement_flag: u8 = 4  // A statement starts here.
 pub const no_exit_flag: u8 = 8    // No path from here has a statement or a computed address.
 pub const border_flag: u8 = 128   // A function's range starts here.
+pub const setup_flags: u8 = breakpoint_flag | statement_flag | border_flag
 
 // These last as long as a step's goal does.
 pub const found_flag: u8 = 16             // The search of the home frame has come here.
 pub const paused_at_home_flag: u8 = 32    // The step went on from a pause here, in its home frame.
 pub const paused_in_callee_flag: u8 = 64  // It did so in a deeper frame.
+pub const goal_flags: u8 = found_flag | paused_at_home_flag | paused_in_callee_flag
+
+pub type Flag = u8 where it is 1 | 2 | 4 | 8 | 16 | 32 | 64 | 128
 
 pub fn Op.new(instruction: Instruction) -> Op {
+  claim result.encodes(instruction) and result.partner() is none
+  claim result.flags == 0 and not result.is_stop()
+
   match instruction {
     :nop => op(:add_constant, 0, 0, 0)
     :set(to, value) => op(:set, to, 0, value)
@@ -95,10 +110,33 @@ fn op(kind: Kind, first: Register, second: Register, value: i32) -> Op {
   Op { handler: u8(Int(kind)), first, second, value }
 }
 
-pub fn Op.kind(self) -> Kind { firsts[@handler] }
+pub fn Op.kind(self) -> Kind {
+  claim result == kinds_of(@handler % stop_bit).0
+
+  firsts[@handler]
+}
+
 pub fn Op.is_computed(self) -> Bool { @kind() is :jump_register | :call_register }
 pub fn Op.is_stop(self) -> Bool { @handler >= stop_bit }
 pub fn Op.has(self, flags: u8) -> Bool { @flags & flags != 0 }
+
+pub fn Op.set_stop(edit self, is_stop: Bool) {
+  claim @has_same_work(old self) and @partner() == (old self).partner() and @is_stop() == is_stop
+
+  @handler = if is_stop { @handler | stop_bit } else { @handler & ~stop_bit }
+}
+
+// Has this op's handler run the next op too, if there's one for the pair. None runs a halt.
+pub fn Op.pair_with(edit self, next: Kind) {
+  claim @has_same_work(old self) and @is_stop() == (old self).is_stop()
+  claim if @partner() is some(kind) {
+    kind == next and @kind().only_computes() and next is not :halt
+  }
+
+  handler = handler_for(@kind(), next)
+  @handler = (@handler & stop_bit) | handler
+  prove @handler % stop_bit == handler
+}
 
 // These read `value` as what it was encoded from.
 pub fn Op.third(self) -> Register { u8.wrap(@value) & u8(register_count - 1) }
@@ -115,4 +153,47 @@ pub fn Kind.has_target(self) -> Bool { @jumps() or self is :call }
 // Whether it may go to its target, without making a new frame.
 pub fn Kind.jumps(self) -> Bool {
   self is :jump | :jump_if_zero | :jump_if_not_zero | :tail_call
+}
+
+// The kind of the following op, if this one's handler runs that too.
+pub spec fn Op.partner(self) -> Kind? { kinds_of(@handler % stop_bit).1 }
+
+// Whether this stands for the instruction. No flag or stop has a say in that.
+pub spec fn Op.encodes(self, instruction: Instruction) -> Bool {
+  is_encoding(instruction, @kind(), @first, @second, @value)
+}
+
+pub spec fn is_encoding(
+  instruction: Instruction,
+  kind: Kind,
+  a: Register,
+  b: Register,
+  value: i32,
+) -> Bool {
+  opaque
+  match instruction {
+    :nop => kind is :add_constant and a == b and value == 0
+    :set(x, y) => kind is :set and a == x and value == y
+    :add(x, y, z) => kind is :add and a == x and b == y and value == z
+    :add_constant(x, y, z) => kind is :add_constant and a == x and b == y and value == z
+    :subtract(x, y, z) => kind is :subtract and a == x and b == y and value == z
+    :multiply(x, y, z) => kind is :multiply and a == x and b == y and value == z
+    :divide(x, y, z) => kind is :divide and a == x and b == y and value == z
+    :less(x, y, z) => kind is :less and a == x and b == y and value == z
+    :load(x, y, z) => kind is :load and a == x and b == y and value == z
+    :store(x, y, z) => kind is :store and a == x and b == y and value == z
+    :jump(to) => kind is :jump and u32.wrap(value) == to
+    :jump_if_zero(x, to) => kind is :jump_if_zero and a == x and u32.wrap(value) == to
+    :jump_if_not_zero(x, to) => kind is :jump_if_not_zero and a == x and u32.wrap(value) == to
+    :jump_register(x) => kind is :jump_register and a == x
+    :call(to) => kind is :call and u32.wrap(value) == to
+    :call_register(x) => kind is :call_register and a == x
+    :tail_call(to) => kind is :tail_call and u32.wrap(value) == to
+    :ret => kind is :ret
+    :halt => kind is :halt
+  }
+}
+
+pub spec fn Op.has_same_work(self, other: Op) -> Bool {
+  self == Op { ..other, handler: @handler } and @kind() == other.kind()
 }

@@ -11,7 +11,7 @@ import ./instruction { Address }
 import ./machine { Machine }
 import ./op {
   Kind, border_flag, found_flag, no_exit_flag, paused_at_home_flag, paused_in_callee_flag,
-  statement_flag,
+  statement_flag, temporary_flag, goal_flags,
 }
 import ./program { Program }
 
@@ -35,11 +35,11 @@ pub fn Planner.new() -> Planner { Planner {} }
 
 // Removes the temporary stops, and forgets the search that planted them.
 pub fn Planner.clear(edit self, edit code: Code) {
-  claim code.has_only_breakpoints() and code.has_same_breakpoints(old code)
+  claim code.lacks(temporary_flag) and code.has_setup_of(old code)
 
   for visit in @queue {
     if visit is :home(address) | :foreign(address) | :pause(address) {
-      code.unmark(address, found_flag | paused_at_home_flag | paused_in_callee_flag)
+      code.unmark(address, goal_flags)
     }
   }
 
@@ -60,7 +60,7 @@ pub fn Planner.plan(
   has_paused: Bool,
   edit code: Code,
 ) -> Move {
-  claim code.has_same_breakpoints(old code)
+  claim code.has_setup_of(old code)
 
   level = goal.level(machine)
   op = code.ops[machine.pc]
@@ -96,7 +96,7 @@ fn Planner.search(
   level: Level,
   edit code: Code,
 ) -> Bool {
-  claim code.has_same_breakpoints(old code)
+  claim code.has_setup_of(old code)
 
   @replays.clear()
   @callees.start_search(code.ops.size)
@@ -175,7 +175,7 @@ inline fn Planner.find(
 
 // Takes a replay's turn, and says whether it needs another.
 fn Planner.replay(edit self, id: u32, edit code: Code) -> Bool {
-  claim code.has_same_breakpoints(old code)
+  claim code.has_setup_of(old code)
 
   edit replay = @replays[id]
   while replay.next < replay.end and @callees.exits[replay.next].distance == replay.distance {
@@ -191,7 +191,7 @@ fn Planner.replay(edit self, id: u32, edit code: Code) -> Bool {
 
 // Once the queue has only replays, a sort gives the order that taking turns would.
 fn Planner.finish_replays(self, next: Size, edit code: Code) {
-  claim code.has_same_breakpoints(old code)
+  claim code.has_setup_of(old code)
 
   var rest = List<Exit>()
   for visit in @queue[next..] {

@@ -7,7 +7,7 @@ import ./image { Image, Invalid, Line, ScopeId }
 import ./instruction { Address }
 import ./layout { Place }
 import ./machine { Capacity, Ending, Machine }
-import ./op { border_flag, statement_flag }
+import ./op { border_flag, statement_flag, temporary_flag }
 import ./planner { Planner }
 import ./program { Frame, Position, Program }
 import ./scopes { Span, index_scopes }
@@ -261,13 +261,13 @@ fn Session.pass_statements(edit self, goal: Goal, first: Size?) -> Reason? {
 
 // What every command promises, however it ends.
 spec fn Session.ended_cleanly(self, before: Session, stop: Stop) -> Bool {
-  @code.has_only_breakpoints() and @keeps_setup_of(before) and @has_grounds_for(stop.reason)
+  @code.lacks(temporary_flag) and @keeps_setup_of(before) and @has_grounds_for(stop.reason)
 }
 
 spec fn Session.keeps_setup_of(self, before: Session) -> Bool {
   identical(@program, before.program)
     and @has_breakpoint == before.has_breakpoint
-    and @code.has_same_breakpoints(before.code)
+    and @code.has_setup_of(before.code)
 }
 
 // A step or a breakpoint leaves the machine at a statement's start, and a breakpoint was asked for.
