@@ -11,7 +11,7 @@ pub type Code {
   pub readonly planted: List<Address> = [],
   pub readonly instructions: ProofOnly<List<Instruction>>,
 }
-  claim @ops.size == @instructions.size
+  claim @ops.size == @instructions.size <= u32.max_value()
   claim every at, op in @ops { op.encodes(@instructions[at]) }
   claim has_sound_pairs(@ops)
   claim every address in @planted { address < @ops.size }
@@ -24,6 +24,7 @@ pub type Code {
 
 // Makes sure that only a computed address can lead outside the code.
 pub fn Code.new(take instructions: List<Instruction>) -> Code fails Invalid {
+  require instructions.size <= u32.max_value()
   claim if succeeds {
     result.instructions == instructions and every flag: Flag { result.lacks(flag) }
   }
@@ -139,6 +140,12 @@ pub spec fn Code.adds(self, before: Code, address: Address, flags: u8) -> Bool {
   @instructions == before.instructions and every at: Int, flag: Flag {
     @has(at, flag) == (before.has(at, flag) or (at == address and flag & flags != 0))
   }
+}
+
+pub spec fn Code.stops_at(self, at: Int) -> Bool {
+  claim result == (0 <= at < @ops.size and @ops[at].is_stop())
+
+  @has(at, temporary_flag) or @has(at, breakpoint_flag)
 }
 
 pub spec fn Code.lacks(self, flag: Flag) -> Bool {

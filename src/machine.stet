@@ -1,8 +1,11 @@
 // Runs the invented machine at full speed until it comes to a stop. It knows nothing of source
 // code.
+import ./code { Code }
 import ./dispatch { Cursor, dispatch }
-import ./instruction { Address, register_count }
-import ./op { Kind, Op, kinds_of, paused_at_home_flag, paused_in_callee_flag }
+import ./instruction { Address, Instruction, register_count }
+import ./op { Handler, Kind, Op, kinds_of, paused_at_home_flag, paused_in_callee_flag, stop_bit }
+import ./state { State }
+import ./trip { Trip }
 
 // How much memory the machine has, and how many calls its return stack holds.
 pub data Capacity { memory_words: Size = 1 << 16, call_depth: Size = 1 << 20 }
@@ -42,36 +45,91 @@ pub fn Machine.depth(self) -> Size { @returns.size }
 // Runs up to `limit` instructions, or until it arrives at a stop. A stop where it starts doesn't
 // hold it. Nor does one that's flagged as a pause that the step went on from, since it would only
 // go on again. If the program ends, `pc` stays on the instruction that ended it.
-pub fn Machine.run(edit self, ops: [Op], limit: Int, watch: Watch = Watch {}) -> Run {
+pub fn Machine.run(edit self, code: Code, limit: Int, watch: Watch = Watch {}) -> Run {
+  spec trip = Trip { code, watch, start: (old self).state(), limit }
   require limit >= 1
-  claim result.instructions <= limit
+  claim trip.leads_to(@state(), result.instructions) and result.instructions <= limit
+  claim if result.ending is some(ending) {
+    result.instructions < limit
+      and @state().ending(code.instructions) == ending
+      and trip.may_leave(@state(), result.instructions)
+  } else {
+    result.instructions >= 1 and (result.instructions == limit or code.stops_at(@pc))
+  }
 
   // With the memory in a local, its address and size stay in the processor's registers.
   var memory = @memory.take(), at = Cursor { pc: @pc, fuel: limit }, ending: Ending? = none
-  @interpret(ops, watch, edit memory, edit at) catch e { ending = e }
+  @interpret(code.ops, watch, edit memory, edit at, proof_only(trip)) catch e { ending = e }
   @memory = memory
   @pc = u32(at.pc)
   Run { instructions: limit - at.fuel, pauses: at.pauses, ending }
 }
 
-inline fn Machine.interpret(edit self, ops: [Op], watch: Watch, edit memory: [Int], edit at: Cursor)
-    fails Ending {
+inline fn Machine.interpret(
+  edit self,
+  ops: [Op],
+  watch: Watch,
+  edit memory: [Int],
+  edit at: Cursor,
+  trip: ProofOnly<Trip>,
+) fails Ending {
+  proved require ops == trip.code.ops and watch == trip.watch and @may_run(trip, at, memory)
+  claim if fails ending { @has_ended(trip, at, memory, ending) }
+  claim if succeeds {
+    @is_on(trip, at, memory)
+      and at.fuel < trip.limit
+      and (at.fuel == 0 or trip.code.stops_at(at.pc))
+  }
+
   loop {
+    invariant @may_run(trip, at, memory)
+
     // This op runs alone, since it may be a stop, or have the last of the fuel.
-    @execute(ops[at.pc].kind(), ops, edit memory, edit at)
+    @execute(ops[at.pc].kind(), ops, edit memory, edit at, trip)
     dispatch(ops, edit at, (handler, edit now) => {
-      (first, second) = kinds_of(handler)
-      @execute(first, ops, edit memory, edit now)
-      if second is some(kind) { @execute(kind, ops, edit memory, edit now) }
+      invariant @is_on(trip, at, memory) and at.fuel < trip.limit
+
+      @run_handler(handler, ops, edit memory, edit now, trip)
     })
 
     if at.fuel == 0 { return }
-    if ops[at.pc].is_stop() and not @pass_stop(ops, watch, edit at) { return }
+    if ops[at.pc].is_stop() and not @pass_stop(ops, watch, edit at, trip, proof_only(memory)) {
+      return
+    }
   }
 }
 
+inline fn Machine.run_handler(
+  edit self,
+  handler: Handler,
+  ops: [Op],
+  edit memory: [Int],
+  edit at: Cursor,
+  trip: ProofOnly<Trip>,
+) fails Ending {
+  proved require ops == trip.code.ops and @is_on(trip, at, memory) and at.fuel >= 2
+  proved require at.pc < ops.size and handler == ops[at.pc].handler < stop_bit
+  claim if fails ending { @has_ended(trip, at, memory, ending) }
+  claim if succeeds { @is_on(trip, at, memory) and at.fuel < old at.fuel }
+
+  (first, second) = kinds_of(handler)
+  @execute(first, ops, edit memory, edit at, trip)
+  if second is some(kind) { @execute(kind, ops, edit memory, edit at, trip) }
+}
+
 // Counts the pauses at this stop and says to go on, if the step is known to go on from them.
-inline fn Machine.pass_stop(self, ops: [Op], watch: Watch, edit at: Cursor) -> Bool {
+inline fn Machine.pass_stop(
+  self,
+  ops: [Op],
+  watch: Watch,
+  edit at: Cursor,
+  trip: ProofOnly<Trip>,
+  memory: ProofOnly<List<Int>>,
+) -> Bool {
+  proved require ops == trip.code.ops and watch == trip.watch
+  proved require @is_on(trip, at, memory) and at.fuel >= 1
+  claim if result { @may_run(trip, at, memory) } else { at == old at }
+
   op = ops[at.pc]
   is_home = @depth() == watch.depth
   paused = if is_home { paused_at_home_flag } else { paused_in_callee_flag }
@@ -94,15 +152,46 @@ inline fn Machine.pass_stop(self, ops: [Op], watch: Watch, edit at: Cursor) -> B
   true
 }
 
-inline fn Machine.execute(edit self, kind: Kind, ops: [Op], edit memory: [Int], edit at: Cursor)
-    fails Ending {
-  at.pc = @apply(kind, ops, at.pc, edit memory)
+inline fn Machine.execute(
+  edit self,
+  kind: Kind,
+  ops: [Op],
+  edit memory: [Int],
+  edit at: Cursor,
+  trip: ProofOnly<Trip>,
+) fails Ending {
+  proved require ops == trip.code.ops and @may_run(trip, at, memory)
+  proved require at.pc < ops.size and kind == ops[at.pc].kind()
+  claim if fails ending { @has_ended(trip, at, memory, ending) }
+  claim if succeeds { @is_on(trip, at, memory) and at.fuel == old at.fuel - 1 }
+  claim if succeeds and kind.only_computes() { at.pc == old at.pc + 1 }
+
+  at.pc = @apply(kind, ops, at.pc, edit memory, proof_only(trip.code.instructions))
   at.fuel -= 1
 }
 
 // Returns the address to run next. An instruction that ends the program changes nothing.
-inline fn Machine.apply(edit self, kind: Kind, ops: [Op], pc: Size, edit memory: [Int]) -> Size
-    fails Ending {
+inline fn Machine.apply(
+  edit self,
+  kind: Kind,
+  ops: [Op],
+  pc: Size,
+  edit memory: [Int],
+  code: ProofOnly<List<Instruction>>,
+) -> Size fails Ending {
+  spec before = (old self).state_at(pc, old memory)
+  proved require pc < ops.size and ops.size == code.size <= u32.max_value()
+  proved require kind == ops[pc].kind() and ops[pc].encodes(code[pc])
+  claim if succeeds {
+    before.ending(code) is none and @state_at(result, memory) == before.next(code)
+  }
+
+  claim if fails ending {
+    before.ending(code) == ending and @state_at(pc, memory) == before
+  }
+
+  claim if succeeds and kind.only_computes() { result == pc + 1 }
+
   op = ops[pc]
   (to, a) = (op.first, op.second)
   match kind {
@@ -159,4 +248,24 @@ fn divide(dividend: Int, divisor: Int) -> Int fails Ending {
     -1 => 0 -% dividend  // The lowest number has no opposite, and wraps to itself.
     else => dividend / divisor
   }
+}
+
+pub spec fn Machine.state(self) -> State { @state_at(@pc, @memory) }
+
+spec fn Machine.state_at(self, pc: Int, memory: [Int]) -> State {
+  State { pc, returns: @returns, registers: @registers, memory, call_depth: @call_depth }
+}
+
+spec fn Machine.is_on(self, trip: Trip, at: Cursor, memory: [Int]) -> Bool {
+  0 <= at.fuel <= trip.limit and trip.leads_to(@state_at(at.pc, memory), trip.limit - at.fuel)
+}
+
+spec fn Machine.may_run(self, trip: Trip, at: Cursor, memory: [Int]) -> Bool {
+  @is_on(trip, at, memory)
+    and at.fuel >= 1
+    and trip.may_leave(@state_at(at.pc, memory), trip.limit - at.fuel)
+}
+
+spec fn Machine.has_ended(self, trip: Trip, at: Cursor, memory: [Int], ending: Ending) -> Bool {
+  @may_run(trip, at, memory) and @state_at(at.pc, memory).ending(trip.code.instructions) == ending
 }

@@ -5,14 +5,14 @@ const small = Capacity { memory_words: 4, call_depth: 3 }
 
 fn ending_of(code: [Instruction]) -> Ending? {
   var machine = Machine(0, small)
-  machine.run(Code(code).ops, 100).ending
+  machine.run(Code(code), 100).ending
 }
 
 fn result_of(instruction: Instruction, a: Int, b: Int) -> Ending? {
   var machine = Machine(0, small)
   machine.registers[1] = a
   machine.registers[2] = b
-  machine.run(Code([instruction, :halt]).ops, 100).ending
+  machine.run(Code([instruction, :halt]), 100).ending
 }
 
 test "arithmetic wraps, and only division by zero faults" {
@@ -50,9 +50,9 @@ test "it stops before a planted instruction, and can go on from there" {
   var code = Code([:set(0, 2), :add_constant(0, 0, -1), :jump_if_not_zero(0, 1), :halt])
   var machine = Machine(0, small)
   code.plant(1)
-  expect machine.run(code.ops, 100) == Run { instructions: 1, pauses: 1, ending: none }
-  expect machine.run(code.ops, 100) == Run { instructions: 2, pauses: 1, ending: none }
+  expect machine.run(code, 100) == Run { instructions: 1, pauses: 1, ending: none }
+  expect machine.run(code, 100) == Run { instructions: 2, pauses: 1, ending: none }
   expect machine.pc == 1 and machine.registers[0] == 1
-  expect machine.run(code.ops, 100) == Run { instructions: 2, pauses: 1, ending: :exited(0) }
+  expect machine.run(code, 100) == Run { instructions: 2, pauses: 1, ending: :exited(0) }
   expect machine.pc == 3
 }

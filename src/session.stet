@@ -206,7 +206,7 @@ fn Session.run(edit self, first_goal: Goal, budget: Budget, edit work: Work) -> 
     move = @planner.plan(@program, @machine, goal, has_paused, edit @code)
     is_tail_call = move is :one_instruction and @code.ops[@machine.pc].kind() is :tail_call
     limit = if move is :one_instruction { 1 } else { budget - work.instructions }
-    run = @machine.run(@code.ops, limit, goal.watch())
+    run = @machine.run(@code, limit, goal.watch())
     work.instructions += run.instructions
     work.pauses += run.pauses
     if run.ending is some(ending) {
