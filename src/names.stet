@@ -2,11 +2,19 @@
 
 pub type NameId = u32
 
-pub type Names { ids: Map<Text, NameId> = Map(), texts: List<Text> = [], latest: NameId = 0 }
+pub type Names {
+  ids: Map<Text, NameId> = Map(),
+  pub readonly texts: List<Text> = [],
+  latest: NameId = 0,
+}
+  claim every id, text in @texts { @ids.get(text) is some(found) and found == id }
+  claim every text, id in @ids { @texts.get(id) == text }
 
 pub fn Names.new() -> Names { Names {} }
 
 pub fn Names.add(edit self, name: Str) -> NameId {
+  claim @texts.get(result) == name and (old @texts).is_prefix_of(@texts)
+
   // Scopes that follow each other often share a file, and comparing costs less than hashing.
   if @texts.get(@latest) == name { return @latest }
   @latest = @ids.get(name) else u32(@texts.size)
@@ -18,5 +26,10 @@ pub fn Names.add(edit self, name: Str) -> NameId {
   @latest
 }
 
-pub fn Names.find(self, name: Str) -> NameId? { @ids.get(name) }
+pub fn Names.find(self, name: Str) -> NameId? {
+  claim every id, text in @texts { (text == name) == (result is some(found) and found == id) }
+
+  @ids.get(name)
+}
+
 pub fn Names.text(self, id: NameId) -> Str { @texts[id] }

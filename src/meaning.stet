@@ -1,0 +1,27 @@
+// What an image's debug information means. This is only for claims, and uses none of the indexes.
+
+import ./image { Range, Scope, ScopeId }
+
+// The scope that this one was inlined into.
+pub spec fn caller_of(scopes: [Scope], id: Int) -> ScopeId? {
+  opaque
+
+  claim if result is some(caller) { caller < id < scopes.size }
+
+  if scopes.get(id)?.inlined_at is some(site) and site.scope < id { site.scope } else { none }
+}
+
+// Whether `inner` is `outer`, or was inlined into it through any number of calls.
+pub spec fn is_inside(scopes: [Scope], inner: Int, outer: Int) -> Bool {
+  decreases inner
+  claim if result { outer <= inner }
+
+  inner == outer or (caller_of(scopes, inner) is some(caller) and is_inside(scopes, caller, outer))
+}
+
+// The machine function that holds this scope.
+pub spec fn function_of(scopes: [Scope], id: Int) -> Int {
+  decreases id
+
+  if caller_of(scopes, id) is some(caller) { function_of(scopes, caller) } else { id }
+}
