@@ -10,6 +10,8 @@ pub type ScopeId = u32
 // The addresses from `start` up to, but not including, `end`.
 pub data Range { start: Address, end: Address }
 
+pub spec fn Range.has(self, address: Int) -> Bool { @start <= address < @end }
+
 pub data CallSite { scope: ScopeId, line: Line }
 
 // A function, or one inlined copy of a function. Its ranges may be scattered and in any order, and

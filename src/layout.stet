@@ -3,9 +3,12 @@
 // The code is cut into rows wherever a range or a marker starts, and a bit for each address marks
 // the cuts. Counting the bits up to an address gives its row.
 
-import ./image { Invalid, Line, Marker, ScopeId }
+part proofs/layout
+
+import ./image { Invalid, Line, Marker, Range, Scope, ScopeId }
 import ./instruction { Address }
-import ./scopes { ScopeTree, Span }
+import ./meaning { caller_of, covers, function_at, function_of, scope_at }
+import ./scopes { ScopeTree, Span, are_in_order, are_spans_of, has_borders, is_border }
 
 // Where one machine frame is in the source.
 pub data Place { address: Address, scope: ScopeId, line: Line? }
@@ -19,13 +22,27 @@ data Row { scope: ScopeId, line: Line = 0 }
 // No image has so many scopes.
 const no_scope: ScopeId = u32.max_value()
 
-pub type Layout { blocks: List<Block>, rows: List<Row> }
+pub type Layout {
+  blocks: List<Block>,
+  rows: List<Row>,
+  pub readonly scopes: ProofOnly<List<Scope>>,
+}
+  claim every address: Address {
+    if @rows.get(row_at(@blocks, address)) is some(row) { row.scope == scope_at(@scopes, address) }
+  }
 
 // No address has a line until `fill_lines`. Markers that are outside the code are left out.
 pub fn Layout.new(tree: ScopeTree, spans: [Span], markers: [Marker], code_size: Size) -> Layout
     fails Invalid {
+  proved require tree.scopes.size <= no_scope and are_spans_of(tree.scopes, tree.scopes.size, spans)
+  claim if succeeds {
+    result.scopes == tree.scopes and has_borders(tree.scopes, spans, code_size)
+  }
+
   var blocks = List.filled(code_size / block_size + 1, Block {})
-  for span in spans {
+  for done, span in spans {
+    invariant every each in spans[..done] { are_cut(blocks, each.range, code_size) }
+
     cut(edit blocks, min(span.range.start, code_size))
     cut(edit blocks, min(span.range.end, code_size))
   }
@@ -34,48 +51,123 @@ pub fn Layout.new(tree: ScopeTree, spans: [Span], markers: [Marker], code_size: 
   cut(edit blocks, 0)
   cut(edit blocks, code_size)
 
+  count_rows(edit blocks)
+
+  // The last cut only ends the code.
+  var rows = List.filled(row_of(blocks, code_size), Row { scope: no_scope })
+  fill_scopes(blocks, edit rows, tree, spans, code_size)
+  prove every address in 0..code_size {
+    owner(spans, spans.size, address) == scope_at(tree.scopes, address)
+  } by {
+    owner_is_innermost(tree.scopes, spans, address)
+  }
+
+  prove every address in 1..code_size {
+    function_at(tree.scopes, address) == function_at(tree.scopes, address - 1)
+      or is_border(tree.scopes, spans, address)
+  } by {
+    functions_change_at_borders(tree.scopes, spans, spans.size, address)
+  }
+
+  Layout { blocks, rows, scopes: proof_only(tree.scopes) }
+}
+
+fn bit_of(address: Size) -> u32 { u32(1) << (address % block_size) }
+
+fn cut(edit blocks: [Block], address: Size) {
+  claim every at: Int {
+    is_cut(blocks, at) == (is_cut(old blocks, at) or at == address)
+  }
+
+  blocks[address / block_size].cuts |= bit_of(address)
+}
+
+fn count_rows(edit blocks: [Block]) {
+  claim has_rows_at_cuts(blocks) and every at: Int { is_cut(blocks, at) == is_cut(old blocks, at) }
+  claim if is_cut(blocks, 0) { row_at(blocks, 0) == 0 }
+
   var count = 0
-  for edit block in blocks {
+  for done, edit block in blocks {
+    invariant is_counted(blocks, done)
+      and count == if done == 0 { 0 } else { blocks[done - 1].rows_after() }
+
     block.rows_before = u32(count)
     count += block.cuts.count_ones()
   }
 
-  // The last cut only ends the code.
-  var layout = Layout { blocks, rows: List.filled(count - 1, Row { scope: no_scope }) }
-  layout.fill_scopes(tree, spans, code_size)
-  layout
+  prove every b in 0..blocks.size * block_size {
+    every a in 0..b {
+      row_at(blocks, a) + Int(is_cut(blocks, b)) <= row_at(blocks, b)
+    }
+  } by {
+    rows_rise(blocks, a, b)
+  }
+
+  proof if blocks.size > 0 { a_cut_starts_a_row(blocks, 0) }
 }
 
-fn bit_of(address: Size) -> u32 { u32(1) << (address % block_size) }
-fn cut(edit blocks: [Block], address: Size) { blocks[address / block_size].cuts |= bit_of(address) }
+inline fn row_of(blocks: [Block], address: Size) -> Size {
+  claim result == row_at(blocks, address)
 
-inline fn Layout.row_of(self, address: Size) -> Size {
-  block = @blocks[address / block_size]
+  block = blocks[address / block_size]
   up_to_address = u32.max_value() >> (block_size - 1 - address % block_size)
   Int(block.rows_before) + (block.cuts & up_to_address).count_ones() - 1
 }
 
 // A scope may only take addresses from its caller, and a function only ones that nobody has. Any
 // other overlap would give an address two different stacks.
-fn Layout.fill_scopes(edit self, tree: ScopeTree, spans: [Span], code_size: Size) fails Invalid {
-  for Span { range, scope } in spans {
+fn fill_scopes(blocks: [Block], edit rows: [Row], tree: ScopeTree, spans: [Span], code_size: Size)
+    fails Invalid {
+  proved require has_rows_at_cuts(blocks) and is_cut(blocks, code_size)
+  proved require row_at(blocks, 0) == 0 and row_at(blocks, code_size) == rows.size
+  proved require every span in spans { are_cut(blocks, span.range, code_size) }
+  proved require every row in rows { row.scope == no_scope }
+  claim if succeeds { are_nested(tree.scopes, spans, spans.size) }
+  claim if succeeds {
+    every address in 0..code_size {
+      spec scope = owner(spans, spans.size, address)
+      rows.get(row_at(blocks, address))?.scope == scope and scope != no_scope
+    }
+  }
+
+  for done, Span { range, scope } in spans {
+    invariant are_nested(tree.scopes, spans, done)
+    invariant every address in 0..code_size {
+      rows.get(row_at(blocks, address))?.scope == owner(spans, done, address)
+    }
+
     if not range.start <= range.end <= code_size { fail :bad_range(scope) }
     caller = tree.inlined_at(scope)?.scope else no_scope
-    (start, end) = (@row_of(range.start), @row_of(range.end))
-    for edit row in @rows[start..end] {
+    (start, end) = (row_of(blocks, range.start), row_of(blocks, range.end))
+    prove every address in 0..code_size {
+      range.has(address) == (start <= row_at(blocks, address) < end)
+    }
+
+    spec before = rows
+    for count, edit row in rows[start..end] {
+      invariant every at, each in rows {
+        if start <= at < start + count {
+          each.scope == scope and (before[at].scope == scope or before[at].scope == caller)
+        } else {
+          each == before[at]
+        }
+      }
+
       if row.scope != caller and row.scope != scope { fail :misplaced_scope(scope) }
       row.scope = scope
     }
   }
 
-  if @rows.all(row => row.scope != no_scope) { return }
+  if rows.all(row => row.scope != no_scope) { return }
   for address in 0..code_size {
-    if @scope_at(u32(address)) == no_scope { fail :code_outside_functions(address) }
+    if rows[row_of(blocks, address)].scope == no_scope { fail :code_outside_functions(address) }
   }
 }
 
 // Gives each row the line of its scope's latest marker. The markers have to be in order.
 pub fn Layout.fill_lines(edit self, markers: [Marker], scope_count: Size) {
+  claim @scopes == old @scopes
+
   var latest = List<Line?>.filled(scope_count, none), next = 0, index = 0
   for number, edit block in @blocks {
     // The row that runs on from the last block covers this one, up to its first cut.
@@ -101,10 +193,16 @@ pub fn Layout.fill_lines(edit self, markers: [Marker], scope_count: Size) {
 }
 
 // The innermost scope whose ranges include the address.
-pub fn Layout.scope_at(self, address: Address) -> ScopeId { @rows[@row_of(address)].scope }
+pub fn Layout.scope_at(self, address: Address) -> ScopeId {
+  claim result == scope_at(@scopes, address)
+
+  @rows[row_of(@blocks, address)].scope
+}
 
 pub inline fn Layout.place_of(self, address: Address) -> Place {
-  row = @rows[@row_of(address)]
+  claim result.address == address and result.scope == scope_at(@scopes, address)
+
+  row = @rows[row_of(@blocks, address)]
   has_line = @blocks[address / block_size].has_line & bit_of(address) != 0
   Place { address, scope: row.scope, line: if has_line { row.line } else { none } }
 }

@@ -25,3 +25,17 @@ pub spec fn function_of(scopes: [Scope], id: Int) -> Int {
 
   if caller_of(scopes, id) is some(caller) { function_of(scopes, caller) } else { id }
 }
+
+pub spec fn covers(scope: Scope, address: Int) -> Bool {
+  any range in scope.ranges { range.has(address) }
+}
+
+// The innermost scope is the last that covers the address, since each comes after its caller.
+pub spec fn scope_at(scopes: [Scope], address: Int) -> Int {
+  opaque
+  scopes.find_last_where(scope => covers(scope, address)) else 0
+}
+
+pub spec fn function_at(scopes: [Scope], address: Int) -> Int {
+  function_of(scopes, scope_at(scopes, address))
+}

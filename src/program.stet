@@ -5,7 +5,7 @@ import ./instruction { Address }
 import ./layout { Layout, Place }
 import ./line_index { LineIndex }
 import ./names { NameId }
-import ./scopes { ScopeTree, Span }
+import ./scopes { ScopeTree, Span, are_spans_of, has_borders }
 
 pub data Statement { address: Address, scope: ScopeId, line: Line }
 
@@ -55,6 +55,12 @@ pub fn Program.new(
   take markers: List<Marker>,
   code_size: Size,
 ) -> Program fails Invalid {
+  proved require tree.scopes.size <= u32.max_value()
+  proved require are_spans_of(tree.scopes, tree.scopes.size, spans)
+  claim if succeeds {
+    result.tree.scopes == tree.scopes and has_borders(tree.scopes, spans, code_size)
+  }
+
   var layout = Layout(tree, spans, markers, code_size)
   _ = take spans
   check_markers(markers, tree, layout, code_size)

@@ -3,7 +3,7 @@
 part proofs/scopes
 
 import ./image { CallSite, Invalid, Line, Range, Scope, ScopeId }
-import ./meaning { caller_of, function_of, is_inside }
+import ./meaning { caller_of, function_at, function_of, is_inside }
 import ./names { NameId, Names }
 
 // Scopes are ranked in preorder, so the `size` ranks from `rank` on are a scope and all inside it.
@@ -33,14 +33,16 @@ pub type ScopeTree {
 
 // Also gives all the ranges, in the order of their scopes.
 pub fn index_scopes(take scopes: List<Scope>) -> (ScopeTree, List<Span>) fails Invalid {
-  claim if succeeds { result.0.scopes == scopes }
+  claim if succeeds {
+    result.0.scopes == scopes and are_spans_of(scopes, scopes.size, result.1)
+  }
 
   spec given = scopes
   var nodes = List<Node>(), spans = List<Span>(), names = Names(), files = Names()
   nodes.reserve_exact(scopes.size)
   spans.reserve_exact(scopes.sum(scope => scope.ranges.size))
   for done, scope in take scopes {
-    invariant nodes.size == done
+    invariant nodes.size == done and are_spans_of(given, done, spans)
     invariant every at, node in nodes { node.describes(given, at) and node.size == 1 }
     invariant every at, node in nodes { names.texts.get(node.name) == given[at].function }
     invariant every at, node in nodes { files.texts.get(node.file) == given[at].file }
@@ -55,7 +57,17 @@ pub fn index_scopes(take scopes: List<Scope>) -> (ScopeTree, List<Span>) fails I
       nodes.push(Node { function: id, caller: id, call_line: 0, name, file })
     }
 
-    for range in scope.ranges { spans.push(Span { range, scope: id }) }
+    spec earlier = spans
+    for count, range in scope.ranges {
+      invariant spans.size == earlier.size + count and earlier.is_prefix_of(spans)
+      invariant every at in earlier.size..spans.size {
+        spans[at] == Span { range: scope.ranges[at - earlier.size], scope: id }
+      }
+
+      spans.push(Span { range, scope: id })
+    }
+
+    prove every at, range in scope.ranges { spans[earlier.size + at] == Span { range, scope: id } }
   }
 
   rank(edit nodes)
@@ -137,5 +149,41 @@ fn rank(edit nodes: [Node]) {
 
     caller = nodes[at].caller
     if caller != at { nodes[at].rank += nodes[caller].rank }
+  }
+}
+
+// The spans are the ranges of the first `count` scopes, in order.
+pub spec fn are_spans_of(scopes: [Scope], count: Int, spans: [Span]) -> Bool {
+  require count <= scopes.size
+
+  are_in_order(spans)
+    and (every span in spans {
+      span.scope < count and scopes[span.scope].ranges.has(span.range)
+    })
+    and every id in 0..count {
+      every range in scopes[id].ranges {
+        any span in spans { span.scope == id and span.range == range }
+      }
+    }
+}
+
+pub spec fn are_in_order(spans: [Span]) -> Bool {
+  every b in 0..spans.size {
+    every a in 0..b { spans[a].scope <= spans[b].scope }
+  }
+}
+
+// Whether a function's range starts at the address.
+pub spec fn is_border(scopes: [Scope], spans: [Span], address: Int) -> Bool {
+  any span in spans {
+    span.range.start == address and function_of(scopes, span.scope) == span.scope
+  }
+}
+
+// Falling to the next instruction only leads into another function at a border.
+pub spec fn has_borders(scopes: [Scope], spans: [Span], code_size: Int) -> Bool {
+  every address in 1..code_size {
+    function_at(scopes, address) == function_at(scopes, address - 1)
+      or is_border(scopes, spans, address)
   }
 }
