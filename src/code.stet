@@ -3,7 +3,9 @@
 // never removes the other.
 import ./image { Invalid }
 import ./instruction { Address, Instruction }
-import ./op { Flag, Kind, Op, breakpoint_flag, setup_flags, temporary_flag }
+import ./op {
+  Flag, Kind, Op, border_flag, breakpoint_flag, setup_flags, statement_flag, temporary_flag,
+}
 
 // `planted` lists the temporary stops, so that removing them doesn't take a pass over the code.
 pub type Code {
@@ -48,6 +50,10 @@ pub fn Code.has_stop(self, address: Address) -> Bool { @ops[address].is_stop() }
 
 pub fn Code.set_breakpoint(edit self, address: Address, is_set: Bool) {
   claim @differs_only_in(old self, breakpoint_flag)
+  claim every at: Int, flag: Flag {
+    if flag != breakpoint_flag { @setup().has(at, flag) == (old self).setup().has(at, flag) }
+  }
+
   claim every at: Int {
     @has(at, breakpoint_flag)
       == if at == address { is_set } else { (old self).has(at, breakpoint_flag) }
@@ -164,6 +170,18 @@ pub spec fn Code.setup(self) -> Setup {
 }
 
 pub spec fn Code.has_setup_of(self, other: Code) -> Bool { @setup() == other.setup() }
+
+pub spec fn Setup.has(self, at: Int, flag: u8) -> Bool {
+  opaque
+  @flags.get(at) is some(flags) and flags & flag != 0
+}
+
+pub proof fn setup_has_the_flags(code: Code, at: Int, flag: u8) {
+  about code.has(at, flag)
+  claim if flag == statement_flag or flag == border_flag or flag == breakpoint_flag {
+    code.has(at, flag) == code.setup().has(at, flag)
+  }
+}
 
 // A handler only runs the next op too if it has that op's kind right, and that's no stop.
 pub spec fn has_sound_pairs(ops: [Op]) -> Bool {

@@ -1,9 +1,12 @@
 // A checked Image's debug information, indexed by address.
 
-import ./image { Invalid, Line, Marker, ScopeId }
+part proofs/program
+
+import ./image { Invalid, Line, Marker, Scope, ScopeId }
 import ./instruction { Address }
 import ./layout { Layout, Place }
 import ./line_index { LineIndex }
+import ./meaning { scope_at }
 import ./names { NameId }
 import ./scopes { ScopeTree, Span, are_spans_of, has_borders }
 
@@ -44,10 +47,14 @@ data Block { statements_before: u32 = 0, masks: [u32; 3] = [0; 3] }
 pub type Program {
   pub readonly tree: ScopeTree,
   pub readonly layout: Layout,
-  pub readonly statements: List<Statement>,  // These are in order of address.
+  pub readonly statements: List<Statement>,
   blocks: List<Block>,
   by_line: LineIndex,
+  pub readonly markers: ProofOnly<List<Marker>>,
 }
+  claim is_table_of(@statements, @markers, @tree.scopes)
+  claim @layout.scopes == @tree.scopes and is_in_order(@statements)
+  claim every index, statement in @statements { guess(@blocks, statement.address) <= index }
 
 pub fn Program.new(
   take tree: ScopeTree,
@@ -61,6 +68,11 @@ pub fn Program.new(
     result.tree.scopes == tree.scopes and has_borders(tree.scopes, spans, code_size)
   }
 
+  claim if succeeds {
+    result.markers == markers and keeps_order_of(result.statements, markers, tree.scopes)
+  }
+
+  spec given = markers
   var layout = Layout(tree, spans, markers, code_size)
   _ = take spans
   check_markers(markers, tree, layout, code_size)
@@ -68,12 +80,26 @@ pub fn Program.new(
     markers.sort_by_int(marker => marker.address)
   }
 
+  proof if markers == given {
+    keeps_ties_by_indexes(markers, given, range_list(0, given.size), is_earlier)
+  }
+
+  prove keeps_ties(markers, given, is_earlier)
   layout.fill_lines(markers, tree.size())
   statements = statements_of(markers, layout)
+  prove is_table_of(statements, given, tree.scopes)
+    and keeps_order_of(statements, given, tree.scopes)
   _ = take markers
   var by_line = LineIndex(statements.size)
   for statement in statements { by_line.push(tree.file(statement.scope), statement.line) }
-  Program { blocks: blocks_of(statements, code_size), tree, layout, statements, by_line }
+  Program {
+    blocks: blocks_of(statements, code_size),
+    tree,
+    layout,
+    statements,
+    by_line,
+    markers: proof_only(given),
+  }
 }
 
 // A marker needn't be inside its scope's ranges, since a whole inlined call can be optimized away.
@@ -90,9 +116,18 @@ fn check_markers(markers: [Marker], tree: ScopeTree, layout: Layout, code_size: 
 }
 
 fn statements_of(markers: [Marker], layout: Layout) -> List<Statement> {
+  claim result == marked(markers, layout.scopes)
+  claim if markers.sorted(is_earlier) { is_in_order(result) }
+
   var statements = List<Statement>()
   statements.reserve_exact(markers.count(marker => marker.is_statement))
-  for Marker { address, line, is_statement, scope } in markers {
+  for done, Marker { address, line, is_statement, scope } in markers {
+    invariant statements == marked(markers[..done], layout.scopes)
+    invariant if markers.sorted(is_earlier) {
+      is_in_order(statements)
+        and every each in statements { done > 0 and each.address <= markers[done - 1].address }
+    }
+
     if not is_statement { continue }
     statements.push(Statement { address, scope: scope else layout.scope_at(address), line })
   }
@@ -101,21 +136,65 @@ fn statements_of(markers: [Marker], layout: Layout) -> List<Statement> {
 }
 
 fn blocks_of(statements: [Statement], code_size: Size) -> List<Block> {
+  proved require is_in_order(statements)
+  claim every index, statement in statements { guess(result, statement.address) <= index }
+
   var blocks = List.filled(code_size / block_size + 1, Block {})
   for index, statement in reverse statements {
+    invariant every block in blocks { are_nested(block.masks) }
+    invariant every later in index..statements.size {
+      guess(blocks, statements[later].address) <= later
+    }
+
+    invariant if statements.get(index) is some(next) {
+      blocks.get(next.address / block_size) is some(block) and block.statements_before == index
+    }
+
+    invariant every number, block in blocks {
+      every offset in 0..block_size {
+        if index == statements.size or number * block_size + offset <= statements[index].address {
+          counted(block.masks, offset) == 0
+        }
+      }
+    }
+
     edit block = blocks[statement.address / block_size]
-    bit = u32(1) << (statement.address % block_size)
     block.statements_before = u32(index)
-    block.masks[2] |= block.masks[1] & bit
-    block.masks[1] |= block.masks[0] & bit
-    block.masks[0] |= bit
+    count_statement(edit block.masks, statement.address % block_size)
   }
 
   blocks
 }
 
+inline fn count_statement(edit masks: [u32; 3], at: u32) {
+  proved require at < block_size and are_nested(masks)
+  claim are_nested(masks)
+  claim every offset in 0..block_size {
+    counted(old masks, offset)
+      <= counted(masks, offset)
+      <= counted(old masks, offset) + Int(at < offset)
+  }
+
+  bit = u32(1) << at
+  spec before = masks
+  masks[2] |= masks[1] & bit
+  masks[1] |= masks[0] & bit
+  masks[0] |= bit
+  prove every offset in 0..block_size {
+    counted(before, offset) <= counted(masks, offset) <= counted(before, offset) + Int(at < offset)
+  } by {
+    one_more_bit(before[0], bit, at, offset)
+    one_more_bit(before[1], before[0] & bit, at, offset)
+    one_more_bit(before[2], before[1] & bit, at, offset)
+  }
+}
+
 // The position, in `statements`, of the first that begins at this address. There has to be one.
 pub inline fn Program.first_statement(self, address: Address) -> Size {
+  claim every index, statement in @statements {
+    if statement.address == address { result <= index and @statements[result].address == address }
+  }
+
   block = @blocks[address / block_size]
   earlier = (u32(1) << (address % block_size)) - 1
   index = block.statements_before + block.masks.sum(mask => (mask & earlier).count_ones())
@@ -133,6 +212,9 @@ pub fn Program.statement_at(self, address: Address, index: Size) -> Statement? {
 
 // Whether the position of any statement at this address passes the test. It has to have one.
 pub fn Program.any_statement(self, address: Address, test: fn(Size) -> Bool) -> Bool {
+  claim result
+    == any index, statement in @statements { statement.address == address and test(index) }
+
   var index = @first_statement(address)
   while @statement_at(address, index) is not none {
     if test(index) { return true }
@@ -192,4 +274,47 @@ pub inline fn Program.named(self, frame: NumberedFrame) -> Frame {
 
 pub fn Program.add_frames(self, innermost: Place, edit frames: List<Frame>) {
   @each_frame(innermost, frame => frames.push(@named(frame)))
+}
+
+pub spec fn is_in_order(statements: [Statement]) -> Bool {
+  every b in 0..statements.size {
+    every a in 0..b { statements[a].address <= statements[b].address }
+  }
+}
+
+// The table has just the markers that are statements.
+pub spec fn is_table_of(statements: [Statement], markers: [Marker], scopes: [Scope]) -> Bool {
+  opaque
+  (every statement in statements {
+    any marker in markers {
+      marker.is_statement and statement == statement_of(marker, scopes)
+    }
+  })
+    and every marker in markers {
+      if marker.is_statement { statements.has(statement_of(marker, scopes)) }
+    }
+}
+
+// Each is there once, and those at one address are in the order given.
+pub spec fn keeps_order_of(statements: [Statement], markers: [Marker], scopes: [Scope]) -> Bool {
+  opaque
+  any sorted: List<Marker> {
+    keeps_ties(sorted, markers, is_earlier) and statements == marked(sorted, scopes)
+  }
+}
+
+pub spec fn is_earlier(a: Marker, b: Marker) -> Bool { a.address < b.address }
+
+pub spec fn marked(markers: [Marker], scopes: [Scope]) -> [Statement] {
+  markers.filter(marker => marker.is_statement).map(marker => statement_of(marker, scopes))
+}
+
+pub spec fn statement_of(marker: Marker, scopes: [Scope]) -> Statement {
+  Marker { address, line, scope, .. } = marker
+  Statement { address, line, scope: scope else u32.wrap(scope_at(scopes, address)) }
+}
+
+pub spec fn Program.has_statement(self, address: Int) -> Bool {
+  opaque
+  any statement in @statements { statement.address == address }
 }

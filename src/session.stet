@@ -1,15 +1,16 @@
 // One run of a program under the debugger.
 
 import ./callers { Callers }
-import ./code { Code }
+import ./code { Code, Setup }
 import ./goal { Goal, run_on }
 import ./image { Image, Invalid, Line, ScopeId }
 import ./instruction { Address }
 import ./layout { Place }
 import ./machine { Capacity, Ending, Machine }
+import ./meaning { function_at, function_of }
 import ./op { border_flag, statement_flag, temporary_flag }
 import ./planner { Planner }
-import ./program { Frame, Position, Program }
+import ./program { Frame, Position, Program, keeps_order_of }
 import ./scopes { Span, index_scopes }
 
 // The most instructions that one command may run.
@@ -47,12 +48,15 @@ pub type Session {
   has_breakpoint: List<Bool>,  // This has an item for each statement.
   progress: Progress = :not_started,
 }
+  claim has_flags_for(@program, @code.setup())
   claim if @progress is :at_statement(index) {
     @program.statement_at(@machine.pc, index) is not none
   }
 
 // Checks and loads a program. Nothing runs until the first command.
 pub fn Session.new(take image: Image, capacity: Capacity = Capacity {}) -> Session fails Invalid {
+  claim if succeeds { result.is_at_start_of(image) }
+
   Image { code: instructions, scopes, markers, entry } = take image
   size = instructions.size
   if max(size, max(scopes.size, markers.size)) > u32.max_value() { fail :too_large }
@@ -66,12 +70,30 @@ pub fn Session.new(take image: Image, capacity: Capacity = Capacity {}) -> Sessi
   }
 
   var code = Code(take instructions)
-  for Span { range, scope } in spans {
+  spec bare = code
+  for done, Span { range, scope } in spans {
+    invariant code.differs_only_in(bare, border_flag)
+    invariant every span in spans[..done] {
+      if span.range.start < size and function_of(tree.scopes, span.scope) == span.scope {
+        code.has(span.range.start, border_flag)
+      }
+    }
+
     if range.start < size and tree.function(scope) == scope { code.mark(range.start, border_flag) }
   }
 
   program = Program(tree, spans, markers, size)
-  for statement in program.statements { code.mark(statement.address, statement_flag) }
+  spec bordered = code
+  for done, statement in program.statements {
+    invariant code.differs_only_in(bordered, statement_flag)
+    invariant every at: Int {
+      code.has(at, statement_flag)
+        == any index in 0..done { program.statements[index].address == at }
+    }
+
+    code.mark(statement.address, statement_flag)
+  }
+
   Session {
     machine: Machine(entry, capacity),
     code,
@@ -283,4 +305,25 @@ spec fn Session.is_no_deeper_than(self, depth: Int, scope: ScopeId?) -> Bool {
   if @machine.depth() != depth { return @machine.depth() < depth }
   current = @place().scope
   scope is some(limit) and (current == limit or @program.tree.encloses(current, limit))
+}
+
+spec fn Session.is_at_start_of(self, image: Image) -> Bool {
+  @code.instructions == image.code
+    and @program.tree.scopes == image.scopes
+    and @program.markers == image.markers
+    and keeps_order_of(@program.statements, image.markers, image.scopes)
+    and @machine.pc == image.entry
+    and @machine.depth() == 0
+    and @progress is :not_started
+    and not @has_breakpoint.has(true)
+}
+
+// Just the statements are flagged, and so is each place where code may fall into another function.
+pub spec fn has_flags_for(program: Program, code: Setup) -> Bool {
+  opaque
+  scopes = program.tree.scopes
+  (every at: Int { code.has(at, statement_flag) == program.has_statement(at) })
+    and every at in 1..code.instructions.size {
+      function_at(scopes, at) == function_at(scopes, at - 1) or code.has(at, border_flag)
+    }
 }
