@@ -176,6 +176,13 @@ pub spec fn Setup.has(self, at: Int, flag: u8) -> Bool {
   @flags.get(at) is some(flags) and flags & flag != 0
 }
 
+pub proof fn code_has_the_flags(code: Code, at: Int, flag: u8) {
+  about code.setup().has(at, flag)
+  claim if flag == statement_flag or flag == border_flag or flag == breakpoint_flag {
+    code.has(at, flag) == code.setup().has(at, flag)
+  }
+}
+
 pub proof fn setup_has_the_flags(code: Code, at: Int, flag: u8) {
   about code.has(at, flag)
   claim if flag == statement_flag or flag == border_flag or flag == breakpoint_flag {

@@ -55,6 +55,7 @@ pub type Program {
   claim is_table_of(@statements, @markers, @tree.scopes)
   claim @layout.scopes == @tree.scopes and is_in_order(@statements)
   claim every index, statement in @statements { guess(@blocks, statement.address) <= index }
+  claim has_keys_of(@by_line, @statements, @tree)
 
 pub fn Program.new(
   take tree: ScopeTree,
@@ -91,7 +92,12 @@ pub fn Program.new(
     and keeps_order_of(statements, given, tree.scopes)
   _ = take markers
   var by_line = LineIndex(statements.size)
-  for statement in statements { by_line.push(tree.file(statement.scope), statement.line) }
+  for done, statement in statements {
+    invariant has_keys_of(by_line, statements[..done], tree)
+
+    by_line.push(tree.file(statement.scope), statement.line)
+  }
+
   Program {
     blocks: blocks_of(statements, code_size),
     tree,
@@ -231,6 +237,13 @@ pub fn Program.function_at(self, address: Address) -> ScopeId {
 
 // The positions, in `statements`, of those on this line.
 pub fn Program.statements_on(self, file: Str, line: Line) -> List<Size> {
+  claim every index in result { @is_on(index, file, line) }
+  claim every index in 0..@statements.size {
+    if @is_on(index, file, line) {
+      any found in result { found == index }
+    }
+  }
+
   id = @tree.files.find(file) else return []
   @by_line.candidates(id, line).filter(index => {
     statement = @statements[index]
@@ -317,4 +330,16 @@ pub spec fn statement_of(marker: Marker, scopes: [Scope]) -> Statement {
 pub spec fn Program.has_statement(self, address: Int) -> Bool {
   opaque
   any statement in @statements { statement.address == address }
+}
+
+// Whether the statement at this position is on this line.
+pub spec fn Program.is_on(self, index: Int, file: Str, line: Line) -> Bool {
+  opaque
+
+  claim if result { 0 <= index < @statements.size }
+
+  @statements.get(index) is some(statement)
+    and statement.line == line
+    and @tree.scopes.get(statement.scope) is some(scope)
+    and scope.file == file
 }

@@ -1,17 +1,17 @@
 // One run of a program under the debugger.
 
 import ./callers { Callers }
-import ./code { Code, Setup }
+import ./code { Code }
+import ./flags { has_breakpoint_flags, has_flags_for, mark_borders, mark_statements }
 import ./goal { Goal, run_on }
 import ./image { Image, Invalid, Line, ScopeId }
 import ./instruction { Address }
 import ./layout { Place }
 import ./machine { Capacity, Ending, Machine }
-import ./meaning { function_at, function_of }
-import ./op { border_flag, statement_flag, temporary_flag }
+import ./op { breakpoint_flag, statement_flag, temporary_flag }
 import ./planner { Planner }
 import ./program { Frame, Position, Program, keeps_order_of }
-import ./scopes { Span, index_scopes }
+import ./scopes { index_scopes }
 
 // The most instructions that one command may run.
 pub type Budget = Int where it >= 1
@@ -49,6 +49,7 @@ pub type Session {
   progress: Progress = :not_started,
 }
   claim has_flags_for(@program, @code.setup())
+  claim has_breakpoint_flags(@program, @has_breakpoint, @code.setup())
   claim if @progress is :at_statement(index) {
     @program.statement_at(@machine.pc, index) is not none
   }
@@ -70,30 +71,10 @@ pub fn Session.new(take image: Image, capacity: Capacity = Capacity {}) -> Sessi
   }
 
   var code = Code(take instructions)
-  spec bare = code
-  for done, Span { range, scope } in spans {
-    invariant code.differs_only_in(bare, border_flag)
-    invariant every span in spans[..done] {
-      if span.range.start < size and function_of(tree.scopes, span.scope) == span.scope {
-        code.has(span.range.start, border_flag)
-      }
-    }
-
-    if range.start < size and tree.function(scope) == scope { code.mark(range.start, border_flag) }
-  }
-
+  mark_borders(edit code, tree, spans)
   program = Program(tree, spans, markers, size)
-  spec bordered = code
-  for done, statement in program.statements {
-    invariant code.differs_only_in(bordered, statement_flag)
-    invariant every at: Int {
-      code.has(at, statement_flag)
-        == any index in 0..done { program.statements[index].address == at }
-    }
-
-    code.mark(statement.address, statement_flag)
-  }
-
+  mark_statements(edit code, program)
+  prove code.lacks(breakpoint_flag)
   Session {
     machine: Machine(entry, capacity),
     code,
@@ -140,10 +121,16 @@ pub fn Session.resume(edit self, budget: Budget = unlimited) -> Stop {
 
 // Stops at every statement on this line, in every inlined copy of it.
 pub fn Session.add_breakpoint(edit self, file: Str, line: Line) fails NoStatement {
+  claim succeeds == @has_statement_on(file, line)
+  claim @has_changed_line(old self, file, line, true)
+
   @set_breakpoint(file, line, true)
 }
 
 pub fn Session.remove_breakpoint(edit self, file: Str, line: Line) fails NoStatement {
+  claim succeeds == @has_statement_on(file, line)
+  claim @has_changed_line(old self, file, line, false)
+
   @set_breakpoint(file, line, false)
 }
 
@@ -184,9 +171,20 @@ fn Session.place(self) -> Place {
 fn Session.inlined_into(self) -> ScopeId? { @program.tree.inlined_at(@place().scope)?.scope }
 
 fn Session.set_breakpoint(edit self, file: Str, line: Line, is_set: Bool) fails NoStatement {
+  claim succeeds == @has_statement_on(file, line)
+  claim @has_changed_line(old self, file, line, is_set)
+
   statements = @program.statements_on(file, line)
   if statements.is_empty() { fail NoStatement { file, line } }
-  for index in statements {
+  for done, index in statements {
+    invariant @code.differs_only_in(old @code, breakpoint_flag)
+      and has_flags_for(@program, @code.setup())
+    invariant has_breakpoint_flags(@program, @has_breakpoint, @code.setup())
+    invariant every each in statements[..done] { @has_breakpoint.get(each) == is_set }
+    invariant every each, was_set in old @has_breakpoint {
+      @program.is_on(each, file, line) or @has_breakpoint.get(each) == was_set
+    }
+
     @has_breakpoint[index] = is_set
 
     // Another line's breakpoint may share the address.
@@ -318,12 +316,23 @@ spec fn Session.is_at_start_of(self, image: Image) -> Bool {
     and not @has_breakpoint.has(true)
 }
 
-// Just the statements are flagged, and so is each place where code may fall into another function.
-pub spec fn has_flags_for(program: Program, code: Setup) -> Bool {
-  opaque
-  scopes = program.tree.scopes
-  (every at: Int { code.has(at, statement_flag) == program.has_statement(at) })
-    and every at in 1..code.instructions.size {
-      function_at(scopes, at) == function_at(scopes, at - 1) or code.has(at, border_flag)
+spec fn Session.has_statement_on(self, file: Str, line: Line) -> Bool {
+  any index in 0..@program.statements.size { @program.is_on(index, file, line) }
+}
+
+// Each statement on the line now has a breakpoint, or doesn't, and nothing else has changed.
+spec fn Session.has_changed_line(
+  self,
+  before: Session,
+  file: Str,
+  line: Line,
+  is_set: Bool,
+) -> Bool {
+  identical(@program, before.program)
+    and identical(@machine, before.machine)
+    and @progress == before.progress
+    and @code.differs_only_in(before.code, breakpoint_flag)
+    and every index, was_set in before.has_breakpoint {
+      @has_breakpoint.get(index) == if @program.is_on(index, file, line) { is_set } else { was_set }
     }
 }

@@ -32,3 +32,12 @@ proof fn one_more_bit(mask: u32, added: u32, at: Int, offset: Int) {
   claim ones_below(mask | added, offset)
     == ones_below(mask, offset) + Int(at < offset and added & ~mask != 0) by bits
 }
+
+spec fn has_keys_of(by_line: LineIndex, statements: [Statement], tree: ScopeTree) -> Bool {
+  by_line.keys.size == statements.size and every index, statement in statements {
+    spec (file, line) = by_line.keys[index]
+    line == statement.line
+      and statement.scope < tree.scopes.size
+      and tree.files.texts.get(file) == tree.scopes[statement.scope].file
+  }
+}
