@@ -27,7 +27,7 @@ pub fn is_exit_in_callee(op: Op) -> Bool { op.has(statement_flag) or op.is_compu
 // The start and end, in `exits`, of those that an address leads to, nearest first. A search only
 // gets them once. If there are none, all the code that it leads to gets `no_exit_flag`.
 pub fn Callees.exits_from(edit self, edit code: Code, start: Address) -> (Size, Size) {
-  claim code.has_setup_of(old code)
+  claim code.has_setup_of(old code) and code.differs_only_in(old code, no_exit_flag)
 
   if edit @known.get(start) is some(known) {
     is_repeat = replace(edit known.search, @search) == @search

@@ -4,7 +4,8 @@
 import ./image { Invalid }
 import ./instruction { Address, Instruction }
 import ./op {
-  Flag, Kind, Op, border_flag, breakpoint_flag, setup_flags, statement_flag, temporary_flag,
+  Flag, Kind, Op, border_flag, breakpoint_flag, found_flag, paused_at_home_flag,
+  paused_in_callee_flag, setup_flags, statement_flag, temporary_flag,
 }
 
 // `planted` lists the temporary stops, so that removing them doesn't take a pass over the code.
@@ -148,6 +149,18 @@ pub spec fn Code.adds(self, before: Code, address: Address, flags: u8) -> Bool {
   }
 }
 
+pub spec fn Code.adds_stops_to(self, before: Code) -> Bool {
+  @has_setup_of(before)
+    and @differs_only_in(before, temporary_flag)
+    and @keeps(before, temporary_flag)
+}
+
+pub spec fn Code.keeps(self, before: Code, flag: Flag) -> Bool {
+  every at: Int {
+    if before.has(at, flag) { @has(at, flag) }
+  }
+}
+
 pub spec fn Code.stops_at(self, at: Int) -> Bool {
   claim result == (0 <= at < @ops.size and @ops[at].is_stop())
 
@@ -156,6 +169,13 @@ pub spec fn Code.stops_at(self, at: Int) -> Bool {
 
 pub spec fn Code.lacks(self, flag: Flag) -> Bool {
   every at: Int { not @has(at, flag) }
+}
+
+pub spec fn Code.has_no_plan(self) -> Bool {
+  @lacks(temporary_flag)
+    and @lacks(found_flag)
+    and @lacks(paused_at_home_flag)
+    and @lacks(paused_in_callee_flag)
 }
 
 // The part of the code that no step changes.

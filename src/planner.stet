@@ -4,6 +4,8 @@
 // Each path ends at the first statement that meets the goal, or at a junction, which is an
 // instruction that has to be run before the rest can be planned.
 
+part proofs/planner
+
 import ./callees { Callees, Exit, is_exit_in_callee }
 import ./code { Code }
 import ./goal { Goal, Level }
@@ -35,9 +37,17 @@ pub fn Planner.new() -> Planner { Planner {} }
 
 // Removes the temporary stops, and forgets the search that planted them.
 pub fn Planner.clear(edit self, edit code: Code) {
-  claim code.lacks(temporary_flag) and code.has_setup_of(old code)
+  claim code.has_setup_of(old code) and code.differs_only_in(old code, temporary_flag | goal_flags)
+  claim if (old self).has_listed_flags(old code) { code.has_no_plan() }
 
-  for visit in @queue {
+  for done, visit in @queue {
+    invariant code.has_setup_of(old code) and code.differs_only_in(old code, goal_flags)
+    invariant if (old self).has_listed_flags(old code) {
+      every at: Int {
+        if has_goal_flag(code, at) { is_listed(@queue, done, at) }
+      }
+    }
+
     if visit is :home(address) | :foreign(address) | :pause(address) {
       code.unmark(address, goal_flags)
     }
@@ -60,6 +70,7 @@ pub fn Planner.plan(
   has_paused: Bool,
   edit code: Code,
 ) -> Move {
+  claim if (old self).has_listed_flags(old code) { @has_listed_flags(code) }
   claim code.has_setup_of(old code)
 
   level = goal.level(machine)
@@ -96,7 +107,7 @@ fn Planner.search(
   level: Level,
   edit code: Code,
 ) -> Bool {
-  claim code.has_setup_of(old code)
+  claim @extends(code, old self, old code)
 
   @replays.clear()
   @callees.start_search(code.ops.size)
@@ -105,6 +116,8 @@ fn Planner.search(
   var replaying = 0
   var may_return = @follow(program, edit code, goal, start, level)
   while @queue.size - next > replaying {
+    invariant @extends(code, old self, old code)
+
     visit = @queue[next]
     next += 1
     match visit {
@@ -138,6 +151,8 @@ inline fn Planner.follow(
   address: Address,
   level: Level,
 ) -> Bool {
+  claim @extends(code, old self, old code)
+
   op = code.ops[address]
   kind = op.kind()
   if kind.falls_through() {
@@ -163,6 +178,8 @@ inline fn Planner.find(
   level: Level,
   may_leave: Bool,
 ) {
+  claim @extends(code, old self, old code)
+
   op = code.ops[address]
   if level is :callee {
     if not op.has(no_exit_flag) { @queue.push(:callee(address)) }
@@ -175,10 +192,12 @@ inline fn Planner.find(
 
 // Takes a replay's turn, and says whether it needs another.
 fn Planner.replay(edit self, id: u32, edit code: Code) -> Bool {
-  claim code.has_setup_of(old code)
+  claim @extends(code, old self, old code)
 
   edit replay = @replays[id]
   while replay.next < replay.end and @callees.exits[replay.next].distance == replay.distance {
+    invariant code.adds_stops_to(old code)
+
     code.plant(@callees.exits[replay.next].address)
     replay.next += 1
   }
@@ -191,7 +210,7 @@ fn Planner.replay(edit self, id: u32, edit code: Code) -> Bool {
 
 // Once the queue has only replays, a sort gives the order that taking turns would.
 fn Planner.finish_replays(self, next: Size, edit code: Code) {
-  claim code.has_setup_of(old code)
+  claim code.adds_stops_to(old code)
 
   var rest = List<Exit>()
   for visit in @queue[next..] {
@@ -235,5 +254,16 @@ fn is_junction(kind: Kind, goal: Goal, level: Level) -> Bool {
     // Its target can't show that the home frame was handed over, as a function may call itself.
     :tail_call => level is :home and goal.scope is not none
     else => false
+  }
+}
+
+// `clear` will find each flag that lasts as long as the goal.
+pub spec fn Planner.has_listed_flags(self, code: Code) -> Bool {
+  opaque
+
+  claim if code.has_no_plan() { result }
+
+  every at: Int {
+    if has_goal_flag(code, at) { is_listed(@queue, 0, at) }
   }
 }

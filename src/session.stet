@@ -8,7 +8,7 @@ import ./image { Image, Invalid, Line, ScopeId }
 import ./instruction { Address }
 import ./layout { Place }
 import ./machine { Capacity, Ending, Machine }
-import ./op { breakpoint_flag, statement_flag, temporary_flag }
+import ./op { breakpoint_flag, statement_flag }
 import ./planner { Planner }
 import ./program { Frame, Position, Program, keeps_order_of }
 import ./scopes { index_scopes }
@@ -50,6 +50,8 @@ pub type Session {
 }
   claim has_flags_for(@program, @code.setup())
   claim has_breakpoint_flags(@program, @has_breakpoint, @code.setup())
+  // Nothing that a step plants or flags outlives it.
+  claim @code.has_no_plan()
   claim if @progress is :at_statement(index) {
     @program.statement_at(@machine.pc, index) is not none
   }
@@ -201,7 +203,6 @@ fn Session.leave_line(self) -> Goal {
 fn Session.step(edit self, goal: Goal, budget: Budget) -> Stop {
   var work = Work {}
   reason = @run(goal, budget, edit work)
-  @drop_plan(edit work)
   @callers.update(@program, @machine.returns)
   Stop { reason, position: @position(), work }
 }
@@ -215,13 +216,19 @@ fn Session.run(edit self, first_goal: Goal, budget: Budget, edit work: Work) -> 
   if @progress is :ended(ending) { return :ended(ending) }
 
   var goal = first_goal, first = @first_unpassed(), has_paused = false
+  var progress = Progress.mid_statement
   loop {
-    invariant @keeps_setup_of(old self) and goal.enters_calls == first_goal.enters_calls
+    invariant @code.has_setup_of(old @code) and @planner.has_listed_flags(@code)
+    invariant goal.enters_calls == first_goal.enters_calls and progress is :mid_statement
     invariant goal.depth < first_goal.depth
       or (goal.depth == first_goal.depth and (goal.scope is none or goal.scope == first_goal.scope))
 
-    if @pass_statements(goal, first) is some(reason) { return reason }
-    if work.instructions >= budget { return :out_of_budget }
+    if statement_to_stop_at(@program, @has_breakpoint, @machine, goal, first) is some(index) {
+      progress = :at_statement(index)
+      break
+    }
+
+    if work.instructions >= budget { break }
 
     move = @planner.plan(@program, @machine, goal, has_paused, edit @code)
     is_tail_call = move is :one_instruction and @code.ops[@machine.pc].kind() is :tail_call
@@ -230,50 +237,60 @@ fn Session.run(edit self, first_goal: Goal, budget: Budget, edit work: Work) -> 
     work.instructions += run.instructions
     work.pauses += run.pauses
     if run.ending is some(ending) {
-      @progress = :ended(ending)
-      return :ended(ending)
+      progress = :ended(ending)
+      break
     }
 
     next_goal = goal.after_move(@program, @machine, is_tail_call)
     has_paused = next_goal == goal
-    if not has_paused { @drop_plan(edit work) }
+    if not has_paused { drop_plan(edit @planner, edit @code, edit work) }
     goal = next_goal
-    first = @first_here()
+    first = first_at(@program, @code, @machine.pc)
+  }
+
+  drop_plan(edit @planner, edit @code, edit work)
+  @progress = progress
+  match progress {
+    :at_statement(index) => if @has_breakpoint[index] { :breakpoint } else { :stepped }
+    :ended(ending) => :ended(ending)
+    :not_started | :mid_statement => :out_of_budget
   }
 }
 
-fn Session.drop_plan(edit self, edit work: Work) {
-  work.planted.extend(@code.planted)
-  @planner.clear(edit @code)
+fn drop_plan(edit planner: Planner, edit code: Code, edit work: Work) {
+  work.planted.extend(code.planted)
+  planner.clear(edit code)
 }
 
-// The position of the first statement at the machine's address, if it has any.
-fn Session.first_here(self) -> Size? {
-  pc = @machine.pc
-  if @code.ops[pc].has(statement_flag) { @program.first_statement(pc) } else { none }
+// The position of the first statement at the address, if it has any.
+fn first_at(program: Program, code: Code, address: Address) -> Size? {
+  if code.ops[address].has(statement_flag) { program.first_statement(address) } else { none }
 }
 
-// The same, leaving out those that earlier commands reached.
+// The same at the machine's address, leaving out those that earlier commands reached.
 fn Session.first_unpassed(self) -> Size? {
   match @progress {
-    :not_started => @first_here()
+    :not_started => first_at(@program, @code, @machine.pc)
     :at_statement(index) => index + 1
     :mid_statement | :ended(_) => none
   }
 }
 
 // Goes through the statements at the machine's address, until one is a reason to stop.
-fn Session.pass_statements(edit self, goal: Goal, first: Size?) -> Reason? {
-  level = goal.level(@machine)
-  var index = first else @program.statements.size
-  while @program.statement_at(@machine.pc, index) is some(statement) {
-    @progress = :at_statement(index)
-    if @has_breakpoint[index] { return :breakpoint }
-    if goal.accepts(@program.tree, statement, level) { return :stepped }
+fn statement_to_stop_at(
+  program: Program,
+  has_breakpoint: [Bool],
+  machine: Machine,
+  goal: Goal,
+  first: Size?,
+) -> Size? {
+  level = goal.level(machine)
+  var index = try first
+  while program.statement_at(machine.pc, index) is some(statement) {
+    if has_breakpoint[index] or goal.accepts(program.tree, statement, level) { return index }
     index += 1
   }
 
-  @progress = :mid_statement
   none
 }
 
@@ -281,7 +298,7 @@ fn Session.pass_statements(edit self, goal: Goal, first: Size?) -> Reason? {
 
 // What every command promises, however it ends.
 spec fn Session.ended_cleanly(self, before: Session, stop: Stop) -> Bool {
-  @code.lacks(temporary_flag) and @keeps_setup_of(before) and @has_grounds_for(stop.reason)
+  @code.has_no_plan() and @keeps_setup_of(before) and @has_grounds_for(stop.reason)
 }
 
 spec fn Session.keeps_setup_of(self, before: Session) -> Bool {
