@@ -7,13 +7,14 @@ import ./src/instruction
 import ./src/machine
 import ./src/program
 import ./src/session
+import ./src/step
 
 // The debugger. Its commands are Session's methods.
 pub type Session = session.Session
 pub type Budget = session.Budget
 pub type Stop = session.Stop
 pub type Reason = session.Reason
-pub type Work = session.Work
+pub type Work = step.Work
 pub type NoStatement = session.NoStatement
 pub type Position = program.Position
 pub type Frame = program.Frame

@@ -3,9 +3,12 @@
 // In a deeper frame, every statement and computed address is an exit, whatever line the step began
 // on. So a library with no markers is searched once, and not by each step that could enter it.
 
+part proofs/callees
+
 import ./code { Code }
 import ./instruction { Address }
 import ./op { Op, no_exit_flag, statement_flag }
+import ./setup { Distance, Setup }
 
 // The distance is the fewest instructions that lead to it.
 pub data Exit { address: Address, distance: u32 }
@@ -19,6 +22,10 @@ pub type Callees {
   search: Int = 0,
   queue: List<Exit> = [],
 }
+  claim @queue.is_empty()
+  claim every _, known in @known {
+    known.first <= known.end <= @exits.size and known.search <= @search
+  }
 
 pub fn Callees.new() -> Callees { Callees {} }
 
@@ -28,6 +35,16 @@ pub fn is_exit_in_callee(op: Op) -> Bool { op.has(statement_flag) or op.is_compu
 // gets them once. If there are none, all the code that it leads to gets `no_exit_flag`.
 pub fn Callees.exits_from(edit self, edit code: Code, start: Address) -> (Size, Size) {
   claim code.has_setup_of(old code) and code.differs_only_in(old code, no_exit_flag)
+  proved require @is_sound(code.setup()) and has_sound_dead_ends(code)
+  claim @is_sound(code.setup()) and has_sound_dead_ends(code)
+  claim (old @exits).is_prefix_of(@exits) and result.0 <= result.1 <= @exits.size
+  claim every at: Int {
+    if code.setup().leads_to(start, at) { @has_given(at) }
+  }
+
+  claim every at: Int {
+    @has_given(at) == ((old self).has_given(at) or is_among(@exits, result.0, result.1, at))
+  }
 
   if edit @known.get(start) is some(known) {
     is_repeat = replace(edit known.search, @search) == @search
@@ -36,11 +53,17 @@ pub fn Callees.exits_from(edit self, edit code: Code, start: Address) -> (Size, 
 
   first = @exits.size
   var next = 0
-  @find(edit code, start, 0)
+  find(edit @queue, edit code, start, 0)
   while next < @queue.size {
+    invariant has_flagged(code, old code, @queue) and code.has(start, no_exit_flag)
+    invariant (old @exits).is_prefix_of(@exits)
+    invariant every turn in 0..next {
+      @queue.get(turn) is some(each) and is_visited(code, @exits, first, each.address)
+    }
+
     Exit { address, distance } = @queue[next]
     next += 1
-    op = code.ops[address]
+    op = code.op(address)
     if is_exit_in_callee(op) {
       @exits.push(Exit { address, distance })
       continue
@@ -48,12 +71,13 @@ pub fn Callees.exits_from(edit self, edit code: Code, start: Address) -> (Size, 
 
     // A return needs nothing, since the code after its call is searched anyway.
     kind = op.kind()
-    if kind.falls_through() { @find(edit code, address + 1, distance + 1) }
-    if kind.has_target() { @find(edit code, op.target(), distance + 1) }
+    if kind.falls_through() { find(edit @queue, edit code, address + 1, distance + 1) }
+    if kind.has_target() { find(edit @queue, edit code, op.target(), distance + 1) }
   }
 
+  proof all_exits_are_found(code, @exits, first, start)
   if @exits.size > first {
-    for each in @queue { code.unmark(each.address, no_exit_flag) }
+    unflag(@queue, edit code, proof_only(old code))
     @known[start] = Known { first, end: @exits.size, search: @search }
   }
 
@@ -62,17 +86,65 @@ pub fn Callees.exits_from(edit self, edit code: Code, start: Address) -> (Size, 
 }
 
 // The flag also keeps this search from visiting an address twice.
-fn Callees.find(edit self, edit code: Code, address: Address, distance: u32) {
-  if code.ops[address].has(no_exit_flag) { return }
+fn find(edit queue: List<Exit>, edit code: Code, address: Address, distance: u32) {
+  if code.op(address).has(no_exit_flag) { return }
   code.mark(address, no_exit_flag)
-  @queue.push(Exit { address, distance })
+  queue.push(Exit { address, distance })
+}
+
+fn unflag(queue: [Exit], edit code: Code, before: ProofOnly<Code>) {
+  proved require has_flagged(code, before, queue)
+  claim code.has_setup_of(before) and code.differs_only_in(before, 0)
+
+  for done, each in queue {
+    invariant code.has_setup_of(before) and code.differs_only_in(before, no_exit_flag)
+    invariant code.keeps(before, no_exit_flag)
+    invariant every at: Int {
+      if code.has(at, no_exit_flag) {
+        before.has(at, no_exit_flag) or is_among(queue, done, queue.size, at)
+      }
+    }
+
+    code.unmark(each.address, no_exit_flag)
+  }
 }
 
 // This also forgets the exits if they've come to take more memory than the code. They're found
 // again as they're needed.
 pub fn Callees.start_search(edit self, code_size: Size) {
+  claim every at: Int { not @has_given(at) }
+  claim every setup: Setup {
+    if (old self).is_sound(setup) { @is_sound(setup) }
+  }
+
   @search += 1
   if @exits.size <= code_size { return }
   @exits.clear()
   @known.clear()
+}
+
+// What's remembered for a start has every exit that it leads to.
+pub spec fn Callees.is_sound(self, setup: Setup) -> Bool {
+  opaque
+  every start, known in @known {
+    every at: Int {
+      if setup.leads_to(start, at) { is_among(@exits, known.first, known.end, at) }
+    }
+  }
+}
+
+// Whether the current search has been given an exit at this address.
+pub spec fn Callees.has_given(self, at: Int) -> Bool {
+  opaque
+  any _, known in @known {
+    known.search == @search and is_among(@exits, known.first, known.end, at)
+  }
+}
+
+// Code that has `no_exit_flag` has no exit, and only leads to more such code.
+pub spec fn has_sound_dead_ends(code: Code) -> Bool {
+  opaque
+  every at: Int {
+    if code.has(at, no_exit_flag) { is_passed(code, at) }
+  }
 }

@@ -7,6 +7,7 @@ import ./op {
   Flag, Kind, Op, border_flag, breakpoint_flag, found_flag, paused_at_home_flag,
   paused_in_callee_flag, setup_flags, statement_flag, temporary_flag,
 }
+import ./setup { Setup }
 
 // `planted` lists the temporary stops, so that removing them doesn't take a pass over the code.
 pub type Code {
@@ -47,14 +48,18 @@ pub fn Code.new(take instructions: List<Instruction>) -> Code fails Invalid {
   Code { ops, instructions: proof_only(given) }
 }
 
+pub inline fn Code.op(self, address: Address) -> Op {
+  claim address < @instructions.size and result.kind() == @setup().kind(address)
+  claim if result.kind().has_target() { result.target() == @setup().target(address) }
+  claim every flag: Flag { result.has(flag) == @has(address, flag) }
+
+  @ops[address]
+}
+
 pub fn Code.has_stop(self, address: Address) -> Bool { @ops[address].is_stop() }
 
 pub fn Code.set_breakpoint(edit self, address: Address, is_set: Bool) {
-  claim @differs_only_in(old self, breakpoint_flag)
-  claim every at: Int, flag: Flag {
-    if flag != breakpoint_flag { @setup().has(at, flag) == (old self).setup().has(at, flag) }
-  }
-
+  claim @differs_only_in(old self, breakpoint_flag) and @has_setup_of(old self)
   claim every at: Int {
     @has(at, breakpoint_flag)
       == if at == address { is_set } else { (old self).has(at, breakpoint_flag) }
@@ -132,6 +137,9 @@ fn patch(edit ops: [Op], address: Address) {
 
 pub spec fn Code.has(self, at: Int, flag: u8) -> Bool {
   opaque
+
+  claim if result { 0 <= at < @ops.size }
+
   0 <= at < @ops.size and @ops[at].has(flag)
 }
 
@@ -153,6 +161,11 @@ pub spec fn Code.adds_stops_to(self, before: Code) -> Bool {
   @has_setup_of(before)
     and @differs_only_in(before, temporary_flag)
     and @keeps(before, temporary_flag)
+}
+
+pub spec fn Code.differs_only_in_plan(self, other: Code) -> Bool {
+  @has_setup_of(other)
+    and every at: Int { @has(at, breakpoint_flag) == other.has(at, breakpoint_flag) }
 }
 
 pub spec fn Code.keeps(self, before: Code, flag: Flag) -> Bool {
@@ -178,9 +191,6 @@ pub spec fn Code.has_no_plan(self) -> Bool {
     and @lacks(paused_in_callee_flag)
 }
 
-// The part of the code that no step changes.
-pub spec data Setup { instructions: List<Instruction>, flags: List<u8> }
-
 pub spec fn Code.setup(self) -> Setup {
   opaque
 
@@ -191,21 +201,16 @@ pub spec fn Code.setup(self) -> Setup {
 
 pub spec fn Code.has_setup_of(self, other: Code) -> Bool { @setup() == other.setup() }
 
-pub spec fn Setup.has(self, at: Int, flag: u8) -> Bool {
-  opaque
-  @flags.get(at) is some(flags) and flags & flag != 0
-}
-
 pub proof fn code_has_the_flags(code: Code, at: Int, flag: u8) {
   about code.setup().has(at, flag)
-  claim if flag == statement_flag or flag == border_flag or flag == breakpoint_flag {
+  claim if flag == statement_flag or flag == border_flag {
     code.has(at, flag) == code.setup().has(at, flag)
   }
 }
 
 pub proof fn setup_has_the_flags(code: Code, at: Int, flag: u8) {
   about code.has(at, flag)
-  claim if flag == statement_flag or flag == border_flag or flag == breakpoint_flag {
+  claim if flag == statement_flag or flag == border_flag {
     code.has(at, flag) == code.setup().has(at, flag)
   }
 }

@@ -1,10 +1,11 @@
 // How the code's flags stand for the debug information and the breakpoints.
 
-import ./code { Code, Setup }
+import ./code { Code }
 import ./meaning { function_at }
 import ./op { border_flag, breakpoint_flag, statement_flag }
 import ./program { Program }
 import ./scopes { ScopeTree, Span, is_border }
+import ./setup { Setup }
 
 pub fn mark_borders(edit code: Code, tree: ScopeTree, spans: [Span]) {
   claim code.differs_only_in(old code, border_flag)
@@ -51,14 +52,15 @@ pub spec fn has_flags_for(program: Program, code: Setup) -> Bool {
 }
 
 // An address has a breakpoint's flag just if one of its statements has a breakpoint.
-pub spec fn has_breakpoint_flags(program: Program, has_breakpoint: [Bool], code: Setup) -> Bool {
-  opaque
-
-  claim if result { has_breakpoint.size == program.statements.size }
-
+pub spec fn has_breakpoint_flags(program: Program, has_breakpoint: [Bool], code: Code) -> Bool {
   has_breakpoint.size == program.statements.size and every at: Int {
-    code.has(at, breakpoint_flag) == any index, statement in program.statements {
-      statement.address == at and has_breakpoint[index]
-    }
+    code.has(at, breakpoint_flag) == is_breakpoint_at(program, has_breakpoint, at)
+  }
+}
+
+pub spec fn is_breakpoint_at(program: Program, has_breakpoint: [Bool], at: Int) -> Bool {
+  opaque
+  any index, statement in program.statements {
+    statement.address == at and has_breakpoint.get(index) == true
   }
 }

@@ -71,3 +71,10 @@ pub fn Goal.after_move(self, program: Program, machine: Machine, was_tail_call: 
 pub fn Goal.is_foreign(self, program: Program, address: Address) -> Bool {
   @scope is some(scope) and program.tree.function(scope) != program.function_at(address)
 }
+
+// Whether this is the first goal, or one that it may have become.
+pub spec fn Goal.is_within(self, first: Goal) -> Bool {
+  @enters_calls == first.enters_calls
+    and (@depth < first.depth
+      or (@depth == first.depth and (@scope is none or @scope == first.scope)))
+}

@@ -69,7 +69,7 @@ pub const breakpoint_flag: u8 = 2
 pub const statement_flag: u8 = 4  // A statement starts here.
 pub const no_exit_flag: u8 = 8    // No path from here has a statement or a computed address.
 pub const border_flag: u8 = 128   // A function's range starts here.
-pub const setup_flags: u8 = breakpoint_flag | statement_flag | border_flag
+pub const setup_flags: u8 = statement_flag | border_flag
 
 // These last as long as a step's goal does.
 pub const found_flag: u8 = 16             // The search of the home frame has come here.

@@ -6,7 +6,7 @@
 
 part proofs/planner
 
-import ./callees { Callees, Exit, is_exit_in_callee }
+import ./callees { Callees, Exit, has_sound_dead_ends, is_exit_in_callee }
 import ./code { Code }
 import ./goal { Goal, Level }
 import ./instruction { Address }
@@ -39,6 +39,7 @@ pub fn Planner.new() -> Planner { Planner {} }
 pub fn Planner.clear(edit self, edit code: Code) {
   claim code.has_setup_of(old code) and code.differs_only_in(old code, temporary_flag | goal_flags)
   claim if (old self).has_listed_flags(old code) { code.has_no_plan() }
+  claim if (old self).knows(old code) { @knows(code) }
 
   for done, visit in @queue {
     invariant code.has_setup_of(old code) and code.differs_only_in(old code, goal_flags)
@@ -70,8 +71,10 @@ pub fn Planner.plan(
   has_paused: Bool,
   edit code: Code,
 ) -> Move {
+  proved require @knows(code)
+  claim @knows(code)
   claim if (old self).has_listed_flags(old code) { @has_listed_flags(code) }
-  claim code.has_setup_of(old code)
+  claim code.differs_only_in_plan(old code)
 
   level = goal.level(machine)
   op = code.ops[machine.pc]
@@ -107,7 +110,8 @@ fn Planner.search(
   level: Level,
   edit code: Code,
 ) -> Bool {
-  claim @extends(code, old self, old code)
+  proved require @knows(code)
+  claim @extends(code, old self, old code) and @knows(code)
 
   @replays.clear()
   @callees.start_search(code.ops.size)
@@ -116,7 +120,7 @@ fn Planner.search(
   var replaying = 0
   var may_return = @follow(program, edit code, goal, start, level)
   while @queue.size - next > replaying {
-    invariant @extends(code, old self, old code)
+    invariant @extends(code, old self, old code) and @knows(code)
 
     visit = @queue[next]
     next += 1
@@ -266,4 +270,9 @@ pub spec fn Planner.has_listed_flags(self, code: Code) -> Bool {
   every at: Int {
     if has_goal_flag(code, at) { is_listed(@queue, 0, at) }
   }
+}
+
+// What it remembers of callees, from one step to the next, is true of this code.
+pub spec fn Planner.knows(self, code: Code) -> Bool {
+  @callees.is_sound(code.setup()) and has_sound_dead_ends(code)
 }

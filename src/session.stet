@@ -12,6 +12,7 @@ import ./op { breakpoint_flag, statement_flag }
 import ./planner { Planner }
 import ./program { Frame, Position, Program, keeps_order_of }
 import ./scopes { index_scopes }
+import ./step { Step, Work, drop_plan }
 
 // The most instructions that one command may run.
 pub type Budget = Int where it >= 1
@@ -22,13 +23,6 @@ pub type Reason = stepped | breakpoint | out_of_budget | ended(Ending)
 
 // Why and where a command ended.
 pub data Stop { reason: Reason, position: Position, work: Work }
-
-// What a command did to the machine.
-pub data Work {
-  instructions: Int = 0,
-  pauses: Int = 0,  // This counts the times that the machine stopped, including the last.
-  planted: List<Address> = [],  // These temporary stops have all been removed again.
-}
 
 pub data NoStatement { file: Text, line: Line }
 
@@ -49,9 +43,10 @@ pub type Session {
   progress: Progress = :not_started,
 }
   claim has_flags_for(@program, @code.setup())
-  claim has_breakpoint_flags(@program, @has_breakpoint, @code.setup())
+  claim has_breakpoint_flags(@program, @has_breakpoint, @code)
   // Nothing that a step plants or flags outlives it.
   claim @code.has_no_plan()
+  claim @planner.knows(@code)
   claim if @progress is :at_statement(index) {
     @program.statement_at(@machine.pc, index) is not none
   }
@@ -179,9 +174,8 @@ fn Session.set_breakpoint(edit self, file: Str, line: Line, is_set: Bool) fails 
   statements = @program.statements_on(file, line)
   if statements.is_empty() { fail NoStatement { file, line } }
   for done, index in statements {
-    invariant @code.differs_only_in(old @code, breakpoint_flag)
-      and has_flags_for(@program, @code.setup())
-    invariant has_breakpoint_flags(@program, @has_breakpoint, @code.setup())
+    invariant @code.differs_only_in(old @code, breakpoint_flag) and @code.has_setup_of(old @code)
+    invariant has_breakpoint_flags(@program, @has_breakpoint, @code)
     invariant every each in statements[..done] { @has_breakpoint.get(each) == is_set }
     invariant every each, was_set in old @has_breakpoint {
       @program.is_on(each, file, line) or @has_breakpoint.get(each) == was_set
@@ -207,44 +201,35 @@ fn Session.step(edit self, goal: Goal, budget: Budget) -> Stop {
   Stop { reason, position: @position(), work }
 }
 
-fn Session.run(edit self, first_goal: Goal, budget: Budget, edit work: Work) -> Reason {
+fn Session.run(edit self, goal: Goal, budget: Budget, edit work: Work) -> Reason {
   claim @keeps_setup_of(old self) and @has_grounds_for(result)
-  claim if result is :stepped and not first_goal.enters_calls {
-    @is_no_deeper_than(first_goal.depth, first_goal.scope)
+  claim if result is :stepped and not goal.enters_calls {
+    @is_no_deeper_than(goal.depth, goal.scope)
   }
 
   if @progress is :ended(ending) { return :ended(ending) }
 
-  var goal = first_goal, first = @first_unpassed(), has_paused = false
+  var step = Step(goal, budget), first = @first_unpassed()
   var progress = Progress.mid_statement
   loop {
-    invariant @code.has_setup_of(old @code) and @planner.has_listed_flags(@code)
-    invariant goal.enters_calls == first_goal.enters_calls and progress is :mid_statement
-    invariant goal.depth < first_goal.depth
-      or (goal.depth == first_goal.depth and (goal.scope is none or goal.scope == first_goal.scope))
+    invariant @code.has_setup_of(old @code)
+      and @planner.has_listed_flags(@code)
+      and @planner.knows(@code)
+    invariant has_breakpoint_flags(@program, @has_breakpoint, @code)
+    invariant step.goal.is_within(goal) and progress is :mid_statement
 
-    if statement_to_stop_at(@program, @has_breakpoint, @machine, goal, first) is some(index) {
+    if statement_to_stop_at(@program, @has_breakpoint, @machine, step.goal, first) is some(index) {
       progress = :at_statement(index)
       break
     }
 
     if work.instructions >= budget { break }
 
-    move = @planner.plan(@program, @machine, goal, has_paused, edit @code)
-    is_tail_call = move is :one_instruction and @code.ops[@machine.pc].kind() is :tail_call
-    limit = if move is :one_instruction { 1 } else { budget - work.instructions }
-    run = @machine.run(@code, limit, goal.watch())
-    work.instructions += run.instructions
-    work.pauses += run.pauses
-    if run.ending is some(ending) {
+    if step.advance(@program, edit @machine, edit @code, edit @planner, edit work) is some(ending) {
       progress = :ended(ending)
       break
     }
 
-    next_goal = goal.after_move(@program, @machine, is_tail_call)
-    has_paused = next_goal == goal
-    if not has_paused { drop_plan(edit @planner, edit @code, edit work) }
-    goal = next_goal
     first = first_at(@program, @code, @machine.pc)
   }
 
@@ -255,11 +240,6 @@ fn Session.run(edit self, first_goal: Goal, budget: Budget, edit work: Work) -> 
     :ended(ending) => :ended(ending)
     :not_started | :mid_statement => :out_of_budget
   }
-}
-
-fn drop_plan(edit planner: Planner, edit code: Code, edit work: Work) {
-  work.planted.extend(code.planted)
-  planner.clear(edit code)
 }
 
 // The position of the first statement at the address, if it has any.

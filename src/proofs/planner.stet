@@ -22,6 +22,7 @@ spec fn Planner.extends(self, code: Code, before: Planner, old_code: Code) -> Bo
     and code.differs_only_in(old_code, temporary_flag | found_flag | no_exit_flag)
     and code.keeps(old_code, temporary_flag)
     and code.keeps(old_code, found_flag)
+    and (if before.knows(old_code) { @knows(code) })
     and before.queue.is_prefix_of(@queue)
     and every at: Int {
       if code.has(at, found_flag) and not old_code.has(at, found_flag) {
