@@ -168,6 +168,10 @@ pub spec fn Code.differs_only_in_plan(self, other: Code) -> Bool {
     and every at: Int { @has(at, breakpoint_flag) == other.has(at, breakpoint_flag) }
 }
 
+pub spec fn Code.adds_to_plan(self, before: Code) -> Bool {
+  @differs_only_in_plan(before) and @keeps(before, temporary_flag) and @keeps(before, found_flag)
+}
+
 pub spec fn Code.keeps(self, before: Code, flag: Flag) -> Bool {
   every at: Int {
     if before.has(at, flag) { @has(at, flag) }

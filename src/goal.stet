@@ -1,5 +1,6 @@
 // The rule for which statements end a step.
 
+import ./aim { Aim }
 import ./image { Line, ScopeId }
 import ./machine { Machine, Watch }
 import ./op { paused_at_home_flag, paused_in_callee_flag }
@@ -34,6 +35,8 @@ pub fn Goal.level(self, machine: Machine) -> Level {
 }
 
 pub fn Goal.accepts(self, tree: ScopeTree, statement: Statement, level: Level) -> Bool {
+  claim result == @aim().accepts(tree.scopes, statement, level)
+
   if level is :callee { return @enters_calls }
   if statement.scope == @scope { return statement.line != @skipped_line }
   @enters_calls or (@scope is some(scope) and tree.encloses(statement.scope, scope))
@@ -51,6 +54,8 @@ pub fn Goal.watch(self) -> Watch {
 // The goal once the machine has moved. It changes when the home frame returns, or when a tail call
 // or a jump hands that frame to another function. The machine has to pause at once after either.
 pub fn Goal.after_move(self, program: Program, machine: Machine, was_tail_call: Bool) -> Goal {
+  claim result.aim() == @aim().after(program.tree.scopes, machine.state(), was_tail_call)
+
   if machine.depth() < @depth {
     scope = program.place_of_call(machine.pc).scope
     caller = Goal { ..self, depth: machine.depth(), scope, skipped_line: none }
@@ -69,6 +74,8 @@ pub fn Goal.after_move(self, program: Program, machine: Machine, was_tail_call: 
 
 // Whether the address is outside the function that's being stepped.
 pub fn Goal.is_foreign(self, program: Program, address: Address) -> Bool {
+  claim result == @aim().is_foreign(program.tree.scopes, address)
+
   @scope is some(scope) and program.tree.function(scope) != program.function_at(address)
 }
 
@@ -77,4 +84,8 @@ pub spec fn Goal.is_within(self, first: Goal) -> Bool {
   @enters_calls == first.enters_calls
     and (@depth < first.depth
       or (@depth == first.depth and (@scope is none or @scope == first.scope)))
+}
+
+pub spec fn Goal.aim(self) -> Aim {
+  Aim { depth: @depth, scope: @scope, skipped_line: @skipped_line, enters_calls: @enters_calls }
 }

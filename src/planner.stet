@@ -6,8 +6,12 @@
 
 part proofs/planner
 
-import ./callees { Callees, Exit, has_sound_dead_ends, is_exit_in_callee }
+import ./aim { Aim }
+import ./callees {
+  Callees, Exit, flagged_code_has_no_exit, has_sound_dead_ends, is_among, is_exit_in_callee,
+}
 import ./code { Code }
+import ./flags { has_flags_for }
 import ./goal { Goal, Level }
 import ./instruction { Address }
 import ./machine { Machine }
@@ -15,7 +19,9 @@ import ./op {
   Kind, border_flag, found_flag, no_exit_flag, paused_at_home_flag, paused_in_callee_flag,
   statement_flag, temporary_flag, goal_flags,
 }
+import ./plan { Plan, is_followed, stays_complete }
 import ./program { Program }
+import ./setup { Setup }
 
 // The search is breadth first, so stops are planted nearest first. A callee's exits are known
 // already, and a replay plants each at the turn when the search would have come to it.
@@ -71,26 +77,25 @@ pub fn Planner.plan(
   has_paused: Bool,
   edit code: Code,
 ) -> Move {
-  proved require @knows(code)
-  claim @knows(code)
-  claim if (old self).has_listed_flags(old code) { @has_listed_flags(code) }
-  claim code.differs_only_in_plan(old code)
+  spec before = plan_for(program, machine, goal, old code)
+  spec here = goal.level(machine)
+  proved require @stands_for(before) and before.heeds_tail_calls()
+  proved require here is :callee or not goal.aim().is_foreign(program.tree.scopes, machine.pc)
+  proved require if has_paused { before.is_quiet(machine.pc, here) }
+  claim @stands_for(before.on(code)) and code.adds_to_plan(old code)
+  claim before.on(code).may_leave(machine.pc, here)
+  claim before.on(code).heeds_tail_calls()
+    or (result is :one_instruction and code.setup().kind(machine.pc) is :tail_call)
+  claim (result is :one_instruction) == goal.aim().is_junction(code.setup().kind(machine.pc), here)
 
   level = goal.level(machine)
-  op = code.ops[machine.pc]
+  op = code.op(machine.pc)
+  prove before.is_complete_at(machine.pc)
   if not op.has(level.paused_flag()) {
+    @plant_exits(program, machine, goal, edit code)
     if has_paused {
-      code.mark(machine.pc, level.paused_flag())
-      @queue.push(:pause(machine.pc))
+      @note_pause(machine.pc, level, edit code, proof_only(before.on(code)))
     }
-
-    may_return = if goal.may_end_in(level) {
-      @search(program, goal, machine.pc, level, edit code)
-    } else {
-      level is :home
-    }
-
-    if may_return { plant_return(machine, goal, edit code) }
   }
 
   if goal.may_end_in(level) and is_junction(op.kind(), goal, level) {
@@ -98,6 +103,50 @@ pub fn Planner.plan(
   } else {
     :to_next_stop
   }
+}
+
+inline fn Planner.plant_exits(
+  edit self,
+  program: Program,
+  machine: Machine,
+  goal: Goal,
+  edit code: Code,
+) {
+  spec before = plan_for(program, machine, goal, old code)
+  spec here = goal.level(machine)
+  proved require @stands_for(before)
+  proved require here is :callee or not goal.aim().is_foreign(program.tree.scopes, machine.pc)
+  claim @stands_for(before.on(code)) and code.adds_to_plan(old code)
+  claim code.differs_only_in(old code, temporary_flag | found_flag | no_exit_flag)
+  claim before.on(code).may_leave(machine.pc, here)
+
+  level = goal.level(machine)
+  may_return = if goal.may_end_in(level) {
+    @search(program, goal, machine.pc, level, edit code)
+  } else {
+    level is :home
+  }
+
+  if may_return and goal.depth > 0 { code.plant(machine.returns[goal.depth - 1]) }
+  proof stays_complete(before, code)
+}
+
+// Lets the machine pass this address from now on, at this level.
+inline fn Planner.note_pause(
+  edit self,
+  address: Address,
+  level: Level,
+  edit code: Code,
+  before: ProofOnly<Plan>,
+) {
+  proved require identical(code, before.code) and @stands_for(before)
+  proved require before.is_quiet(address, level) and before.may_leave(address, level)
+  claim @stands_for(before.on(code))
+  claim code.adds(old code, address, level.paused_flag()) and code.has_setup_of(old code)
+
+  code.mark(address, level.paused_flag())
+  @queue.push(:pause(address))
+  proof stays_complete(before, code)
 }
 
 // Plants the exits, and says whether the home frame may return. The start only counts as an exit
@@ -110,8 +159,19 @@ fn Planner.search(
   level: Level,
   edit code: Code,
 ) -> Bool {
-  proved require @knows(code)
+  proved require @knows(code) and has_flags_for(program, code.setup()) and goal.may_end_in(level)
+  proved require level is :callee or not goal.aim().is_foreign(program.tree.scopes, start)
   claim @extends(code, old self, old code) and @knows(code)
+  claim is_followed(code, goal.aim(), start, level)
+  claim if level is :home and code.setup().kind(start) is :ret { result }
+  claim every at: Int {
+    if code.has(at, found_flag)
+        and not (old code).has(at, found_flag)
+        and not code.has(at, temporary_flag) {
+      is_no_exit(program, code.setup(), goal.aim(), at, result)
+        and is_followed(code, goal.aim(), at, :home)
+    }
+  }
 
   @replays.clear()
   @callees.start_search(code.ops.size)
@@ -120,7 +180,15 @@ fn Planner.search(
   var replaying = 0
   var may_return = @follow(program, edit code, goal, start, level)
   while @queue.size - next > replaying {
-    invariant @extends(code, old self, old code) and @knows(code)
+    invariant @extends(code, old self, old code)
+      and @knows(code)
+      and old @queue.size <= next <= @queue.size
+    invariant has_followed(@queue, old @queue.size, code, goal.aim(), start, level)
+    invariant are_own(@queue, old @queue.size, program, goal.aim())
+    invariant @owes_given_exits(code) and @has_queued_replays(next, -1)
+    invariant every turn in old @queue.size..next {
+      @has_done(@queue[turn], old @queue.size, program, code, goal.aim(), may_return)
+    }
 
     visit = @queue[next]
     next += 1
@@ -131,12 +199,8 @@ fn Planner.search(
       :pause(_) => {}
       :home(address) if is_exit(program, code, goal, address) => code.plant(address)
       :home(address) => may_return |= @follow(program, edit code, goal, address, :home)
-      :callee(address) if is_exit_in_callee(code.ops[address]) => code.plant(address)
-      :callee(address) => {
-        (first, end) = @callees.exits_from(edit code, address)
-        @replays.push(Replay { next: first, end })
-        replaying += Int(@replay(u32(@replays.size - 1), edit code))
-      }
+      :callee(address) if is_exit_in_callee(code.op(address)) => code.plant(address)
+      :callee(address) => replaying += Int(@start_replay(address, edit code))
       :replay(id) => replaying -= Int(not @replay(id, edit code))
     }
   }
@@ -155,12 +219,16 @@ inline fn Planner.follow(
   address: Address,
   level: Level,
 ) -> Bool {
-  claim @extends(code, old self, old code)
+  proved require has_flags_for(program, code.setup()) and @knows(code) and goal.may_end_in(level)
+  proved require level is :callee or not goal.aim().is_foreign(program.tree.scopes, address)
+  claim @extends(code, old self, old code) and are_own(@queue, old @queue.size, program, goal.aim())
+  claim has_followed(@queue, old @queue.size, code, goal.aim(), address, level)
+  claim result == (level is :home and code.setup().kind(address) is :ret)
 
-  op = code.ops[address]
+  op = code.op(address)
   kind = op.kind()
   if kind.falls_through() {
-    may_leave = code.ops[address + 1].has(border_flag)
+    may_leave = code.op(address + 1).has(border_flag)
     @find(program, edit code, goal, address + 1, level, may_leave)
   }
 
@@ -182,10 +250,16 @@ inline fn Planner.find(
   level: Level,
   may_leave: Bool,
 ) {
-  claim @extends(code, old self, old code)
+  proved require @knows(code)
+  proved require level is :callee
+    or may_leave
+    or not goal.aim().is_foreign(program.tree.scopes, address)
+  claim @extends(code, old self, old code) and are_own(@queue, old @queue.size, program, goal.aim())
+  claim has_found(@queue, old @queue.size, code, address, level)
 
-  op = code.ops[address]
+  op = code.op(address)
   if level is :callee {
+    proof if op.has(no_exit_flag) { flagged_code_has_no_exit(code, address) }
     if not op.has(no_exit_flag) { @queue.push(:callee(address)) }
   } else if not op.has(found_flag) {
     code.mark(address, found_flag)
@@ -194,13 +268,41 @@ inline fn Planner.find(
   }
 }
 
+// Begins to plant the exits that a callee leads to, and says whether that needs another turn.
+inline fn Planner.start_replay(edit self, start: Address, edit code: Code) -> Bool {
+  proved require @knows(code) and @owes_given_exits(code)
+  claim @extends(code, old self, old code) and has_only_replays(@queue, old @queue.size)
+  claim @owes_given_exits(code)
+  claim every at: Int {
+    if (old self).callees.has_given(at) or code.setup().leads_to(start, at) {
+      @callees.has_given(at)
+    }
+  }
+
+  claim every next in 0..old @queue.size + 1 {
+    if (old self).has_queued_replays(next, -1) { @has_queued_replays(next, -1) }
+  }
+
+  (first, end) = @callees.exits_from(edit code, start)
+  @replays.push(Replay { next: first, end })
+  @replay(u32(@replays.size - 1), edit code)
+}
+
 // Takes a replay's turn, and says whether it needs another.
 fn Planner.replay(edit self, id: u32, edit code: Code) -> Bool {
-  claim @extends(code, old self, old code)
+  proved require @owes_given_exits(code)
+  claim @extends(code, old self, old code) and has_only_replays(@queue, old @queue.size)
+  claim @owes_given_exits(code)
+  claim every next in 0..old @queue.size + 1 {
+    if (old self).has_queued_replays(next, id) { @has_queued_replays(next, -1) }
+  }
 
   edit replay = @replays[id]
   while replay.next < replay.end and @callees.exits[replay.next].distance == replay.distance {
     invariant code.adds_stops_to(old code)
+    invariant every index in (old @replays)[id].next..replay.next {
+      @callees.exits.get(index) is some(exit) and code.has(exit.address, temporary_flag)
+    }
 
     code.plant(@callees.exits[replay.next].address)
     replay.next += 1
@@ -214,10 +316,21 @@ fn Planner.replay(edit self, id: u32, edit code: Code) -> Bool {
 
 // Once the queue has only replays, a sort gives the order that taking turns would.
 fn Planner.finish_replays(self, next: Size, edit code: Code) {
-  claim code.adds_stops_to(old code)
+  claim code.adds_stops_to(old code) and has_only_replays(@queue, next)
+  claim if @has_queued_replays(next, -1) and @owes_given_exits(old code) {
+    every at: Int {
+      if @callees.has_given(at) { code.has(at, temporary_flag) }
+    }
+  }
 
   var rest = List<Exit>()
-  for visit in @queue[next..] {
+  for done, visit in @queue[next..] {
+    invariant every turn in next..next + done {
+      @queue[turn] is :replay(id) and @replays.get(id) is some(each) and every at: Int {
+        if is_among(@callees.exits, each.next, each.end, at) { is_among(rest, 0, rest.size, at) }
+      }
+    }
+
     :replay(id) = visit else panic("only replays are left")
     replay = @replays[id]
     for exit in @callees.exits[replay.next..replay.end] {
@@ -226,23 +339,29 @@ fn Planner.finish_replays(self, next: Size, edit code: Code) {
   }
 
   if @queue.size - next > 1 { rest.sort_by(exit => exit.distance) }
-  for exit in rest { code.plant(exit.address) }
-}
+  for done, exit in rest {
+    invariant code.adds_stops_to(old code)
+      and every each in rest[..done] { code.has(each.address, temporary_flag) }
 
-fn plant_return(machine: Machine, goal: Goal, edit code: Code) {
-  if goal.depth > 0 { code.plant(machine.returns[goal.depth - 1]) }
+    code.plant(exit.address)
+  }
 }
 
 // Most instructions are no exit, and only lead to the next one, in the same function.
 inline fn is_plain(code: Code, address: Address) -> Bool {
-  op = code.ops[address]
+  op = code.op(address)
   op.kind().only_computes()
     and not op.has(statement_flag)
-    and not code.ops[address + 1].has(border_flag)
+    and not code.op(address + 1).has(border_flag)
 }
 
 fn is_exit(program: Program, code: Code, goal: Goal, address: Address) -> Bool {
-  op = code.ops[address]
+  proved require has_flags_for(program, code.setup())
+  claim result
+    or not (goal.aim().ends_at(program, address, :home)
+      or goal.aim().is_junction(code.setup().kind(address), :home))
+
+  op = code.op(address)
   accepts = op.has(statement_flag)
     and program.any_statement(
       address,
@@ -275,4 +394,21 @@ pub spec fn Planner.has_listed_flags(self, code: Code) -> Bool {
 // What it remembers of callees, from one step to the next, is true of this code.
 pub spec fn Planner.knows(self, code: Code) -> Bool {
   @callees.is_sound(code.setup()) and has_sound_dead_ends(code)
+}
+
+pub spec fn plan_for(program: Program, machine: Machine, goal: Goal, code: Code) -> Plan {
+  Plan {
+    program,
+    code,
+    aim: goal.aim(),
+    return_address: machine.state().returns.get(goal.depth - 1),
+  }
+}
+
+// The plan covers every exit, and this planner can add to it or clear it.
+pub spec fn Planner.stands_for(self, plan: Plan) -> Bool {
+  plan.is_complete()
+    and @knows(plan.code)
+    and @has_listed_flags(plan.code)
+    and has_flags_for(plan.program, plan.code.setup())
 }

@@ -329,6 +329,9 @@ pub spec fn statement_of(marker: Marker, scopes: [Scope]) -> Statement {
 
 pub spec fn Program.has_statement(self, address: Int) -> Bool {
   opaque
+
+  claim if result { 0 <= address <= u32.max_value() }
+
   any statement in @statements { statement.address == address }
 }
 

@@ -8,11 +8,17 @@ pub spec data Setup { instructions: List<Instruction>, flags: List<u8> }
 
 pub spec fn Setup.has(self, at: Int, flag: u8) -> Bool {
   opaque
+
+  claim if result { 0 <= at < @flags.size }
+
   @flags.get(at) is some(flags) and flags & flag != 0
 }
 
 pub spec fn Setup.kind(self, at: Int) -> Kind {
   opaque
+
+  claim result is :halt or 0 <= at < @instructions.size
+
   match @instructions.get(at) else Instruction.halt {
     :set(_, _) => :set
     :add(_, _, _) => :add
@@ -49,7 +55,9 @@ pub spec data Distance { instructions: Int }
 // Whether a callee can go from `start` to this exit, and pass no other.
 pub spec fn Setup.leads_to(self, start: Int, exit: Int) -> Bool {
   opaque
-  any distance: Distance { @leads_within(start, exit, distance.instructions) }
+  any distance: Distance {
+    distance.instructions >= 0 and @leads_within(start, exit, distance.instructions)
+  }
 }
 
 pub spec fn Setup.leads_within(self, start: Int, exit: Int, distance: Int) -> Bool {

@@ -1,11 +1,19 @@
 // Takes a step from one pause of the machine to the next.
 
+part proofs/step
+
 import ./code { Code }
-import ./goal { Goal }
+import ./flags { has_flags_for }
+import ./goal { Goal, Level }
 import ./instruction { Address }
 import ./machine { Ending, Machine }
-import ./planner { Planner }
+import ./op { found_flag, temporary_flag }
+import ./plan { Plan, is_expected }
+import ./planner { Planner, plan_for }
 import ./program { Program }
+import ./setup { Distance, Setup }
+import ./state { State }
+import ./trip { Trip }
 
 // What a command did to the machine.
 pub data Work {

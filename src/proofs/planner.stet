@@ -32,3 +32,88 @@ spec fn Planner.extends(self, code: Code, before: Planner, old_code: Code) -> Bo
       }
     }
 }
+
+// From `start` on, no home visit is to another function.
+spec fn are_own(queue: [Visit], start: Int, program: Program, aim: Aim) -> Bool {
+  every turn, visit in queue {
+    if turn >= start and visit is :home(at) { not aim.is_foreign(program.tree.scopes, at) }
+  }
+}
+
+spec fn has_only_replays(queue: [Visit], start: Int) -> Bool {
+  every turn, visit in queue { turn < start or visit is :replay(_) }
+}
+
+spec fn has_found(queue: [Visit], first: Int, code: Code, at: Int, level: Level) -> Bool {
+  if level is :home { return code.has(at, found_flag) }
+  has_no_exit(code.setup(), at) or any turn, visit in queue {
+    turn >= first and visit is :callee(address) and address == at
+  }
+}
+
+spec fn has_no_exit(setup: Setup, at: Int) -> Bool {
+  opaque
+  every exit: Int { not setup.leads_to(at, exit) }
+}
+
+spec fn has_followed(
+  queue: [Visit],
+  first: Int,
+  code: Code,
+  aim: Aim,
+  at: Int,
+  level: Level,
+) -> Bool {
+  (kind, target) = (code.setup().kind(at), code.setup().target(at))
+  (if kind.falls_through() { has_found(queue, first, code, at + 1, level) })
+    and (if kind is :call and aim.enters_calls { has_found(queue, first, code, target, :callee) })
+    and if kind.jumps() and not aim.is_junction(kind, level) {
+      has_found(queue, first, code, target, level)
+    }
+}
+
+spec fn is_no_exit(program: Program, setup: Setup, aim: Aim, at: Int, may_return: Bool) -> Bool {
+  aim.passes(program, at, :home)
+    and not aim.is_junction(setup.kind(at), :home)
+    and (may_return or setup.kind(at) is not :ret)
+}
+
+spec fn Planner.has_done(
+  self,
+  visit: Visit,
+  first: Int,
+  program: Program,
+  code: Code,
+  aim: Aim,
+  may_return: Bool,
+) -> Bool {
+  match visit {
+    :home(at) => code.has(at, temporary_flag)
+      or (is_no_exit(program, code.setup(), aim, at, may_return)
+        and has_followed(@queue, first, code, aim, at, :home))
+    :foreign(at) => code.has(at, temporary_flag)
+    :callee(start) => every at: Int {
+      if code.setup().leads_to(start, at) { code.has(at, temporary_flag) or @callees.has_given(at) }
+    }
+    :replay(_) | :pause(_) => true
+  }
+}
+
+// Each exit that this search was given is planted, or some replay has yet to come to it.
+spec fn Planner.owes_given_exits(self, code: Code) -> Bool {
+  every at: Int {
+    if @callees.has_given(at) {
+      code.has(at, temporary_flag)
+        or any replay in @replays { is_among(@callees.exits, replay.next, replay.end, at) }
+    }
+  }
+}
+
+// Each replay that isn't over has a turn to come, apart from the one that's taking its turn.
+spec fn Planner.has_queued_replays(self, next: Int, current: Int) -> Bool {
+  every id, replay in @replays {
+    id == current
+      or replay.next >= replay.end
+      or any turn, visit in @queue { turn >= next and visit is :replay(queued) and queued == id }
+  }
+}

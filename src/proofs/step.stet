@@ -1,0 +1,159 @@
+// Why the machine, under a complete plan, passes no address where the step should pause.
+
+part of step
+
+// The home frame hasn't returned, and each deeper one returns to code that's planned for.
+spec fn covers_stack(plan: Plan, state: State) -> Bool {
+  opaque
+  home = plan.aim.depth
+  0 <= home <= state.depth()
+    and state.returns.get(home - 1) == plan.return_address
+    and every depth in home..state.depth() {
+      expects(plan, state.returns[depth], if depth == home { :home } else { :callee })
+    }
+}
+
+spec fn expects(plan: Plan, at: Int, level: Level) -> Bool {
+  opaque
+  if plan.aim.may_end_in(level) { return is_expected(plan.code, at, level) }
+  level is :callee or plan.guards_return()
+}
+
+spec fn is_at_junction(plan: Plan, state: State) -> Bool {
+  plan.aim.is_junction(plan.code.setup().kind(state.pc), plan.aim.level(state))
+}
+
+spec fn may_go_on(plan: Plan, state: State) -> Bool {
+  opaque
+  covers_stack(plan, state) and plan.may_leave(state.pc, plan.aim.level(state))
+}
+
+proof fn more_stops_cover_it_too(plan: Plan, code: Code, state: State) {
+  require covers_stack(plan, state), code.adds_to_plan(plan.code)
+  claim covers_stack(plan.on(code), state)
+
+  prove every at: Int, level: Level {
+    if expects(plan, at, level) { expects(plan.on(code), at, level) }
+  }
+}
+
+proof fn moves_by_its_kind(setup: Setup, state: State) {
+  spec (kind, next) = (setup.kind(state.pc), state.next(setup.instructions))
+
+  require state.ending(setup.instructions) is none
+
+  claim match kind {
+    :ret => state.returns == next.returns + [next.pc]
+    :call | :call_register => next.returns == state.returns + [state.pc + 1]
+    else => next.returns == state.returns
+  }
+
+  claim match kind {
+    :ret | :call_register | :jump_register => true
+    :call => next.pc == setup.target(state.pc)
+    else => (kind.falls_through() and next.pc == state.pc + 1)
+      or (kind.jumps() and next.pc == setup.target(state.pc))
+  }
+}
+
+proof fn a_move_is_expected(plan: Plan, state: State) {
+  spec next = state.next(plan.code.instructions)
+
+  require may_go_on(plan, state), state.ending(plan.code.instructions) is none
+
+  claim if next.depth() < plan.aim.depth {
+    plan.code.has(next.pc, temporary_flag)
+  } else {
+    covers_stack(plan, next)
+      and (is_at_junction(plan, state) or expects(plan, next.pc, plan.aim.level(next)))
+  }
+
+  moves_by_its_kind(plan.code.setup(), state)
+}
+
+proof fn exits_lie_ahead(setup: Setup, at: Int, exit: Int) {
+  claim if setup.is_exit_in_callee(at) { setup.leads_to(at, at) }
+  claim if not setup.is_exit_in_callee(at) {
+    (if setup.kind(at).falls_through() and setup.leads_to(at + 1, exit) {
+      setup.leads_to(at, exit)
+    })
+      and if setup.kind(at).has_target() and setup.leads_to(setup.target(at), exit) {
+        setup.leads_to(at, exit)
+      }
+  }
+
+  a_path_leads_there(setup, at, at, Distance { instructions: 0 })
+  prove every distance: Distance {
+    if setup.leads_within(at, exit, max(distance.instructions, 0) + 1) { setup.leads_to(at, exit) }
+  } by {
+    a_path_leads_there(setup, at, exit, Distance {
+      instructions: max(distance.instructions, 0) + 1,
+    })
+  }
+}
+
+proof fn a_path_leads_there(setup: Setup, at: Int, exit: Int, distance: Distance) {
+  claim if distance.instructions >= 0 and setup.leads_within(at, exit, distance.instructions) {
+    setup.leads_to(at, exit)
+  }
+}
+
+proof fn no_stop_means_no_exit(plan: Plan, at: Int, level: Level) {
+  spec setup = plan.code.setup()
+
+  require plan.is_complete(), has_flags_for(plan.program, setup)
+  require expects(plan, at, level), not plan.code.stops_at(at)
+
+  claim plan.is_quiet(at, level) and plan.may_leave(at, level)
+  claim not plan.aim.is_junction(setup.kind(at), level)
+
+  if level is :home {
+    if plan.code.has(at, found_flag) { prove plan.is_complete_at(at) }
+  } else if plan.aim.enters_calls {
+    exits_lie_ahead(setup, at, at)
+    prove not setup.is_exit_in_callee(at)
+    prove every exit: Int {
+      if (setup.kind(at).falls_through() and setup.leads_to(at + 1, exit))
+          or (setup.kind(at).has_target() and setup.leads_to(setup.target(at), exit)) {
+        setup.leads_to(at, exit)
+      }
+    } by {
+      exits_lie_ahead(setup, at, exit)
+    }
+  }
+}
+
+// Either it's no junction, or it jumps to a pause that the step has gone on from.
+spec fn has_known_outcome(plan: Plan, state: State) -> Bool {
+  next = state.next(plan.code.instructions)
+  not is_at_junction(plan, state)
+    or (plan.code.setup().kind(state.pc) is :jump_register
+      and plan.code.has(next.pc, plan.aim.level(state).paused_flag()))
+}
+
+spec fn is_trip_under(trip: Trip, plan: Plan) -> Bool {
+  identical(trip.code, plan.code)
+    and plan.is_complete()
+    and has_flags_for(plan.program, plan.code.setup())
+    and trip.watch.depth == plan.aim.depth
+    and trip.watch.follows_home == plan.aim.may_end_in(:home)
+    and trip.watch.follows_callees == plan.aim.enters_calls
+}
+
+proof fn what_is_passed_is_quiet(plan: Plan, trip: Trip, state: State) {
+  spec next = state.next(plan.code.instructions)
+
+  require is_trip_under(trip, plan), plan.heeds_tail_calls()
+  require may_go_on(plan, state), has_known_outcome(plan, state)
+  require state.ending(plan.code.instructions) is none, trip.may_leave(next, 1)
+
+  claim may_go_on(plan, next) and has_known_outcome(plan, next)
+  claim next.depth() >= plan.aim.depth and plan.is_quiet(next.pc, plan.aim.level(next))
+
+  a_move_is_expected(plan, state)
+  if plan.code.stops_at(next.pc) {
+    prove plan.is_complete_at(next.pc)
+  } else {
+    no_stop_means_no_exit(plan, next.pc, plan.aim.level(next))
+  }
+}
