@@ -22,6 +22,7 @@ pub spec fn is_inside(scopes: [Scope], inner: Int, outer: Int) -> Bool {
 // The machine function that holds this scope.
 pub spec fn function_of(scopes: [Scope], id: Int) -> Int {
   decreases id
+  claim caller_of(scopes, result) is none
 
   if caller_of(scopes, id) is some(caller) { function_of(scopes, caller) } else { id }
 }
@@ -33,6 +34,9 @@ pub spec fn covers(scope: Scope, address: Int) -> Bool {
 // The innermost scope is the last that covers the address, since each comes after its caller.
 pub spec fn scope_at(scopes: [Scope], address: Int) -> Int {
   opaque
+
+  claim 0 <= result <= scopes.size
+
   scopes.find_last_where(scope => covers(scope, address)) else 0
 }
 

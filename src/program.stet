@@ -6,7 +6,7 @@ import ./image { Invalid, Line, Marker, Scope, ScopeId }
 import ./instruction { Address }
 import ./layout { Layout, Place }
 import ./line_index { LineIndex }
-import ./meaning { scope_at }
+import ./meaning { function_at, function_of, scope_at }
 import ./names { NameId }
 import ./scopes { ScopeTree, Span, are_spans_of, has_borders }
 
@@ -55,6 +55,7 @@ pub type Program {
   claim is_table_of(@statements, @markers, @tree.scopes)
   claim @layout.scopes == @tree.scopes and is_in_order(@statements)
   claim every index, statement in @statements { guess(@blocks, statement.address) <= index }
+  claim every statement in @statements { statement.is_in_own_function(@tree.scopes) }
   claim has_keys_of(@by_line, @statements, @tree)
 
 pub fn Program.new(
@@ -111,6 +112,13 @@ pub fn Program.new(
 // A marker needn't be inside its scope's ranges, since a whole inlined call can be optimized away.
 fn check_markers(markers: [Marker], tree: ScopeTree, layout: Layout, code_size: Size)
     fails Invalid {
+  proved require layout.scopes == tree.scopes and tree.scopes.size <= u32.max_value()
+  claim if succeeds {
+    every marker in markers {
+      statement_of(marker, tree.scopes).is_in_own_function(tree.scopes)
+    }
+  }
+
   for at, marker in markers {
     if marker.address >= code_size { fail :marker_outside_code(at) }
     scope = marker.scope else continue
@@ -345,4 +353,8 @@ pub spec fn Program.is_on(self, index: Int, file: Str, line: Line) -> Bool {
     and statement.line == line
     and @tree.scopes.get(statement.scope) is some(scope)
     and scope.file == file
+}
+
+pub spec fn Statement.is_in_own_function(self, scopes: [Scope]) -> Bool {
+  function_of(scopes, @scope) == function_at(scopes, @address)
 }

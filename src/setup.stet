@@ -46,8 +46,12 @@ pub spec fn Setup.target(self, at: Int) -> Int {
   (@instructions.get(at) else Instruction.halt).target() else 0
 }
 
+pub spec fn Setup.is_computed(self, at: Int) -> Bool {
+  @kind(at) is :jump_register | :call_register
+}
+
 pub spec fn Setup.is_exit_in_callee(self, at: Int) -> Bool {
-  @has(at, statement_flag) or @kind(at) is :jump_register | :call_register
+  @has(at, statement_flag) or @is_computed(at)
 }
 
 pub spec data Distance { instructions: Int }

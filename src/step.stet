@@ -3,17 +3,18 @@
 part proofs/step
 
 import ./code { Code }
-import ./flags { has_flags_for }
+import ./flags { has_breakpoint_flags, has_flags_for }
 import ./goal { Goal, Level }
 import ./instruction { Address }
-import ./machine { Ending, Machine }
-import ./op { found_flag, temporary_flag }
+import ./machine { Ending, Machine, Run }
+import ./op { breakpoint_flag, found_flag, temporary_flag }
 import ./plan { Plan, is_expected }
 import ./planner { Planner, plan_for }
 import ./program { Program }
 import ./setup { Distance, Setup }
 import ./state { State }
 import ./trip { Trip }
+import ./walk { Walk }
 
 // What a command did to the machine.
 pub data Work {
@@ -23,7 +24,7 @@ pub data Work {
 }
 
 // `has_paused` says that the machine came to where it is with this same goal.
-pub type Step { pub readonly goal: Goal, budget: Int, has_paused: Bool = false }
+pub type Step { pub readonly goal: Goal, pub readonly budget: Int, has_paused: Bool = false }
 
 pub fn Step.new(goal: Goal, budget: Int) -> Step { Step { goal, budget } }
 
@@ -35,17 +36,40 @@ pub inline fn Step.advance(
   edit code: Code,
   edit planner: Planner,
   edit work: Work,
+  walk: ProofOnly<Walk>,
 ) -> Ending? {
-  proved require planner.knows(code) and planner.has_listed_flags(code)
+  proved require is_walk_of(walk, program, code) and @is_ready(program, machine, code, planner)
+  proved require walk.is_at(work.instructions, machine.state(), @goal.aim())
+  proved require walk.goes_on(work.instructions) and work.instructions < @budget
+  proved require work.instructions > 0 or self == Step(@goal, @budget)
   claim planner.knows(code)
     and planner.has_listed_flags(code)
     and code.differs_only_in_plan(old code)
   claim @goal.is_within(old @goal)
+  claim walk.is_at(work.instructions, machine.state(), @goal.aim())
+  claim if result is some(ending) {
+    walk.ends_with(work.instructions, ending) and work.instructions < @budget
+  } else {
+    @is_ready(program, machine, code, planner)
+      and old work.instructions < work.instructions <= @budget
+  }
 
+  spec before = plan_for(program, machine, @goal, code)
+  proof if @has_paused { no_stop_means_quiet(walk, work.instructions, before) }
   move = planner.plan(program, machine, @goal, @has_paused, edit code)
+  proof more_stops_cover_it_too(before, code, machine.state())
+
   is_tail_call = move is :one_instruction and code.op(machine.pc).kind() is :tail_call
   limit = if move is :one_instruction { 1 } else { @budget - work.instructions }
-  run = machine.run(code, limit, @goal.watch())
+  run = run_planned(
+    edit machine,
+    code,
+    limit,
+    @goal,
+    proof_only(before.on(code)),
+    walk,
+    proof_only(work.instructions),
+  )
   work.instructions += run.instructions
   work.pauses += run.pauses
   if run.ending is some(ending) { return ending }
@@ -57,7 +81,71 @@ pub inline fn Step.advance(
   none
 }
 
+inline fn run_planned(
+  edit machine: Machine,
+  code: Code,
+  limit: Int,
+  goal: Goal,
+  plan: ProofOnly<Plan>,
+  walk: ProofOnly<Walk>,
+  done: ProofOnly<Int>,
+) -> Run {
+  spec start = (old machine).state()
+  spec is_tail_call = is_at_junction(plan, start) and code.setup().kind(start.pc) is :tail_call
+  proved require identical(code, plan.code) and plan.aim == goal.aim() and plan.is_complete()
+  proved require is_walk_of(walk, plan.program, code) and may_go_on(plan, start)
+  proved require walk.is_at(done, start, plan.aim) and walk.goes_on(done)
+  proved require limit == 1 or (plan.heeds_tail_calls() and not is_at_junction(plan, start))
+  claim if result.ending is some(ending) {
+    walk.is_at(done + result.instructions, machine.state(), plan.aim)
+      and walk.ends_with(done + result.instructions, ending)
+      and result.instructions < limit
+  } else {
+    spec aim = plan.aim.after(plan.program.tree.scopes, machine.state(), is_tail_call)
+    walk.is_at(done + result.instructions, machine.state(), aim)
+      and 1 <= result.instructions <= limit
+      and if machine.depth() >= goal.depth { covers_stack(plan, machine.state()) }
+  }
+
+  spec trip = Trip { code, watch: goal.watch(), start, limit }
+  run = machine.run(code, limit, goal.watch())
+  proof if run.ending is none {
+    the_walk_arrives(walk, done, plan, trip, run.instructions, machine.state())
+  } else {
+    the_walk_goes_on(walk, done, plan, trip, run.instructions)
+  }
+
+  run
+}
+
 pub fn drop_plan(edit planner: Planner, edit code: Code, edit work: Work) {
+  proved require planner.knows(code) and planner.has_listed_flags(code)
+  claim planner.knows(code) and code.has_no_plan() and code.differs_only_in_plan(old code)
+
   work.planted.extend(code.planted)
   planner.clear(edit code)
+}
+
+// What's planned so far holds good from where the machine is.
+pub spec fn Step.is_ready(
+  self,
+  program: Program,
+  machine: Machine,
+  code: Code,
+  planner: Planner,
+) -> Bool {
+  plan = plan_for(program, machine, @goal, code)
+  planner.stands_for(plan)
+    and plan.heeds_tail_calls()
+    and covers_stack(plan, machine.state())
+    and (@goal.level(machine) is :callee
+      or not plan.aim.is_foreign(program.tree.scopes, machine.pc))
+}
+
+// The walk is through this program, and the code has its statements and breakpoints.
+pub spec fn is_walk_of(walk: Walk, program: Program, code: Code) -> Bool {
+  identical(walk.program, program)
+    and walk.code == code.instructions
+    and has_flags_for(program, code.setup())
+    and has_breakpoint_flags(program, walk.has_breakpoint, code)
 }

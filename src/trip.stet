@@ -10,6 +10,11 @@ pub spec data Trip { code: Code, watch: Watch, start: State, limit: Int }
 // Single stepping gets to this state, and passes no ending and no stop that it should heed.
 pub spec fn Trip.leads_to(self, state: State, count: Int) -> Bool {
   opaque
+
+  claim if result {
+    count >= 0 and state == @start.after(@code.instructions, count)
+  }
+
   code = @code.instructions
   count >= 0 and state == @start.after(code, count) and every done in 0..count {
     spec passed = @start.after(code, done)
@@ -30,7 +35,8 @@ pub spec fn Trip.is_known_pause(self, state: State) -> Bool {
   paused = if is_home { paused_at_home_flag } else { paused_in_callee_flag }
   follows = if is_home { @watch.follows_home } else { @watch.follows_callees }
   state.depth() >= @watch.depth and @code.has(state.pc, paused) and match state.instruction(code) {
-    :jump_register(a) if follows => @code.has(state.value(a), paused)
+    :jump_register(a) if follows =>
+      @code.has(state.value(a), paused) and not @code.setup().is_computed(state.value(a))
     :call_register(_) => not follows
     else => true
   }

@@ -128,7 +128,8 @@ spec fn has_known_outcome(plan: Plan, state: State) -> Bool {
   next = state.next(plan.code.instructions)
   not is_at_junction(plan, state)
     or (plan.code.setup().kind(state.pc) is :jump_register
-      and plan.code.has(next.pc, plan.aim.level(state).paused_flag()))
+      and plan.code.has(next.pc, plan.aim.level(state).paused_flag())
+      and not plan.code.setup().is_computed(next.pc))
 }
 
 spec fn is_trip_under(trip: Trip, plan: Plan) -> Bool {
@@ -151,9 +152,104 @@ proof fn what_is_passed_is_quiet(plan: Plan, trip: Trip, state: State) {
   claim next.depth() >= plan.aim.depth and plan.is_quiet(next.pc, plan.aim.level(next))
 
   a_move_is_expected(plan, state)
-  if plan.code.stops_at(next.pc) {
+  if plan.code.stops_at(next.pc) or is_at_junction(plan, state) {
     prove plan.is_complete_at(next.pc)
   } else {
     no_stop_means_no_exit(plan, next.pc, plan.aim.level(next))
+  }
+}
+
+// The walk keeps pace with the trip, and goes on wherever that does.
+proof fn the_walk_goes_on(walk: Walk, done: Int, plan: Plan, trip: Trip, count: Int) {
+  spec state = trip.start.after(walk.code, count)
+
+  require is_trip_under(trip, plan), is_walk_of(walk, plan.program, plan.code)
+  require walk.is_at(done, trip.start, plan.aim), walk.goes_on(done), may_go_on(plan, trip.start)
+  require trip.leads_to(state, count), trip.may_leave(state, count)
+  require count == 0 or (plan.heeds_tail_calls() and not is_at_junction(plan, trip.start))
+  decreases count
+
+  claim walk.is_at(done + count, state, plan.aim) and walk.goes_on(done + count)
+  claim may_go_on(plan, state) and (count == 0 or has_known_outcome(plan, state))
+
+  if count > 0 {
+    spec before = trip.start.after(walk.code, count - 1)
+    the_trip_came_from(trip, state, count)
+    the_walk_goes_on(walk, done, plan, trip, count - 1)
+    what_is_passed_is_quiet(plan, trip, before)
+    the_walk_moves(walk, done + count - 1, plan.code.setup())
+    prove walk.aim(done + count) == plan.aim
+    quiet_means_no_stop(walk, done + count, plan)
+  }
+}
+
+proof fn the_trip_came_from(trip: Trip, state: State, count: Int) {
+  spec before = trip.start.after(trip.code.instructions, count - 1)
+
+  require trip.leads_to(state, count), count > 0
+
+  claim trip.leads_to(before, count - 1) and trip.may_leave(before, count - 1)
+  claim before.ending(trip.code.instructions) is none
+    and state == before.next(trip.code.instructions)
+}
+
+proof fn the_walk_moves(walk: Walk, count: Int, setup: Setup) {
+  spec state = walk.state(count)
+  spec next = state.next(walk.code)
+
+  require count >= 0, walk.gets_to(count), walk.goes_on(count), state.ending(walk.code) is none
+  require setup.instructions == walk.code
+
+  claim walk.is_at(
+    count + 1,
+    next,
+    walk.aim(count).after(walk.program.tree.scopes, next, setup.kind(state.pc) is :tail_call),
+  )
+}
+
+proof fn quiet_means_no_stop(walk: Walk, count: Int, plan: Plan) {
+  require is_walk_of(walk, plan.program, plan.code), walk.aim(count) == plan.aim
+  require plan.is_quiet(walk.state(count).pc, plan.aim.level(walk.state(count)))
+  claim walk.goes_on(count)
+}
+
+proof fn the_walk_arrives(walk: Walk, done: Int, plan: Plan, trip: Trip, count: Int, state: State) {
+  spec is_tail_call =
+    is_at_junction(plan, trip.start) and plan.code.setup().kind(trip.start.pc) is :tail_call
+
+  require is_trip_under(trip, plan), is_walk_of(walk, plan.program, plan.code)
+  require walk.is_at(done, trip.start, plan.aim), walk.goes_on(done), may_go_on(plan, trip.start)
+  require trip.leads_to(state, count), count >= 1
+  require count == 1 or (plan.heeds_tail_calls() and not is_at_junction(plan, trip.start))
+
+  claim walk.is_at(
+    done + count,
+    state,
+    plan.aim.after(plan.program.tree.scopes, state, is_tail_call),
+  )
+  claim if state.depth() >= plan.aim.depth { covers_stack(plan, state) }
+
+  the_trip_came_from(trip, state, count)
+  the_walk_goes_on(walk, done, plan, trip, count - 1)
+  the_walk_moves(walk, done + count - 1, plan.code.setup())
+  a_move_is_expected(plan, trip.start.after(walk.code, count - 1))
+}
+
+proof fn no_stop_means_quiet(walk: Walk, count: Int, plan: Plan) {
+  spec (state, level) = (walk.state(count), plan.aim.level(walk.state(count)))
+
+  require is_walk_of(walk, plan.program, plan.code), walk.aim(count) == plan.aim
+  require count > 0, walk.goes_on(count)
+
+  claim not plan.aim.ends_at(plan.program, state.pc, level)
+    and not plan.code.has(state.pc, breakpoint_flag)
+
+  prove every index, statement in walk.program.statements {
+    if statement.address == state.pc {
+      not walk.has_breakpoint[index]
+        and not plan.aim.accepts(plan.program.tree.scopes, statement, level)
+    }
+  } by {
+    prove not walk.may_stop_at(count, index)
   }
 }
