@@ -79,13 +79,6 @@ pub fn Goal.is_foreign(self, program: Program, address: Address) -> Bool {
   @scope is some(scope) and program.tree.function(scope) != program.function_at(address)
 }
 
-// Whether this is the first goal, or one that it may have become.
-pub spec fn Goal.is_within(self, first: Goal) -> Bool {
-  @enters_calls == first.enters_calls
-    and (@depth < first.depth
-      or (@depth == first.depth and (@scope is none or @scope == first.scope)))
-}
-
 pub spec fn Goal.aim(self) -> Aim {
   Aim { depth: @depth, scope: @scope, skipped_line: @skipped_line, enters_calls: @enters_calls }
 }

@@ -1,18 +1,23 @@
 // One run of a program under the debugger.
 
+part promises
+
 import ./aim { Aim }
 import ./callers { Callers }
 import ./code { Code }
-import ./flags { has_breakpoint_flags, has_flags_for, mark_borders, mark_statements }
+import ./flags {
+  has_breakpoint_flags, has_flags_for, is_breakpoint_at, mark_borders, mark_statements,
+}
 import ./goal { Goal, run_on }
 import ./image { Image, Invalid, Line, ScopeId }
 import ./instruction { Address }
 import ./layout { Place }
 import ./machine { Capacity, Ending, Machine }
-import ./meaning { caller_of, function_at, is_inside, scope_at }
+import ./meaning { caller_of, function_at, scope_at }
 import ./op { breakpoint_flag, statement_flag }
+import ./origin { Origin, origin_of, starts_at_home, stops_follow_the_rules }
 import ./planner { Planner }
-import ./program { Frame, Position, Program, keeps_order_of }
+import ./program { Frame, Position, Program, Statement, keeps_order_of, statement_of }
 import ./scopes { index_scopes }
 import ./step { Step, Work, drop_plan, is_walk_of }
 import ./walk { Walk }
@@ -56,7 +61,7 @@ pub type Session {
 
 // Checks and loads a program. Nothing runs until the first command.
 pub fn Session.new(take image: Image, capacity: Capacity = Capacity {}) -> Session fails Invalid {
-  claim if succeeds { result.is_at_start_of(image) }
+  claim if succeeds { result.is_at_start_of(image, capacity) }
 
   Image { code: instructions, scopes, markers, entry } = take image
   size = instructions.size
@@ -86,32 +91,39 @@ pub fn Session.new(take image: Image, capacity: Capacity = Capacity {}) -> Sessi
 
 // Runs to a statement on another line of the current function, or to any statement of a caller.
 pub fn Session.next_line(edit self, budget: Budget = unlimited) -> Stop {
+  spec origin = (old self).origin()
   claim @ended_cleanly(old self, result)
-  claim if result.reason is :stepped {
-    @is_no_deeper_than(old @machine.depth(), (old self).place().scope)
-  }
-
   claim @has_single_stepped(old self, (old self).aim_past_line(false), budget, result)
+  claim @is_at_first(
+    old self,
+    result,
+    (statement, count) => origin.has_call_of(statement, count)
+      and not origin.has_line_of(statement, count),
+  )
 
   @step(@leave_line(), budget)
 }
 
 // Runs to the first statement that isn't on the current line of the current call.
 pub fn Session.step_into(edit self, budget: Budget = unlimited) -> Stop {
+  spec origin = (old self).origin()
   claim @ended_cleanly(old self, result)
   claim @has_single_stepped(old self, (old self).aim_past_line(true), budget, result)
+  claim @is_at_first(
+    old self,
+    result,
+    (statement, count) => not origin.has_line_of(statement, count),
+  )
 
   @step(Goal { ..@leave_line(), enters_calls: true }, budget)
 }
 
 // Runs out of the current call, inlined or not, to the next statement of a caller.
 pub fn Session.finish(edit self, budget: Budget = unlimited) -> Stop {
+  spec callers = (old self).origin().callers()
   claim @ended_cleanly(old self, result)
-  claim if result.reason is :stepped {
-    @is_no_deeper_than(old @machine.depth(), (old self).inlined_into())
-  }
-
   claim @has_single_stepped(old self, (old self).aim_at_caller(), budget, result)
+  claim @is_at_first(old self, result, (statement, count) => callers.has_call_of(statement, count))
 
   @step(Goal { depth: @machine.depth(), scope: @inlined_into() }, budget)
 }
@@ -119,8 +131,8 @@ pub fn Session.finish(edit self, budget: Budget = unlimited) -> Stop {
 // Runs until a breakpoint is hit or the program ends.
 pub fn Session.resume(edit self, budget: Budget = unlimited) -> Stop {
   claim @ended_cleanly(old self, result)
-  claim result.reason is not :stepped
   claim @has_single_stepped(old self, run_on.aim(), budget, result)
+  claim result.reason is not :stepped
 
   @step(run_on, budget)
 }
@@ -140,7 +152,11 @@ pub fn Session.remove_breakpoint(edit self, file: Str, line: Line) fails NoState
   @set_breakpoint(file, line, false)
 }
 
-pub fn Session.position(self) -> Position { @program.position(@place()) }
+pub fn Session.position(self) -> Position {
+  claim @is_at(result)
+
+  @program.position(@place())
+}
 
 // The calls in progress, innermost first, including the inlined ones.
 pub fn Session.stack(self) -> List<Frame> {
@@ -153,8 +169,14 @@ pub fn Session.stack(self) -> List<Frame> {
 
 // The addresses that have a stop of any kind, in order.
 pub fn Session.stop_addresses(self) -> List<Address> {
+  claim every at: Address {
+    result.has(at) == is_breakpoint_at(@program, @has_breakpoint, at)
+  }
+
   var addresses = List<Address>()
   for address in 0..@code.ops.size {
+    invariant every at: Address { addresses.has(at) == (at < address and @code.stops_at(at)) }
+
     if @code.has_stop(u32(address)) { addresses.push(u32(address)) }
   }
 
@@ -209,10 +231,17 @@ fn Session.step(edit self, goal: Goal, budget: Budget) -> Stop {
   proved require @may_begin(goal)
   claim @ended_cleanly(old self, result)
     and @has_single_stepped(old self, goal.aim(), budget, result)
-  claim if result.reason is :stepped and not goal.enters_calls {
-    @is_no_deeper_than(goal.depth, goal.scope)
+  claim if starts_at_home((old self).walk(goal.aim())) {
+    spec origin = origin_of((old self).walk(goal.aim()))
+    @is_at_first(
+      old self,
+      result,
+      (statement, count) => (goal.enters_calls or origin.has_call_of(statement, count))
+        and not origin.has_line_of(statement, count),
+    )
   }
 
+  proof stops_follow_the_rules(@walk(goal.aim()))
   var work = Work {}
   if @progress is not :ended(_) { @run(goal, budget, edit work) }
   @callers.update(@program, @machine.returns)
@@ -223,14 +252,10 @@ fn Session.run(edit self, goal: Goal, budget: Budget, edit work: Work) {
   spec walk = (old self).walk(goal.aim())
   proved require work.instructions == 0 and @may_begin(goal)
   claim @keeps_setup_of(old self) and @is_at_end_of(walk, budget, work.instructions)
-  claim if @has_reason(:stepped) and not goal.enters_calls {
-    @is_no_deeper_than(goal.depth, goal.scope)
-  }
 
   var step = Step(goal, budget), first = @first_unpassed(), progress = Progress.mid_statement
   loop {
     invariant @code.differs_only_in_plan(old @code) and is_walk_of(walk, @program, @code)
-    invariant step.goal.is_within(goal)
     invariant step.is_ready(@program, @machine, @code, @planner)
     invariant step.budget == budget and (work.instructions > 0 or step == Step(step.goal, budget))
     invariant walk.is_at(work.instructions, @machine.state(), step.goal.aim())
@@ -320,162 +345,4 @@ fn statement_to_stop_at(
   }
 
   none
-}
-
-// The claims above are written in these terms.
-
-// What every command promises, however it ends.
-spec fn Session.ended_cleanly(self, before: Session, stop: Stop) -> Bool {
-  @code.has_no_plan() and @keeps_setup_of(before) and @has_grounds_for(stop.reason)
-}
-
-spec fn Session.keeps_setup_of(self, before: Session) -> Bool {
-  identical(@program, before.program)
-    and @has_breakpoint == before.has_breakpoint
-    and @code.has_setup_of(before.code)
-}
-
-// A step or a breakpoint leaves the machine at a statement's start, and a breakpoint was asked for.
-spec fn Session.has_grounds_for(self, reason: Reason) -> Bool {
-  if reason is :out_of_budget | :ended(_) { return true }
-  @progress is :at_statement(index)
-    and @program.statements.get(index)?.address == @machine.pc
-    and @has_breakpoint.get(index) == (reason is :breakpoint)
-}
-
-// The run is in a shallower machine frame, or else in this scope or one that it was inlined into.
-spec fn Session.is_no_deeper_than(self, depth: Int, scope: ScopeId?) -> Bool {
-  if @machine.depth() != depth { return @machine.depth() < depth }
-  scope is some(limit) and is_inside(@program.tree.scopes, limit, @scope())
-}
-
-spec fn Session.is_at_start_of(self, image: Image) -> Bool {
-  @code.instructions == image.code
-    and @program.tree.scopes == image.scopes
-    and @program.markers == image.markers
-    and keeps_order_of(@program.statements, image.markers, image.scopes)
-    and @machine.pc == image.entry
-    and @machine.depth() == 0
-    and @progress is :not_started
-    and not @has_breakpoint.has(true)
-}
-
-spec fn Session.has_statement_on(self, file: Str, line: Line) -> Bool {
-  any index in 0..@program.statements.size { @program.is_on(index, file, line) }
-}
-
-// Each statement on the line now has a breakpoint, or doesn't, and nothing else has changed.
-spec fn Session.has_changed_line(
-  self,
-  before: Session,
-  file: Str,
-  line: Line,
-  is_set: Bool,
-) -> Bool {
-  identical(@program, before.program)
-    and identical(@machine, before.machine)
-    and @progress == before.progress
-    and @code.differs_only_in(before.code, breakpoint_flag)
-    and every index, was_set in before.has_breakpoint {
-      @has_breakpoint.get(index) == if @program.is_on(index, file, line) { is_set } else { was_set }
-    }
-}
-
-// The command ended just where single stepping would have, with the machine in the same state.
-spec fn Session.has_single_stepped(
-  self,
-  before: Session,
-  aim: Aim,
-  budget: Int,
-  stop: Stop,
-) -> Bool {
-  count = stop.work.instructions
-  @has_reason(stop.reason)
-    and if before.progress is :ended(_) {
-      count == 0 and @progress == before.progress and @machine.state() == before.machine.state()
-    } else {
-      @is_at_end_of(before.walk(aim), budget, count)
-    }
-}
-
-spec fn Session.is_at_end_of(self, walk: Walk, budget: Int, count: Int) -> Bool {
-  0 <= count <= budget
-    and walk.gets_to(count)
-    and @machine.state() == walk.state(count)
-    and match @progress {
-      :at_statement(index) => walk.stops_at(count, index)
-      :mid_statement => walk.goes_on(count) and count == budget
-      :ended(ending) => walk.ends_with(count, ending) and count < budget
-      :not_started => false
-    }
-}
-
-spec fn Session.has_reason(self, reason: Reason) -> Bool {
-  match reason {
-    :stepped => @progress is :at_statement(index) and @has_breakpoint.get(index) == false
-    :breakpoint => @progress is :at_statement(index) and @has_breakpoint.get(index) == true
-    :out_of_budget => @progress is :mid_statement
-    :ended(ending) => @progress is :ended(same) and same == ending
-  }
-}
-
-spec fn Session.walk(self, aim: Aim) -> Walk {
-  Walk {
-    program: @program,
-    code: @code.instructions,
-    has_breakpoint: @has_breakpoint,
-    start: @machine.state(),
-    first_aim: aim,
-    first_unpassed: @passed(),
-  }
-}
-
-spec fn Session.aim_past_line(self, enters_calls: Bool) -> Aim {
-  Aim { depth: @machine.depth(), scope: @scope(), skipped_line: @line(), enters_calls }
-}
-
-spec fn Session.aim_at_caller(self) -> Aim {
-  scope = caller_of(@program.tree.scopes, @scope())
-  Aim { depth: @machine.depth(), scope, skipped_line: none, enters_calls: false }
-}
-
-spec fn Session.scope(self) -> Int {
-  match @progress {
-    :not_started => function_at(@program.tree.scopes, @machine.pc)
-    :at_statement(index) => @program.statements[index].scope
-    :mid_statement | :ended(_) => scope_at(@program.tree.scopes, @machine.pc)
-  }
-}
-
-// Away from a statement's start, it's only tested that the layout has the right line.
-spec fn Session.line(self) -> Line? {
-  match @progress {
-    :not_started => none
-    :at_statement(index) => @program.statements[index].line
-    :mid_statement | :ended(_) => @program.layout.place_of(@machine.pc).line
-  }
-}
-
-// Any statement at the machine's address that's before this position has been reached already.
-spec fn Session.passed(self) -> Int {
-  match @progress {
-    :not_started => 0
-    :at_statement(index) => index + 1
-    :mid_statement | :ended(_) => @program.statements.size
-  }
-}
-
-// From `start` on, the address's statements begin at `first`, if it has any.
-spec fn is_first(program: Program, address: Int, start: Int, first: Int?) -> Bool {
-  (if first is some(index) { index >= start }) and every index, statement in program.statements {
-    if index >= start and statement.address == address {
-      first is some(found) and 0 <= found <= index and program.statements[found].address == address
-    }
-  }
-}
-
-spec fn Session.may_begin(self, goal: Goal) -> Bool {
-  goal == run_on
-    or (goal.depth == @machine.depth()
-      and not goal.aim().is_foreign(@program.tree.scopes, @machine.pc))
 }

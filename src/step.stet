@@ -45,7 +45,6 @@ pub inline fn Step.advance(
   claim planner.knows(code)
     and planner.has_listed_flags(code)
     and code.differs_only_in_plan(old code)
-  claim @goal.is_within(old @goal)
   claim walk.is_at(work.instructions, machine.state(), @goal.aim())
   claim if result is some(ending) {
     walk.ends_with(work.instructions, ending) and work.instructions < @budget

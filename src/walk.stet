@@ -21,6 +21,8 @@ pub spec data Walk {
 pub spec fn Walk.state(self, count: Int) -> State { @start.after(@code, count) }
 
 pub spec fn Walk.aim(self, count: Int) -> Aim {
+  claim if @first_aim.depth == 0 and @first_aim.scope is none { result == @first_aim }
+
   if count <= 0 { return @first_aim }
   @aim(count - 1).after(@program.tree.scopes, @state(count), @is_at_tail_call(count - 1))
 }

@@ -1,0 +1,217 @@
+// The terms that Session's claims are written in.
+
+part of session
+
+// What every command promises, however it ends.
+spec fn Session.ended_cleanly(self, before: Session, stop: Stop) -> Bool {
+  @code.has_no_plan()
+    and @keeps_setup_of(before)
+    and @has_grounds_for(stop.reason)
+    and @is_at(stop.position)
+    and @has_heeded_breakpoints(before, stop)
+}
+
+spec fn Session.keeps_setup_of(self, before: Session) -> Bool {
+  identical(@program, before.program)
+    and @has_breakpoint == before.has_breakpoint
+    and @code.has_setup_of(before.code)
+}
+
+// A step or a breakpoint leaves the machine at a statement's start, and a breakpoint was asked for.
+spec fn Session.has_grounds_for(self, reason: Reason) -> Bool {
+  if reason is :out_of_budget | :ended(_) { return true }
+  @progress is :at_statement(index)
+    and @program.statements.get(index)?.address == @machine.pc
+    and @has_breakpoint.get(index) == (reason is :breakpoint)
+    and any marker in @program.markers {
+      marker.is_statement
+        and statement_of(marker, @program.tree.scopes) == @program.statements[index]
+    }
+}
+
+spec fn Session.is_at_start_of(self, image: Image, capacity: Capacity) -> Bool {
+  @code.instructions == image.code
+    and @program.tree.scopes == image.scopes
+    and @program.markers == image.markers
+    and keeps_order_of(@program.statements, image.markers, image.scopes)
+    and @machine.pc == image.entry
+    and @machine.depth() == 0
+    and @machine.state().call_depth == capacity.call_depth
+    and @machine.memory.size == capacity.memory_words
+    and (every word in @machine.registers + @machine.memory { word == 0 })
+    and @progress is :not_started
+    and not @has_breakpoint.has(true)
+}
+
+spec fn Session.has_statement_on(self, file: Str, line: Line) -> Bool {
+  any index in 0..@program.statements.size { @program.is_on(index, file, line) }
+}
+
+// Each statement on the line now has a breakpoint, or doesn't, and nothing else has changed.
+spec fn Session.has_changed_line(
+  self,
+  before: Session,
+  file: Str,
+  line: Line,
+  is_set: Bool,
+) -> Bool {
+  identical(@program, before.program)
+    and identical(@machine, before.machine)
+    and @progress == before.progress
+    and @code.differs_only_in(before.code, breakpoint_flag)
+    and every index, was_set in before.has_breakpoint {
+      @has_breakpoint.get(index) == if @program.is_on(index, file, line) { is_set } else { was_set }
+    }
+}
+
+// The command ended just where single stepping would have, with the machine in the same state.
+spec fn Session.has_single_stepped(
+  self,
+  before: Session,
+  aim: Aim,
+  budget: Int,
+  stop: Stop,
+) -> Bool {
+  count = stop.work.instructions
+  @has_reason(stop.reason)
+    and if before.progress is :ended(_) {
+      count == 0 and @progress == before.progress and @machine.state() == before.machine.state()
+    } else {
+      @is_at_end_of(before.walk(aim), budget, count)
+    }
+}
+
+spec fn Session.is_at_end_of(self, walk: Walk, budget: Int, count: Int) -> Bool {
+  0 <= count <= budget
+    and walk.gets_to(count)
+    and @machine.state() == walk.state(count)
+    and match @progress {
+      :at_statement(index) => walk.stops_at(count, index)
+      :mid_statement => walk.goes_on(count) and count == budget
+      :ended(ending) => walk.ends_with(count, ending) and count < budget
+      :not_started => false
+    }
+}
+
+spec fn Session.has_reason(self, reason: Reason) -> Bool {
+  match reason {
+    :stepped => @progress is :at_statement(index) and @has_breakpoint.get(index) == false
+    :breakpoint => @progress is :at_statement(index) and @has_breakpoint.get(index) == true
+    :out_of_budget => @progress is :mid_statement
+    :ended(ending) => @progress is :ended(same) and same == ending
+  }
+}
+
+// The command passed no statement that it was after, and if it says `:stepped`, it's at one.
+// `is_wanted` is also given the number of instructions that had run by then.
+spec fn Session.is_at_first(
+  self,
+  before: Session,
+  stop: Stop,
+  is_wanted: fn(Statement, Int) -> Bool,
+) -> Bool {
+  last = stop.work.instructions
+  (if stop.reason is :stepped {
+    @progress is :at_statement(index) and is_wanted(@program.statements[index], last)
+  })
+    and every count in 0..last + 1 {
+      every index, statement in @program.statements {
+        if @has_passed(before, stop, count, index) { not is_wanted(statement, count) }
+      }
+    }
+}
+
+spec fn Session.has_heeded_breakpoints(self, before: Session, stop: Stop) -> Bool {
+  every count in 0..stop.work.instructions + 1 {
+    every index, is_set in @has_breakpoint {
+      not (is_set and @has_passed(before, stop, count, index))
+    }
+  }
+}
+
+// Whether the command came to this statement after `count` instructions, and didn't stop at it.
+spec fn Session.has_passed(self, before: Session, stop: Stop, count: Int, index: Int) -> Bool {
+  @program.statements.get(index) is some(statement)
+    and statement.address == before.machine.state().after(before.code.instructions, count).pc
+    and (count > 0 or index >= before.passed())
+    and (count < stop.work.instructions
+      or if @progress is :at_statement(current) { index < current })
+}
+
+spec fn Session.origin(self) -> Origin {
+  Origin {
+    scopes: @program.tree.scopes,
+    code: @code.instructions,
+    start: @machine.state(),
+    scope: @scope(),
+    line: @line(),
+  }
+}
+
+spec fn Session.walk(self, aim: Aim) -> Walk {
+  Walk {
+    program: @program,
+    code: @code.instructions,
+    has_breakpoint: @has_breakpoint,
+    start: @machine.state(),
+    first_aim: aim,
+    first_unpassed: @passed(),
+  }
+}
+
+spec fn Session.aim_past_line(self, enters_calls: Bool) -> Aim {
+  Aim { depth: @machine.depth(), scope: @scope(), skipped_line: @line(), enters_calls }
+}
+
+spec fn Session.aim_at_caller(self) -> Aim {
+  scope = caller_of(@program.tree.scopes, @scope())
+  Aim { depth: @machine.depth(), scope, skipped_line: none, enters_calls: false }
+}
+
+spec fn Session.is_at(self, position: Position) -> Bool {
+  @program.tree.scopes.get(@scope()) is some(scope)
+    and position.function == scope.function
+    and position.file == scope.file
+    and position.line == @line()
+}
+
+spec fn Session.scope(self) -> Int {
+  match @progress {
+    :not_started => function_at(@program.tree.scopes, @machine.pc)
+    :at_statement(index) => @program.statements[index].scope
+    :mid_statement | :ended(_) => scope_at(@program.tree.scopes, @machine.pc)
+  }
+}
+
+// Away from a statement's start, it's only tested that the layout has the right line.
+spec fn Session.line(self) -> Line? {
+  match @progress {
+    :not_started => none
+    :at_statement(index) => @program.statements[index].line
+    :mid_statement | :ended(_) => @program.layout.place_of(@machine.pc).line
+  }
+}
+
+// Any statement at the machine's address that's before this position has been reached already.
+spec fn Session.passed(self) -> Int {
+  match @progress {
+    :not_started => 0
+    :at_statement(index) => index + 1
+    :mid_statement | :ended(_) => @program.statements.size
+  }
+}
+
+// From `start` on, the address's statements begin at `first`, if it has any.
+spec fn is_first(program: Program, address: Int, start: Int, first: Int?) -> Bool {
+  (if first is some(index) { index >= start }) and every index, statement in program.statements {
+    if index >= start and statement.address == address {
+      first is some(found) and 0 <= found <= index and program.statements[found].address == address
+    }
+  }
+}
+
+spec fn Session.may_begin(self, goal: Goal) -> Bool {
+  goal == run_on
+    or (goal.depth == @machine.depth()
+      and not goal.aim().is_foreign(@program.tree.scopes, @machine.pc))
+}
