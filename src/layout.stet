@@ -201,8 +201,17 @@ pub fn Layout.scope_at(self, address: Address) -> ScopeId {
 
 pub inline fn Layout.place_of(self, address: Address) -> Place {
   claim result.address == address and result.scope == scope_at(@scopes, address)
+  claim result.line == @line_at(address)
 
   row = @rows[row_of(@blocks, address)]
   has_line = @blocks[address / block_size].has_line & bit_of(address) != 0
   Place { address, scope: row.scope, line: if has_line { row.line } else { none } }
+}
+
+// It's only tested that `fill_lines` puts the right line here.
+pub spec fn Layout.line_at(self, address: Address) -> Line? {
+  opaque
+  block = try @blocks.get(address / block_size)
+  row = try @rows.get(row_at(@blocks, address))
+  if has_bit32(block.has_line, address % block_size) { row.line } else { none }
 }

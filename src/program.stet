@@ -263,6 +263,8 @@ pub fn Statement.place(self) -> Place { Place { address: @address, scope: @scope
 
 // A return address itself may already belong to the next line, or be past an inlined call's end.
 pub fn Program.place_of_call(self, return_address: Address) -> Place {
+  claim @frames_from(result) == @frames_of_call(return_address)
+
   @layout.place_of(return_address - 1)
 }
 
@@ -274,27 +276,74 @@ pub fn Program.position(self, place: Place) -> Position {
   }
 }
 
-// Visits the source frames that share one machine frame, innermost first.
-pub inline fn Program.each_frame(self, innermost: Place, visit: fn(NumberedFrame)) {
-  var place = innermost
-  loop {
-    Place { address, scope, line } = place
-    call_site = @tree.inlined_at(scope)
-    (function, file) = (@tree.name(scope), @tree.file(scope))
-    visit(NumberedFrame { function, file, line, address, is_inlined: call_site is not none })
-    site = call_site else return
-    place = Place { address, scope: site.scope, line: site.line }
-  }
+// The source frame at this place, and the place that it was inlined at.
+pub inline fn Program.frame_at(self, place: Place) -> (NumberedFrame, Place?) {
+  claim @frames_from(place) == [@with_names(result.0)] + @frames_from(result.1)
+
+  Place { address, scope, line } = place
+  call_site = @tree.inlined_at(scope)
+  (function, file) = (@tree.name(scope), @tree.file(scope))
+  frame = NumberedFrame { function, file, line, address, is_inlined: call_site is not none }
+  (frame, call_site.map(site => Place { address, scope: site.scope, line: site.line }))
 }
 
 pub inline fn Program.named(self, frame: NumberedFrame) -> Frame {
+  claim result == @with_names(frame)
+
   NumberedFrame { function, file, line, address, is_inlined } = frame
   position = Position { function: @tree.names.text(function), file: @tree.files.text(file), line }
   Frame { position, address, is_inlined }
 }
 
+// Adds the source frames that share one machine frame, innermost first.
 pub fn Program.add_frames(self, innermost: Place, edit frames: List<Frame>) {
-  @each_frame(innermost, frame => frames.push(@named(frame)))
+  claim frames == old frames + @frames_from(innermost)
+
+  var next: Place? = innermost
+  while next is some(place) {
+    invariant frames + @frames_from(next) == old frames + @frames_from(innermost)
+
+    (frame, caller) = @frame_at(place)
+    frames.push(@named(frame))
+    next = caller
+  }
+}
+
+// This scope's frame, and then those of the scopes that it was inlined into, each at its call.
+pub spec fn Program.frames_of(self, address: Address, id: Int, line: Line?) -> [Frame] {
+  decreases id
+
+  scope = @tree.scopes.get(id) else return []
+  position = Position { function: scope.function, file: scope.file, line }
+  if scope.inlined_at is some(site) and site.scope < id {
+    [Frame { position, address, is_inlined: true }] + @frames_of(address, site.scope, site.line)
+  } else {
+    [Frame { position, address, is_inlined: false }]
+  }
+}
+
+pub spec fn Program.frames_from(self, place: Place?) -> [Frame] {
+  if place is some(at) { @frames_of(at.address, at.scope, at.line) } else { [] }
+}
+
+pub spec fn Program.frames_of_call(self, return_address: Address) -> [Frame] {
+  opaque
+  call = return_address -% 1
+  @frames_of(call, scope_at(@tree.scopes, call), @layout.line_at(call))
+}
+
+// These are innermost first.
+pub spec fn Program.frames_of_calls(self, returns: [Address]) -> [Frame] {
+  last = returns.last() else return []
+  @frames_of_call(last) + @frames_of_calls(returns[..returns.size - 1])
+}
+
+pub spec fn Program.with_names(self, frame: NumberedFrame) -> Frame {
+  opaque
+  NumberedFrame { line, address, is_inlined, .. } = frame
+  function = @tree.names.texts.get(frame.function) else ""
+  file = @tree.files.texts.get(frame.file) else ""
+  Frame { position: Position { function, file, line }, address, is_inlined }
 }
 
 pub spec fn is_in_order(statements: [Statement]) -> Bool {

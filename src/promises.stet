@@ -183,12 +183,11 @@ spec fn Session.scope(self) -> Int {
   }
 }
 
-// Away from a statement's start, it's only tested that the layout has the right line.
 spec fn Session.line(self) -> Line? {
   match @progress {
     :not_started => none
     :at_statement(index) => @program.statements[index].line
-    :mid_statement | :ended(_) => @program.layout.place_of(@machine.pc).line
+    :mid_statement | :ended(_) => @program.layout.line_at(@machine.pc)
   }
 }
 

@@ -54,7 +54,7 @@ pub type Session {
   claim has_breakpoint_flags(@program, @has_breakpoint, @code)
   // Nothing that a step plants or flags outlives it.
   claim @code.has_no_plan()
-  claim @planner.knows(@code)
+  claim @planner.knows(@code) and @callers.is_for(@program, @machine.returns)
   claim if @progress is :at_statement(index) {
     @program.statement_at(@machine.pc, index) is not none
   }
@@ -160,6 +160,10 @@ pub fn Session.position(self) -> Position {
 
 // The calls in progress, innermost first, including the inlined ones.
 pub fn Session.stack(self) -> List<Frame> {
+  claim result
+    == @program.frames_of(@machine.pc, @scope(), @line())
+      + @program.frames_of_calls(@machine.returns)
+
   var frames = List<Frame>()
   frames.reserve_exact(max(@callers.size(), @machine.depth()) + 4)  // Most stacks fit in this.
   @program.add_frames(@place(), edit frames)
@@ -188,7 +192,7 @@ pub fn Session.registers(self) -> edit [Int] { @machine.registers[..] }
 pub fn Session.memory(self) -> edit [Int] { @machine.memory[..] }
 
 fn Session.place(self) -> Place {
-  claim result.scope == @scope() and result.line == @line()
+  claim result.address == @machine.pc and result.scope == @scope() and result.line == @line()
 
   address = @machine.pc
   match @progress {
@@ -244,7 +248,6 @@ fn Session.step(edit self, goal: Goal, budget: Budget) -> Stop {
   proof stops_follow_the_rules(@walk(goal.aim()))
   var work = Work {}
   if @progress is not :ended(_) { @run(goal, budget, edit work) }
-  @callers.update(@program, @machine.returns)
   Stop { reason: @reason(), position: @position(), work }
 }
 
@@ -289,6 +292,7 @@ fn Session.run(edit self, goal: Goal, budget: Budget, edit work: Work) {
   }
 
   drop_plan(edit @planner, edit @code, edit work)
+  @callers.update(@program, @machine.returns)
   @progress = progress
 }
 
