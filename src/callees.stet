@@ -56,7 +56,6 @@ pub fn Callees.exits_from(edit self, edit code: Code, start: Address) -> (Size, 
   find(edit @queue, edit code, start, 0)
   while next < @queue.size {
     invariant has_flagged(code, old code, @queue) and code.has(start, no_exit_flag)
-    invariant (old @exits).is_prefix_of(@exits)
     invariant every turn in 0..next {
       @queue.get(turn) is some(each) and is_visited(code, @exits, first, each.address)
     }

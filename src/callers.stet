@@ -42,7 +42,6 @@ inline fn Callers.push(edit self, program: Program, return_address: Address) {
   start = @frames.size
   var next: Place? = program.place_of_call(return_address)
   while next is some(place) {
-    invariant (old @frames).is_prefix_of(@frames) and @frames.size - start <= wanted.size
     invariant every at in start..@frames.size {
       program.with_names(@frames[at]) == wanted[at - start]
     }

@@ -39,6 +39,8 @@ pub fn Code.new(take instructions: List<Instruction>) -> Code fails Invalid {
 
   size = ops.size
   for at in 0..size {
+    invariant has_sound_pairs(ops) and every each in ops { not each.is_stop() }
+
     op = ops[at]
     kind = op.kind()
     if (op.target() >= size) & kind.has_target() { fail :target_outside_code(at) }
@@ -205,6 +207,7 @@ pub spec fn Code.setup(self) -> Setup {
 
 pub spec fn Code.has_setup_of(self, other: Code) -> Bool { @setup() == other.setup() }
 
+// These two say the same, so that a proof can start from either side.
 pub proof fn code_has_the_flags(code: Code, at: Int, flag: u8) {
   about code.setup().has(at, flag)
   claim if flag == statement_flag or flag == border_flag {

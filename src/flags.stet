@@ -14,7 +14,6 @@ pub fn mark_borders(edit code: Code, tree: ScopeTree, spans: [Span]) {
   }
 
   for done, Span { range, scope } in spans {
-    invariant code.differs_only_in(old code, border_flag)
     invariant every at in 0..code.ops.size {
       if is_border(tree.scopes, spans[..done], at) { code.has(at, border_flag) }
     }
@@ -31,7 +30,6 @@ pub fn mark_statements(edit code: Code, program: Program) {
   claim every at: Int { code.has(at, statement_flag) == program.has_statement(at) }
 
   for done, statement in program.statements {
-    invariant code.differs_only_in(old code, statement_flag)
     invariant every at: Int {
       code.has(at, statement_flag)
         == any index in 0..done { program.statements[index].address == at }

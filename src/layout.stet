@@ -40,9 +40,7 @@ pub fn Layout.new(tree: ScopeTree, spans: [Span], markers: [Marker], code_size: 
   }
 
   var blocks = List.filled(code_size / block_size + 1, Block {})
-  for done, span in spans {
-    invariant every each in spans[..done] { are_cut(blocks, each.range, code_size) }
-
+  for span in spans {
     cut(edit blocks, min(span.range.start, code_size))
     cut(edit blocks, min(span.range.end, code_size))
   }
@@ -87,10 +85,7 @@ fn count_rows(edit blocks: [Block]) {
   claim if is_cut(blocks, 0) { row_at(blocks, 0) == 0 }
 
   var count = 0
-  for done, edit block in blocks {
-    invariant is_counted(blocks, done)
-      and count == if done == 0 { 0 } else { blocks[done - 1].rows_after() }
-
+  for edit block in blocks {
     block.rows_before = u32(count)
     count += block.cuts.count_ones()
   }
@@ -102,8 +97,6 @@ fn count_rows(edit blocks: [Block]) {
   } by {
     rows_rise(blocks, a, b)
   }
-
-  proof if blocks.size > 0 { a_cut_starts_a_row(blocks, 0) }
 }
 
 inline fn row_of(blocks: [Block], address: Size) -> Size {
@@ -131,7 +124,6 @@ fn fill_scopes(blocks: [Block], edit rows: [Row], tree: ScopeTree, spans: [Span]
   }
 
   for done, Span { range, scope } in spans {
-    invariant are_nested(tree.scopes, spans, done)
     invariant every address in 0..code_size {
       rows.get(row_at(blocks, address))?.scope == owner(spans, done, address)
     }

@@ -57,7 +57,6 @@ pub fn LineIndex.candidates(self, file: NameId, line: Line) -> List<Size> {
 
   var found = List<Size>(), link = @heads[chain_of((file, line), @heads.size)]
   while link > 0 {
-    invariant link <= @keys.size
     invariant link == 0
       or chain_of(@keys[link - 1], @heads.size) == chain_of((file, line), @heads.size)
     invariant every at in link..@keys.size {

@@ -82,6 +82,7 @@ inline fn Machine.interpret(
   }
 
   loop {
+    // Single stepping would have come here too, and no stop here should hold the machine.
     invariant @may_run(trip, at, memory)
 
     // This op runs alone, since it may be a stop, or have the last of the fuel.

@@ -48,7 +48,6 @@ pub fn Planner.clear(edit self, edit code: Code) {
   claim if (old self).knows(old code) { @knows(code) }
 
   for done, visit in @queue {
-    invariant code.has_setup_of(old code) and code.differs_only_in(old code, goal_flags)
     invariant if (old self).has_listed_flags(old code) {
       every at: Int {
         if has_goal_flag(code, at) { is_listed(@queue, done, at) }
@@ -299,11 +298,6 @@ fn Planner.replay(edit self, id: u32, edit code: Code) -> Bool {
 
   edit replay = @replays[id]
   while replay.next < replay.end and @callees.exits[replay.next].distance == replay.distance {
-    invariant code.adds_stops_to(old code)
-    invariant every index in (old @replays)[id].next..replay.next {
-      @callees.exits.get(index) is some(exit) and code.has(exit.address, temporary_flag)
-    }
-
     code.plant(@callees.exits[replay.next].address)
     replay.next += 1
   }

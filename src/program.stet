@@ -93,11 +93,7 @@ pub fn Program.new(
     and keeps_order_of(statements, given, tree.scopes)
   _ = take markers
   var by_line = LineIndex(statements.size)
-  for done, statement in statements {
-    invariant has_keys_of(by_line, statements[..done], tree)
-
-    by_line.push(tree.file(statement.scope), statement.line)
-  }
+  for statement in statements { by_line.push(tree.file(statement.scope), statement.line) }
 
   Program {
     blocks: blocks_of(statements, code_size),
@@ -137,10 +133,6 @@ fn statements_of(markers: [Marker], layout: Layout) -> List<Statement> {
   statements.reserve_exact(markers.count(marker => marker.is_statement))
   for done, Marker { address, line, is_statement, scope } in markers {
     invariant statements == marked(markers[..done], layout.scopes)
-    invariant if markers.sorted(is_earlier) {
-      is_in_order(statements)
-        and every each in statements { done > 0 and each.address <= markers[done - 1].address }
-    }
 
     if not is_statement { continue }
     statements.push(Statement { address, scope: scope else layout.scope_at(address), line })
@@ -212,6 +204,9 @@ pub inline fn Program.first_statement(self, address: Address) -> Size {
   block = @blocks[address / block_size]
   earlier = (u32(1) << (address % block_size)) - 1
   index = block.statements_before + block.masks.sum(mask => (mask & earlier).count_ones())
+
+  // This is never past the first, and is the first unless the masks ran out.
+  prove index == guess(@blocks, address)
   if @statements[index].address == address { return index }
 
   // An earlier address has more statements than the masks can count.

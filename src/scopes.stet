@@ -44,8 +44,6 @@ pub fn index_scopes(take scopes: List<Scope>) -> (ScopeTree, List<Span>) fails I
   for done, scope in take scopes {
     invariant nodes.size == done and are_spans_of(given, done, spans)
     invariant every at, node in nodes { node.describes(given, at) and node.size == 1 }
-    invariant every at, node in nodes { names.texts.get(node.name) == given[at].function }
-    invariant every at, node in nodes { files.texts.get(node.file) == given[at].file }
 
     id = u32(nodes.size)
     (name, file) = (names.add(scope.function), files.add(scope.file))
@@ -66,8 +64,6 @@ pub fn index_scopes(take scopes: List<Scope>) -> (ScopeTree, List<Span>) fails I
 
       spans.push(Span { range, scope: id })
     }
-
-    prove every at, range in scope.ranges { spans[earlier.size + at] == Span { range, scope: id } }
   }
 
   rank(edit nodes)

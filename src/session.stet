@@ -211,7 +211,6 @@ fn Session.set_breakpoint(edit self, file: Str, line: Line, is_set: Bool) fails 
   statements = @program.statements_on(file, line)
   if statements.is_empty() { fail NoStatement { file, line } }
   for done, index in statements {
-    invariant @code.differs_only_in(old @code, breakpoint_flag) and @code.has_setup_of(old @code)
     invariant has_breakpoint_flags(@program, @has_breakpoint, @code)
     invariant every each in statements[..done] { @has_breakpoint.get(each) == is_set }
     invariant every each, was_set in old @has_breakpoint {
@@ -259,11 +258,13 @@ fn Session.run(edit self, goal: Goal, budget: Budget, edit work: Work) {
   var step = Step(goal, budget), first = @first_unpassed(), progress = Progress.mid_statement
   loop {
     invariant @code.differs_only_in_plan(old @code) and is_walk_of(walk, @program, @code)
-    invariant step.is_ready(@program, @machine, @code, @planner)
-    invariant step.budget == budget and (work.instructions > 0 or step == Step(step.goal, budget))
-    invariant walk.is_at(work.instructions, @machine.state(), step.goal.aim())
     invariant work.instructions <= budget and progress is :mid_statement
-    invariant is_first(@program, @machine.pc, walk.unpassed(work.instructions), first)
+
+    // The stops that are planted so far still hold good.
+    invariant step.is_ready(@program, @machine, @code, @planner)
+
+    // Single stepping would have come here too, with the same goal.
+    invariant walk.is_at(work.instructions, @machine.state(), step.goal.aim())
 
     stop = statement_to_stop_at(
       @program,

@@ -54,7 +54,6 @@ pub inline fn Step.advance(
   }
 
   spec before = plan_for(program, machine, @goal, code)
-  proof if @has_paused { no_stop_means_quiet(walk, work.instructions, before) }
   move = planner.plan(program, machine, @goal, @has_paused, edit code)
   proof more_stops_cover_it_too(before, code, machine.state())
 

@@ -110,7 +110,6 @@ proof fn owner_is_innermost(scopes: [Scope], spans: [Span], address: Int) {
   claim owner(spans, spans.size, address) == scope_at(scopes, address)
 
   owner_is_last(spans, spans.size, address)
-  prove covers(scopes[owner(spans, spans.size, address)], address)
 }
 
 proof fn functions_change_at_borders(scopes: [Scope], spans: [Span], count: Int, address: Int) {

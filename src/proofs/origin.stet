@@ -36,10 +36,7 @@ proof fn the_aim_has_its_depth(walk: Walk, count: Int) {
   claim aim.skipped_line
     == if aim.depth == walk.start.depth() { walk.first_aim.skipped_line } else { none }
 
-  if count > 0 {
-    the_aim_has_its_depth(walk, count - 1)
-    only_a_return_pops(walk.state(count - 1), walk.code)
-  }
+  if count > 0 { the_aim_has_its_depth(walk, count - 1) }
 }
 
 proof fn other_frames_go_by_depth(walk: Walk, count: Int, depth: Int, function: Int) {
@@ -49,11 +46,7 @@ proof fn other_frames_go_by_depth(walk: Walk, count: Int, depth: Int, function: 
     origin_of(walk).keeps_frame(depth, function, count) == (depth < walk.aim(count).depth)
   }
 
-  the_aim_has_its_depth(walk, count)
-  if count > 0 {
-    the_aim_has_its_depth(walk, count - 1)
-    other_frames_go_by_depth(walk, count - 1, depth, function)
-  }
+  if count > 0 { other_frames_go_by_depth(walk, count - 1, depth, function) }
 }
 
 proof fn the_aim_has_its_scope(walk: Walk, count: Int) {
@@ -69,7 +62,6 @@ proof fn the_aim_has_its_scope(walk: Walk, count: Int) {
     aim.scope is none
   }
 
-  the_aim_has_its_depth(walk, count)
   if count > 0 {
     the_aim_has_its_depth(walk, count - 1)
     the_aim_has_its_scope(walk, count - 1)

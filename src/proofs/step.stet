@@ -31,10 +31,6 @@ spec fn may_go_on(plan: Plan, state: State) -> Bool {
 proof fn more_stops_cover_it_too(plan: Plan, code: Code, state: State) {
   require covers_stack(plan, state), code.adds_to_plan(plan.code)
   claim covers_stack(plan.on(code), state)
-
-  prove every at: Int, level: Level {
-    if expects(plan, at, level) { expects(plan.on(code), at, level) }
-  }
 }
 
 proof fn moves_by_its_kind(setup: Setup, state: State) {
@@ -82,19 +78,8 @@ proof fn exits_lie_ahead(setup: Setup, at: Int, exit: Int) {
       }
   }
 
-  a_path_leads_there(setup, at, at, Distance { instructions: 0 })
   prove every distance: Distance {
     if setup.leads_within(at, exit, max(distance.instructions, 0) + 1) { setup.leads_to(at, exit) }
-  } by {
-    a_path_leads_there(setup, at, exit, Distance {
-      instructions: max(distance.instructions, 0) + 1,
-    })
-  }
-}
-
-proof fn a_path_leads_there(setup: Setup, at: Int, exit: Int, distance: Distance) {
-  claim if distance.instructions >= 0 and setup.leads_within(at, exit, distance.instructions) {
-    setup.leads_to(at, exit)
   }
 }
 
@@ -110,8 +95,6 @@ proof fn no_stop_means_no_exit(plan: Plan, at: Int, level: Level) {
   if level is :home {
     if plan.code.has(at, found_flag) { prove plan.is_complete_at(at) }
   } else if plan.aim.enters_calls {
-    exits_lie_ahead(setup, at, at)
-    prove not setup.is_exit_in_callee(at)
     prove every exit: Int {
       if (setup.kind(at).falls_through() and setup.leads_to(at + 1, exit))
           or (setup.kind(at).has_target() and setup.leads_to(setup.target(at), exit)) {
@@ -174,11 +157,8 @@ proof fn the_walk_goes_on(walk: Walk, done: Int, plan: Plan, trip: Trip, count: 
 
   if count > 0 {
     spec before = trip.start.after(walk.code, count - 1)
-    the_trip_came_from(trip, state, count)
     the_walk_goes_on(walk, done, plan, trip, count - 1)
     what_is_passed_is_quiet(plan, trip, before)
-    the_walk_moves(walk, done + count - 1, plan.code.setup())
-    prove walk.aim(done + count) == plan.aim
     quiet_means_no_stop(walk, done + count, plan)
   }
 }
@@ -233,23 +213,4 @@ proof fn the_walk_arrives(walk: Walk, done: Int, plan: Plan, trip: Trip, count: 
   the_walk_goes_on(walk, done, plan, trip, count - 1)
   the_walk_moves(walk, done + count - 1, plan.code.setup())
   a_move_is_expected(plan, trip.start.after(walk.code, count - 1))
-}
-
-proof fn no_stop_means_quiet(walk: Walk, count: Int, plan: Plan) {
-  spec (state, level) = (walk.state(count), plan.aim.level(walk.state(count)))
-
-  require is_walk_of(walk, plan.program, plan.code), walk.aim(count) == plan.aim
-  require count > 0, walk.goes_on(count)
-
-  claim not plan.aim.ends_at(plan.program, state.pc, level)
-    and not plan.code.has(state.pc, breakpoint_flag)
-
-  prove every index, statement in walk.program.statements {
-    if statement.address == state.pc {
-      not walk.has_breakpoint[index]
-        and not plan.aim.accepts(plan.program.tree.scopes, statement, level)
-    }
-  } by {
-    prove not walk.may_stop_at(count, index)
-  }
 }
