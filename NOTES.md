@@ -10,6 +10,9 @@
   ends at that instruction, even inside a call, and says why.
 - What if a line never ends? Then neither does the step, unless the caller gave it a budget of
   instructions. A step that uses up its budget ends wherever it is, and says so.
+- Does rule 7 allow a pause on each turn of a loop? It's taken to, in two cases: a loop that the step
+  has to follow through a computed address, and one that runs into a stop that's meant for another
+  call of the same code, as in a recursion. The machine counts most of those without coming out.
 
 ## Rules that must always hold
 1. Stepping over a line never leaves me inside a function that it calls, inlined or not, unless I hit
@@ -27,8 +30,8 @@
 - Finish in the outermost function runs until a breakpoint or the program's end.
 - Once the program has ended, each command reports that ending again, and the stack stays readable.
 - A step that hits a breakpoint or uses up its budget is over. The next starts from where it stopped.
-- Any jump or fall from one function into another counts as a tail call. The function that made a
-  tail call is no longer in the stack.
+- Any jump or fall from one function into another counts as a tail call, and so does a call that
+  returns into another. The function that made a tail call is no longer in the stack.
 - An inlined call lasts until a caller's statement is reached. So if a loop runs one inlined copy again
   with no caller's statement between, that counts as the same call.
 - Adding a breakpoint that's already set, or removing one that isn't, changes nothing.

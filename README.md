@@ -86,26 +86,40 @@ A step takes time for the code that it searches, whatever the program's size.
   again that leads to no statement or computed address.
 
 ## What's proved
-These hold for every program, whenever a command returns.
-- No temporary stop is left, and the breakpoints are as they were, however the command ended.
-- After `:stepped` or `:breakpoint`, the machine is at the address of a statement in the loaded
-  program's table. The reason is `:breakpoint` exactly when that statement has one.
-- When next line ends with `:stepped`, the machine is no more calls deep than it was. If it's just as
-  deep, it's in the same scope, or one that the loaded scope tree says encloses it. The same goes for
-  finish, starting from the scope that the current one was inlined into. If there's none, finish ends
-  fewer calls deep.
+These hold for every image that loads, after any series of calls, whenever a call returns. The claims
+are in [src/session.stet](src/session.stet), and their terms in [src/promises.stet](src/promises.stet).
+- **Each command ends just where single stepping would,** for the same reason. So the planted stops
+  cover every exit, and no command passes a statement that it was after, or a breakpoint.
+  [src/walk.stet](src/walk.stet) is the single stepper.
+- **Next line and finish end in a call that you were already in,** if they say `:stepped`. That's never
+  a call made since, whether it's ordinary, inlined or a tail call, and even once the current function
+  has returned. Next line ends at the first such statement that's off the current line, and finish at
+  the first that's a caller's. Step into ends at the first of any call that's off the current line.
+  [src/origin.stet](src/origin.stet) says what those words mean.
+- **`:stepped` and `:breakpoint` are at one of the image's statement markers,** and the position has
+  that marker's function, file and line. The reason is `:breakpoint` exactly when it has one.
+- **A command keeps to its budget.** It says `:out_of_budget` only once all of that is used, and
+  `:ended` only at an instruction that ends the program in that way.
+- **Stepping doesn't change what the program computes.** The registers, memory and calls are what
+  `work.instructions` of the image's instructions make them, by [src/state.stet](src/state.stet).
+- **Nothing of a step outlives it,** however it ends: no temporary stop, and no flag of its search or
+  its pauses. What it remembers of callees leaves out none of their exits. The breakpoints are as they
+  were, and `stop_addresses` has just their addresses.
+- **Adding or removing a breakpoint** changes every statement on that line, and no other. It fails
+  exactly when the line has none.
+- **The stack has every call in progress,** inlined or not, in order, with its function, file and
+  address. A frame that made an inlined call is at that call's line.
 
 ## What's only tested
-The tests have examples of these, and compare each command with a plain single stepper on random
-programs. They also compare every answer, including its `work`, with the untuned package in
-[tests/plain](tests/plain/session.tests).
-- Loading builds the right statement table and scope tree, and a breakpoint goes on the right
-  statements.
-- The planted stops cover every exit, and the machine heeds them, so a step never runs past its
-  statement or a breakpoint.
-- Next line and finish step over a tail call that comes back to the same function, and over the calls
-  that a caller makes once the current function has returned.
-- Positions and stacks are right, including the callers that are kept between commands.
-- The machine computes the same whether or not it's stepped.
-
-Refusing a bad image is tested by examples, and against the untuned package. Indexes and sums are checked at run time.
+- **The line of code that's between statements:** in a caller's frame, after `:out_of_budget` or
+  `:ended`, and so the line that a step leaves if it starts there. It's compared with an independent
+  single stepper, [tests/model.tests](tests/model.tests), on random programs. So is each command,
+  which checks the definitions that the proofs rest on.
+- **That a step pauses seldom.** A drawn loop of branches and calls takes one pause, however long it
+  runs. In random programs, the pauses are bounded by their causes, in the single stepper's moves.
+- **Which images are refused, and why.** That's compared with a plain statement of what's valid, on
+  damaged images and on small layouts of scopes. No test reaches `:too_large`.
+- **`work.pauses` and `work.planted`.** Like every other answer, they're compared with the untuned
+  package in [tests/plain](tests/plain/session.tests).
+- **That a call returns.** Indexes and sums are checked at run time, so a slip there would panic.
+  Nothing proves that a command with a budget comes to an end.
