@@ -121,5 +121,5 @@ are in [src/session.stet](src/session.stet), and their terms in [src/promises.st
   damaged images and on small layouts of scopes. No test reaches `:too_large`.
 - **`work.pauses` and `work.planted`.** Like every other answer, they're compared with the untuned
   package in [tests/plain](tests/plain/session.tests).
-- **That a call returns.** Indexes and sums are checked at run time, so a slip there would panic.
-  Nothing proves that a command with a budget comes to an end.
+- **That a call returns.** Indexes, sums and the planner's count of its replays are checked at run
+  time, so a slip there would panic. Nothing proves that a command with a budget comes to an end.
