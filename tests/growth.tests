@@ -1,8 +1,11 @@
 // A call's work mustn't grow much faster than its input. Each run here takes about a second at
 // most, and would take many times the limit of 30 s if the work were quadratic.
 
-import stepper { Image, Instruction }
+import random { Rng }
+import stepper { Image, Instruction, Session }
 import ../src/build { function, statement }
+import ./plain/session as plain
+import ./programs { pick }
 import ./samples { session_at, summary }
 
 test "step into doesn't search a library again for each function that the line calls" {
@@ -19,4 +22,80 @@ test "step into doesn't search a library again for each function that the line c
   markers = [statement(0, 1), statement(library - 1, 2)]
   var session = session_at(Image { code, scopes, markers }, "main.c", 1)
   expect summary(session.step_into()) == "stepped: main at main.c:2"
+}
+
+// Where the code that uses the library is, as seen from the line that's stepped.
+type User = the_line | its_callee | its_caller
+
+// How that code gets to each of the library's functions.
+type Way = call | computed_call | call_after_computed_jump
+
+test "step into takes time for a library's size, however it's entered" {
+  (user, ways) = (each(User.all), each([Way.call; 3], [Way.computed_call; 3], Way.all))
+  var rng = random.new(3 * Int(user) + Int(ways[1]))
+  image = tangled_library(user, ways, edit rng)
+  var session = Session(image), untuned = plain.Session(image)
+
+  // The program loops, so the later steps have what the earlier ones remembered.
+  for line in [1, 2, 1, 2] {
+    stop = session.step_into()
+    expect stop.position.line == u32(line) and stop == untuned.step_into()
+  }
+}
+
+const function_count = 20_000
+const function_size = 8
+
+// A loop of two lines. On its way from the first to the second, it runs each library function.
+fn tangled_library(user: User, ways: [Way], edit rng: Rng) -> Image {
+  (leaf, start) = (u32(3), u32(4))
+  end = start + 3 * function_count
+  library = end + 1
+  var code: List<Instruction> = match user {
+    :the_line => [:jump(start), :jump(0), :halt, :ret]
+    :its_callee => [:call(start), :jump(0), :halt, :ret]
+    :its_caller => [:call(leaf), :jump(start), :jump(0), :ret]
+  }
+
+  for index in 0..function_count {
+    (at, target) = (code.size, library + u32(index * function_size))
+    code.extend(match pick(ways, edit rng) {
+      :call => [:nop, :nop, :call(target)]
+      :computed_call => [:nop, :set(1, i32(target)), :call_register(1)]
+      :call_after_computed_jump => [:set(1, i32(at + 2)), :jump_register(1), :call(target)]
+    })
+  }
+
+  second = if user is :its_caller { u32(2) } else { u32(1) }
+  code.push(if user is :its_callee { :ret } else { :jump(second) })
+  for _ in 0..function_count { add_library_function(edit code, library, edit rng) }
+
+  border = if user is :its_callee { start } else { library }
+  Image {
+    code,
+    scopes: [
+      function("main", [(0, leaf), (start, border)]),
+      function("leaf", [(leaf, start)]),
+      function("library", [(border, u32(code.size))]),
+    ],
+    markers: [statement(if user is :its_caller { leaf } else { 0 }, 1), statement(second, 2)],
+  }
+}
+
+// It returns at once. The rest is for cases that never come up, and leads to other functions.
+fn add_library_function(edit code: List<Instruction>, library: u32, edit rng: Rng) {
+  code.extend([:jump_if_not_zero(0, u32(code.size + 2)), :ret])
+  for _ in 3..function_size {
+    other = library + u32(rng.below(function_count) * function_size)
+    code.push(match rng.below(40) {
+      0 => :call_register(1)
+      1 => :jump_register(1)
+      2..=3 => :tail_call(other)
+      4..=9 => :jump_if_zero(1, other)
+      10..=34 => :call(other)
+      else => :nop
+    })
+  }
+
+  code.push(:ret)
 }
