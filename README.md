@@ -82,8 +82,9 @@ A step takes time for the code that it searches, whatever the program's size.
   call that runs into a stop that was planted for its caller. After the first time at an address,
   that takes a few nanoseconds.
 - Step into searches the unmarked code that a line can call, at about 7 ms for a million
-  instructions. It remembers the result for each function that's called, and never searches code
-  again that leads to no statement or computed address.
+  instructions. It remembers the result for each function that's called, though not for one that the
+  line reaches by a tail call. However many functions a step calls, their searches take a few passes
+  over the program at most.
 
 ## What's proved
 These hold for every image that loads, after any series of calls, whenever a call returns. The claims

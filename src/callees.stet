@@ -2,6 +2,10 @@
 //
 // In a deeper frame, every statement and computed address is an exit, whatever line the step began
 // on. So a library with no markers is searched once, and not by each step that could enter it.
+//
+// Callees that share code each have it searched, though, and one step may have thousands of them.
+// So a step that has spent a pass over the program here gets no more, and the planner searches the
+// rest of its callees together.
 
 part proofs/callees
 
@@ -21,6 +25,8 @@ pub type Callees {
   known: Map<Address, Known> = Map(),
   search: Int = 0,
   queue: List<Exit> = [],
+  effort: Int = 0,  // This counts the addresses that the step has searched, and its replays' turns.
+  pub readonly is_spent: Bool = false,
 }
   claim @queue.is_empty()
   claim every _, known in @known {
@@ -35,6 +41,7 @@ pub fn is_exit_in_callee(op: Op) -> Bool { op.has(statement_flag) or op.is_compu
 // gets them once. If there are none, all the code that it leads to gets `no_exit_flag`.
 pub fn Callees.exits_from(edit self, edit code: Code, start: Address) -> (Size, Size) {
   claim code.has_setup_of(old code) and code.differs_only_in(old code, no_exit_flag)
+  claim code.keeps(old code, no_exit_flag)
   proved require @is_sound(code.setup()) and has_sound_dead_ends(code)
   claim @is_sound(code.setup()) and has_sound_dead_ends(code)
   claim (old @exits).is_prefix_of(@exits) and result.0 <= result.1 <= @exits.size
@@ -47,8 +54,11 @@ pub fn Callees.exits_from(edit self, edit code: Code, start: Address) -> (Size, 
   }
 
   if edit @known.get(start) is some(known) {
-    is_repeat = replace(edit known.search, @search) == @search
-    return (if is_repeat { known.end } else { known.first }, known.end)
+    Known { first, end, search } = known
+    if search == @search { return (end, end) }
+    known.search = @search
+    @spend(end - first + @exits[end - 1].distance, code)
+    return (first, end)
   }
 
   first = @exits.size
@@ -80,8 +90,24 @@ pub fn Callees.exits_from(edit self, edit code: Code, start: Address) -> (Size, 
     @known[start] = Known { first, end: @exits.size, search: @search }
   }
 
+  searched = @queue.size
   @queue.clear()
+  @spend(searched, code)
   (first, @exits.size)
+}
+
+inline fn Callees.spend(edit self, effort: Int, code: Code) {
+  @effort += effort
+  @is_spent = @effort > code.ops.size
+}
+
+// If the planner searched callees itself, it flagged code whose exits only this step has planted.
+pub fn Callees.end_step(edit self, edit code: Code) {
+  claim code.has_setup_of(old code) and code.differs_only_in(old code, no_exit_flag)
+  claim not @is_spent and if (old self).is_true_of(old code) { @is_true_of(code) }
+
+  if @is_spent { code.unmark_all(no_exit_flag) }
+  (@effort, @is_spent) = (0, false)
 }
 
 // The flag also keeps this search from visiting an address twice.
@@ -120,6 +146,10 @@ pub fn Callees.start_search(edit self, code_size: Size) {
   if @exits.size <= code_size { return }
   @exits.clear()
   @known.clear()
+}
+
+pub spec fn Callees.is_true_of(self, code: Code) -> Bool {
+  @is_sound(code.setup()) and (@is_spent or has_sound_dead_ends(code))
 }
 
 // What's remembered for a start has every exit that it leads to.

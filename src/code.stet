@@ -120,6 +120,22 @@ pub inline fn Code.unmark(edit self, address: Address, marks: Marks) {
   @ops[address].flags &= ~marks
 }
 
+pub fn Code.unmark_all(edit self, marks: Marks) {
+  claim if marks & setup_flags == 0 { @has_setup_of(old self) }
+  claim every at: Int, flag: Flag {
+    @has(at, flag) == ((old self).has(at, flag) and flag & marks == 0)
+  }
+
+  for done, edit op in @ops {
+    invariant every at, each in @ops {
+      spec was = (old @ops)[at]
+      each == if at < done { Op { ..was, flags: was.flags & ~marks } } else { was }
+    }
+
+    op.flags &= ~marks
+  }
+}
+
 // Makes an op's handler agree with its flags. The op before a stop has to run alone.
 fn patch(edit ops: [Op], address: Address) {
   claim if has_sound_pairs(old ops) { has_sound_pairs(ops) }

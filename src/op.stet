@@ -67,7 +67,7 @@ pub data Op { handler: Handler, flags: u8 = 0, first: Register, second: Register
 pub const temporary_flag: u8 = 1
 pub const breakpoint_flag: u8 = 2
 pub const statement_flag: u8 = 4  // A statement starts here.
-pub const no_exit_flag: u8 = 8    // No path from here has a statement or a computed address.
+pub const no_exit_flag: u8 = 8    // A callee that's here leads to no exit that's still to find.
 pub const border_flag: u8 = 128   // A function's range starts here.
 pub const setup_flags: u8 = statement_flag | border_flag
 

@@ -19,12 +19,13 @@ import ./op {
   Kind, border_flag, found_flag, no_exit_flag, paused_at_home_flag, paused_in_callee_flag,
   statement_flag, temporary_flag, goal_flags,
 }
-import ./plan { Plan, is_followed, stays_complete }
+import ./plan { Plan, has_stops_after, is_followed, stays_complete }
 import ./program { Program }
-import ./setup { Setup }
+import ./setup { Distance, Setup }
 
 // The search is breadth first, so stops are planted nearest first. A callee's exits are known
-// already, and a replay plants each at the turn when the search would have come to it.
+// already, and a replay plants each at the turn when the search would have come to it. Once
+// the step has spent too much on those, callees are searched like the home frame.
 // `foreign` is in another function, and `pause` is only there to have its flag cleared.
 type Visit = home(Address) | foreign(Address) | callee(Address) | replay(u32) | pause(Address)
 
@@ -43,7 +44,7 @@ pub fn Planner.new() -> Planner { Planner {} }
 
 // Removes the temporary stops, and forgets the search that planted them.
 pub fn Planner.clear(edit self, edit code: Code) {
-  claim code.has_setup_of(old code) and code.differs_only_in(old code, temporary_flag | goal_flags)
+  claim code.differs_only_in_plan(old code) and @is_idle()
   claim if (old self).has_listed_flags(old code) { code.has_no_plan() }
   claim if (old self).knows(old code) { @knows(code) }
 
@@ -60,6 +61,7 @@ pub fn Planner.clear(edit self, edit code: Code) {
   }
 
   @queue.clear()
+  @callees.end_step(edit code)
   code.remove_temporary()
 }
 
@@ -160,7 +162,8 @@ fn Planner.search(
 ) -> Bool {
   proved require @knows(code) and has_flags_for(program, code.setup()) and goal.may_end_in(level)
   proved require level is :callee or not goal.aim().is_foreign(program.tree.scopes, start)
-  claim @extends(code, old self, old code) and @knows(code)
+  proved require @is_idle() or has_stops_after_flags(code)
+  claim @extends(code, old self, old code) and @knows(code) and has_stops_after_flags(code)
   claim is_followed(code, goal.aim(), start, level)
   claim if level is :home and code.setup().kind(start) is :ret { result }
   claim every at: Int {
@@ -172,6 +175,7 @@ fn Planner.search(
     }
   }
 
+  proof if @is_idle() { dead_ends_have_no_exits(code) }
   @replays.clear()
   @callees.start_search(code.ops.size)
 
@@ -199,12 +203,15 @@ fn Planner.search(
       :home(address) if is_exit(program, code, goal, address) => code.plant(address)
       :home(address) => may_return |= @follow(program, edit code, goal, address, :home)
       :callee(address) if is_exit_in_callee(code.op(address)) => code.plant(address)
+      :callee(address) if @callees.is_spent =>
+        _ = @follow(program, edit code, goal, address, :callee)
       :callee(address) => replaying += Int(@start_replay(address, edit code))
       :replay(id) => replaying -= Int(not @replay(id, edit code))
     }
   }
 
   if replaying > 0 { @finish_replays(next, edit code) }
+  proof callees_are_covered(@queue, old @queue.size, code, goal.aim())
   may_return
 }
 
@@ -249,7 +256,7 @@ inline fn Planner.find(
   level: Level,
   may_leave: Bool,
 ) {
-  proved require @knows(code)
+  proved require @knows(code) and goal.may_end_in(level)
   proved require level is :callee
     or may_leave
     or not goal.aim().is_foreign(program.tree.scopes, address)
@@ -258,8 +265,9 @@ inline fn Planner.find(
 
   op = code.op(address)
   if level is :callee {
-    proof if op.has(no_exit_flag) { flagged_code_has_no_exit(code, address) }
-    if not op.has(no_exit_flag) { @queue.push(:callee(address)) }
+    if op.has(no_exit_flag) { return }
+    if @callees.is_spent { code.mark(address, no_exit_flag) }
+    @queue.push(:callee(address))
   } else if not op.has(found_flag) {
     code.mark(address, found_flag)
     is_foreign = may_leave and goal.is_foreign(program, address)
@@ -269,7 +277,7 @@ inline fn Planner.find(
 
 // Begins to plant the exits that a callee leads to, and says whether that needs another turn.
 inline fn Planner.start_replay(edit self, start: Address, edit code: Code) -> Bool {
-  proved require @knows(code) and @owes_given_exits(code)
+  proved require @knows(code) and not @callees.is_spent and @owes_given_exits(code)
   claim @extends(code, old self, old code) and has_only_replays(@queue, old @queue.size)
   claim @owes_given_exits(code)
   claim every at: Int {
@@ -283,6 +291,7 @@ inline fn Planner.start_replay(edit self, start: Address, edit code: Code) -> Bo
   }
 
   (first, end) = @callees.exits_from(edit code, start)
+  proof dead_ends_have_no_exits(code)
   @replays.push(Replay { next: first, end })
   @replay(u32(@replays.size - 1), edit code)
 }
@@ -386,9 +395,10 @@ pub spec fn Planner.has_listed_flags(self, code: Code) -> Bool {
 }
 
 // What it remembers of callees, from one step to the next, is true of this code.
-pub spec fn Planner.knows(self, code: Code) -> Bool {
-  @callees.is_sound(code.setup()) and has_sound_dead_ends(code)
-}
+pub spec fn Planner.knows(self, code: Code) -> Bool { @callees.is_true_of(code) }
+
+// No flag says that a callee's exits are planted.
+pub spec fn Planner.is_idle(self) -> Bool { not @callees.is_spent }
 
 pub spec fn plan_for(program: Program, machine: Machine, goal: Goal, code: Code) -> Plan {
   Plan {
@@ -403,6 +413,7 @@ pub spec fn plan_for(program: Program, machine: Machine, goal: Goal, code: Code)
 pub spec fn Planner.stands_for(self, plan: Plan) -> Bool {
   plan.is_complete()
     and @knows(plan.code)
+    and (@is_idle() or has_stops_after_flags(plan.code))
     and @has_listed_flags(plan.code)
     and has_flags_for(plan.program, plan.code.setup())
 }

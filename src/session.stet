@@ -53,7 +53,7 @@ pub type Session {
   claim has_flags_for(@program, @code.setup())
   claim has_breakpoint_flags(@program, @has_breakpoint, @code)
   // Nothing that a step plants or flags outlives it.
-  claim @code.has_no_plan()
+  claim @code.has_no_plan() and @planner.is_idle()
   claim @planner.knows(@code) and @callers.is_for(@program, @machine.returns)
   claim if @progress is :at_statement(index) {
     @program.statement_at(@machine.pc, index) is not none

@@ -118,7 +118,8 @@ inline fn run_planned(
 
 pub fn drop_plan(edit planner: Planner, edit code: Code, edit work: Work) {
   proved require planner.knows(code) and planner.has_listed_flags(code)
-  claim planner.knows(code) and code.has_no_plan() and code.differs_only_in_plan(old code)
+  claim planner.knows(code) and planner.is_idle()
+  claim code.has_no_plan() and code.differs_only_in_plan(old code)
 
   work.planted.extend(code.planted)
   planner.clear(edit code)

@@ -22,8 +22,14 @@ spec fn Planner.extends(self, code: Code, before: Planner, old_code: Code) -> Bo
     and code.differs_only_in(old_code, temporary_flag | found_flag | no_exit_flag)
     and code.keeps(old_code, temporary_flag)
     and code.keeps(old_code, found_flag)
+    and code.keeps(old_code, no_exit_flag)
     and (if before.knows(old_code) { @knows(code) })
     and before.queue.is_prefix_of(@queue)
+    and (every at: Int {
+      if code.has(at, no_exit_flag) and not old_code.has(at, no_exit_flag) {
+        has_no_exit(code.setup(), at) or is_queued(@queue, before.queue.size, at)
+      }
+    })
     and every at: Int {
       if code.has(at, found_flag) and not old_code.has(at, found_flag) {
         any turn in before.queue.size..@queue.size {
@@ -33,10 +39,11 @@ spec fn Planner.extends(self, code: Code, before: Planner, old_code: Code) -> Bo
     }
 }
 
-// From `start` on, no home visit is to another function.
+// From `start` on, no home visit is to another function, and only step into visits callees.
 spec fn are_own(queue: [Visit], start: Int, program: Program, aim: Aim) -> Bool {
   every turn, visit in queue {
-    if turn >= start and visit is :home(at) { not aim.is_foreign(program.tree.scopes, at) }
+    (if turn >= start and visit is :home(at) { not aim.is_foreign(program.tree.scopes, at) })
+      and if turn >= start and visit is :callee(_) { aim.enters_calls }
   }
 }
 
@@ -46,8 +53,98 @@ spec fn has_only_replays(queue: [Visit], start: Int) -> Bool {
 
 spec fn has_found(queue: [Visit], first: Int, code: Code, at: Int, level: Level) -> Bool {
   if level is :home { return code.has(at, found_flag) }
-  has_no_exit(code.setup(), at) or any turn, visit in queue {
+  code.has(at, no_exit_flag) or is_queued(queue, first, at)
+}
+
+spec fn is_queued(queue: [Visit], first: Int, at: Int) -> Bool {
+  any turn, visit in queue {
     turn >= first and visit is :callee(address) and address == at
+  }
+}
+
+spec fn has_stops_after_flags(code: Code) -> Bool {
+  every at: Int {
+    if code.has(at, no_exit_flag) { has_stops_after(code, at) }
+  }
+}
+
+proof fn dead_ends_have_no_exits(code: Code) {
+  require has_sound_dead_ends(code)
+  claim every at: Int {
+    if code.has(at, no_exit_flag) { has_no_exit(code.setup(), at) }
+  } by {
+    flagged_code_has_no_exit(code, at)
+  }
+}
+
+// The callee's address is no exit, and the search has found whatever comes after it.
+spec fn has_passed(queue: [Visit], first: Int, code: Code, aim: Aim, at: Int) -> Bool {
+  aim.enters_calls
+    and not code.setup().is_exit_in_callee(at)
+    and has_followed(queue, first, code, aim, at, :callee)
+}
+
+spec fn is_closed(queue: [Visit], first: Int, code: Code, aim: Aim) -> Bool {
+  every at: Int {
+    if has_found(queue, first, code, at, :callee) {
+      has_stops_after(code, at) or has_passed(queue, first, code, aim, at)
+    }
+  }
+}
+
+proof fn exits_are_in_code(setup: Setup, at: Int, exit: Int, distance: Int) {
+  decreases distance
+  claim if setup.leads_within(at, exit, distance) { setup.is_exit_in_callee(exit) }
+
+  if distance > 0 {
+    exits_are_in_code(setup, at + 1, exit, distance - 1)
+    exits_are_in_code(setup, setup.target(at), exit, distance - 1)
+  }
+}
+
+proof fn paths_end_at_stops(
+  queue: [Visit],
+  first: Int,
+  code: Code,
+  aim: Aim,
+  at: Int,
+  exit: Int,
+  distance: Distance,
+) {
+  require is_closed(queue, first, code, aim), distance.instructions >= 0
+  decreases distance.instructions
+  claim if has_found(queue, first, code, at, :callee)
+      and code.setup().leads_within(at, exit, distance.instructions) {
+    code.has(exit, temporary_flag)
+  }
+
+  if has_found(queue, first, code, at, :callee)
+      and code.setup().leads_within(at, exit, distance.instructions) {
+    exits_are_in_code(code.setup(), at, exit, distance.instructions)
+    prove code.setup().leads_to(at, exit)
+  }
+
+  if distance.instructions > 0 {
+    spec rest = Distance { instructions: distance.instructions - 1 }
+    paths_end_at_stops(queue, first, code, aim, at + 1, exit, rest)
+    paths_end_at_stops(queue, first, code, aim, code.setup().target(at), exit, rest)
+  }
+}
+
+proof fn callees_are_covered(queue: [Visit], first: Int, code: Code, aim: Aim) {
+  require is_closed(queue, first, code, aim)
+  claim every at: Int {
+    if has_found(queue, first, code, at, :callee) { has_stops_after(code, at) }
+  }
+
+  prove every at: Int, exit: Int, distance: Distance {
+    if has_found(queue, first, code, at, :callee)
+        and distance.instructions >= 0
+        and code.setup().leads_within(at, exit, distance.instructions) {
+      code.has(exit, temporary_flag)
+    }
+  } by {
+    paths_end_at_stops(queue, first, code, aim, at, exit, distance)
   }
 }
 
@@ -92,7 +189,7 @@ spec fn Planner.has_done(
       or (is_no_exit(program, code.setup(), aim, at, may_return)
         and has_followed(@queue, first, code, aim, at, :home))
     :foreign(at) => code.has(at, temporary_flag)
-    :callee(start) => every at: Int {
+    :callee(start) => has_passed(@queue, first, code, aim, start) or every at: Int {
       if code.setup().leads_to(start, at) { code.has(at, temporary_flag) or @callees.has_given(at) }
     }
     :replay(_) | :pause(_) => true
