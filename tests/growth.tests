@@ -99,3 +99,31 @@ fn add_library_function(edit code: List<Instruction>, library: u32, edit rng: Rn
 
   code.push(:ret)
 }
+
+test "step into doesn't plant a library's stops again for each call that returns" {
+  // A recursion with no markers calls back at its deepest. After each return, it might call the
+  // library, which is a ladder of computed calls.
+  (depth, exits) = (100_000, 100)
+  var code: List<Instruction> = [:set(1, i32(depth)), :call(3), :halt]
+  code.extend([:jump_if_zero(1, 9), :add_constant(1, 1, -1), :call(3)])
+  code.extend([:jump_if_zero(0, 8), :call(12), :ret, :call(11), :ret, :ret])
+  for _ in 0..exits {
+    code.extend([:jump_if_zero(0, u32(code.size + 2)), :call_register(0)])
+  }
+
+  code.push(:ret)
+
+  scopes = [
+    function("main", [(0, 3)]),
+    function("callback", [(11, 12)]),
+    function("library", [(3, 11), (12, u32(code.size))]),
+  ]
+
+  markers = [statement(2, 2), statement(11, 10)]
+  var session = session_at(Image { code, scopes, markers }, "callback.c", 10)
+  stop = session.step_into()
+  expect summary(stop) == "stepped: main at main.c:2"
+
+  // It needs a stop for each return, and one for each computed call.
+  expect stop.work.planted.size == depth + 2 + exits
+}
