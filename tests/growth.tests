@@ -24,8 +24,9 @@ test "step into doesn't search a library again for each function that the line c
   expect summary(session.step_into()) == "stepped: main at main.c:2"
 }
 
-// Where the code that uses the library is, as seen from the line that's stepped.
-type User = the_line | its_callee | its_caller
+// Where the code that uses the library is, as seen from the line that's stepped. `its_callers`
+// is a deep stack, whose calls each use the library once the deeper ones have returned.
+type User = the_line | its_callee | its_caller | its_callers
 
 // How that code gets to each of the library's functions.
 type Way = call | computed_call | call_after_computed_jump
@@ -39,6 +40,7 @@ test "step into takes time for a library's size, however it's entered" {
   // The program loops, so the later steps have what the earlier ones remembered.
   for line in [1, 2, 1, 2] {
     stop = session.step_into()
+    expect stop.work.planted.size <= image.code.size
     expect stop.position.line == u32(line) and stop == untuned.step_into()
   }
 }
@@ -49,28 +51,38 @@ const function_size = 8
 // A loop of two lines. On its way from the first to the second, it runs each library function.
 fn tangled_library(user: User, ways: [Way], edit rng: Rng) -> Image {
   (leaf, start) = (u32(3), u32(4))
-  end = start + 3 * function_count
+  end = start + 5 * function_count
   library = end + 1
   var code: List<Instruction> = match user {
     :the_line => [:jump(start), :jump(0), :halt, :ret]
-    :its_callee => [:call(start), :jump(0), :halt, :ret]
+    :its_callee | :its_callers => [:call(start), :jump(0), :halt, :ret]
     :its_caller => [:call(leaf), :jump(start), :jump(0), :ret]
   }
 
   for index in 0..function_count {
+    code.push(if user is :its_callers { :call(u32(code.size + 5)) } else { :nop })
     (at, target) = (code.size, library + u32(index * function_size))
     code.extend(match pick(ways, edit rng) {
       :call => [:nop, :nop, :call(target)]
       :computed_call => [:nop, :set(1, i32(target)), :call_register(1)]
       :call_after_computed_jump => [:set(1, i32(at + 2)), :jump_register(1), :call(target)]
     })
+
+    code.push(if user is :its_callers { :ret } else { :nop })
   }
 
+  is_called = user is :its_callee | :its_callers
   second = if user is :its_caller { u32(2) } else { u32(1) }
-  code.push(if user is :its_callee { :ret } else { :jump(second) })
+  code.push(if is_called { :ret } else { :jump(second) })
   for _ in 0..function_count { add_library_function(edit code, library, edit rng) }
 
-  border = if user is :its_callee { start } else { library }
+  border = if is_called { start } else { library }
+  first = match user {
+    :the_line | :its_callee => u32(0)
+    :its_caller => leaf
+    :its_callers => end
+  }
+
   Image {
     code,
     scopes: [
@@ -78,7 +90,7 @@ fn tangled_library(user: User, ways: [Way], edit rng: Rng) -> Image {
       function("leaf", [(leaf, start)]),
       function("library", [(border, u32(code.size))]),
     ],
-    markers: [statement(if user is :its_caller { leaf } else { 0 }, 1), statement(second, 2)],
+    markers: [statement(first, 1), statement(second, 2)],
   }
 }
 
