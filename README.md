@@ -84,7 +84,8 @@ A step takes time for the code that it searches, whatever the program's size.
 - Step into searches the unmarked code that a line can call, at about 7 ms for a million
   instructions. It remembers the result for each function that's called, though not for one that the
   line reaches by a tail call. However many functions a step calls, their searches take a few passes
-  over the program at most.
+  over the program at most, and their stops are planted once.
+- Each time that a step returns to a caller, it searches that function as far as its next statements.
 
 ## What's proved
 These hold for every image that loads, after any series of calls, whenever a call returns. The claims

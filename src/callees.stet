@@ -11,7 +11,7 @@ part proofs/callees
 
 import ./code { Code }
 import ./instruction { Address }
-import ./op { Op, no_exit_flag, statement_flag }
+import ./op { no_exit_flag }
 import ./setup { Distance, Setup }
 
 // The distance is the fewest instructions that lead to it.
@@ -34,8 +34,6 @@ pub type Callees {
   }
 
 pub fn Callees.new() -> Callees { Callees {} }
-
-pub fn is_exit_in_callee(op: Op) -> Bool { op.has(statement_flag) or op.is_computed() }
 
 // The start and end, in `exits`, of those that an address leads to, nearest first. A search only
 // gets them once. If there are none, all the code that it leads to gets `no_exit_flag`.
@@ -73,7 +71,7 @@ pub fn Callees.exits_from(edit self, edit code: Code, start: Address) -> (Size, 
     Exit { address, distance } = @queue[next]
     next += 1
     op = code.op(address)
-    if is_exit_in_callee(op) {
+    if op.is_exit_in_callee() {
       @exits.push(Exit { address, distance })
       continue
     }

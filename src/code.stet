@@ -10,9 +10,11 @@ import ./op {
 import ./setup { Setup }
 
 // `planted` lists the temporary stops, so that removing them doesn't take a pass over the code.
+// Those that have outlasted the goal that they were planted for are in `kept` instead.
 pub type Code {
   pub readonly ops: List<Op>,
   pub readonly planted: List<Address> = [],
+  kept: List<Address> = [],
   pub readonly instructions: ProofOnly<List<Instruction>>,
 }
   claim @ops.size == @instructions.size <= u32.max_value()
@@ -21,10 +23,10 @@ pub type Code {
   claim every address in @planted { address < @ops.size }
   claim every at, op in @ops {
     if op.has(temporary_flag) {
-      any address in @planted { address == at }
+      (any address in @planted { address == at }) or any address in @kept { address == at }
     }
   }
-  claim every op in @ops { op.is_stop() == op.has(temporary_flag | breakpoint_flag) }
+  claim has_sound_stops(@ops)
 
 // Makes sure that only a computed address can lead outside the code.
 pub fn Code.new(take instructions: List<Instruction>) -> Code fails Invalid {
@@ -86,19 +88,39 @@ pub fn Code.remove_temporary(edit self) {
   claim @lacks(temporary_flag) and @differs_only_in(old self, temporary_flag)
   claim @has_setup_of(old self)
 
-  for done, address in @planted {
-    invariant every at, op in @ops {
-      op.flags | temporary_flag == (old @ops)[at].flags | temporary_flag
-    }
-
-    invariant every i in 0..done { not @ops[@planted[i]].has(temporary_flag) }
-
-    @ops[address].flags &= ~temporary_flag
-    patch(edit @ops, address)
-  }
-
+  unplant(edit @ops, @planted)
+  unplant(edit @ops, @kept)
   prove every at, op in @ops { op.flags & setup_flags == (old @ops)[at].flags & setup_flags }
   @planted.clear()
+  @kept.clear()
+}
+
+// Removes the temporary stops, apart from those at statements and computed addresses.
+pub fn Code.keep_only_exits(edit self) {
+  claim @differs_only_in(old self, temporary_flag) and @has_setup_of(old self)
+  claim every at: Int {
+    if (old self).has(at, temporary_flag) and @setup().is_exit_in_callee(at) {
+      @has(at, temporary_flag)
+    }
+  }
+
+  @kept.extend(@planted.filter(address => @ops[address].is_exit_in_callee()))
+  unplant(edit @ops, @planted.filter(address => not @ops[address].is_exit_in_callee()))
+  prove every at, op in @ops { op.flags & setup_flags == (old @ops)[at].flags & setup_flags }
+  @planted.clear()
+}
+
+inline fn unplant(edit ops: [Op], addresses: [Address]) {
+  proved require has_sound_pairs(ops) and has_sound_stops(ops)
+  claim has_sound_pairs(ops) and has_sound_stops(ops) and are_unplanted(ops, old ops, addresses)
+
+  for done, address in addresses {
+    invariant has_sound_pairs(ops) and has_sound_stops(ops)
+    invariant are_unplanted(ops, old ops, addresses[..done])
+
+    ops[address].flags &= ~temporary_flag
+    patch(edit ops, address)
+  }
 }
 
 // Flags that have nothing to do with stops.
@@ -206,11 +228,10 @@ pub spec fn Code.lacks(self, flag: Flag) -> Bool {
   every at: Int { not @has(at, flag) }
 }
 
-pub spec fn Code.has_no_plan(self) -> Bool {
-  @lacks(temporary_flag)
-    and @lacks(found_flag)
-    and @lacks(paused_at_home_flag)
-    and @lacks(paused_in_callee_flag)
+pub spec fn Code.has_no_plan(self) -> Bool { @lacks(temporary_flag) and @has_no_goal() }
+
+pub spec fn Code.has_no_goal(self) -> Bool {
+  @lacks(found_flag) and @lacks(paused_at_home_flag) and @lacks(paused_in_callee_flag)
 }
 
 pub spec fn Code.setup(self) -> Setup {
@@ -235,6 +256,20 @@ pub proof fn setup_has_the_flags(code: Code, at: Int, flag: u8) {
   about code.has(at, flag)
   claim if flag == statement_flag or flag == border_flag {
     code.has(at, flag) == code.setup().has(at, flag)
+  }
+}
+
+spec fn has_sound_stops(ops: [Op]) -> Bool {
+  every op in ops { op.is_stop() == op.has(temporary_flag | breakpoint_flag) }
+}
+
+// All that's changed is that these addresses have no temporary stop.
+spec fn are_unplanted(ops: [Op], before: [Op], addresses: [Address]) -> Bool {
+  ops.size == before.size and every at, op in ops {
+    was = before[at]
+    is_listed = any address in addresses { address == at }
+    op.has_same_work(Op { ..was, flags: op.flags })
+      and op.flags == if is_listed { was.flags & ~temporary_flag } else { was.flags }
   }
 }
 

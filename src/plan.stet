@@ -16,7 +16,7 @@ pub spec data Plan { program: Program, code: Code, aim: Aim, return_address: Int
 pub spec fn Plan.is_complete(self) -> Bool {
   opaque
 
-  claim if @code.has_no_plan() { result }
+  claim if @code.has_no_goal() { result }
 
   every at: Int { @is_complete_at(at) }
 }

@@ -7,9 +7,7 @@
 part proofs/planner
 
 import ./aim { Aim }
-import ./callees {
-  Callees, Exit, flagged_code_has_no_exit, has_sound_dead_ends, is_among, is_exit_in_callee,
-}
+import ./callees { Callees, Exit, flagged_code_has_no_exit, has_sound_dead_ends, is_among }
 import ./code { Code }
 import ./flags { has_flags_for }
 import ./goal { Goal, Level }
@@ -48,6 +46,27 @@ pub fn Planner.clear(edit self, edit code: Code) {
   claim if (old self).has_listed_flags(old code) { code.has_no_plan() }
   claim if (old self).knows(old code) { @knows(code) }
 
+  @forget_goal(edit code)
+  @callees.end_step(edit code)
+  code.remove_temporary()
+}
+
+// The same when step into has a new goal. A callee's exits are exits for each of its goals, so they
+// keep their stops, and aren't planted again for each call that returns.
+pub fn Planner.clear_home(edit self, edit code: Code) {
+  proved require @knows(code) and @has_listed_flags(code) and @covers_flagged_callees(code)
+  claim code.differs_only_in_plan(old code) and code.has_no_goal()
+  claim @knows(code) and @covers_flagged_callees(code)
+
+  @forget_goal(edit code)
+  code.keep_only_exits()
+  proof paths_lead_to_exits(code.setup())
+}
+
+inline fn Planner.forget_goal(edit self, edit code: Code) {
+  claim code.has_setup_of(old code) and code.differs_only_in(old code, goal_flags)
+  claim if (old self).has_listed_flags(old code) { code.has_no_goal() }
+
   for done, visit in @queue {
     invariant if (old self).has_listed_flags(old code) {
       every at: Int {
@@ -61,8 +80,6 @@ pub fn Planner.clear(edit self, edit code: Code) {
   }
 
   @queue.clear()
-  @callees.end_step(edit code)
-  code.remove_temporary()
 }
 
 // How far the machine may go on the stops that are planted.
@@ -162,7 +179,7 @@ fn Planner.search(
 ) -> Bool {
   proved require @knows(code) and has_flags_for(program, code.setup()) and goal.may_end_in(level)
   proved require level is :callee or not goal.aim().is_foreign(program.tree.scopes, start)
-  proved require @is_idle() or has_stops_after_flags(code)
+  proved require @covers_flagged_callees(code)
   claim @extends(code, old self, old code) and @knows(code) and has_stops_after_flags(code)
   claim is_followed(code, goal.aim(), start, level)
   claim if level is :home and code.setup().kind(start) is :ret { result }
@@ -202,7 +219,7 @@ fn Planner.search(
       :pause(_) => {}
       :home(address) if is_exit(program, code, goal, address) => code.plant(address)
       :home(address) => may_return |= @follow(program, edit code, goal, address, :home)
-      :callee(address) if is_exit_in_callee(code.op(address)) => code.plant(address)
+      :callee(address) if code.op(address).is_exit_in_callee() => code.plant(address)
       :callee(address) if @callees.is_spent =>
         _ = @follow(program, edit code, goal, address, :callee)
       :callee(address) => replaying += Int(@start_replay(address, edit code))
@@ -387,7 +404,7 @@ fn is_junction(kind: Kind, goal: Goal, level: Level) -> Bool {
 pub spec fn Planner.has_listed_flags(self, code: Code) -> Bool {
   opaque
 
-  claim if code.has_no_plan() { result }
+  claim if code.has_no_goal() { result }
 
   every at: Int {
     if has_goal_flag(code, at) { is_listed(@queue, 0, at) }
@@ -399,6 +416,10 @@ pub spec fn Planner.knows(self, code: Code) -> Bool { @callees.is_true_of(code) 
 
 // No flag says that a callee's exits are planted.
 pub spec fn Planner.is_idle(self) -> Bool { not @callees.is_spent }
+
+pub spec fn Planner.covers_flagged_callees(self, code: Code) -> Bool {
+  @is_idle() or has_stops_after_flags(code)
+}
 
 pub spec fn plan_for(program: Program, machine: Machine, goal: Goal, code: Code) -> Plan {
   Plan {
@@ -413,7 +434,7 @@ pub spec fn plan_for(program: Program, machine: Machine, goal: Goal, code: Code)
 pub spec fn Planner.stands_for(self, plan: Plan) -> Bool {
   plan.is_complete()
     and @knows(plan.code)
-    and (@is_idle() or has_stops_after_flags(plan.code))
+    and @covers_flagged_callees(plan.code)
     and @has_listed_flags(plan.code)
     and has_flags_for(plan.program, plan.code.setup())
 }

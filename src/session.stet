@@ -19,7 +19,7 @@ import ./origin { Origin, origin_of, starts_at_home, stops_follow_the_rules }
 import ./planner { Planner }
 import ./program { Frame, Position, Program, Statement, keeps_order_of, statement_of }
 import ./scopes { index_scopes }
-import ./step { Step, Work, drop_plan, is_walk_of }
+import ./step { Step, Work, is_walk_of }
 import ./walk { Walk }
 
 // The most instructions that one command may run.
@@ -292,7 +292,8 @@ fn Session.run(edit self, goal: Goal, budget: Budget, edit work: Work) {
     first = first_at(@program, @code, @machine.pc)
   }
 
-  drop_plan(edit @planner, edit @code, edit work)
+  work.planted.extend(@code.planted)
+  @planner.clear(edit @code)
   @callers.update(@program, @machine.returns)
   @progress = progress
 }

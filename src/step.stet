@@ -74,7 +74,11 @@ pub inline fn Step.advance(
 
   next_goal = @goal.after_move(program, machine, is_tail_call)
   @has_paused = next_goal == @goal
-  if not @has_paused { drop_plan(edit planner, edit code, edit work) }
+  if not @has_paused {
+    work.planted.extend(code.planted)
+    if @goal.enters_calls { planner.clear_home(edit code) } else { planner.clear(edit code) }
+  }
+
   @goal = next_goal
   none
 }
@@ -114,15 +118,6 @@ inline fn run_planned(
   }
 
   run
-}
-
-pub fn drop_plan(edit planner: Planner, edit code: Code, edit work: Work) {
-  proved require planner.knows(code) and planner.has_listed_flags(code)
-  claim planner.knows(code) and planner.is_idle()
-  claim code.has_no_plan() and code.differs_only_in_plan(old code)
-
-  work.planted.extend(code.planted)
-  planner.clear(edit code)
 }
 
 // What's planned so far holds good from where the machine is.

@@ -102,6 +102,18 @@ proof fn exits_are_in_code(setup: Setup, at: Int, exit: Int, distance: Int) {
   }
 }
 
+proof fn paths_lead_to_exits(setup: Setup) {
+  claim every at: Int, exit: Int {
+    if setup.leads_to(at, exit) { setup.is_exit_in_callee(exit) }
+  }
+
+  prove every at: Int, exit: Int, distance: Distance {
+    if setup.leads_within(at, exit, distance.instructions) { setup.is_exit_in_callee(exit) }
+  } by {
+    exits_are_in_code(setup, at, exit, distance.instructions)
+  }
+}
+
 proof fn paths_end_at_stops(
   queue: [Visit],
   first: Int,

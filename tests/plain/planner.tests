@@ -20,6 +20,7 @@ fn Point.index(self) -> Size { 2 * Int(@address) + Int(@level is :callee) }
 pub type Planner {
   is_found: List<Bool>,  // This has an item for each Point.
   found: List<Point> = [],
+  kept: List<Point> = [],  // These were found in callees, for the step's earlier goals.
 }
 
 pub fn Planner.new(code_size: Size) -> Planner {
@@ -28,9 +29,20 @@ pub fn Planner.new(code_size: Size) -> Planner {
 
 // Removes the temporary stops, and forgets the search that planted them.
 pub fn Planner.clear(edit self, edit stops: Stops) {
-  for point in @found { @is_found[point.index()] = false }
+  for point in @found + @kept { @is_found[point.index()] = false }
   @found.clear()
+  @kept.clear()
   stops.remove_temporary()
+}
+
+// The same when step into has a new goal, except for what holds good in any callee.
+pub fn Planner.clear_home(edit self, program: Program, goal: Goal, edit stops: Stops) {
+  for point in @found {
+    if point.level is :callee { @kept.push(point) } else { @is_found[point.index()] = false }
+  }
+
+  @found.clear()
+  stops.keep_only(address => is_exit(program, goal, Point { address, level: :callee }))
 }
 
 // How far the machine may go on the stops that are planted.

@@ -146,7 +146,13 @@ fn Session.run(edit self, first_goal: Goal, budget: Budget, edit work: Work) -> 
     }
 
     next_goal = goal.after_move(@program, @machine, is_tail_call)
-    if next_goal != goal { @drop_plan(edit work) }
+    if next_goal != goal and goal.enters_calls {
+      work.planted.extend(@stops.planted)
+      @planner.clear_home(@program, goal, edit @stops)
+    } else if next_goal != goal {
+      @drop_plan(edit work)
+    }
+
     goal = next_goal
     first = @program.statements_at(@machine.pc).0
   }

@@ -5,7 +5,12 @@ import /src/instruction { Address }
 pub data Flags { is_breakpoint: Bool = false, is_temporary: Bool = false }
 
 // `planted` lists the temporary stops, so that removing them doesn't take a pass over the code.
-pub type Stops { pub readonly flags: List<Flags>, pub readonly planted: List<Address> }
+// Those that have outlasted the goal that they were planted for are in `kept` instead.
+pub type Stops {
+  pub readonly flags: List<Flags>,
+  pub readonly planted: List<Address>,
+  kept: List<Address> = [],
+}
 
 pub fn Stops.new(code_size: Size) -> Stops {
   Stops { flags: List.filled(code_size, Flags {}), planted: [] }
@@ -28,6 +33,15 @@ pub fn Stops.plant(edit self, address: Address) {
 }
 
 pub fn Stops.remove_temporary(edit self) {
-  for address in @planted { @flags[address].is_temporary = false }
+  for address in @planted + @kept { @flags[address].is_temporary = false }
+  @planted.clear()
+  @kept.clear()
+}
+
+pub fn Stops.keep_only(edit self, is_kept: fn(Address) -> Bool) {
+  for address in @planted {
+    if is_kept(address) { @kept.push(address) } else { @flags[address].is_temporary = false }
+  }
+
   @planted.clear()
 }
