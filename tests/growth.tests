@@ -6,7 +6,7 @@ import stepper { Image, Instruction, Session }
 import ../src/build { function, statement }
 import ./plain/session as plain
 import ./programs { pick }
-import ./samples { session_at, summary }
+import ./samples { flat, session_at, summary }
 
 test "step into doesn't search a library again for each function that the line calls" {
   // Each function returns at once, but might go on to code that ends in a computed call.
@@ -138,4 +138,11 @@ test "step into doesn't plant a library's stops again for each call that returns
 
   // It needs a stop for each return, and one for each computed call.
   expect stop.work.planted.size == depth + 2 + exits
+}
+
+test "a breakpoint is added quickly on a line whose statements share one address" {
+  // An unrolled loop of inlined calls has these, if the calls have no code left.
+  var session = Session(flat([:halt], List.filled(400_000, statement(0, 1))))
+  session.add_breakpoint("main.c", 1)
+  expect session.stop_addresses() == [0]
 }
