@@ -146,3 +146,36 @@ test "a breakpoint is added quickly on a line whose statements share one address
   session.add_breakpoint("main.c", 1)
   expect session.stop_addresses() == [0]
 }
+
+type Order = one_line | two_blocks | in_turn | line_each
+
+test "no call is slow when statements share an address, whatever their lines" {
+  (count, order, addresses) = (200_000, each(Order.all), each(1, 3))
+  markers = List.filled_by(count, index => {
+    line = match order {
+      :one_line => 0
+      :two_blocks => 2 * index / count
+      :in_turn => index % 2
+      :line_each => index
+    }
+
+    statement(u32(index % addresses), u32(line))
+  })
+
+  var session = Session(flat([:nop, :nop, :halt], markers))
+  (first, last) = (markers[0].line, markers[count - 1].line)
+  for (line, other) in [(first, last), (last, first)] {
+    session.add_breakpoint("main.c", line)
+    session.add_breakpoint("main.c", other)
+    session.remove_breakpoint("main.c", other)
+    left = markers.filter(marker => marker.line == line and line != other)
+    expect Set.of(session.stop_addresses()) == Set.of(left.map(marker => marker.address))
+
+    session.remove_breakpoint("main.c", line)
+    expect session.stop_addresses().is_empty()
+  }
+
+  var stop = session.next_line()
+  while stop.reason is :stepped { stop = session.next_line() }
+  expect stop.reason == :ended(:exited(0))
+}
