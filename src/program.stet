@@ -238,7 +238,7 @@ pub fn Program.function_at(self, address: Address) -> ScopeId {
   @tree.function(@layout.scope_at(address))
 }
 
-// The positions, in `statements`, of those on this line.
+// The positions, in `statements`, of those on this line, latest first.
 pub fn Program.statements_on(self, file: Str, line: Line) -> List<Size> {
   claim every index in result { @is_on(index, file, line) }
   claim every index in 0..@statements.size {

@@ -211,16 +211,31 @@ fn Session.set_breakpoint(edit self, file: Str, line: Line, is_set: Bool) fails 
   statements = @program.statements_on(file, line)
   if statements.is_empty() { fail NoStatement { file, line } }
   for done, index in statements {
-    invariant has_breakpoint_flags(@program, @has_breakpoint, @code)
     invariant every each in statements[..done] { @has_breakpoint.get(each) == is_set }
     invariant every each, was_set in old @has_breakpoint {
       @program.is_on(each, file, line) or @has_breakpoint.get(each) == was_set
     }
 
     @has_breakpoint[index] = is_set
+  }
 
-    // Another line's breakpoint may share the address.
-    address = @program.statements[index].address
+  // Each address is looked at once, since any number of statements, of any line, may share it.
+  var addresses = statements.map(index => @program.statements[index].address)
+  prove every each, statement in @program.statements {
+    if @program.is_on(each, file, line) { addresses.has(statement.address) }
+  }
+
+  addresses.dedup()
+  prove every each, statement in @program.statements {
+    @has_breakpoint[each] == (old @has_breakpoint)[each] or addresses.has(statement.address)
+  }
+
+  for done, address in addresses {
+    invariant every at: Int {
+      @code.has(at, breakpoint_flag) == is_breakpoint_at(@program, @has_breakpoint, at)
+        or any later in done..addresses.size { addresses[later] == at }
+    }
+
     @code.set_breakpoint(address, @program.any_statement(address, each => @has_breakpoint[each]))
   }
 }
