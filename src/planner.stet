@@ -207,7 +207,11 @@ fn Planner.search(
     invariant are_own(@queue, old @queue.size, program, goal.aim())
     invariant @owes_given_exits(code) and @has_queued_replays(next, -1)
     invariant every turn in old @queue.size..next {
-      @has_done(@queue[turn], old @queue.size, program, code, goal.aim(), may_return)
+      @has_done_at_home(@queue[turn], old @queue.size, program, code, goal.aim(), may_return)
+    }
+
+    invariant every turn in old @queue.size..next {
+      if @queue[turn] is :callee(at) { @has_done_in_callee(at, old @queue.size, code, goal.aim()) }
     }
 
     visit = @queue[next]

@@ -187,7 +187,7 @@ spec fn is_no_exit(program: Program, setup: Setup, aim: Aim, at: Int, may_return
     and (may_return or setup.kind(at) is not :ret)
 }
 
-spec fn Planner.has_done(
+spec fn Planner.has_done_at_home(
   self,
   visit: Visit,
   first: Int,
@@ -201,10 +201,13 @@ spec fn Planner.has_done(
       or (is_no_exit(program, code.setup(), aim, at, may_return)
         and has_followed(@queue, first, code, aim, at, :home))
     :foreign(at) => code.has(at, temporary_flag)
-    :callee(start) => has_passed(@queue, first, code, aim, start) or every at: Int {
-      if code.setup().leads_to(start, at) { code.has(at, temporary_flag) or @callees.has_given(at) }
-    }
-    :replay(_) | :pause(_) => true
+    else => true
+  }
+}
+
+spec fn Planner.has_done_in_callee(self, start: Int, first: Int, code: Code, aim: Aim) -> Bool {
+  has_passed(@queue, first, code, aim, start) or every at: Int {
+    if code.setup().leads_to(start, at) { code.has(at, temporary_flag) or @callees.has_given(at) }
   }
 }
 
