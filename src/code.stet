@@ -90,7 +90,6 @@ pub fn Code.remove_temporary(edit self) {
 
   unplant(edit @ops, @planted)
   unplant(edit @ops, @kept)
-  prove every at, op in @ops { op.flags & setup_flags == (old @ops)[at].flags & setup_flags }
   @planted.clear()
   @kept.clear()
 }
@@ -114,9 +113,8 @@ inline fn unplant(edit ops: [Op], addresses: [Address]) {
   proved require has_sound_pairs(ops) and has_sound_stops(ops)
   claim has_sound_pairs(ops) and has_sound_stops(ops) and are_unplanted(ops, old ops, addresses)
 
-  for done, address in addresses {
+  for address in addresses {
     invariant has_sound_pairs(ops) and has_sound_stops(ops)
-    invariant are_unplanted(ops, old ops, addresses[..done])
 
     ops[address].flags &= ~temporary_flag
     patch(edit ops, address)

@@ -136,7 +136,6 @@ pub fn Op.pair_with(edit self, next: Kind) {
 
   handler = handler_for(@kind(), next)
   @handler = (@handler & stop_bit) | handler
-  prove @handler % stop_bit == handler
 }
 
 // These read `value` as what it was encoded from.

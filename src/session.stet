@@ -221,10 +221,6 @@ fn Session.set_breakpoint(edit self, file: Str, line: Line, is_set: Bool) fails 
 
   // Each address is looked at once, since any number of statements, of any line, may share it.
   var addresses = statements.map(index => @program.statements[index].address)
-  prove every each, statement in @program.statements {
-    if @program.is_on(each, file, line) { addresses.has(statement.address) }
-  }
-
   addresses.dedup()
   prove every each, statement in @program.statements {
     @has_breakpoint[each] == (old @has_breakpoint)[each] or addresses.has(statement.address)

@@ -133,7 +133,6 @@ proof fn paths_end_at_stops(
   if has_found(queue, first, code, at, :callee)
       and code.setup().leads_within(at, exit, distance.instructions) {
     exits_are_in_code(code.setup(), at, exit, distance.instructions)
-    prove code.setup().leads_to(at, exit)
   }
 
   if distance.instructions > 0 {

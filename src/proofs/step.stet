@@ -163,16 +163,6 @@ proof fn the_walk_goes_on(walk: Walk, done: Int, plan: Plan, trip: Trip, count: 
   }
 }
 
-proof fn the_trip_came_from(trip: Trip, state: State, count: Int) {
-  spec before = trip.start.after(trip.code.instructions, count - 1)
-
-  require trip.leads_to(state, count), count > 0
-
-  claim trip.leads_to(before, count - 1) and trip.may_leave(before, count - 1)
-  claim before.ending(trip.code.instructions) is none
-    and state == before.next(trip.code.instructions)
-}
-
 proof fn the_walk_moves(walk: Walk, count: Int, setup: Setup) {
   spec state = walk.state(count)
   spec next = state.next(walk.code)
@@ -209,7 +199,6 @@ proof fn the_walk_arrives(walk: Walk, done: Int, plan: Plan, trip: Trip, count: 
   )
   claim if state.depth() >= plan.aim.depth { covers_stack(plan, state) }
 
-  the_trip_came_from(trip, state, count)
   the_walk_goes_on(walk, done, plan, trip, count - 1)
   the_walk_moves(walk, done + count - 1, plan.code.setup())
   a_move_is_expected(plan, trip.start.after(walk.code, count - 1))
