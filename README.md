@@ -61,7 +61,9 @@ one if the program might loop forever. Only `:stepped` and `:breakpoint` promise
 [src/instruction.stet](src/instruction.stet) has the instruction set, and
 [src/image.stet](src/image.stet) describes the debug information.
 - Every instruction has to be in a function. A function's code may be scattered, and it needn't have
-  any markers.
+  any markers. Give a cold part as one of its ranges, since a jump to another function is a tail call.
+- Code has the line of its scope's nearest marker at or before it, even one in another range. So begin
+  each range with a marker.
 - Mark code that was moved away from its statement with `is_statement: false`. It then has the right
   line in a stack, and a step never ends there, which is what keeps stepping from bouncing.
 - If a statement begins with an inlined call, give their address two markers: first the caller's,
@@ -72,7 +74,8 @@ one if the program might loop forever. Only `:stepped` and `:breakpoint` promise
 markers in 0.15 s. It then gives a million commands, and reads the stack after each, in about 3.3 s.
 Two thirds of that is the machine running 1.2 billion instructions, and a fifth is the stack, whose
 frames each own a copy of their names. The session holds 77 MB. The peak is 131 MB, while the 111 MB
-image is being converted, so don't use the image again, or it will be copied.
+image is being converted, so don't use the image again, or it will be copied. Loading slows
+down if calls are inlined very deeply: a million markers that are 1,000 calls deep take about 0.6 s.
 
 A step takes time for the code that it searches, whatever the program's size.
 [bench/main.stet](bench/main.stet) times the extremes.
@@ -80,7 +83,7 @@ A step takes time for the code that it searches, whatever the program's size.
 - Stepping over a loop of a billion instructions pauses the machine once, and takes 1.2 s.
 - Each computed jump in the code that's being stepped pauses the machine, and so does each recursive
   call that runs into a stop that was planted for its caller. After the first time at an address,
-  that takes a few nanoseconds.
+  that takes a few nanoseconds. Step into also pauses twice for each computed call, in about 45 ns.
 - Step into searches the unmarked code that a line can call, at about 7 ms for a million
   instructions. It remembers the result for each function that's called, though not for one that the
   line reaches by a tail call. However many functions a step calls, their searches take a few passes
@@ -97,7 +100,8 @@ are in [src/session.stet](src/session.stet), and their terms in [src/promises.st
   a call made since, whether it's ordinary, inlined or a tail call, and even once the current function
   has returned. Next line ends at the first such statement that's off the current line, and finish at
   the first that's a caller's. Step into ends at the first of any call that's off the current line.
-  [src/origin.stet](src/origin.stet) says what those words mean.
+  [src/origin.stet](src/origin.stet) says what those words mean. A loop that comes back into the same
+  inlined copy, with no caller's statement between, counts as staying in one call.
 - **`:stepped` and `:breakpoint` are at one of the image's statement markers,** and the position has
   that marker's function, file and line. The reason is `:breakpoint` exactly when it has one.
 - **A command keeps to its budget.** It says `:out_of_budget` only once all of that is used, and
@@ -119,6 +123,9 @@ are in [src/session.stet](src/session.stet), and their terms in [src/promises.st
   which checks the definitions that the proofs rest on.
 - **That a step pauses seldom.** A drawn loop of branches and calls takes one pause, however long it
   runs. In random programs, the pauses are bounded by their causes, in the single stepper's moves.
+- **That a call's time doesn't grow much faster than its input.**
+  [tests/growth.tests](tests/growth.tests) tries large libraries, deep stacks, and many statements at
+  one address.
 - **Which images are refused, and why.** That's compared with a plain statement of what's valid, on
   damaged images and on small layouts of scopes. No test reaches `:too_large`.
 - **`work.pauses` and `work.planted`.** Like every other answer, they're compared with the untuned
