@@ -1,29 +1,7 @@
 # Notes
 
 ## Open questions
-- Does "execution stops only at marked statement starts" cover stops that the caller never sees? It's
-  taken to mean where a step ends. On its way, a step may pause the machine at a return address, a
-  tail call or a computed jump, since nothing else shows where those lead.
-- Where does finish end? A return lands in the middle of the caller's statement, so finish goes on to
-  the caller's next statement start, and steps over any calls on the way.
-- What if the program exits or faults during a step? No statement start is left to reach, so the step
-  ends at that instruction, even inside a call, and says why.
-- What if a line never ends? Then neither does the step, unless the caller gave it a budget of
-  instructions. A step that uses up its budget ends wherever it is, and says so.
-- Does rule 7 allow a pause on each turn of a loop? It's taken to, in two cases: a loop that the step
-  has to follow through a computed address, and one that runs into a stop that's meant for another
-  call of the same code, as in a recursion. The machine counts most of those without coming out.
-- When does an inlined call end? It lasts until a caller's statement is reached. So if a loop runs one
-  inlined copy again with no caller's statement between, that counts as the same call: next line goes
-  on into the new call, and finish runs the whole loop. A function that calls itself by a plain jump
-  is likewise taken to be looping. To tell them apart, the image would have to mark where calls begin.
-- Is a jump into another function always a tail call? It's taken to be, and so is a fall or a return
-  into one. So if a function's cold part is given as a function of its own, and not as one of its
-  ranges, next line there runs on to the caller, or in `main` to the program's end. The alternative is
-  to resume the step if the code jumps back, which could end it inside a real tail call.
-- Which line does a step leave if the last one ran out of budget in moved code? It's the moved code's
-  line, as the position shows, so next line then passes that line's statement. The alternative is to
-  remember the last statement that was reached, or to let the caller continue the unfinished step.
+None.
 
 ## Rules that must always hold
 1. Stepping over a line never leaves me inside a function that it calls, inlined or not, unless I hit
@@ -34,8 +12,34 @@
 5. The stack shows every call that I'm in, inlined or not, each at its own line.
 6. Stepping doesn't change what my program computes.
 7. Stepping over a long loop or call doesn't stop the machine at each instruction.
+8. A step never leaves me in skipped code, except in the call that I started it in, at one of my
+   breakpoints, or because the budget or the program ended.
+9. Skipping never makes a step miss a breakpoint, or a statement that it's after and that isn't
+   skipped.
+10. Once I've removed my skips, each command answers as if I had never had any.
 
 ## Other rules
+- Rule 2 is about where a step ends. On its way, a step may pause the machine at a return address, a
+  tail call or a computed jump, since nothing else shows where those lead.
+- A return lands in the middle of the caller's statement, so finish goes on to the caller's next
+  statement start, and steps over any calls on the way.
+- If the program exits or faults during a step, the step ends at that instruction, even inside a
+  call, and says why.
+- If a line never ends, neither does the step, unless it was given a budget of instructions. A step
+  that uses up its budget ends wherever it is, and says so.
+- Rule 7 allows a pause on each turn of a loop in two cases: a loop that the step has to follow
+  through a computed address, and one that runs into a stop that's meant for another call of the same
+  code, as in a recursion.
+- An inlined call lasts until a caller's statement is reached, even a skipped one. A later run of that
+  copy is then a new call: step into stops in it, even on the same line, and next line and finish
+  don't. If a loop runs the copy again with no caller's statement between, that's the same call: next
+  line goes on into it, and finish runs the whole loop. A function that calls itself by a plain jump
+  is likewise looping.
+- A jump into another function is a tail call, and so is a fall or a return into one. So if a
+  function's cold part is given as a function of its own, next line there runs on to the caller, or in
+  `main` to the program's end.
+- After a budget runs out in moved code, the next step leaves the moved code's line, as the position
+  shows. So next line then passes that line's statement.
 - A new session is in the entry's function, on no line. Its first next line goes to that function's
   first statement, and a breakpoint there is hit.
 - Finish in the outermost function runs until a breakpoint or the program's end.
@@ -43,3 +47,22 @@
 - A step that hits a breakpoint or uses up its budget is over. The next starts from where it stopped.
 - The function that made a tail call is no longer in the stack.
 - Adding a breakpoint that's already set, or removing one that isn't, changes nothing.
+
+### Skips
+- A skip names exactly a function, a file, or a folder, which is a file name that ends in "/". It
+  covers each function and inlined copy that has that name, is in that file, or is in a file whose
+  name begins with that folder. Skips are listed in the order added.
+- Adding or removing a skip that covers nothing fails, with the name, and changes nothing. Otherwise,
+  adding one that's set, or removing one that isn't, changes nothing.
+- A change moves nothing, and counts from the next command, also in code that was stepped before.
+- A statement is skipped while any skip covers the function or inlined copy that it belongs to. What
+  skipped code calls, or has inlined into it, isn't skipped for that reason.
+- Next line, step into and finish end at the first statement that they're after and that isn't
+  skipped. Next line and finish go on through skipped callers, and step over the calls that those make.
+- The innermost call that a command starts in is exempt for as long as that call lasts, however I got
+  there. Its callers, its callees and other calls of the same function aren't.
+- Each frame of the stack says whether a skip covers it, exempt or not. That isn't printed.
+- Passing through skipped code doesn't pause the machine at each statement, or on each turn of a loop,
+  apart from the pauses above. It pauses once where a skipped statement ends an inlined call that the
+  step could have ended in, as it would at that call's return.
+- Changing a skip may take a pass over the program. A step's time doesn't grow with the number of skips.
