@@ -7,6 +7,7 @@ import ./src/instruction
 import ./src/machine
 import ./src/program
 import ./src/session
+import ./src/skips
 import ./src/step
 
 // The debugger. Its commands are Session's methods.
@@ -16,6 +17,8 @@ pub type Stop = session.Stop
 pub type Reason = session.Reason
 pub type Work = step.Work
 pub type NoStatement = session.NoStatement
+pub type Skip = skips.Skip
+pub type NothingToSkip = skips.NothingToSkip
 pub type Position = program.Position
 pub type Frame = program.Frame
 

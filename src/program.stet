@@ -1,4 +1,4 @@
-// A checked Image's debug information, indexed by address.
+// A checked Image's debug information, indexed by address, and which of its scopes are skipped.
 
 part proofs/program
 
@@ -9,6 +9,7 @@ import ./line_index { LineIndex }
 import ./meaning { function_at, function_of, scope_at }
 import ./names { NameId }
 import ./scopes { ScopeTree, Span, are_spans_of, has_borders }
+import ./skips { NothingToSkip, Skip, Skips }
 
 pub data Statement { address: Address, scope: ScopeId, line: Line }
 
@@ -22,7 +23,8 @@ Position is Shown {
 }
 
 // In a caller's frame, the address is that of the call. An inlined call shares its caller's.
-pub data Frame { position: Position, address: Address, is_inlined: Bool }
+// `is_skipped` says that a skip covers the frame, even if a step may still end in it.
+pub data Frame { position: Position, address: Address, is_inlined: Bool, is_skipped: Bool = false }
 
 Frame is Shown {
   fn text(self) -> Text {
@@ -37,6 +39,7 @@ pub data NumberedFrame {
   line: Line?,
   address: Address,
   is_inlined: Bool,
+  is_skipped: Bool,
 }
 
 const block_size = 32
@@ -50,6 +53,7 @@ pub type Program {
   pub readonly statements: List<Statement>,
   blocks: List<Block>,
   by_line: LineIndex,
+  pub readonly skips: Skips = Skips(),
   pub readonly markers: ProofOnly<List<Marker>>,
 }
   claim is_table_of(@statements, @markers, @tree.scopes)
@@ -254,6 +258,11 @@ pub fn Program.statements_on(self, file: Str, line: Line) -> List<Size> {
   })
 }
 
+// Adds or removes a skip, and says whether that changed anything.
+pub fn Program.set_skip(edit self, skip: Skip, is_set: Bool) -> Bool fails NothingToSkip {
+  @skips.set(@tree, skip, is_set)
+}
+
 pub fn Statement.place(self) -> Place { Place { address: @address, scope: @scope, line: @line } }
 
 // A return address itself may already belong to the next line, or be past an inlined call's end.
@@ -278,16 +287,17 @@ pub inline fn Program.frame_at(self, place: Place) -> (NumberedFrame, Place?) {
   Place { address, scope, line } = place
   call_site = @tree.inlined_at(scope)
   (function, file) = (@tree.name(scope), @tree.file(scope))
-  frame = NumberedFrame { function, file, line, address, is_inlined: call_site is not none }
+  (is_inlined, is_skipped) = (call_site is not none, @skips.covers(scope))
+  frame = NumberedFrame { function, file, line, address, is_inlined, is_skipped }
   (frame, call_site.map(site => Place { address, scope: site.scope, line: site.line }))
 }
 
 pub inline fn Program.named(self, frame: NumberedFrame) -> Frame {
   claim result == @with_names(frame)
 
-  NumberedFrame { function, file, line, address, is_inlined } = frame
+  NumberedFrame { function, file, line, address, is_inlined, is_skipped } = frame
   position = Position { function: @tree.names.text(function), file: @tree.files.text(file), line }
-  Frame { position, address, is_inlined }
+  Frame { position, address, is_inlined, is_skipped }
 }
 
 // Adds the source frames that share one machine frame, innermost first.

@@ -19,6 +19,7 @@ import ./origin { Origin, origin_of, starts_at_home, stops_follow_the_rules }
 import ./planner { Planner }
 import ./program { Frame, Position, Program, Statement, keeps_order_of, statement_of }
 import ./scopes { index_scopes }
+import ./skips { NothingToSkip, Skip }
 import ./step { Step, Work, is_walk_of }
 import ./walk { Walk }
 
@@ -152,6 +153,14 @@ pub fn Session.remove_breakpoint(edit self, file: Str, line: Line) fails NoState
   @set_breakpoint(file, line, false)
 }
 
+// Has steps pass through the code that this covers, from the next command on.
+pub fn Session.add_skip(edit self, skip: Skip) fails NothingToSkip { @set_skip(skip, true) }
+
+pub fn Session.remove_skip(edit self, skip: Skip) fails NothingToSkip { @set_skip(skip, false) }
+
+// The skips that are set, in the order added.
+pub fn Session.skips(self) -> [Skip] { @program.skips.list }
+
 pub fn Session.position(self) -> Position {
   claim @is_at(result)
 
@@ -234,6 +243,13 @@ fn Session.set_breakpoint(edit self, file: Str, line: Line, is_set: Bool) fails 
 
     @code.set_breakpoint(address, @program.any_statement(address, each => @has_breakpoint[each]))
   }
+}
+
+fn Session.set_skip(edit self, skip: Skip, is_set: Bool) fails NothingToSkip {
+  if not @program.set_skip(skip, is_set) { return }
+
+  // What's remembered from earlier commands went by the old skips.
+  @callers = Callers()
 }
 
 fn Session.leave_line(self) -> Goal {

@@ -1,6 +1,6 @@
 // Small programs that several test files step through.
 
-import stepper { Image, Instruction, Marker, Session, Stop }
+import stepper { Image, Instruction, Marker, Scope, Session, Stop }
 import ../src/build { function, inlined, moved, statement }
 
 // main.c:2 calls outer, which calls inner at outer.c:11, which calls leaf at inner.c:20. Only leaf
@@ -59,6 +59,61 @@ pub fn two_calls() -> Image {
     code: [:call(4), :call(4), :nop, :halt, :nop, :ret],
     scopes: [function("main", [(0, 4)]), function("leaf", [(4, 6)])],
     markers: [statement(0, 1), statement(3, 2), statement(4, 10), statement(5, 11)],
+  }
+}
+
+pub type Build = called | inlined
+
+// app.c:10 has lib/algo.h's `each` call app.c's `visit` this many times. Register 0 counts them.
+pub fn callback(build: Build, count: i32 = 3) -> Image {
+  match build {
+    :called => Image {
+      code: [
+        :set(1, count),
+        :call(3),
+        :halt,
+        :call(7),
+        :add_constant(1, 1, -1),
+        :jump_if_not_zero(1, 3),
+        :ret,
+        :add_constant(0, 0, 1),
+        :ret,
+      ],
+      scopes: [
+        Scope { ..function("main", [(0, 3)]), file: "app.c" },
+        Scope { ..function("each", [(3, 7)]), file: "lib/algo.h" },
+        Scope { ..function("visit", [(7, 9)]), file: "app.c" },
+      ],
+      markers: [
+        statement(0, 10),
+        statement(2, 11),
+        statement(3, 50),
+        statement(4, 51),
+        statement(7, 20),
+      ],
+    }
+    :inlined => Image {
+      code: [
+        :set(1, count),
+        :nop,
+        :add_constant(0, 0, 1),
+        :add_constant(1, 1, -1),
+        :jump_if_not_zero(1, 1),
+        :halt,
+      ],
+      scopes: [
+        Scope { ..function("main", [(0, 6)]), file: "app.c" },
+        Scope { ..inlined("each", [(1, 5)], into: 0, line: 10), file: "lib/algo.h" },
+        Scope { ..inlined("visit", [(2, 3)], into: 1, line: 50), file: "app.c" },
+      ],
+      markers: [
+        statement(0, 10),
+        statement(1, 50),
+        statement(2, 20),
+        statement(3, 51),
+        statement(5, 11),
+      ],
+    }
   }
 }
 
