@@ -18,6 +18,8 @@ pub data Goal {
   skipped_line: Line? = none,
   // If this is true, a statement in any other scope or frame ends the step too.
   enters_calls: Bool = false,
+  // This says that `scope` is still the call that the step began in, which no skip applies to.
+  is_exempt: Bool = false,
 }
 
 // No statement meets this goal, since the outermost frame has no caller.
@@ -34,12 +36,29 @@ pub fn Goal.level(self, machine: Machine) -> Level {
   if machine.depth() > @depth { :callee } else { :home }
 }
 
-pub fn Goal.accepts(self, tree: ScopeTree, statement: Statement, level: Level) -> Bool {
-  claim result == @aim().accepts(tree.scopes, statement, level)
+pub fn Goal.accepts(self, program: Program, statement: Statement, level: Level) -> Bool {
+  claim result == @aim().accepts(program.tree.scopes, statement, level)
 
-  if level is :callee { return @enters_calls }
-  if statement.scope == @scope { return statement.line != @skipped_line }
-  @enters_calls or (@scope is some(scope) and tree.encloses(statement.scope, scope))
+  is_skipped = program.skips.covers(statement.scope)
+  if level is :home and statement.scope == @scope {
+    return statement.line != @skipped_line and (@is_exempt or not is_skipped)
+  }
+
+  not is_skipped and (@enters_calls or @is_left_at(program.tree, statement, level))
+}
+
+// Whether the statement belongs to a scope that the goal's was inlined into. That ends the inlined
+// call, even if the statement is skipped.
+pub fn Goal.is_left_at(self, tree: ScopeTree, statement: Statement, level: Level) -> Bool {
+  level is :home
+    and @scope is some(scope)
+    and statement.scope != scope
+    and tree.encloses(statement.scope, scope)
+}
+
+// The goal once its call has ended, and the step is in this caller.
+pub fn Goal.in_caller(self, depth: Size, scope: ScopeId) -> Goal {
+  Goal { depth, scope, enters_calls: @enters_calls }
 }
 
 // Whether any statement at this level could end the step. If none could, its code isn't searched.
@@ -57,8 +76,7 @@ pub fn Goal.after_move(self, program: Program, machine: Machine, was_tail_call: 
   claim result.aim() == @aim().after(program.tree.scopes, machine.state(), was_tail_call)
 
   if machine.depth() < @depth {
-    scope = program.place_of_call(machine.pc).scope
-    caller = Goal { ..self, depth: machine.depth(), scope, skipped_line: none }
+    caller = @in_caller(machine.depth(), program.place_of_call(machine.pc).scope)
 
     // A call at the end of a range may return into another function.
     if caller.is_foreign(program, machine.pc) { return Goal { ..caller, scope: none } }

@@ -1,8 +1,8 @@
 // Finds the exits from the current statement, and plants a temporary stop at each.
 //
 // It follows the control flow from the machine's address, so the order of the code doesn't matter.
-// Each path ends at the first statement that meets the goal, or at a junction, which is an
-// instruction that has to be run before the rest can be planned.
+// Each path ends at the first statement that meets the goal or changes it, or at a junction, which
+// is an instruction that has to be run before the rest can be planned.
 
 part proofs/planner
 
@@ -386,12 +386,12 @@ fn is_exit(program: Program, code: Code, goal: Goal, address: Address) -> Bool {
       or goal.aim().is_junction(code.setup().kind(address), :home))
 
   op = code.op(address)
-  accepts = op.has(statement_flag)
-    and program.any_statement(
-      address,
-      index => goal.accepts(program.tree, program.statements[index], :home),
-    )
-  accepts or is_junction(op.kind(), goal, :home)
+  heeds = op.has(statement_flag) and program.any_statement(address, index => {
+    statement = program.statements[index]
+    goal.accepts(program, statement, :home) or goal.is_left_at(program.tree, statement, :home)
+  })
+
+  heeds or is_junction(op.kind(), goal, :home)
 }
 
 fn is_junction(kind: Kind, goal: Goal, level: Level) -> Bool {

@@ -254,7 +254,7 @@ fn Session.set_skip(edit self, skip: Skip, is_set: Bool) fails NothingToSkip {
 
 fn Session.leave_line(self) -> Goal {
   place = @place()
-  Goal { depth: @machine.depth(), scope: place.scope, skipped_line: place.line }
+  Goal { depth: @machine.depth(), scope: place.scope, skipped_line: place.line, is_exempt: true }
 }
 
 fn Session.step(edit self, goal: Goal, budget: Budget) -> Stop {
@@ -293,11 +293,12 @@ fn Session.run(edit self, goal: Goal, budget: Budget, edit work: Work) {
     // Single stepping would have come here too, with the same goal.
     invariant walk.is_at(work.instructions, @machine.state(), step.goal.aim())
 
+    var next_goal = copy step.goal
     stop = statement_to_stop_at(
       @program,
       @has_breakpoint,
       @machine,
-      step.goal,
+      edit next_goal,
       first,
       proof_only(walk),
       proof_only(work.instructions),
@@ -309,6 +310,7 @@ fn Session.run(edit self, goal: Goal, budget: Budget, edit work: Work) {
 
     if work.instructions >= budget { break }
 
+    step.set_goal(next_goal, edit @code, edit @planner, edit work)
     outcome =
       step.advance(@program, edit @machine, edit @code, edit @planner, edit work, proof_only(walk))
     if outcome is some(ending) {
@@ -352,12 +354,13 @@ fn Session.first_unpassed(self) -> Size? {
   }
 }
 
-// Goes through the statements at the machine's address, until one is a reason to stop.
+// Goes through the statements at the machine's address, until one is a reason to stop. A skipped
+// one that ends an inlined call changes the goal.
 fn statement_to_stop_at(
   program: Program,
   has_breakpoint: [Bool],
   machine: Machine,
-  goal: Goal,
+  edit goal: Goal,
   first: Size?,
   walk: ProofOnly<Walk>,
   count: ProofOnly<Int>,
@@ -373,7 +376,11 @@ fn statement_to_stop_at(
     invariant first is some(start) and start <= index
     invariant every earlier in 0..index { not walk.may_stop_at(count, earlier) }
 
-    if has_breakpoint[index] or goal.accepts(program.tree, statement, level) { return index }
+    if has_breakpoint[index] or goal.accepts(program, statement, level) { return index }
+    if goal.is_left_at(program.tree, statement, level) {
+      goal = goal.in_caller(goal.depth, statement.scope)
+    }
+
     index += 1
   }
 

@@ -72,15 +72,23 @@ pub inline fn Step.advance(
   work.pauses += run.pauses
   if run.ending is some(ending) { return ending }
 
-  next_goal = @goal.after_move(program, machine, is_tail_call)
-  @has_paused = next_goal == @goal
-  if not @has_paused {
-    work.planted.extend(code.planted)
-    if @goal.enters_calls { planner.clear_home(edit code) } else { planner.clear(edit code) }
-  }
-
-  @goal = next_goal
+  @has_paused = true
+  @set_goal(@goal.after_move(program, machine, is_tail_call), edit code, edit planner, edit work)
   none
+}
+
+// If the goal is a new one, this drops what was planned for the old.
+pub inline fn Step.set_goal(
+  edit self,
+  goal: Goal,
+  edit code: Code,
+  edit planner: Planner,
+  edit work: Work,
+) {
+  if goal == @goal { return }
+  work.planted.extend(code.planted)
+  if @goal.enters_calls { planner.clear_home(edit code) } else { planner.clear(edit code) }
+  (@goal, @has_paused) = (goal, false)
 }
 
 inline fn run_planned(

@@ -1,9 +1,9 @@
 // Compares the package with the model, on programs far more tangled than a compiler's.
 
 import random { Rng }
-import stepper { Capacity, Session, Stop }
+import stepper { Capacity, Session, Skip, Stop }
 import ./model { Command, Model, call_depth, memory_words }
-import ./programs { line_count, names, pick, random_image }
+import ./programs { line_count, names, pick, random_image, random_skip, with_libraries }
 
 test "every command ends where single stepping does" (seed: u32) { compare(seed) }
 
@@ -12,13 +12,25 @@ test "they agree on the same 1,500 programs in every run" {
   for seed in 0..1500 { compare(seed) }
 }
 
-fn compare(seed: Int) {
+test "so it does while skips come and go" (seed: u32) { compare(seed, has_skips: true) }
+
+test "they agree on the same 3,000 programs with skips in every run" {
+  set_time_limit(120s)
+  for seed in 0..3000 { compare(seed, has_skips: true) }
+}
+
+fn compare(seed: Int, has_skips: Bool = false) {
   var rng = random.new(seed)
-  image = random_image(edit rng)
+  var image = random_image(edit rng)
+  if has_skips { image = with_libraries(image, edit rng) }
   var session = Session(image, Capacity { memory_words, call_depth }), model = Model(image)
   var instructions = 0
   for _ in 0..30 {
     if rng.chance(0.1) { toggle_breakpoint(edit session, edit model, edit rng) }
+    while has_skips and rng.chance(0.3) {
+      toggle_skip(edit session, edit model, random_skip(image, edit rng))
+    }
+
     command = Command.all[rng.weighted([5.0, 6.0, 2.0, 0.5]) else panic("the weights aren't 0")]
     budget = if rng.chance(0.2) { 1 + rng.below(3) } else { 40 }
     stop = run(edit session, command, budget)
@@ -52,4 +64,16 @@ fn toggle_breakpoint(edit session: Session, edit model: Model, edit rng: Rng) {
     model.breakpoints.push((file, line))
     session.add_breakpoint(file, line) catch _ {}  // The model never reaches such a line either.
   }
+}
+
+pub fn toggle_skip(edit session: Session, edit model: Model, skip: Skip) {
+  if model.skips.find(skip) is some(index) {
+    _ = model.skips.remove(index)
+    session.remove_skip(skip)
+  } else {
+    model.skips.push(skip)
+    session.add_skip(skip)
+  }
+
+  expect session.skips() == model.skips and session.stack() == model.stack()
 }

@@ -1,7 +1,7 @@
 // A plain debugger that single steps. It plans nothing, plants nothing and calls none of the
 // package's code. It numbers each call as it's made, so it knows which frames a step began with.
 
-import stepper { Ending, Frame, Image, Position, Reason }
+import stepper { Ending, Frame, Image, Position, Reason, Skip }
 
 pub const memory_words = 4
 pub const call_depth = 12
@@ -19,6 +19,7 @@ pub type Model {
   calls: List<Call>,
   calls_made: Int = 0,
   pub breakpoints: List<(Text, u32)> = [],
+  pub skips: List<Skip> = [],
   pub registers: [Int; 16] = [0; 16],
   pub memory: [Int; memory_words] = [0; memory_words],
   pub instructions: Int = 0,
@@ -37,6 +38,7 @@ pub fn Model.run(edit self, command: Command, budget: Int) -> Reason {
   @moves.clear()
   if @ending is some(ending) { return :ended(ending) }
   before = @frames()
+  var has_ended = List.filled(before.size, false)
   if not @is_started { @waiting = @statement_markers() }
   @is_started = true
 
@@ -47,7 +49,17 @@ pub fn Model.run(edit self, command: Command, budget: Int) -> Reason {
       now = @frames()[0]
       file = @image.scopes[now.scope].file
       if @breakpoints.any(each => each.0 == file and each.1 == now.line) { return :breakpoint }
-      if is_done(command, before, now) { return :stepped }
+
+      // A caller's statement ends the calls that it made, and a later run of one is a new call.
+      same = before.find_where(
+        frame => frame.call.number == now.call.number and frame.scope == now.scope
+      )
+      call = if same is some(index) and not has_ended[index] { same } else { none }
+      for inner in 0..(call else 0) { has_ended[inner] = true }
+
+      is_same_line = call == 0 and now.line == before[0].line
+      may_stop = call == 0 or not @is_skipped(now.scope)
+      if may_stop and is_after(command, call, is_same_line) { return :stepped }
     }
 
     @marker = none
@@ -66,23 +78,34 @@ pub fn Model.run(edit self, command: Command, budget: Int) -> Reason {
 
 data SourceFrame { call: Call, scope: Int, line: u32? }
 
-fn is_done(command: Command, before: [SourceFrame], now: SourceFrame) -> Bool {
-  same =
-    before.find_where(frame => frame.call.number == now.call.number and frame.scope == now.scope)
-  is_same_line = same == 0 and now.line == before[0].line
+// `call` is the position of the statement's call in the command's first stack, if it's there.
+fn is_after(command: Command, call: Int?, is_same_line: Bool) -> Bool {
   match command {
-    :next_line => same is not none and not is_same_line
+    :next_line => call is not none and not is_same_line
     :step_into => not is_same_line
-    :finish => same is some(index) and index > 0
+    :finish => call is some(index) and index > 0
     :resume => false
   }
+}
+
+pub fn Model.is_skipped(self, id: Int) -> Bool {
+  scope = @image.scopes[id]
+  @skips.any(skip => match skip {
+    :function(name) => scope.function == name
+    :file(name) => scope.file == name or (name.ends_with("/") and scope.file.starts_with(name))
+  })
 }
 
 pub fn Model.stack(self) -> List<Frame> {
   @frames().map(frame => {
     scope = @image.scopes[frame.scope]
     position = Position { function: scope.function, file: scope.file, line: frame.line }
-    Frame { position, address: u32(frame.call.address), is_inlined: scope.inlined_at is not none }
+    Frame {
+      position,
+      address: u32(frame.call.address),
+      is_inlined: scope.inlined_at is not none,
+      is_skipped: @is_skipped(frame.scope),
+    }
   })
 }
 

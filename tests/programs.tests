@@ -1,7 +1,7 @@
 // Random programs, far more tangled than a compiler's.
 
 import random { Rng }
-import stepper { Image, Instruction, Marker, Range, Scope }
+import stepper { Image, Instruction, Marker, Range, Scope, Skip }
 import ../src/build { function, inlined }
 
 // There are few names and lines, so that different scopes and statements often share one.
@@ -48,6 +48,26 @@ pub fn random_image(edit rng: Rng, marker_chance: F64 = 0.4) -> Image {
   code[code.size - 1] = :jump(0)
   rng.shuffle(edit markers)
   Image { code, scopes, markers, entry: u32(rng.below(owners.size)) }
+}
+
+// Gives the scopes more names, and moves some into folders, so that skips can tell them apart.
+pub fn with_libraries(take image: Image, edit rng: Rng) -> Image {
+  for edit scope in image.scopes {
+    scope.function += "{rng.below(3)}"
+    scope.file = pick(["", "", "lib/", "lib/sub/"], edit rng) + scope.file
+  }
+
+  image
+}
+
+// It covers at least one scope.
+pub fn random_skip(image: Image, edit rng: Rng) -> Skip {
+  scope = pick(image.scopes, edit rng)
+  match rng.below(4) {
+    0 => :file(scope.file)
+    1 if scope.file.find_last('/') is some(end) => :file(scope.file[..end + 1])
+    else => :function(scope.function)
+  }
 }
 
 fn add_range(edit scopes: [Scope], id: Int, range: Range) {
