@@ -1,7 +1,8 @@
 // Remembers where step into has to stop in the code that a line calls.
 //
-// In a deeper frame, every statement and computed address is an exit, whatever line the step began
-// on. So a library with no markers is searched once, and not by each step that could enter it.
+// In a deeper frame, every computed address and every statement that isn't skipped is an exit,
+// whatever line the step began on. So a library that's skipped or has no markers is searched once,
+// and not by each step that could enter it.
 //
 // Callees that share code each have it searched, though, and one step may have thousands of them.
 // So a step that has spent a pass over the program here gets no more, and the planner searches the
@@ -71,7 +72,7 @@ pub fn Callees.exits_from(edit self, edit code: Code, start: Address) -> (Size, 
     Exit { address, distance } = @queue[next]
     next += 1
     op = code.op(address)
-    if op.is_exit_in_callee() {
+    if code.is_exit_in_callee(address) {
       @exits.push(Exit { address, distance })
       continue
     }

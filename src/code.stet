@@ -15,6 +15,9 @@ pub type Code {
   pub readonly ops: List<Op>,
   pub readonly planted: List<Address> = [],
   kept: List<Address> = [],
+  // This says of each address whether all of its statements are skipped. It's empty if no skip is
+  // set.
+  pub readonly skipped: List<Bool> = [],
   pub readonly instructions: ProofOnly<List<Instruction>>,
 }
   claim @ops.size == @instructions.size <= u32.max_value()
@@ -62,6 +65,14 @@ pub inline fn Code.op(self, address: Address) -> Op {
 
 pub fn Code.has_stop(self, address: Address) -> Bool { @ops[address].is_stop() }
 
+// Whether step into has to stop here in a deeper frame.
+pub inline fn Code.is_exit_in_callee(self, address: Address) -> Bool {
+  op = @ops[address]
+  op.is_computed() or (op.has(statement_flag) and @skipped.get(address) != true)
+}
+
+pub fn Code.set_skipped(edit self, take skipped: List<Bool>) { @skipped = skipped }
+
 pub fn Code.set_breakpoint(edit self, address: Address, is_set: Bool) {
   claim @differs_only_in(old self, breakpoint_flag) and @has_setup_of(old self)
   claim every at: Int {
@@ -94,7 +105,7 @@ pub fn Code.remove_temporary(edit self) {
   @kept.clear()
 }
 
-// Removes the temporary stops, apart from those at statements and computed addresses.
+// Removes the temporary stops, apart from those that are exits in any callee.
 pub fn Code.keep_only_exits(edit self) {
   claim @differs_only_in(old self, temporary_flag) and @has_setup_of(old self)
   claim every at: Int {
@@ -103,8 +114,9 @@ pub fn Code.keep_only_exits(edit self) {
     }
   }
 
-  @kept.extend(@planted.filter(address => @ops[address].is_exit_in_callee()))
-  unplant(edit @ops, @planted.filter(address => not @ops[address].is_exit_in_callee()))
+  @kept.extend(@planted.filter(address => @is_exit_in_callee(address)))
+  others = @planted.filter(address => not @is_exit_in_callee(address))
+  unplant(edit @ops, others)
   prove every at, op in @ops { op.flags & setup_flags == (old @ops)[at].flags & setup_flags }
   @planted.clear()
 }

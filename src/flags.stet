@@ -39,6 +39,18 @@ pub fn mark_statements(edit code: Code, program: Program) {
   }
 }
 
+pub fn mark_skipped(edit code: Code, program: Program) {
+  var skipped = List<Bool>()
+  if not program.skips.list.is_empty() {
+    skipped.grow_to(code.ops.size, true)
+    for statement in program.statements {
+      if not program.skips.covers(statement.scope) { skipped[statement.address] = false }
+    }
+  }
+
+  code.set_skipped(skipped)
+}
+
 // Just the statements are flagged, and so is each place where code may fall into another function.
 pub spec fn has_flags_for(program: Program, code: Setup) -> Bool {
   opaque

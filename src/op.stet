@@ -117,7 +117,6 @@ pub fn Op.kind(self) -> Kind {
 }
 
 pub fn Op.is_computed(self) -> Bool { @kind() is :jump_register | :call_register }
-pub fn Op.is_exit_in_callee(self) -> Bool { @has(statement_flag) or @is_computed() }
 pub fn Op.is_stop(self) -> Bool { @handler >= stop_bit }
 pub fn Op.has(self, flags: u8) -> Bool { @flags & flags != 0 }
 

@@ -223,7 +223,7 @@ fn Planner.search(
       :pause(_) => {}
       :home(address) if is_exit(program, code, goal, address) => code.plant(address)
       :home(address) => may_return |= @follow(program, edit code, goal, address, :home)
-      :callee(address) if code.op(address).is_exit_in_callee() => code.plant(address)
+      :callee(address) if code.is_exit_in_callee(address) => code.plant(address)
       :callee(address) if @callees.is_spent =>
         _ = @follow(program, edit code, goal, address, :callee)
       :callee(address) => replaying += Int(@start_replay(address, edit code))

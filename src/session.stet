@@ -6,7 +6,8 @@ import ./aim { Aim }
 import ./callers { Callers }
 import ./code { Code }
 import ./flags {
-  has_breakpoint_flags, has_flags_for, is_breakpoint_at, mark_borders, mark_statements,
+  has_breakpoint_flags, has_flags_for, is_breakpoint_at, mark_borders, mark_skipped,
+  mark_statements,
 }
 import ./goal { Goal, run_on }
 import ./image { Image, Invalid, Line, ScopeId }
@@ -14,7 +15,7 @@ import ./instruction { Address }
 import ./layout { Place }
 import ./machine { Capacity, Ending, Machine }
 import ./meaning { caller_of, function_at, scope_at }
-import ./op { breakpoint_flag, statement_flag }
+import ./op { breakpoint_flag, no_exit_flag, statement_flag }
 import ./origin { Origin, origin_of, starts_at_home, stops_follow_the_rules }
 import ./planner { Planner }
 import ./program { Frame, Position, Program, Statement, keeps_order_of, statement_of }
@@ -247,8 +248,11 @@ fn Session.set_breakpoint(edit self, file: Str, line: Line, is_set: Bool) fails 
 
 fn Session.set_skip(edit self, skip: Skip, is_set: Bool) fails NothingToSkip {
   if not @program.set_skip(skip, is_set) { return }
+  mark_skipped(edit @code, @program)
 
   // What's remembered from earlier commands went by the old skips.
+  @code.unmark_all(no_exit_flag)
+  @planner = Planner()
   @callers = Callers()
 }
 

@@ -6,7 +6,7 @@ import ../src/build { function, inlined, moved, statement }
 import ./agreement { run }
 import ./model { Command, Model, Move, call_depth, memory_words }
 import ./programs { pick, random_image }
-import ./samples { session_at, summary }
+import ./samples { Build, callback, session_at, summary }
 
 test "a line that loops over branches and calls takes one pause, however long" (seed: u32) {
   var rng = random.new(seed)
@@ -69,6 +69,32 @@ fn looping_line(turns: Int, edit rng: Rng) -> Image {
     ],
     markers,
   }
+}
+
+test "step into passes a skipped loop in one pause" {
+  set_time_limit(120s)
+  var session = Session(callback(each(Build.all), 10_000_000))
+  session.add_skip(:file("lib/"))
+  session.add_skip(:function("visit"))
+  expect summary(session.step_into()) == "stepped: main at app.c:10"
+
+  stop = session.step_into()
+  expect summary(stop) == "stepped: main at app.c:11" and stop.work.pauses == 1
+  expect session.registers()[0] == 10_000_000 and session.stop_addresses().is_empty()
+}
+
+test "a step out of a callback doesn't pause on each turn of its skipped caller's loop" {
+  set_time_limit(120s)
+  (build, command) = (each(Build.all), each(Command.next_line, :finish, :step_into))
+  var session = Session(callback(build, 10_000_000))
+  session.add_skip(:file("lib/"))
+  _ = session.step_into()
+  expect summary(session.step_into()) == "stepped: visit at app.c:20"
+  if command is :step_into { session.add_skip(:function("visit")) }
+
+  stop = run(edit session, command, Int.max_value())
+  expect summary(stop) == "stepped: main at app.c:11" and stop.work.pauses <= 3
+  expect session.registers()[0] == 10_000_000 and session.stop_addresses().is_empty()
 }
 
 test "in a tangled program, each pause has a cause" (seed: u32) { check_pauses(seed) }
