@@ -56,8 +56,12 @@ pub fn Goal.is_left_at(self, tree: ScopeTree, statement: Statement, level: Level
     and tree.encloses(statement.scope, scope)
 }
 
-// The goal once its call has ended, and the step is in this caller.
-pub fn Goal.in_caller(self, depth: Size, scope: ScopeId) -> Goal {
+// The goal once its call has ended, and the step is in this caller. It leaves out callers that are
+// skipped, since the step needn't see them end. Step into always keeps the function, or it would
+// search all the code that a tail call there might lead to.
+pub fn Goal.in_caller(self, program: Program, depth: Size, caller: ScopeId) -> Goal {
+  var scope = program.first_unskipped(caller)
+  if scope is none and @enters_calls { scope = program.tree.function(caller) }
   Goal { depth, scope, enters_calls: @enters_calls }
 }
 
@@ -76,7 +80,7 @@ pub fn Goal.after_move(self, program: Program, machine: Machine, was_tail_call: 
   claim result.aim() == @aim().after(program.tree.scopes, machine.state(), was_tail_call)
 
   if machine.depth() < @depth {
-    caller = @in_caller(machine.depth(), program.place_of_call(machine.pc).scope)
+    caller = @in_caller(program, machine.depth(), program.place_of_call(machine.pc).scope)
 
     // A call at the end of a range may return into another function.
     if caller.is_foreign(program, machine.pc) { return Goal { ..caller, scope: none } }

@@ -263,6 +263,13 @@ pub fn Program.set_skip(edit self, skip: Skip, is_set: Bool) -> Bool fails Nothi
   @skips.set(@tree, skip, is_set)
 }
 
+// The innermost of this scope and those that it was inlined into that isn't skipped.
+pub fn Program.first_unskipped(self, innermost: ScopeId) -> ScopeId? {
+  var scope = innermost
+  while @skips.covers(scope) { scope = (try @tree.inlined_at(scope)).scope }
+  scope
+}
+
 pub fn Statement.place(self) -> Place { Place { address: @address, scope: @scope, line: @line } }
 
 // A return address itself may already belong to the next line, or be past an inlined call's end.

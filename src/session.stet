@@ -127,7 +127,7 @@ pub fn Session.finish(edit self, budget: Budget = unlimited) -> Stop {
   claim @has_single_stepped(old self, (old self).aim_at_caller(), budget, result)
   claim @is_at_first(old self, result, (statement, count) => callers.has_call_of(statement, count))
 
-  @step(Goal { depth: @machine.depth(), scope: @inlined_into() }, budget)
+  @step(Goal { depth: @machine.depth(), scope: @unskipped_caller() }, budget)
 }
 
 // Runs until a breakpoint is hit or the program ends.
@@ -212,7 +212,11 @@ fn Session.place(self) -> Place {
   }
 }
 
-fn Session.inlined_into(self) -> ScopeId? { @program.tree.inlined_at(@place().scope)?.scope }
+// This is in the same machine frame.
+fn Session.unskipped_caller(self) -> ScopeId? {
+  site = try @program.tree.inlined_at(@place().scope)
+  @program.first_unskipped(site.scope)
+}
 
 fn Session.set_breakpoint(edit self, file: Str, line: Line, is_set: Bool) fails NoStatement {
   claim succeeds == @has_statement_on(file, line)
@@ -382,7 +386,7 @@ fn statement_to_stop_at(
 
     if has_breakpoint[index] or goal.accepts(program, statement, level) { return index }
     if goal.is_left_at(program.tree, statement, level) {
-      goal = goal.in_caller(goal.depth, statement.scope)
+      goal = goal.in_caller(program, goal.depth, statement.scope)
     }
 
     index += 1

@@ -1,7 +1,7 @@
 // Rule 7: the number of pauses doesn't grow with the number of instructions.
 
 import random { Rng }
-import stepper { Capacity, Image, Instruction, Range, Session }
+import stepper { Capacity, Image, Instruction, Range, Scope, Session }
 import ../src/build { function, inlined, moved, statement }
 import ./agreement { run }
 import ./model { Command, Model, Move, call_depth, memory_words }
@@ -95,6 +95,50 @@ test "a step out of a callback doesn't pause on each turn of its skipped caller'
   stop = run(edit session, command, Int.max_value())
   expect summary(stop) == "stepped: main at app.c:11" and stop.work.pauses <= 3
   expect session.registers()[0] == 10_000_000 and session.stop_addresses().is_empty()
+}
+
+test "skipped calls that are inlined into each other don't each take a pause to leave" {
+  // Each helper has one statement, after its call of the next. The innermost calls back.
+  depth = u32(100)
+  var scopes: List<Scope> = [function("main", [(0, depth + 2)])]
+  markers = List.filled_by(depth + 2, at => statement(u32(at), u32(at)))
+  for id in 1..=depth {
+    scopes.push(inlined("helper", [(0, depth + 2 - id)], id - 1, 1))
+  }
+
+  scopes.push(inlined("callback", [(0, 1)], depth, 1))
+  code = List.filled(depth + 1, Instruction.nop) + [:halt]
+  var session = session_at(Image { code, scopes, markers }, "callback.c", 0)
+  session.add_skip(:function("helper"))
+
+  stop = run(edit session, each(Command.next_line, :finish, :step_into), 1000)
+  expect summary(stop) == "stepped: main at main.c:101" and stop.work.pauses <= 2
+}
+
+test "next line and finish don't follow a skipped caller's computed jumps" {
+  image = Image {
+    code: [
+      :call(2),
+      :halt,
+      :set(1, 1000),
+      :call(9),
+      :set(2, 6),
+      :jump_register(2),
+      :add_constant(1, 1, -1),
+      :jump_if_not_zero(1, 3),
+      :ret,
+      :ret,
+    ],
+    scopes: [function("main", [(0, 2)]), function("run", [(2, 9)]), function("hook", [(9, 10)])],
+    markers: [statement(1, 2), statement(3, 10), statement(6, 11), statement(9, 20)],
+  }
+
+  var session = session_at(image, "hook.c", 20)
+  session.add_skip(:function("run"))
+  stop = run(edit session, each(Command.next_line, :finish), 100_000)
+
+  // It pauses at the two returns, and the second is at main's statement.
+  expect summary(stop) == "stepped: main at main.c:2" and stop.work.pauses == 2
 }
 
 test "in a tangled program, each pause has a cause" (seed: u32) { check_pauses(seed) }
