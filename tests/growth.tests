@@ -2,7 +2,7 @@
 // most, and would take many times the limit of 30 s if the work were quadratic.
 
 import random { Rng }
-import stepper { Image, Instruction, Session }
+import stepper { Image, Instruction, Scope, Session }
 import ../src/build { function, statement }
 import ./plain/session as plain
 import ./programs { pick }
@@ -138,6 +138,52 @@ test "step into doesn't plant a library's stops again for each call that returns
 
   // It needs a stop for each return, and one for each computed call.
   expect stop.work.planted.size == depth + 2 + exits
+}
+
+test "step into doesn't search a skipped library again for each step, or read the skips" {
+  // The loop's line calls the library, which has a statement at each address. It returns at once,
+  // but might go on through all of its functions, which are skipped one by one.
+  (count, size) = (500, 1000)
+  var code: List<Instruction> = [:call(2), :jump(0), :jump_if_not_zero(0, 4), :ret]
+  var scopes: List<Scope> = [function("main", [(0, 2)]), function("entry", [(2, 4)])]
+  for index in 0..count {
+    scopes.push(function("helper{index}", [(u32(code.size), u32(code.size + size))]))
+    code.grow_by(size, :nop)
+  }
+
+  code[code.size - 1] = :ret
+  markers = List.filled_by(code.size, at => statement(u32(at), u32(at)))
+  var session = Session(Image { code, scopes, markers })
+  for scope in scopes[1..] { session.add_skip(:function(scope.function)) }
+  for step in 0..200_000 {
+    stop = session.step_into()
+    expect stop.position.line == u32(step % 2) and stop.work.pauses <= 1
+  }
+}
+
+test "a step out of a deep skipped recursion doesn't search a library at each return" {
+  // The recursion calls back at its deepest. After each return, it might go on to the library.
+  (depth, size) = (100_000, 500_000)
+  entry = each(Instruction.call(12), :tail_call(12))
+  var code: List<Instruction> = [:set(1, i32(depth)), :call(3), :halt]
+  code.extend([:jump_if_zero(1, 9), :add_constant(1, 1, -1), :call(3)])
+  code.extend([:jump_if_zero(0, 8), entry, :ret, :call(11), :ret, :ret])
+  code.grow_by(size, :nop)
+  code.push(:ret)
+
+  scopes = [
+    function("main", [(0, 3)]),
+    function("walk", [(3, 11)]),
+    function("callback", [(11, 12)]),
+    function("library", [(12, u32(code.size))]),
+  ]
+
+  markers = List.filled_by(code.size, at => statement(u32(at), u32(at)))
+  var session = session_at(Image { code, scopes, markers }, "callback.c", 11)
+  session.add_skip(:function("walk"))
+  session.add_skip(:function("library"))
+  stop = if each(true, false) { session.step_into() } else { session.next_line() }
+  expect summary(stop) == "stepped: main at main.c:2" and stop.work.pauses == depth + 2
 }
 
 test "a breakpoint is added quickly on a line whose statements share one address" {

@@ -134,7 +134,7 @@ fn Model.scope_at(self, address: Int) -> Int {
   ) else panic("every address is in a function")
 }
 
-fn Model.marker_scope(self, index: Int) -> Int {
+pub fn Model.marker_scope(self, index: Int) -> Int {
   marker = @image.markers[index]
   if marker.scope is some(scope) { scope } else { @scope_at(marker.address) }
 }

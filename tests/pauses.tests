@@ -3,9 +3,9 @@
 import random { Rng }
 import stepper { Capacity, Image, Instruction, Range, Scope, Session }
 import ../src/build { function, inlined, moved, statement }
-import ./agreement { run }
+import ./agreement { run, toggle_skip }
 import ./model { Command, Model, Move, call_depth, memory_words }
-import ./programs { pick, random_image }
+import ./programs { pick, random_image, random_skip, with_libraries }
 import ./samples { Build, callback, session_at, summary }
 
 test "a line that loops over branches and calls takes one pause, however long" (seed: u32) {
@@ -148,16 +148,34 @@ test "so it has in the same 1,000 programs in every run" {
   for seed in 0..1000 { check_pauses(seed) }
 }
 
-fn check_pauses(seed: Int) {
+test "a skipped statement is no cause" (seed: u32) { check_pauses(seed, has_skips: true) }
+
+test "nor is it in the same 1,000 programs in every run" {
+  set_time_limit(120s)
+  for seed in 0..1000 { check_pauses(seed, has_skips: true) }
+}
+
+fn check_pauses(seed: Int, has_skips: Bool = false) {
   var rng = random.new(seed)
-  image = random_image(edit rng, marker_chance: 0.2)
+  var image = random_image(edit rng, marker_chance: if has_skips { 0.4 } else { 0.2 })
+  if has_skips { image = with_libraries(image, edit rng) }
   var session = Session(image, Capacity { memory_words, call_depth }), model = Model(image)
   for _ in 0..10 {
+    if has_skips {
+      toggle_skip(edit session, edit model, random_skip(image, edit rng))
+    }
+
+    // A skipped statement may cause one pause for each inlined call that the step could end in.
+    var ends = 0
+    for at, frame in model.stack() {
+      ends += Int(has_skips and frame.is_inlined and (at == 0 or not frame.is_skipped))
+    }
+
     command = pick(Command.all, edit rng)
     callers = model.stack().map(frame => Int(frame.address))
     _ = model.run(command, 60)
     pauses = run(edit session, command, 60).work.pauses
-    expect (seed, pauses) <= (seed, most_pauses(image, model, command, callers))
+    expect (seed, pauses) <= (seed, ends + most_pauses(image, model, command, callers))
   }
 }
 
@@ -179,13 +197,19 @@ fn most_pauses(image: Image, model: Model, command: Command, began_at: [Int]) ->
     }
 
     is_stepped = depth_after == home and not is_handed_over
-    is_statement = image.markers.any(marker => marker.is_statement and marker.address == to)
+    var is_statement = false, is_unskipped = false
+    for index, marker in image.markers {
+      if not marker.is_statement or marker.address != to { continue }
+      is_statement = true
+      is_unskipped |= not model.is_skipped(model.marker_scope(index))
+    }
+
     is_exit = is_statement or is_junction(image.code[to], command, true)
     is_recursive = functions.has(model.function_at(to))
     has_cause = (home, is_handed_over) != before
       or is_junction(image.code[from], command, was_stepped)
       or is_junction(image.code[to], command, is_stepped)
-      or (command is :step_into and is_statement)  // Its own line may have a stop for a recursion.
+      or (command is :step_into and is_unskipped)  // Its own line may have a stop for a recursion.
       or (began_at.has(to - 1) and image.code[to - 1] is :call(_) | :call_register(_))
       or (not is_stepped and ((is_recursive and is_exit) or is_jumped_into(image, model, to)))
     pauses += Int(has_cause)

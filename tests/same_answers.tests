@@ -1,12 +1,12 @@
 // Compares every answer with the plain version's, down to the order of the stops that were planted.
 
 import random { Rng }
-import stepper { Capacity, Image, Instruction, Invalid, Marker, Session }
+import stepper { Capacity, Image, Instruction, Invalid, Marker, Session, Skip }
 import ../bench/session/workload { Shape, generate }
 import ../src/build { function, statement }
 import ./model { Command }
 import ./plain/session as plain
-import ./programs { damage, line_count, names, pick, random_image }
+import ./programs { damage, line_count, names, pick, random_image, random_skip, with_libraries }
 import ./samples { flat, recursive }
 
 type Pair { fast: Session, plain: plain.Session }
@@ -44,6 +44,21 @@ fn Pair.set_breakpoint(edit self, file: Str, line: u32, is_set: Bool) {
   expect refusals == 0
 }
 
+fn Pair.toggle_skip(edit self, skip: Skip) {
+  if @plain.skips().find(skip) is some(index) {
+    _ = @plain.skips().remove(index)
+    @fast.remove_skip(skip)
+  } else {
+    @plain.skips().push(skip)
+    @fast.add_skip(skip)
+  }
+}
+
+// From here on, the plain version has no trace of them.
+fn Pair.remove_skips(edit self) {
+  while @fast.skips().first() is some(skip) { @toggle_skip(copy skip) }
+}
+
 fn Pair.expect_same_state(self) {
   expect @fast.memory() == @plain.memory() and @fast.stop_addresses() == @plain.stop_addresses()
 }
@@ -71,6 +86,28 @@ fn compare_random(seed: Int) {
   }
 }
 
+test "they give the same answers with skips, and once those are removed" (seed: u32) {
+  compare_skipping(seed)
+}
+
+test "so do the same 600 with skips in every run" {
+  set_time_limit(120s)
+  for seed in 0..600 { compare_skipping(seed) }
+}
+
+fn compare_skipping(seed: Int) {
+  var rng = random.new(seed)
+  image = with_libraries(random_image(edit rng), edit rng)
+  var pair = Pair(image, Capacity { memory_words: 4, call_depth: 40 })
+  for _ in 0..30 {
+    if rng.chance(0.15) { pair.remove_skips() }
+    while rng.chance(0.3) { pair.toggle_skip(random_skip(image, edit rng)) }
+    is_running = pair.step(1 + rng.below(pick([3, 40, 300], edit rng)), edit rng)
+    pair.expect_same_state()
+    if not is_running { return }
+  }
+}
+
 test "a small copy of the timed session gives the same answers" {
   set_time_limit(120s)
   callback_chance = each(0.0, 0.2)
@@ -83,6 +120,27 @@ test "a small copy of the timed session gives the same answers" {
     (file, line) = workload.breakpoints[count / 100]
     if count % 50 == 0 { pair.set_breakpoint(file, line, count % 100 == 0) }
     expect pair.step(if rng.chance(0.1) { 1 + rng.below(2000) } else { 20_000 }, edit rng)
+  }
+
+  pair.expect_same_state()
+}
+
+test "so does one in which many functions are skipped" {
+  set_time_limit(120s)
+  shape = Shape { functions: 500, lines_per_heavy_line: 40, heavy_instructions: 3000 }
+  workload = generate(Shape { ..shape, callback_chance: 0.2 }, 1)
+  var pair = Pair(workload.image, Capacity {}), rng = random.new(1)
+  pair.fast.memory().copy_from(workload.memory)
+  pair.plain.memory().copy_from(workload.memory)
+  for count in 0..2000 {
+    if count % 500 == 400 { pair.remove_skips() }
+    if count % 500 < 400 and count % 10 == 0 {
+      frame = pick(pair.fast.stack(), edit rng)
+      pair.toggle_skip(:function(frame.position.function))
+      pair.toggle_skip(random_skip(workload.image, edit rng))
+    }
+
+    expect pair.step(2000, edit rng)
   }
 
   pair.expect_same_state()

@@ -104,7 +104,10 @@ fn plant_return(machine: Machine, goal: Goal, edit stops: Stops) {
 
 fn is_exit(program: Program, goal: Goal, point: Point) -> Bool {
   (start, end) = program.statements_at(point.address)
-  program.statements[start..end].any(each => goal.accepts(program.tree, each, point.level))
+  program.statements[start..end].any(
+    each => goal.accepts(program, each, point.level)
+      or goal.is_left_at(program.tree, each, point.level)
+  )
     or is_junction(program, goal, point)
     or (point.level is :home and goal.is_foreign(program.tree, point.address))
 }

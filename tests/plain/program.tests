@@ -1,6 +1,6 @@
 // A checked Image, indexed by address.
 
-import stepper { Frame, Position }
+import stepper { Frame, Position, Skip }
 import /src/image { Image, Invalid, Line, Marker, Scope, ScopeId }
 import /src/instruction { Address, Instruction }
 import ./scopes { ScopeTree }
@@ -15,6 +15,7 @@ pub type Program {
   pub readonly statements: List<Statement> = [],  // These are in order of address.
   statements_before: List<u32> = [],  // This has a count for each address, and one for the end.
   lines: List<Line?> = [],  // This is each address's line in its innermost scope.
+  pub skips: List<Skip> = [],
 }
 
 pub fn Program.new(take image: Image) -> Program fails Invalid {
@@ -91,6 +92,15 @@ pub fn Program.statements_on(self, file: Str, line: Line) -> List<Size> {
   found
 }
 
+pub fn Program.is_skipped(self, id: ScopeId) -> Bool {
+  scope = @scopes[id]
+  @skips.any(skip => match skip {
+    :function(name) => scope.function == name
+    :file(name) if name.ends_with("/") => scope.file.starts_with(name)
+    :file(name) => scope.file == name
+  })
+}
+
 // Where one machine frame is in the source.
 pub data Place { address: Address, scope: ScopeId, line: Line? }
 
@@ -115,8 +125,14 @@ pub fn Program.add_frames(self, innermost: Place, edit frames: List<Frame>) {
   var place = innermost
   loop {
     call_site = @scopes[place.scope].inlined_at
-    is_inlined = call_site is not none
-    frames.push(Frame { position: @position(place), address: place.address, is_inlined })
+    (is_inlined, is_skipped) = (call_site is not none, @is_skipped(place.scope))
+    frames.push(Frame {
+      position: @position(place),
+      address: place.address,
+      is_inlined,
+      is_skipped,
+    })
+
     site = call_site else return
     place = Place { ..place, scope: site.scope, line: site.line }
   }

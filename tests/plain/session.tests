@@ -1,7 +1,7 @@
 // This folder keeps the package as it was before it was tuned. The tests compare every answer with
 // its, including the work that a command reports.
 
-import stepper { Budget, Capacity, Ending, Frame, NoStatement, Position, Reason, Stop, Work }
+import stepper { Budget, Capacity, Ending, Frame, NoStatement, Position, Reason, Skip, Stop, Work }
 import ./goal { Goal, run_on }
 import /src/image { Image, Invalid, Line, ScopeId }
 import /src/instruction { Address }
@@ -48,7 +48,9 @@ pub fn Session.step_into(edit self, budget: Budget = unlimited) -> Stop {
 
 // Runs out of the current call, inlined or not, to the next statement of a caller.
 pub fn Session.finish(edit self, budget: Budget = unlimited) -> Stop {
-  @step(Goal { depth: @machine.depth(), scope: @inlined_into() }, budget)
+  goal = Goal { depth: @machine.depth(), scope: none }
+  caller = @inlined_into() else return @step(goal, budget)
+  @step(goal.in_caller(@program, goal.depth, caller), budget)
 }
 
 // Runs until a breakpoint is hit or the program ends.
@@ -62,6 +64,9 @@ pub fn Session.add_breakpoint(edit self, file: Str, line: Line) fails NoStatemen
 pub fn Session.remove_breakpoint(edit self, file: Str, line: Line) fails NoStatement {
   @set_breakpoint(file, line, false)
 }
+
+// Nothing is kept from one command to the next, so a change needs no more than this.
+pub fn Session.skips(self) -> edit List<Skip> { @program.skips }
 
 pub fn Session.position(self) -> Position { @program.position(@place()) }
 
@@ -116,7 +121,7 @@ fn Session.set_breakpoint(edit self, file: Str, line: Line, is_set: Bool) fails 
 
 fn Session.leave_line(self) -> Goal {
   place = @place()
-  Goal { depth: @machine.depth(), scope: place.scope, skipped_line: place.line }
+  Goal { depth: @machine.depth(), scope: place.scope, skipped_line: place.line, is_exempt: true }
 }
 
 fn Session.step(edit self, goal: Goal, budget: Budget) -> Stop {
@@ -131,7 +136,7 @@ fn Session.run(edit self, first_goal: Goal, budget: Budget, edit work: Work) -> 
 
   var goal = first_goal, first = @first_unpassed()
   loop {
-    if @pass_statements(goal, first) is some(reason) { return reason }
+    if @pass_statements(edit goal, first, edit work) is some(reason) { return reason }
     if work.instructions >= budget { return :out_of_budget }
 
     move = @planner.plan(@program, @machine, goal, edit @stops)
@@ -145,17 +150,20 @@ fn Session.run(edit self, first_goal: Goal, budget: Budget, edit work: Work) -> 
       return :ended(ending)
     }
 
-    next_goal = goal.after_move(@program, @machine, is_tail_call)
-    if next_goal != goal and goal.enters_calls {
-      work.planted.extend(@stops.planted)
-      @planner.clear_home(@program, goal, edit @stops)
-    } else if next_goal != goal {
-      @drop_plan(edit work)
-    }
-
-    goal = next_goal
+    @change_goal(edit goal, goal.after_move(@program, @machine, is_tail_call), edit work)
     first = @program.statements_at(@machine.pc).0
   }
+}
+
+fn Session.change_goal(edit self, edit goal: Goal, next_goal: Goal, edit work: Work) {
+  if next_goal != goal and goal.enters_calls {
+    work.planted.extend(@stops.planted)
+    @planner.clear_home(@program, goal, edit @stops)
+  } else if next_goal != goal {
+    @drop_plan(edit work)
+  }
+
+  goal = next_goal
 }
 
 fn Session.drop_plan(edit self, edit work: Work) {
@@ -174,14 +182,18 @@ fn Session.first_unpassed(self) -> Size {
 }
 
 // Goes through the statements at the machine's address, until one is a reason to stop.
-fn Session.pass_statements(edit self, goal: Goal, first: Size) -> Reason? {
+fn Session.pass_statements(edit self, edit goal: Goal, first: Size, edit work: Work) -> Reason? {
   require first >= @program.statements_at(@machine.pc).0
 
   level = goal.level(@machine)
   for index in first..@program.statements_at(@machine.pc).1 {
     @progress = :at_statement(index)
     if @has_breakpoint[index] { return :breakpoint }
-    if goal.accepts(@program.tree, @program.statements[index], level) { return :stepped }
+    statement = @program.statements[index]
+    if goal.accepts(@program, statement, level) { return :stepped }
+    if goal.is_left_at(@program.tree, statement, level) {
+      @change_goal(edit goal, goal.in_caller(@program, goal.depth, statement.scope), edit work)
+    }
   }
 
   @progress = :mid_statement
