@@ -2,22 +2,68 @@
 
 import ./goal { Level }
 import ./image { Line, Scope }
-import ./meaning { function_at, function_of, is_inside, scope_at }
+import ./meaning { function_at, function_of, is_caller_of, is_inside, scope_at }
 import ./op { Kind }
 import ./program { Program, Statement }
 import ./state { State }
 
-pub spec data Aim { depth: Int, scope: Int?, skipped_line: Line?, enters_calls: Bool }
+pub spec data Aim {
+  depth: Int,
+  scope: Int?,
+  skipped_line: Line?,
+  enters_calls: Bool,
+  is_exempt: Bool,
+}
 
 pub spec fn Aim.level(self, state: State) -> Level {
   if state.depth() > @depth { :callee } else { :home }
 }
 
-pub spec fn Aim.accepts(self, scopes: [Scope], statement: Statement, level: Level) -> Bool {
+pub spec fn Aim.accepts(self, program: Program, statement: Statement, level: Level) -> Bool {
+  is_exempt = @is_exempt and level is :home and @scope is some(own) and own == statement.scope
+  (is_exempt or not program.is_skipped(statement.scope))
+    and @is_after(program.tree.scopes, statement, level)
+}
+
+spec fn Aim.is_after(self, scopes: [Scope], statement: Statement, level: Level) -> Bool {
   if level is :callee { return @enters_calls }
   scope = @scope else return @enters_calls
   if statement.scope == scope { return statement.line != @skipped_line }
   @enters_calls or is_inside(scopes, scope, statement.scope)
+}
+
+pub spec fn Aim.is_left_at(self, scopes: [Scope], statement: Statement, level: Level) -> Bool {
+  level is :home and @scope is some(scope) and is_caller_of(scopes, scope, statement.scope)
+}
+
+pub spec fn Aim.in_caller(self, program: Program, depth: Int, caller: Int) -> Aim {
+  aim = Aim {
+    ..self,
+    depth,
+    scope: program.unskipped_from(caller),
+    skipped_line: none,
+    is_exempt: false,
+  }
+
+  if aim.scope is not none or not @enters_calls { return aim }
+  Aim { ..aim, scope: function_of(program.tree.scopes, caller) }
+}
+
+// The aim once it has passed this address's statements, of those from `first` up to `end`.
+pub spec fn Aim.past(self, program: Program, state: State, first: Int, end: Int) -> Aim {
+  decreases end
+  claim result.depth == @depth and result.enters_calls == @enters_calls
+  claim if @scope is none { result == self }
+
+  if end <= max(first, 0) { return self }
+  aim = @past(program, state, first, end - 1)
+  statement = program.statements.get(end - 1) else return aim
+  if statement.address == state.pc
+      and aim.is_left_at(program.tree.scopes, statement, aim.level(state)) {
+    aim.in_caller(program, @depth, statement.scope)
+  } else {
+    aim
+  }
 }
 
 pub spec fn Aim.is_foreign(self, scopes: [Scope], at: Int) -> Bool {
@@ -25,31 +71,35 @@ pub spec fn Aim.is_foreign(self, scopes: [Scope], at: Int) -> Bool {
 }
 
 // The aim once an instruction has led to this state.
-pub spec fn Aim.after(self, scopes: [Scope], state: State, was_tail_call: Bool) -> Aim {
+pub spec fn Aim.after(self, program: Program, state: State, was_tail_call: Bool) -> Aim {
+  scopes = program.tree.scopes
   if state.depth() > @depth { return self }
   aim = if state.depth() == @depth {
     self
   } else {
-    Aim { ..self, depth: state.depth(), scope: scope_at(scopes, state.pc - 1), skipped_line: none }
+    @in_caller(program, state.depth(), scope_at(scopes, state.pc - 1))
   }
 
   is_handed_over = (was_tail_call and state.depth() == @depth) or aim.is_foreign(scopes, state.pc)
   if is_handed_over { Aim { ..aim, scope: none } } else { aim }
 }
 
-// Whether coming to this address neither ends the step nor hands its frame over.
+// Whether coming to this address neither ends the step nor changes its aim.
 pub spec fn Aim.passes(self, program: Program, at: Int, level: Level) -> Bool {
   not @ends_at(program, at, level)
     and (level is :callee or not @is_foreign(program.tree.scopes, at))
 }
 
+// Whether a statement here ends the step, or the inlined call that it's in.
 pub spec fn Aim.ends_at(self, program: Program, at: Int, level: Level) -> Bool {
   opaque
 
   claim if result { program.has_statement(at) and @may_end_in(level) }
 
   any statement in program.statements {
-    statement.address == at and @accepts(program.tree.scopes, statement, level)
+    statement.address == at
+      and (@accepts(program, statement, level)
+        or @is_left_at(program.tree.scopes, statement, level))
   }
 }
 

@@ -38,6 +38,8 @@ pub fn Code.new(take instructions: List<Instruction>) -> Code fails Invalid {
     result.instructions == instructions and every flag: Flag { result.lacks(flag) }
   }
 
+  claim if succeeds { result.skipped.is_empty() }
+
   spec given = instructions
   var ops = instructions.map(instruction => Op(instruction))
   if ops.last() is some(last) and last.kind().falls_through() { fail :runs_past_end }
@@ -67,11 +69,17 @@ pub fn Code.has_stop(self, address: Address) -> Bool { @ops[address].is_stop() }
 
 // Whether step into has to stop here in a deeper frame.
 pub inline fn Code.is_exit_in_callee(self, address: Address) -> Bool {
-  op = @ops[address]
+  claim result == @setup().is_exit_in_callee(address)
+
+  op = @op(address)
   op.is_computed() or (op.has(statement_flag) and @skipped.get(address) != true)
 }
 
-pub fn Code.set_skipped(edit self, take skipped: List<Bool>) { @skipped = skipped }
+pub fn Code.set_skipped(edit self, take skipped: List<Bool>) {
+  claim @differs_only_in(old self, 0) and @setup() == Setup { ..(old self).setup(), skipped }
+
+  @skipped = skipped
+}
 
 pub fn Code.set_breakpoint(edit self, address: Address, is_set: Bool) {
   claim @differs_only_in(old self, breakpoint_flag) and @has_setup_of(old self)
@@ -247,9 +255,13 @@ pub spec fn Code.has_no_goal(self) -> Bool {
 pub spec fn Code.setup(self) -> Setup {
   opaque
 
-  claim result.instructions == @instructions
+  claim result.instructions == @instructions and result.skipped == @skipped
 
-  Setup { instructions: @instructions, flags: @ops.map(op => op.flags & setup_flags) }
+  Setup {
+    instructions: @instructions,
+    flags: @ops.map(op => op.flags & setup_flags),
+    skipped: @skipped,
+  }
 }
 
 pub spec fn Code.has_setup_of(self, other: Code) -> Bool { @setup() == other.setup() }

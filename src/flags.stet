@@ -40,10 +40,17 @@ pub fn mark_statements(edit code: Code, program: Program) {
 }
 
 pub fn mark_skipped(edit code: Code, program: Program) {
+  claim code.differs_only_in(old code, 0) and has_skips_of(program, code.setup())
+  claim if has_flags_for(program, (old code).setup()) { has_flags_for(program, code.setup()) }
+
   var skipped = List<Bool>()
   if not program.skips.list.is_empty() {
     skipped.grow_to(code.ops.size, true)
-    for statement in program.statements {
+    for done, statement in program.statements {
+      invariant every each in program.statements[..done] {
+        program.is_skipped(each.scope) or skipped.get(each.address) != true
+      }
+
       if not program.skips.covers(statement.scope) { skipped[statement.address] = false }
     }
   }
@@ -59,6 +66,17 @@ pub spec fn has_flags_for(program: Program, code: Setup) -> Bool {
     and every at in 1..code.instructions.size {
       function_at(scopes, at) == function_at(scopes, at - 1) or code.has(at, border_flag)
     }
+}
+
+// A callee is only left to pass an address if all of its statements are skipped.
+pub spec fn has_skips_of(program: Program, code: Setup) -> Bool {
+  opaque
+
+  claim if code.skipped.is_empty() { result }
+
+  every statement in program.statements {
+    if code.is_skipped(statement.address) { program.is_skipped(statement.scope) }
+  }
 }
 
 // An address has a breakpoint's flag just if one of its statements has a breakpoint.

@@ -37,7 +37,7 @@ pub fn Goal.level(self, machine: Machine) -> Level {
 }
 
 pub fn Goal.accepts(self, program: Program, statement: Statement, level: Level) -> Bool {
-  claim result == @aim().accepts(program.tree.scopes, statement, level)
+  claim result == @aim().accepts(program, statement, level)
 
   is_skipped = program.skips.covers(statement.scope)
   if level is :home and statement.scope == @scope {
@@ -50,6 +50,8 @@ pub fn Goal.accepts(self, program: Program, statement: Statement, level: Level) 
 // Whether the statement belongs to a scope that the goal's was inlined into. That ends the inlined
 // call, even if the statement is skipped.
 pub fn Goal.is_left_at(self, tree: ScopeTree, statement: Statement, level: Level) -> Bool {
+  claim result == @aim().is_left_at(tree.scopes, statement, level)
+
   level is :home
     and @scope is some(scope)
     and statement.scope != scope
@@ -60,6 +62,8 @@ pub fn Goal.is_left_at(self, tree: ScopeTree, statement: Statement, level: Level
 // skipped, since the step needn't see them end. Step into always keeps the function, or it would
 // search all the code that a tail call there might lead to.
 pub fn Goal.in_caller(self, program: Program, depth: Size, caller: ScopeId) -> Goal {
+  claim result.aim() == @aim().in_caller(program, depth, caller)
+
   var scope = program.first_unskipped(caller)
   if scope is none and @enters_calls { scope = program.tree.function(caller) }
   Goal { depth, scope, enters_calls: @enters_calls }
@@ -77,7 +81,7 @@ pub fn Goal.watch(self) -> Watch {
 // The goal once the machine has moved. It changes when the home frame returns, or when a tail call
 // or a jump hands that frame to another function. The machine has to pause at once after either.
 pub fn Goal.after_move(self, program: Program, machine: Machine, was_tail_call: Bool) -> Goal {
-  claim result.aim() == @aim().after(program.tree.scopes, machine.state(), was_tail_call)
+  claim result.aim() == @aim().after(program, machine.state(), was_tail_call)
 
   if machine.depth() < @depth {
     caller = @in_caller(program, machine.depth(), program.place_of_call(machine.pc).scope)
@@ -102,5 +106,11 @@ pub fn Goal.is_foreign(self, program: Program, address: Address) -> Bool {
 }
 
 pub spec fn Goal.aim(self) -> Aim {
-  Aim { depth: @depth, scope: @scope, skipped_line: @skipped_line, enters_calls: @enters_calls }
+  Aim {
+    depth: @depth,
+    scope: @scope,
+    skipped_line: @skipped_line,
+    enters_calls: @enters_calls,
+    is_exempt: @is_exempt,
+  }
 }

@@ -19,10 +19,14 @@ pub spec fn is_inside(scopes: [Scope], inner: Int, outer: Int) -> Bool {
   inner == outer or (caller_of(scopes, inner) is some(caller) and is_inside(scopes, caller, outer))
 }
 
+pub spec fn is_caller_of(scopes: [Scope], inner: Int, outer: Int) -> Bool {
+  inner != outer and is_inside(scopes, inner, outer)
+}
+
 // The machine function that holds this scope.
 pub spec fn function_of(scopes: [Scope], id: Int) -> Int {
   decreases id
-  claim caller_of(scopes, result) is none
+  claim caller_of(scopes, result) is none and is_inside(scopes, id, result)
 
   if caller_of(scopes, id) is some(caller) { function_of(scopes, caller) } else { id }
 }
@@ -42,4 +46,16 @@ pub spec fn scope_at(scopes: [Scope], address: Int) -> Int {
 
 pub spec fn function_at(scopes: [Scope], address: Int) -> Int {
   function_of(scopes, scope_at(scopes, address))
+}
+
+pub proof fn callers_share_a_function(scopes: [Scope], inner: Int, outer: Int) {
+  about is_inside(scopes, inner, outer)
+
+  decreases inner
+
+  claim if is_inside(scopes, inner, outer) {
+    function_of(scopes, inner) == function_of(scopes, outer)
+  }
+
+  if caller_of(scopes, inner) is some(caller) { callers_share_a_function(scopes, caller, outer) }
 }

@@ -6,7 +6,7 @@ import ./image { Invalid, Line, Marker, Scope, ScopeId }
 import ./instruction { Address }
 import ./layout { Layout, Place }
 import ./line_index { LineIndex }
-import ./meaning { function_at, function_of, scope_at }
+import ./meaning { caller_of, function_at, function_of, is_inside, scope_at }
 import ./names { NameId }
 import ./scopes { ScopeTree, Span, are_spans_of, has_borders }
 import ./skips { NothingToSkip, Skip, Skips }
@@ -53,7 +53,7 @@ pub type Program {
   pub readonly statements: List<Statement>,
   blocks: List<Block>,
   by_line: LineIndex,
-  pub readonly skips: Skips = Skips(),
+  pub readonly skips: Skips,
   pub readonly markers: ProofOnly<List<Marker>>,
 }
   claim is_table_of(@statements, @markers, @tree.scopes)
@@ -61,6 +61,7 @@ pub type Program {
   claim every index, statement in @statements { guess(@blocks, statement.address) <= index }
   claim every statement in @statements { statement.is_in_own_function(@tree.scopes) }
   claim has_keys_of(@by_line, @statements, @tree)
+  claim @skips.scopes == @tree.scopes
 
 pub fn Program.new(
   take tree: ScopeTree,
@@ -77,6 +78,8 @@ pub fn Program.new(
   claim if succeeds {
     result.markers == markers and keeps_order_of(result.statements, markers, tree.scopes)
   }
+
+  claim if succeeds { result.skips.list.is_empty() }
 
   spec given = markers
   var layout = Layout(tree, spans, markers, code_size)
@@ -101,6 +104,7 @@ pub fn Program.new(
 
   Program {
     blocks: blocks_of(statements, code_size),
+    skips: Skips(tree),
     tree,
     layout,
     statements,
@@ -260,13 +264,22 @@ pub fn Program.statements_on(self, file: Str, line: Line) -> List<Size> {
 
 // Adds or removes a skip, and says whether that changed anything.
 pub fn Program.set_skip(edit self, skip: Skip, is_set: Bool) -> Bool fails NothingToSkip {
+  claim @differs_only_in_skips(old self)
+
   @skips.set(@tree, skip, is_set)
 }
 
 // The innermost of this scope and those that it was inlined into that isn't skipped.
 pub fn Program.first_unskipped(self, innermost: ScopeId) -> ScopeId? {
+  claim result == @unskipped_from(innermost)
+
   var scope = innermost
-  while @skips.covers(scope) { scope = (try @tree.inlined_at(scope)).scope }
+  while @skips.covers(scope) {
+    invariant @unskipped_from(scope) == @unskipped_from(innermost)
+
+    scope = (try @tree.inlined_at(scope)).scope
+  }
+
   scope
 }
 
@@ -327,10 +340,11 @@ pub spec fn Program.frames_of(self, address: Address, id: Int, line: Line?) -> [
 
   scope = @tree.scopes.get(id) else return []
   position = Position { function: scope.function, file: scope.file, line }
+  frame = Frame { position, address, is_inlined: false, is_skipped: @is_skipped(id) }
   if scope.inlined_at is some(site) and site.scope < id {
-    [Frame { position, address, is_inlined: true }] + @frames_of(address, site.scope, site.line)
+    [Frame { ..frame, is_inlined: true }] + @frames_of(address, site.scope, site.line)
   } else {
-    [Frame { position, address, is_inlined: false }]
+    [frame]
   }
 }
 
@@ -352,10 +366,29 @@ pub spec fn Program.frames_of_calls(self, returns: [Address]) -> [Frame] {
 
 pub spec fn Program.with_names(self, frame: NumberedFrame) -> Frame {
   opaque
-  NumberedFrame { line, address, is_inlined, .. } = frame
+  NumberedFrame { line, address, is_inlined, is_skipped, .. } = frame
   function = @tree.names.texts.get(frame.function) else ""
   file = @tree.files.texts.get(frame.file) else ""
-  Frame { position: Position { function, file, line }, address, is_inlined }
+  Frame { position: Position { function, file, line }, address, is_inlined, is_skipped }
+}
+
+pub spec fn Program.is_skipped(self, id: Int) -> Bool {
+  skips.is_skipped(@skips.list, @tree.scopes, id)
+}
+
+pub spec fn Program.differs_only_in_skips(self, other: Program) -> Bool {
+  identical(self, Program { ..other, skips: @skips })
+}
+
+pub spec fn Program.unskipped_from(self, id: Int) -> Int? {
+  decreases id
+  claim if result is some(found) {
+    is_inside(@tree.scopes, id, found)
+      and function_of(@tree.scopes, found) == function_of(@tree.scopes, id)
+  }
+
+  if not @is_skipped(id) { return id }
+  @unskipped_from(try caller_of(@tree.scopes, id))
 }
 
 pub spec fn is_in_order(statements: [Statement]) -> Bool {

@@ -41,6 +41,7 @@ spec fn Session.is_at_start_of(self, image: Image, capacity: Capacity) -> Bool {
     and (every word in @machine.registers + @machine.memory { word == 0 })
     and @progress is :not_started
     and not @has_breakpoint.has(true)
+    and @program.skips.list.is_empty()
 }
 
 spec fn Session.has_statement_on(self, file: Str, line: Line) -> Bool {
@@ -62,6 +63,31 @@ spec fn Session.has_changed_line(
     and every index, was_set in before.has_breakpoint {
       @has_breakpoint.get(index) == if @program.is_on(index, file, line) { is_set } else { was_set }
     }
+}
+
+spec fn Session.has_code_under(self, skip: Skip) -> Bool {
+  any scope in @program.tree.scopes { skip.covers(scope) }
+}
+
+// The list now has the skip, or doesn't, and nothing else has changed.
+spec fn Session.has_changed_skip(self, before: Session, skip: Skip, is_set: Bool) -> Bool {
+  (skips, earlier) = (@program.skips.list, before.program.skips.list)
+  if not @has_code_under(skip) or earlier.has(skip) == is_set { return identical(self, before) }
+  is_changed_list(skips, earlier, skip, is_set)
+    and @program.differs_only_in_skips(before.program)
+    and identical(@machine, before.machine)
+    and @progress == before.progress
+    and @has_breakpoint == before.has_breakpoint
+    and @code.differs_only_in(before.code, no_exit_flag)
+}
+
+spec fn Session.is_skipped(self, at: Arrival) -> Bool { @program.is_skipped(at.statement.scope) }
+
+// A step only says `:stepped` in skipped code if it's in the frame and the scope where it began.
+spec fn Session.has_kept_out_of_skips(self, before: Session, stop: Stop) -> Bool {
+  if stop.reason is :stepped and @program.is_skipped(@scope()) {
+    @machine.depth() == before.machine.depth() and @scope() == before.scope()
+  }
 }
 
 // The command ended just where single stepping would have, with the machine in the same state.
@@ -103,46 +129,51 @@ spec fn Session.has_reason(self, reason: Reason) -> Bool {
 }
 
 // The command passed no statement that it was after, and if it says `:stepped`, it's at one.
-// `is_wanted` is also given the number of instructions that had run by then.
 spec fn Session.is_at_first(
   self,
   before: Session,
   stop: Stop,
-  is_wanted: fn(Statement, Int) -> Bool,
+  is_wanted: fn(Arrival) -> Bool,
 ) -> Bool {
   last = stop.work.instructions
   (if stop.reason is :stepped {
-    @progress is :at_statement(index) and is_wanted(@program.statements[index], last)
+    @progress is :at_statement(index)
+      and is_wanted(Arrival { statement: @program.statements[index], index, count: last })
   })
     and every count in 0..last + 1 {
       every index, statement in @program.statements {
-        if @has_passed(before, stop, count, index) { not is_wanted(statement, count) }
+        if @has_passed(before, last, count, index) {
+          not is_wanted(Arrival { statement, index, count })
+        }
       }
     }
 }
 
 spec fn Session.has_heeded_breakpoints(self, before: Session, stop: Stop) -> Bool {
-  every count in 0..stop.work.instructions + 1 {
+  last = stop.work.instructions
+  every count in 0..last + 1 {
     every index, is_set in @has_breakpoint {
-      not (is_set and @has_passed(before, stop, count, index))
+      not (is_set and @has_passed(before, last, count, index))
     }
   }
 }
 
 // Whether the command came to this statement after `count` instructions, and didn't stop at it.
-spec fn Session.has_passed(self, before: Session, stop: Stop, count: Int, index: Int) -> Bool {
+// It ran `last` instructions in all.
+spec fn Session.has_passed(self, before: Session, last: Int, count: Int, index: Int) -> Bool {
   @program.statements.get(index) is some(statement)
     and statement.address == before.machine.state().after(before.code.instructions, count).pc
     and (count > 0 or index >= before.passed())
-    and (count < stop.work.instructions
-      or if @progress is :at_statement(current) { index < current })
+    and (count < last or if @progress is :at_statement(current) { index < current })
 }
 
 spec fn Session.origin(self) -> Origin {
   Origin {
     scopes: @program.tree.scopes,
+    statements: @program.statements,
     code: @code.instructions,
     start: @machine.state(),
+    first_unpassed: @passed(),
     scope: @scope(),
     line: @line(),
   }
@@ -160,12 +191,19 @@ spec fn Session.walk(self, aim: Aim) -> Walk {
 }
 
 spec fn Session.aim_past_line(self, enters_calls: Bool) -> Aim {
-  Aim { depth: @machine.depth(), scope: @scope(), skipped_line: @line(), enters_calls }
+  Aim {
+    depth: @machine.depth(),
+    scope: @scope(),
+    skipped_line: @line(),
+    enters_calls,
+    is_exempt: true,
+  }
 }
 
 spec fn Session.aim_at_caller(self) -> Aim {
-  scope = caller_of(@program.tree.scopes, @scope())
-  Aim { depth: @machine.depth(), scope, skipped_line: none, enters_calls: false }
+  caller = caller_of(@program.tree.scopes, @scope())
+  scope = if caller is some(id) { @program.unskipped_from(id) } else { none }
+  Aim { depth: @machine.depth(), scope, skipped_line: none, enters_calls: false, is_exempt: false }
 }
 
 spec fn Session.is_at(self, position: Position) -> Bool {
@@ -202,11 +240,14 @@ spec fn Session.passed(self) -> Int {
 
 // From `start` on, the address's statements begin at `first`, if it has any.
 spec fn is_first(program: Program, address: Int, start: Int, first: Int?) -> Bool {
-  (if first is some(index) { index >= start }) and every index, statement in program.statements {
-    if index >= start and statement.address == address {
-      first is some(found) and 0 <= found <= index and program.statements[found].address == address
+  (if first is some(index) { start <= index <= program.statements.size })
+    and every index, statement in program.statements {
+      if index >= start and statement.address == address {
+        first is some(found)
+          and 0 <= found <= index
+          and program.statements[found].address == address
+      }
     }
-  }
 }
 
 spec fn Session.may_begin(self, goal: Goal) -> Bool {

@@ -1,12 +1,12 @@
 // One run of a program under the debugger.
 
-part promises
+part promises, proofs/session
 
 import ./aim { Aim }
 import ./callers { Callers }
 import ./code { Code }
 import ./flags {
-  has_breakpoint_flags, has_flags_for, is_breakpoint_at, mark_borders, mark_skipped,
+  has_breakpoint_flags, has_flags_for, has_skips_of, is_breakpoint_at, mark_borders, mark_skipped,
   mark_statements,
 }
 import ./goal { Goal, run_on }
@@ -16,13 +16,13 @@ import ./layout { Place }
 import ./machine { Capacity, Ending, Machine }
 import ./meaning { caller_of, function_at, scope_at }
 import ./op { breakpoint_flag, no_exit_flag, statement_flag }
-import ./origin { Origin, origin_of, starts_at_home, stops_follow_the_rules }
-import ./planner { Planner }
+import ./origin { Arrival, Origin, is_wanted, starts_from, stops_follow_the_rules }
+import ./planner { Planner, plan_for }
 import ./program { Frame, Position, Program, Statement, keeps_order_of, statement_of }
 import ./scopes { index_scopes }
-import ./skips { NothingToSkip, Skip }
-import ./step { Step, Work, is_walk_of }
-import ./walk { Walk }
+import ./skips { NothingToSkip, Skip, is_changed_list }
+import ./step { Step, Work, is_walk_of, passing_keeps_it_ready }
+import ./walk { Walk, other_addresses_keep_the_aim }
 
 // The most instructions that one command may run.
 pub type Budget = Int where it >= 1
@@ -52,7 +52,7 @@ pub type Session {
   has_breakpoint: List<Bool>,  // This has an item for each statement.
   progress: Progress = :not_started,
 }
-  claim has_flags_for(@program, @code.setup())
+  claim has_flags_for(@program, @code.setup()) and has_skips_of(@program, @code.setup())
   claim has_breakpoint_flags(@program, @has_breakpoint, @code)
   // Nothing that a step plants or flags outlives it.
   claim @code.has_no_plan() and @planner.is_idle()
@@ -99,11 +99,13 @@ pub fn Session.next_line(edit self, budget: Budget = unlimited) -> Stop {
   claim @is_at_first(
     old self,
     result,
-    (statement, count) => origin.has_call_of(statement, count)
-      and not origin.has_line_of(statement, count),
+    at => origin.has_call_of(at)
+      and not origin.has_line_of(at)
+      and (not @is_skipped(at) or origin.is_own_call(at)),
   )
+  claim @has_kept_out_of_skips(old self, result)
 
-  @step(@leave_line(), budget)
+  @step(@leave_line(), budget, proof_only(origin))
 }
 
 // Runs to the first statement that isn't on the current line of the current call.
@@ -114,10 +116,11 @@ pub fn Session.step_into(edit self, budget: Budget = unlimited) -> Stop {
   claim @is_at_first(
     old self,
     result,
-    (statement, count) => not origin.has_line_of(statement, count),
+    at => not origin.has_line_of(at) and (not @is_skipped(at) or origin.is_own_call(at)),
   )
+  claim @has_kept_out_of_skips(old self, result)
 
-  @step(Goal { ..@leave_line(), enters_calls: true }, budget)
+  @step(Goal { ..@leave_line(), enters_calls: true }, budget, proof_only(origin))
 }
 
 // Runs out of the current call, inlined or not, to the next statement of a caller.
@@ -125,9 +128,9 @@ pub fn Session.finish(edit self, budget: Budget = unlimited) -> Stop {
   spec callers = (old self).origin().callers()
   claim @ended_cleanly(old self, result)
   claim @has_single_stepped(old self, (old self).aim_at_caller(), budget, result)
-  claim @is_at_first(old self, result, (statement, count) => callers.has_call_of(statement, count))
+  claim @is_at_first(old self, result, at => callers.has_call_of(at) and not @is_skipped(at))
 
-  @step(Goal { depth: @machine.depth(), scope: @unskipped_caller() }, budget)
+  @step(Goal { depth: @machine.depth(), scope: @unskipped_caller() }, budget, proof_only(callers))
 }
 
 // Runs until a breakpoint is hit or the program ends.
@@ -136,7 +139,7 @@ pub fn Session.resume(edit self, budget: Budget = unlimited) -> Stop {
   claim @has_single_stepped(old self, run_on.aim(), budget, result)
   claim result.reason is not :stepped
 
-  @step(run_on, budget)
+  @step(run_on, budget, proof_only(@origin()))
 }
 
 // Stops at every statement on this line, in every inlined copy of it.
@@ -155,9 +158,19 @@ pub fn Session.remove_breakpoint(edit self, file: Str, line: Line) fails NoState
 }
 
 // Has steps pass through the code that this covers, from the next command on.
-pub fn Session.add_skip(edit self, skip: Skip) fails NothingToSkip { @set_skip(skip, true) }
+pub fn Session.add_skip(edit self, skip: Skip) fails NothingToSkip {
+  claim succeeds == @has_code_under(skip) and if fails error { error.name == skip.name() }
+  claim @has_changed_skip(old self, skip, true)
 
-pub fn Session.remove_skip(edit self, skip: Skip) fails NothingToSkip { @set_skip(skip, false) }
+  @set_skip(skip, true)
+}
+
+pub fn Session.remove_skip(edit self, skip: Skip) fails NothingToSkip {
+  claim succeeds == @has_code_under(skip) and if fails error { error.name == skip.name() }
+  claim @has_changed_skip(old self, skip, false)
+
+  @set_skip(skip, false)
+}
 
 // The skips that are set, in the order added.
 pub fn Session.skips(self) -> [Skip] { @program.skips.list }
@@ -251,6 +264,9 @@ fn Session.set_breakpoint(edit self, file: Str, line: Line, is_set: Bool) fails 
 }
 
 fn Session.set_skip(edit self, skip: Skip, is_set: Bool) fails NothingToSkip {
+  claim succeeds == @has_code_under(skip) and if fails error { error.name == skip.name() }
+  claim @has_changed_skip(old self, skip, is_set)
+
   if not @program.set_skip(skip, is_set) { return }
   mark_skipped(edit @code, @program)
 
@@ -265,23 +281,18 @@ fn Session.leave_line(self) -> Goal {
   Goal { depth: @machine.depth(), scope: place.scope, skipped_line: place.line, is_exempt: true }
 }
 
-fn Session.step(edit self, goal: Goal, budget: Budget) -> Stop {
+fn Session.step(edit self, goal: Goal, budget: Budget, origin: ProofOnly<Origin>) -> Stop {
   proved require @may_begin(goal)
   claim @ended_cleanly(old self, result)
     and @has_single_stepped(old self, goal.aim(), budget, result)
-  claim if starts_at_home((old self).walk(goal.aim())) {
-    spec origin = origin_of((old self).walk(goal.aim()))
-    @is_at_first(
-      old self,
-      result,
-      (statement, count) => (goal.enters_calls or origin.has_call_of(statement, count))
-        and not origin.has_line_of(statement, count),
-    )
+  claim if starts_from((old self).walk(goal.aim()), origin) {
+    @is_at_first(old self, result, at => is_wanted((old self).walk(goal.aim()), origin, at))
   }
 
-  proof stops_follow_the_rules(@walk(goal.aim()))
+  proof stops_follow_the_rules(@walk(goal.aim()), origin)
   var work = Work {}
   if @progress is not :ended(_) { @run(goal, budget, edit work) }
+  proof passed_statements_are_no_stops(self, old self, goal.aim(), budget, work.instructions)
   Stop { reason: @reason(), position: @position(), work }
 }
 
@@ -294,6 +305,7 @@ fn Session.run(edit self, goal: Goal, budget: Budget, edit work: Work) {
   loop {
     invariant @code.differs_only_in_plan(old @code) and is_walk_of(walk, @program, @code)
     invariant work.instructions <= budget and progress is :mid_statement
+    invariant work.instructions > 0 or not step.has_paused
 
     // The stops that are planted so far still hold good.
     invariant step.is_ready(@program, @machine, @code, @planner)
@@ -318,6 +330,11 @@ fn Session.run(edit self, goal: Goal, budget: Budget, edit work: Work) {
 
     if work.instructions >= budget { break }
 
+    proof passing_keeps_it_ready(
+      walk,
+      work.instructions,
+      plan_for(@program, @machine, step.goal, @code),
+    )
     step.set_goal(next_goal, edit @code, edit @planner, edit work)
     outcome =
       step.advance(@program, edit @machine, edit @code, edit @planner, edit work, proof_only(walk))
@@ -376,13 +393,19 @@ fn statement_to_stop_at(
   proved require identical(walk.program, program) and walk.has_breakpoint == has_breakpoint
   proved require walk.is_at(count, machine.state(), goal.aim())
   proved require is_first(program, machine.pc, walk.unpassed(count), first)
-  claim if result is some(found) { walk.stops_at(count, found) } else { walk.goes_on(count) }
+  claim if result is some(found) {
+    walk.stops_at(count, found)
+  } else {
+    walk.leaves(count, machine.state(), goal.aim())
+  }
 
   level = goal.level(machine)
+  proof other_addresses_keep_the_aim(walk, count, 0, first else program.statements.size)
   var index = try first
   while program.statement_at(machine.pc, index) is some(statement) {
-    invariant first is some(start) and start <= index
+    invariant first is some(start) and start <= index <= program.statements.size
     invariant every earlier in 0..index { not walk.may_stop_at(count, earlier) }
+    invariant goal.aim() == walk.aim_at(count, index)
 
     if has_breakpoint[index] or goal.accepts(program, statement, level) { return index }
     if goal.is_left_at(program.tree, statement, level) {
@@ -392,5 +415,6 @@ fn statement_to_stop_at(
     index += 1
   }
 
+  proof other_addresses_keep_the_aim(walk, count, index, program.statements.size)
   none
 }

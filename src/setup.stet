@@ -4,7 +4,7 @@
 import ./instruction { Instruction }
 import ./op { Kind, statement_flag }
 
-pub spec data Setup { instructions: List<Instruction>, flags: List<u8> }
+pub spec data Setup { instructions: List<Instruction>, flags: List<u8>, skipped: List<Bool> }
 
 pub spec fn Setup.has(self, at: Int, flag: u8) -> Bool {
   opaque
@@ -12,6 +12,11 @@ pub spec fn Setup.has(self, at: Int, flag: u8) -> Bool {
   claim if result { 0 <= at < @flags.size }
 
   @flags.get(at) is some(flags) and flags & flag != 0
+}
+
+pub spec fn Setup.is_skipped(self, at: Int) -> Bool {
+  opaque
+  @skipped.get(at) == true
 }
 
 pub spec fn Setup.kind(self, at: Int) -> Kind {
@@ -51,7 +56,7 @@ pub spec fn Setup.is_computed(self, at: Int) -> Bool {
 }
 
 pub spec fn Setup.is_exit_in_callee(self, at: Int) -> Bool {
-  @has(at, statement_flag) or @is_computed(at)
+  (@has(at, statement_flag) and not @is_skipped(at)) or @is_computed(at)
 }
 
 pub spec data Distance { instructions: Int }

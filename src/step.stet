@@ -2,11 +2,13 @@
 
 part proofs/step
 
+import ./aim { Aim }
 import ./code { Code }
-import ./flags { has_breakpoint_flags, has_flags_for }
+import ./flags { has_breakpoint_flags, has_flags_for, has_skips_of }
 import ./goal { Goal, Level }
 import ./instruction { Address }
 import ./machine { Ending, Machine, Run }
+import ./meaning { function_of }
 import ./op { breakpoint_flag, found_flag, temporary_flag }
 import ./plan { Plan, is_expected }
 import ./planner { Planner, plan_for }
@@ -24,7 +26,11 @@ pub data Work {
 }
 
 // `has_paused` says that the machine came to where it is with this same goal.
-pub type Step { pub readonly goal: Goal, pub readonly budget: Int, has_paused: Bool = false }
+pub type Step {
+  pub readonly goal: Goal,
+  pub readonly budget: Int,
+  pub readonly has_paused: Bool = false,
+}
 
 pub fn Step.new(goal: Goal, budget: Int) -> Step { Step { goal, budget } }
 
@@ -39,17 +45,22 @@ pub inline fn Step.advance(
   walk: ProofOnly<Walk>,
 ) -> Ending? {
   proved require is_walk_of(walk, program, code) and @is_ready(program, machine, code, planner)
-  proved require walk.is_at(work.instructions, machine.state(), @goal.aim())
-  proved require walk.goes_on(work.instructions) and work.instructions < @budget
-  proved require work.instructions > 0 or self == Step(@goal, @budget)
+  proved require walk.leaves(work.instructions, machine.state(), @goal.aim())
+  proved require work.instructions < @budget
+  proved require if @has_paused {
+    plan_for(program, machine, @goal, code).is_quiet(machine.pc, @goal.level(machine))
+  }
+
   claim planner.knows(code)
     and planner.has_listed_flags(code)
     and code.differs_only_in_plan(old code)
-  claim walk.is_at(work.instructions, machine.state(), @goal.aim())
   claim if result is some(ending) {
-    walk.ends_with(work.instructions, ending) and work.instructions < @budget
+    walk.leaves(work.instructions, machine.state(), @goal.aim())
+      and walk.ends_with(work.instructions, ending)
+      and work.instructions < @budget
   } else {
-    @is_ready(program, machine, code, planner)
+    walk.is_at(work.instructions, machine.state(), @goal.aim())
+      and @is_ready(program, machine, code, planner)
       and old work.instructions < work.instructions <= @budget
   }
 
@@ -72,8 +83,12 @@ pub inline fn Step.advance(
   work.pauses += run.pauses
   if run.ending is some(ending) { return ending }
 
+  next_goal = @goal.after_move(program, machine, is_tail_call)
+  prove if is_tail_call { next_goal != @goal }
+  prove if next_goal == @goal { @is_ready(program, machine, code, planner) }
+  prove next_goal == @goal or next_goal.depth == machine.depth()
   @has_paused = true
-  @set_goal(@goal.after_move(program, machine, is_tail_call), edit code, edit planner, edit work)
+  @set_goal(next_goal, edit code, edit planner, edit work)
   none
 }
 
@@ -85,6 +100,17 @@ pub inline fn Step.set_goal(
   edit planner: Planner,
   edit work: Work,
 ) {
+  proved require planner.knows(code) and planner.has_listed_flags(code)
+  proved require planner.covers_flagged_callees(code)
+  claim @goal == goal and @budget == old @budget and work.instructions == old work.instructions
+  claim planner.knows(code) and planner.covers_flagged_callees(code)
+  claim code.differs_only_in_plan(old code)
+  claim if goal == old @goal {
+    self == old self and identical(code, old code) and identical(planner, old planner)
+  } else {
+    code.has_no_goal() and not @has_paused
+  }
+
   if goal == @goal { return }
   work.planted.extend(code.planted)
   if @goal.enters_calls { planner.clear_home(edit code) } else { planner.clear(edit code) }
@@ -104,22 +130,24 @@ inline fn run_planned(
   spec is_tail_call = is_at_junction(plan, start) and code.setup().kind(start.pc) is :tail_call
   proved require identical(code, plan.code) and plan.aim == goal.aim() and plan.is_complete()
   proved require is_walk_of(walk, plan.program, code) and may_go_on(plan, start)
-  proved require walk.is_at(done, start, plan.aim) and walk.goes_on(done)
+  proved require walk.leaves(done, start, plan.aim)
   proved require limit == 1 or (plan.heeds_tail_calls() and not is_at_junction(plan, start))
   claim if result.ending is some(ending) {
-    walk.is_at(done + result.instructions, machine.state(), plan.aim)
+    walk.leaves(done + result.instructions, machine.state(), plan.aim)
       and walk.ends_with(done + result.instructions, ending)
       and result.instructions < limit
   } else {
-    spec aim = plan.aim.after(plan.program.tree.scopes, machine.state(), is_tail_call)
+    spec aim = plan.aim.after(plan.program, machine.state(), is_tail_call)
     walk.is_at(done + result.instructions, machine.state(), aim)
       and 1 <= result.instructions <= limit
+      and (if is_tail_call { machine.depth() == start.depth() })
       and if machine.depth() >= goal.depth { covers_stack(plan, machine.state()) }
   }
 
   spec trip = Trip { code, watch: goal.watch(), start, limit }
   run = machine.run(code, limit, goal.watch())
   proof if run.ending is none {
+    moves_by_its_kind(code.setup(), start)
     the_walk_arrives(walk, done, plan, trip, run.instructions, machine.state())
   } else {
     the_walk_goes_on(walk, done, plan, trip, run.instructions)
@@ -149,5 +177,6 @@ pub spec fn is_walk_of(walk: Walk, program: Program, code: Code) -> Bool {
   identical(walk.program, program)
     and walk.code == code.instructions
     and has_flags_for(program, code.setup())
+    and has_skips_of(program, code.setup())
     and has_breakpoint_flags(program, walk.has_breakpoint, code)
 }

@@ -20,11 +20,19 @@ pub spec data Walk {
 // Each `count` is a number of instructions from the start.
 pub spec fn Walk.state(self, count: Int) -> State { @start.after(@code, count) }
 
+// This is as it comes to the address, before any of the statements there.
 pub spec fn Walk.aim(self, count: Int) -> Aim {
   claim if @first_aim.depth == 0 and @first_aim.scope is none { result == @first_aim }
 
   if count <= 0 { return @first_aim }
-  @aim(count - 1).after(@program.tree.scopes, @state(count), @is_at_tail_call(count - 1))
+  @aim(count - 1)
+    .past(@program, @state(count - 1), @unpassed(count - 1), @program.statements.size)
+    .after(@program, @state(count), @is_at_tail_call(count - 1))
+}
+
+// The same once it has passed the statements before this position.
+pub spec fn Walk.aim_at(self, count: Int, index: Int) -> Aim {
+  @aim(count).past(@program, @state(count), @unpassed(count), index)
 }
 
 pub spec fn Walk.is_at_tail_call(self, count: Int) -> Bool {
@@ -41,12 +49,11 @@ pub spec fn Walk.may_stop_at(self, count: Int, index: Int) -> Bool {
 
   claim if result { 0 <= index < @program.statements.size }
 
-  (state, aim) = (@state(count), @aim(count))
+  (state, aim) = (@state(count), @aim_at(count, index))
   statement = @program.statements.get(index) else return false
   statement.address == state.pc
     and index >= @unpassed(count)
-    and (@has_breakpoint.get(index) == true
-      or aim.accepts(@program.tree.scopes, statement, aim.level(state)))
+    and (@has_breakpoint.get(index) == true or aim.accepts(@program, statement, aim.level(state)))
 }
 
 pub spec fn Walk.stops_at(self, count: Int, index: Int) -> Bool {
@@ -73,4 +80,25 @@ pub spec fn Walk.ends_with(self, count: Int, ending: Ending) -> Bool {
 
 pub spec fn Walk.is_at(self, count: Int, state: State, aim: Aim) -> Bool {
   count >= 0 and @gets_to(count) and @state(count) == state and @aim(count) == aim
+}
+
+// It has passed all of the address's statements, and that has left it with this aim.
+pub spec fn Walk.leaves(self, count: Int, state: State, aim: Aim) -> Bool {
+  count >= 0
+    and @gets_to(count)
+    and @goes_on(count)
+    and @state(count) == state
+    and @aim_at(count, @program.statements.size) == aim
+}
+
+pub proof fn other_addresses_keep_the_aim(walk: Walk, count: Int, start: Int, end: Int) {
+  require every index, statement in walk.program.statements {
+    if max(start, walk.unpassed(count)) <= index < end { statement.address != walk.state(count).pc }
+  }
+
+  decreases max(start, end) - start
+
+  claim walk.aim_at(count, end) == walk.aim_at(count, start) or start > end
+
+  if end > start { other_addresses_keep_the_aim(walk, count, start, end - 1) }
 }

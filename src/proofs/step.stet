@@ -86,7 +86,7 @@ proof fn exits_lie_ahead(setup: Setup, at: Int, exit: Int) {
 proof fn no_stop_means_no_exit(plan: Plan, at: Int, level: Level) {
   spec setup = plan.code.setup()
 
-  require plan.is_complete(), has_flags_for(plan.program, setup)
+  require plan.is_complete(), has_flags_for(plan.program, setup), has_skips_of(plan.program, setup)
   require expects(plan, at, level), not plan.code.stops_at(at)
 
   claim plan.is_quiet(at, level) and plan.may_leave(at, level)
@@ -119,6 +119,7 @@ spec fn is_trip_under(trip: Trip, plan: Plan) -> Bool {
   identical(trip.code, plan.code)
     and plan.is_complete()
     and has_flags_for(plan.program, plan.code.setup())
+    and has_skips_of(plan.program, plan.code.setup())
     and trip.watch.depth == plan.aim.depth
     and trip.watch.follows_home == plan.aim.may_end_in(:home)
     and trip.watch.follows_callees == plan.aim.enters_calls
@@ -147,12 +148,12 @@ proof fn the_walk_goes_on(walk: Walk, done: Int, plan: Plan, trip: Trip, count: 
   spec state = trip.start.after(walk.code, count)
 
   require is_trip_under(trip, plan), is_walk_of(walk, plan.program, plan.code)
-  require walk.is_at(done, trip.start, plan.aim), walk.goes_on(done), may_go_on(plan, trip.start)
+  require walk.leaves(done, trip.start, plan.aim), may_go_on(plan, trip.start)
   require trip.leads_to(state, count), trip.may_leave(state, count)
   require count == 0 or (plan.heeds_tail_calls() and not is_at_junction(plan, trip.start))
   decreases count
 
-  claim walk.is_at(done + count, state, plan.aim) and walk.goes_on(done + count)
+  claim walk.leaves(done + count, state, plan.aim)
   claim may_go_on(plan, state) and (count == 0 or has_known_outcome(plan, state))
 
   if count > 0 {
@@ -173,14 +174,77 @@ proof fn the_walk_moves(walk: Walk, count: Int, setup: Setup) {
   claim walk.is_at(
     count + 1,
     next,
-    walk.aim(count).after(walk.program.tree.scopes, next, setup.kind(state.pc) is :tail_call),
+    walk.aim_at(count, walk.program.statements.size)
+      .after(walk.program, next, setup.kind(state.pc) is :tail_call),
   )
 }
 
 proof fn quiet_means_no_stop(walk: Walk, count: Int, plan: Plan) {
   require is_walk_of(walk, plan.program, plan.code), walk.aim(count) == plan.aim
   require plan.is_quiet(walk.state(count).pc, plan.aim.level(walk.state(count)))
-  claim walk.goes_on(count)
+  claim walk.goes_on(count) and walk.aim_at(count, walk.program.statements.size) == plan.aim
+
+  prove every index in 0..walk.program.statements.size + 1 {
+    walk.aim_at(count, index) == plan.aim
+  } by {
+    quiet_keeps_the_aim(plan.aim, walk.program, walk.state(count), walk.unpassed(count), index)
+  }
+}
+
+proof fn quiet_keeps_the_aim(aim: Aim, program: Program, state: State, first: Int, end: Int) {
+  require not aim.ends_at(program, state.pc, aim.level(state))
+  decreases end
+  claim aim.past(program, state, first, end) == aim
+
+  if end > 0 { quiet_keeps_the_aim(aim, program, state, first, end - 1) }
+}
+
+// An aim only moves outward, within its function. So if it's the same, no statement changed it.
+proof fn the_aim_moves_outward(aim: Aim, program: Program, state: State, first: Int, end: Int) {
+  spec (scopes, after) = (program.tree.scopes, aim.past(program, state, first, end))
+
+  decreases end
+
+  claim if after == aim {
+    every index, statement in program.statements {
+      if first <= index < end and statement.address == state.pc {
+        aim.past(program, state, first, index) == aim
+          and not aim.is_left_at(scopes, statement, aim.level(state))
+      }
+    }
+  } else {
+    aim.level(state) is :home
+      and aim.scope is some(scope)
+      and if after.scope is some(outer) {
+        outer < scope and function_of(scopes, outer) == function_of(scopes, scope)
+      }
+  }
+
+  if end > 0 { the_aim_moves_outward(aim, program, state, first, end - 1) }
+}
+
+pub proof fn passing_keeps_it_ready(walk: Walk, count: Int, plan: Plan) {
+  spec (state, aim) = (walk.state(count), walk.aim_at(count, walk.program.statements.size))
+  spec scopes = walk.program.tree.scopes
+
+  require is_walk_of(walk, plan.program, plan.code),
+    walk.aim(count) == plan.aim,
+    walk.goes_on(count)
+  require plan.aim.level(state) is :callee or not plan.aim.is_foreign(scopes, state.pc)
+
+  claim if aim == plan.aim {
+    count <= 0 or plan.is_quiet(state.pc, aim.level(state))
+  } else {
+    aim.level(state) is :home and not aim.is_foreign(scopes, state.pc)
+  }
+
+  the_aim_moves_outward(
+    plan.aim,
+    walk.program,
+    state,
+    walk.unpassed(count),
+    walk.program.statements.size,
+  )
 }
 
 proof fn the_walk_arrives(walk: Walk, done: Int, plan: Plan, trip: Trip, count: Int, state: State) {
@@ -188,15 +252,11 @@ proof fn the_walk_arrives(walk: Walk, done: Int, plan: Plan, trip: Trip, count: 
     is_at_junction(plan, trip.start) and plan.code.setup().kind(trip.start.pc) is :tail_call
 
   require is_trip_under(trip, plan), is_walk_of(walk, plan.program, plan.code)
-  require walk.is_at(done, trip.start, plan.aim), walk.goes_on(done), may_go_on(plan, trip.start)
+  require walk.leaves(done, trip.start, plan.aim), may_go_on(plan, trip.start)
   require trip.leads_to(state, count), count >= 1
   require count == 1 or (plan.heeds_tail_calls() and not is_at_junction(plan, trip.start))
 
-  claim walk.is_at(
-    done + count,
-    state,
-    plan.aim.after(plan.program.tree.scopes, state, is_tail_call),
-  )
+  claim walk.is_at(done + count, state, plan.aim.after(plan.program, state, is_tail_call))
   claim if state.depth() >= plan.aim.depth { covers_stack(plan, state) }
 
   the_walk_goes_on(walk, done, plan, trip, count - 1)
