@@ -237,8 +237,7 @@ fn Session.set_breakpoint(edit self, file: Str, line: Line, is_set: Bool) fails 
 
   statements = @program.statements_on(file, line)
   if statements.is_empty() { fail NoStatement { file, line } }
-  for done, index in statements {
-    invariant every each in statements[..done] { @has_breakpoint.get(each) == is_set }
+  for index in statements {
     invariant every each, was_set in old @has_breakpoint {
       @program.is_on(each, file, line) or @has_breakpoint.get(each) == was_set
     }
@@ -304,7 +303,6 @@ fn Session.run(edit self, goal: Goal, budget: Budget, edit work: Work) {
   var step = Step(goal, budget), first = @first_unpassed(), progress = Progress.mid_statement
   loop {
     invariant @code.differs_only_in_plan(old @code) and is_walk_of(walk, @program, @code)
-    invariant work.instructions <= budget and progress is :mid_statement
     invariant work.instructions > 0 or not step.has_paused
 
     // The stops that are planted so far still hold good.

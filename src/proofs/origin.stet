@@ -84,7 +84,6 @@ proof fn outer_calls_are_kept(
   decreases count
   claim origin.keeps_call(depth, scope, count, index)
 
-  the_aim_has_its_depth(walk, count)
   if count > 0 {
     outer_calls_are_kept(walk, origin, count - 1, origin.statements.size, depth, scope)
   }
@@ -125,7 +124,6 @@ proof fn callers_are_kept_too(
   claim origin.keeps_call(depth, outer, count, index)
 
   prove every earlier in 0..index { not origin.ends_call(depth, outer, count, earlier) } by {
-    prove not origin.ends_call(depth, inner, count, earlier)
     if origin.statements.get(earlier) is some(statement) {
       callers_are_in_line(origin.scopes, inner, outer, statement.scope)
     }
@@ -204,10 +202,7 @@ proof fn passing_keeps_in_step(walk: Walk, origin: Origin, count: Int, index: In
       if next.scope is some(outer) {
         callers_are_in_line(origin.scopes, own, caller, outer)
         callers_last_too(origin, aim.depth, own, outer, count, index)
-        a_statement_ends_calls(origin, aim.depth, outer, count, index)
       }
-    } else {
-      prove next == aim
     }
   }
 }

@@ -25,9 +25,6 @@ proof fn passed_statements_are_no_stops(
       }
     }
   } by {
-    if after.has_passed(before, last, count, index) {
-      prove if count < last { walk.goes_on(count) }
-      prove not walk.may_stop_at(count, index)
-    }
+    if after.has_passed(before, last, count, index) { prove not walk.may_stop_at(count, index) }
   }
 }

@@ -184,19 +184,7 @@ proof fn quiet_means_no_stop(walk: Walk, count: Int, plan: Plan) {
   require plan.is_quiet(walk.state(count).pc, plan.aim.level(walk.state(count)))
   claim walk.goes_on(count) and walk.aim_at(count, walk.program.statements.size) == plan.aim
 
-  prove every index in 0..walk.program.statements.size + 1 {
-    walk.aim_at(count, index) == plan.aim
-  } by {
-    quiet_keeps_the_aim(plan.aim, walk.program, walk.state(count), walk.unpassed(count), index)
-  }
-}
-
-proof fn quiet_keeps_the_aim(aim: Aim, program: Program, state: State, first: Int, end: Int) {
-  require not aim.ends_at(program, state.pc, aim.level(state))
-  decreases end
-  claim aim.past(program, state, first, end) == aim
-
-  if end > 0 { quiet_keeps_the_aim(aim, program, state, first, end - 1) }
+  prove every index in 0..walk.program.statements.size + 1 { walk.aim_at(count, index) == plan.aim }
 }
 
 // An aim only moves outward, within its function. So if it's the same, no statement changed it.
