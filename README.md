@@ -48,6 +48,7 @@ plants. Build it with `stet build demo/main.stet -o tmp/demo`.
 | `finish()` | Runs out of the current call, inlined or not, to the next statement of a caller. |
 | `resume()` | Runs until a breakpoint is hit or the program ends. |
 | `add_breakpoint(file, line)`, `remove_breakpoint(file, line)` | Cover each statement on the line, in every inlined copy. They fail with `NoStatement` if it has none. |
+| `add_skip(skip)`, `remove_skip(skip)`, `skips()` | Change and list the code that steps pass through. A change fails with `NothingToSkip` if the skip covers no function or inlined copy. |
 | `position()`, `stack()` | Say where the run is. The stack is innermost first, and includes inlined calls. |
 | `stop_addresses()` | Lists the stops that are in the machine. |
 | `registers()`, `memory()` | Give the machine's state, which you may change in place. |
@@ -56,6 +57,24 @@ The four commands return a `Stop`, which has the new `position`, the `work` that
 `reason`: `:stepped`, `:breakpoint`, `:ended(:exited(result))`, `:ended(:faulted(fault))` or
 `:out_of_budget`. The last needs a budget of instructions, as in `next_line(budget: 1_000_000)`. Give
 one if the program might loop forever. Only `:stepped` and `:breakpoint` promise a statement start.
+
+## Skipping code
+A skip is `:function(name)`, `:file(name)`, or a folder, as in `:file("lib/")`. Say that `main` has
+`each`, from lib/algo.h, call your `visit` three times. Whether or not they're inlined:
+
+```stet
+session.add_skip(:file("lib/"))
+Console.print("{session.step_into().position}")  // main at app.c:10
+Console.print("{session.step_into().position}")  // visit at app.c:20, past each's statement
+Console.print("{session.stack().map(frame => frame.is_skipped)}")  // [false, true, false]
+Console.print("{session.step_into().position}")  // visit at app.c:20, in its second call
+Console.print("{session.next_line().position}")  // main at app.c:11, past the rest of each
+```
+
+Next line, step into and finish end at the first statement that they're after and that isn't skipped.
+What skipped code calls isn't skipped for that reason, and breakpoints in it are still hit. The
+innermost call that a command starts in is exempt, so you can step on from such a breakpoint.
+[NOTES.md](NOTES.md) has all the rules.
 
 ## The input
 [src/instruction.stet](src/instruction.stet) has the instruction set, and
@@ -84,11 +103,17 @@ A step takes time for the code that it searches, whatever the program's size.
 - Each computed jump in the code that's being stepped pauses the machine, and so does each recursive
   call that runs into a stop that was planted for its caller. After the first time at an address,
   that takes a few nanoseconds. Step into also pauses twice for each computed call, in about 45 ns.
-- Step into searches the unmarked code that a line can call, at about 7 ms for a million
+- Step into searches the unmarked or skipped code that a line can call, at about 7 ms for a million
   instructions. It remembers the result for each function that's called, though not for one that the
   line reaches by a tail call. However many functions a step calls, their searches take a few passes
   over the program at most, and their stops are planted once.
-- Each time that a step returns to a caller, it searches that function as far as its next statements.
+- Each time that a step returns to a caller, it searches that function as far as its next statements
+  that aren't skipped. Next line and finish don't search a caller that they can't end in.
+- A skipped statement pauses the machine if it ends an inlined call that the step could have ended
+  in, once for each such call. Otherwise skipped code runs like unmarked code.
+- Adding or removing a skip takes a pass over the program, about 10 ms for 4 million instructions, and
+  step into then forgets what it had searched. No step reads the list of skips. While any is set, they
+  take a byte for each instruction, and four for each scope.
 
 ## What's proved
 These hold for every image that loads, after any series of calls, whenever a call returns. The claims
@@ -100,8 +125,18 @@ are in [src/session.stet](src/session.stet), and their terms in [src/promises.st
   a call made since, whether it's ordinary, inlined or a tail call, and even once the current function
   has returned. Next line ends at the first such statement that's off the current line, and finish at
   the first that's a caller's. Step into ends at the first of any call that's off the current line.
-  [src/origin.stet](src/origin.stet) says what those words mean. A loop that comes back into the same
-  inlined copy, with no caller's statement between, counts as staying in one call.
+  [src/origin.stet](src/origin.stet) says what those words mean. An inlined call ends at a caller's
+  statement, even a skipped one. A loop that comes back into the same inlined copy, with no caller's
+  statement between, counts as staying in one call.
+- **Steps pass just the skipped statements.** In those three rules, "the first" leaves out each
+  statement whose own function or inlined copy a skip covers, unless it's in the innermost call that
+  the command began in. So `:stepped` is never in any other skipped code, and skipping misses no
+  breakpoint, and no other statement that the step was after.
+- **Only the skips that are set count.** Where a command ends, why, and what the stack says all go by
+  the list as it is then. A skip that was removed has no effect on them.
+- **Adding or removing a skip** fails, with its name, exactly when it covers no scope. Otherwise it puts
+  the skip at the end of the list unless it's there, or takes it out. It changes no other skip, no
+  breakpoint and nothing in the machine. [src/skips.stet](src/skips.stet) says what a skip covers.
 - **`:stepped` and `:breakpoint` are at one of the image's statement markers,** and the position has
   that marker's function, file and line. The reason is `:breakpoint` exactly when it has one.
 - **A command keeps to its budget.** It says `:out_of_budget` only once all of that is used, and
@@ -114,21 +149,23 @@ are in [src/session.stet](src/session.stet), and their terms in [src/promises.st
 - **Adding or removing a breakpoint** changes every statement on that line, and no other. It fails
   exactly when the line has none.
 - **The stack has every call in progress,** inlined or not, in order, with its function, file and
-  address. A frame that made an inlined call is at that call's line.
+  address, and whether a skip covers it. A frame that made an inlined call is at that call's line.
 
 ## What's only tested
 - **The line of code that's between statements:** in a caller's frame, after `:out_of_budget` or
   `:ended`, and so the line that a step leaves if it starts there. It's compared with an independent
   single stepper, [tests/model.tests](tests/model.tests), on random programs. So is each command,
-  which checks the definitions that the proofs rest on.
+  with skips and without, which checks the definitions that the proofs rest on.
 - **That a step pauses seldom.** A drawn loop of branches and calls takes one pause, however long it
   runs. In random programs, the pauses are bounded by their causes, in the single stepper's moves.
+  That goes for skipped code too, where a loop of ten million turns takes three pauses at most.
 - **That a call's time doesn't grow much faster than its input.**
-  [tests/growth.tests](tests/growth.tests) tries large libraries, deep stacks, and many statements at
-  one address.
+  [tests/growth.tests](tests/growth.tests) tries large libraries, skipped or not, deep stacks, many
+  skips, and many statements at one address.
 - **Which images are refused, and why.** That's compared with a plain statement of what's valid, on
   damaged images and on small layouts of scopes. No test reaches `:too_large`.
 - **`work.pauses` and `work.planted`.** Like every other answer, they're compared with the untuned
-  package in [tests/plain](tests/plain/session.tests).
+  package in [tests/plain](tests/plain/session.tests). That remembers nothing between commands, so
+  it also shows that a removed skip has no effect on these two.
 - **That a call returns.** Indexes, sums and the planner's count of its replays are checked at run
   time, so a slip there would panic. Nothing proves that a command with a budget comes to an end.

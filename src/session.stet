@@ -92,6 +92,7 @@ pub fn Session.new(take image: Image, capacity: Capacity = Capacity {}) -> Sessi
 }
 
 // Runs to a statement on another line of the current function, or to any statement of a caller.
+// This step and the next two pass skipped statements, unless they're in the current call.
 pub fn Session.next_line(edit self, budget: Budget = unlimited) -> Stop {
   spec origin = (old self).origin()
   claim @ended_cleanly(old self, result)

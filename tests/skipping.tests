@@ -124,3 +124,12 @@ test "a skipped caller's statement ends an inlined call, even at the callee's ow
     expect session.next_line(budget: 100).reason == :out_of_budget
   }
 }
+
+test "the README's example" {
+  var session = skipping(callback(each(Build.all)), [:file("lib/")])
+  expect "{session.step_into().position}" == "main at app.c:10"
+  expect "{session.step_into().position}" == "visit at app.c:20"
+  expect "{session.stack().map(frame => frame.is_skipped)}" == "[false, true, false]"
+  expect "{session.step_into().position}" == "visit at app.c:20"
+  expect "{session.next_line().position}" == "main at app.c:11"
+}
