@@ -1,7 +1,9 @@
 # Notes
 
 ## Open questions
-None.
+- What should run to line do on a line that has one of my breakpoints? The ticket says that it ends
+  "stepped" and leaves the line clear, but rule 3 keeps my breakpoints. So the breakpoint stays, and
+  for now the reason is "breakpoint", as for any other step that ends on one.
 
 ## Rules that must always hold
 1. Stepping over a line never leaves me inside a function that it calls, inlined or not, unless I hit
@@ -13,10 +15,12 @@ None.
 6. Stepping doesn't change what my program computes.
 7. Stepping over a long loop or call doesn't stop the machine at each instruction.
 8. A step never leaves me in skipped code, except in the call that I started it in, at one of my
-   breakpoints, or because the budget or the program ended.
+   breakpoints, on the line that I asked to run to, or because the budget or the program ended.
 9. Skipping never makes a step miss a breakpoint, or a statement that it's after and that isn't
    skipped.
 10. Once I've removed my skips, each command answers as if I had never had any.
+11. Run to line never passes a statement on the line that I named, and says "stepped" nowhere else.
+12. Once a run to a line is over, no later command stops because of it.
 
 ## Other rules
 - Rule 2 is about where a step ends. On its way, a step may pause the machine at a return address, a
@@ -47,6 +51,17 @@ None.
 - A step that hits a breakpoint or uses up its budget is over. The next starts from where it stopped.
 - The function that made a tail call is no longer in the stack.
 - Adding a breakpoint that's already set, or removing one that isn't, changes nothing.
+
+### Run to line
+- It names a line as a breakpoint does, and ends at the next statement on it that the program reaches,
+  in any call or inlined copy, skipped or not.
+- The statement that I'm at doesn't count until it's reached again. A later one at the same address
+  does, and takes no instruction. If a budget ran out there, all of the address's are behind me.
+- If no statement starts on the line, it fails, with the file and line, and changes nothing, even after
+  the program's end.
+- It pauses the machine once at most, and takes about as long as adding a breakpoint, resuming and
+  removing it.
+- If it runs the machine, its work lists each of the line's addresses as planted, once and in order.
 
 ### Skips
 - A skip names exactly a function, a file, or a folder, which is a file name that ends in "/". It
