@@ -4,7 +4,7 @@ import ./goal { Level }
 import ./image { Line, Scope }
 import ./meaning { function_at, function_of, is_caller_of, is_inside, scope_at }
 import ./op { Kind }
-import ./program { Program, Statement }
+import ./program { Program, SourceLine, Statement }
 import ./state { State }
 
 pub spec data Aim {
@@ -13,6 +13,7 @@ pub spec data Aim {
   skipped_line: Line?,
   enters_calls: Bool,
   is_exempt: Bool,
+  target: SourceLine? = none,
 }
 
 pub spec fn Aim.level(self, state: State) -> Level {
@@ -20,9 +21,14 @@ pub spec fn Aim.level(self, state: State) -> Level {
 }
 
 pub spec fn Aim.accepts(self, program: Program, statement: Statement, level: Level) -> Bool {
+  if @targets(program, statement) { return true }
   is_exempt = @is_exempt and level is :home and @scope is some(own) and own == statement.scope
   (is_exempt or not program.is_skipped(statement.scope))
     and @is_after(program.tree.scopes, statement, level)
+}
+
+pub spec fn Aim.targets(self, program: Program, statement: Statement) -> Bool {
+  @target is some(line) and program.has_on(line, statement)
 }
 
 spec fn Aim.is_after(self, scopes: [Scope], statement: Statement, level: Level) -> Bool {

@@ -4,7 +4,7 @@ import ./aim { Aim }
 import ./image { Line, ScopeId }
 import ./machine { Machine, Watch }
 import ./op { paused_at_home_flag, paused_in_callee_flag }
-import ./program { Program, Statement }
+import ./program { Program, SourceLine, Statement }
 import ./scopes { ScopeTree }
 import ./instruction { Address }
 
@@ -20,6 +20,8 @@ pub data Goal {
   enters_calls: Bool = false,
   // This says that `scope` is still the call that the step began in, which no skip applies to.
   is_exempt: Bool = false,
+  // A statement on this line ends the step, whatever its scope or frame, and even if it's skipped.
+  target: SourceLine? = none,
 }
 
 // No statement meets this goal, since the outermost frame has no caller.
@@ -38,6 +40,8 @@ pub fn Goal.level(self, machine: Machine) -> Level {
 
 pub fn Goal.accepts(self, program: Program, statement: Statement, level: Level) -> Bool {
   claim result == @aim().accepts(program, statement, level)
+
+  if @target is some(line) and program.starts_on(statement, line) { return true }
 
   is_skipped = program.skips.covers(statement.scope)
   if level is :home and statement.scope == @scope {
@@ -66,10 +70,11 @@ pub fn Goal.in_caller(self, program: Program, depth: Size, caller: ScopeId) -> G
 
   var scope = program.first_unskipped(caller)
   if scope is none and @enters_calls { scope = program.tree.function(caller) }
-  Goal { depth, scope, enters_calls: @enters_calls }
+  Goal { depth, scope, enters_calls: @enters_calls, target: @target }
 }
 
 // Whether any statement at this level could end the step. If none could, its code isn't searched.
+// This leaves out the target's, which take no search to find.
 pub fn Goal.may_end_in(self, level: Level) -> Bool {
   @enters_calls or (level is :home and @scope is not none)
 }
@@ -112,5 +117,6 @@ pub spec fn Goal.aim(self) -> Aim {
     skipped_line: @skipped_line,
     enters_calls: @enters_calls,
     is_exempt: @is_exempt,
+    target: @target,
   }
 }

@@ -18,7 +18,7 @@ import ./op {
   statement_flag, temporary_flag, goal_flags,
 }
 import ./plan { Plan, has_stops_after, is_followed, stays_complete }
-import ./program { Program }
+import ./program { Program, SourceLine }
 import ./setup { Distance, Setup }
 
 // The search is breadth first, so stops are planted nearest first. A callee's exits are known
@@ -146,7 +146,13 @@ inline fn Planner.plant_exits(
   }
 
   if may_return and goal.depth > 0 { code.plant(machine.returns[goal.depth - 1]) }
+  if goal.target is some(line) { plant_line(program, line, edit code) }
   proof stays_complete(before, code)
+}
+
+// Plants a stop at each of the line's statements, whether or not the machine can get there.
+fn plant_line(program: Program, line: SourceLine, edit code: Code) {
+  for index in reverse program.statements_on(line) { code.plant(program.statements[index].address) }
 }
 
 // Lets the machine pass this address from now on, at this level.

@@ -13,6 +13,9 @@ import ./skips { NothingToSkip, Skip, Skips }
 
 pub data Statement { address: Address, scope: ScopeId, line: Line }
 
+// A line of one file.
+pub data SourceLine { file: NameId, number: Line }
+
 // The line is none if no marker covers the code.
 pub data Position { function: Text, file: Text, line: Line? }
 
@@ -246,20 +249,34 @@ pub fn Program.function_at(self, address: Address) -> ScopeId {
   @tree.function(@layout.scope_at(address))
 }
 
+// This is none if the program has no such file.
+pub fn Program.find_line(self, file: Str, line: Line) -> SourceLine? {
+  claim every index, statement in @statements {
+    @is_on(index, file, line) == (result is some(found) and @has_on(found, statement))
+  }
+
+  SourceLine { file: try @tree.files.find(file), number: line }
+}
+
+pub fn Program.starts_on(self, statement: Statement, line: SourceLine) -> Bool {
+  claim result == @has_on(line, statement)
+
+  statement.line == line.number and @tree.file(statement.scope) == line.file
+}
+
 // The positions, in `statements`, of those on this line, latest first.
-pub fn Program.statements_on(self, file: Str, line: Line) -> List<Size> {
-  claim every index in result { @is_on(index, file, line) }
-  claim every index in 0..@statements.size {
-    if @is_on(index, file, line) {
+pub fn Program.statements_on(self, line: SourceLine) -> List<Size> {
+  claim every index in result {
+    @statements.get(index) is some(found) and @has_on(line, found)
+  }
+
+  claim every index, statement in @statements {
+    if @has_on(line, statement) {
       any found in result { found == index }
     }
   }
 
-  id = @tree.files.find(file) else return []
-  @by_line.candidates(id, line).filter(index => {
-    statement = @statements[index]
-    statement.line == line and @tree.file(statement.scope) == id
-  })
+  @by_line.candidates(line.file, line.number).filter(index => @starts_on(@statements[index], line))
 }
 
 // Adds or removes a skip, and says whether that changed anything.
@@ -447,6 +464,14 @@ pub spec fn Program.is_on(self, index: Int, file: Str, line: Line) -> Bool {
     and statement.line == line
     and @tree.scopes.get(statement.scope) is some(scope)
     and scope.file == file
+}
+
+// The same, by the file's number.
+pub spec fn Program.has_on(self, line: SourceLine, statement: Statement) -> Bool {
+  opaque
+  statement.line == line.number
+    and @tree.scopes.get(statement.scope) is some(scope)
+    and @tree.files.texts.get(line.file) == scope.file
 }
 
 pub spec fn Statement.is_in_own_function(self, scopes: [Scope]) -> Bool {

@@ -18,7 +18,7 @@ import ./meaning { caller_of, function_at, scope_at }
 import ./op { breakpoint_flag, no_exit_flag, statement_flag }
 import ./origin { Arrival, Origin, is_wanted, starts_from, stops_follow_the_rules }
 import ./planner { Planner, plan_for }
-import ./program { Frame, Position, Program, Statement, keeps_order_of, statement_of }
+import ./program { Frame, Position, Program, SourceLine, Statement, keeps_order_of, statement_of }
 import ./scopes { index_scopes }
 import ./skips { NothingToSkip, Skip, is_changed_list }
 import ./step { Step, Work, is_walk_of, passing_keeps_it_ready }
@@ -134,6 +134,13 @@ pub fn Session.finish(edit self, budget: Budget = unlimited) -> Stop {
   @step(Goal { depth: @machine.depth(), scope: @unskipped_caller() }, budget, proof_only(callers))
 }
 
+// Runs to the next statement on this line, in any call or inlined copy, skipped or not.
+pub fn Session.run_to_line(edit self, file: Str, line: Line, budget: Budget = unlimited) -> Stop
+    fails NoStatement {
+  (target, _) = @look_up(file, line)
+  @step(Goal { ..run_on, target }, budget, proof_only(@origin()))
+}
+
 // Runs until a breakpoint is hit or the program ends.
 pub fn Session.resume(edit self, budget: Budget = unlimited) -> Stop {
   claim @ended_cleanly(old self, result)
@@ -232,12 +239,19 @@ fn Session.unskipped_caller(self) -> ScopeId? {
   @program.first_unskipped(site.scope)
 }
 
+// The line that a user named, and the positions of its statements.
+fn Session.look_up(self, file: Str, line: Line) -> (SourceLine, List<Size>) fails NoStatement {
+  found = @program.find_line(file, line) else fail NoStatement { file, line }
+  statements = @program.statements_on(found)
+  if statements.is_empty() { fail NoStatement { file, line } }
+  (found, statements)
+}
+
 fn Session.set_breakpoint(edit self, file: Str, line: Line, is_set: Bool) fails NoStatement {
   claim succeeds == @has_statement_on(file, line)
   claim @has_changed_line(old self, file, line, is_set)
 
-  statements = @program.statements_on(file, line)
-  if statements.is_empty() { fail NoStatement { file, line } }
+  (_, statements) = @look_up(file, line)
   for index in statements {
     invariant every each, was_set in old @has_breakpoint {
       @program.is_on(each, file, line) or @has_breakpoint.get(each) == was_set
