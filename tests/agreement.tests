@@ -1,7 +1,7 @@
 // Compares the package with the model, on programs far more tangled than a compiler's.
 
 import random { Rng }
-import stepper { Capacity, Session, Skip, Stop }
+import stepper { Capacity, NoStatement, Reason, Session, Skip, Stop }
 import ./model { Command, Model, call_depth, memory_words }
 import ./programs { line_count, names, pick, random_image, random_skip, with_libraries }
 
@@ -19,7 +19,16 @@ test "they agree on the same 3,000 programs with skips in every run" {
   for seed in 0..3000 { compare(seed, has_skips: true) }
 }
 
-fn compare(seed: Int, has_skips: Bool = false) {
+test "so does run to line, and each command after it" (seed: u32) {
+  compare(seed, has_skips: each(false, true), runs_to_lines: true)
+}
+
+test "they agree on the same 2,000 programs with runs to lines in every run" {
+  set_time_limit(120s)
+  for seed in 0..2000 { compare(seed, has_skips: seed % 2 == 0, runs_to_lines: true) }
+}
+
+fn compare(seed: Int, has_skips: Bool = false, runs_to_lines: Bool = false) {
   var rng = random.new(seed)
   var image = random_image(edit rng)
   if has_skips { image = with_libraries(image, edit rng) }
@@ -33,10 +42,16 @@ fn compare(seed: Int, has_skips: Bool = false) {
 
     command = Command.all[rng.weighted([5.0, 6.0, 2.0, 0.5]) else panic("the weights aren't 0")]
     budget = if rng.chance(0.2) { 1 + rng.below(3) } else { 40 }
-    stop = run(edit session, command, budget)
+    (stop, reason) = if runs_to_lines and rng.chance(0.4) {
+      (file, line) = (pick(image.scopes, edit rng).file, u32(rng.below(line_count)))
+      run_to_line(edit session, edit model, file, line, budget) else continue
+    } else {
+      (run(edit session, command, budget), model.run(command, budget))
+    }
+
     instructions += stop.work.instructions
 
-    expect (seed, stop.reason) == (seed, model.run(command, budget))
+    expect (seed, stop.reason) == (seed, reason)
     expect (seed, instructions) == (seed, model.instructions)
     expect session.stack() == model.stack() and stop.position == model.stack()[0].position
     expect session.registers() == model.registers[..] and session.memory() == model.memory[..]
@@ -52,6 +67,27 @@ pub fn run(edit session: Session, command: Command, budget: Int) -> Stop {
     :finish => session.finish(budget)
     :resume => session.resume(budget)
   }
+}
+
+// Gives the session's answer and the model's, or none if both refuse the line.
+fn run_to_line(
+  edit session: Session,
+  edit model: Model,
+  file: Str,
+  line: u32,
+  budget: Int,
+) -> (Stop, Reason)? {
+  reason = model.run_to_line(file, line, budget) else {
+    expect session.run_to_line(file, line, budget) fails NoStatement { .. }
+    expect session.stack() == model.stack()
+    return none
+  }
+
+  stop = session.run_to_line(file, line, budget)
+  has_run = stop.work.instructions > 0 or reason is :ended(_)
+  expect stop.work.pauses == Int(has_run)
+  expect stop.work.planted == if has_run { model.addresses_on([(file, line)]) } else { [] }
+  (stop, reason)
 }
 
 fn toggle_breakpoint(edit session: Session, edit model: Model, edit rng: Rng) {

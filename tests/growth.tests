@@ -225,3 +225,21 @@ test "no call is slow when statements share an address, whatever their lines" {
   while stop.reason is :stepped { stop = session.next_line() }
   expect stop.reason == :ended(:exited(0))
 }
+
+test "run to line takes no time for the program's other lines" {
+  count = 200_000
+  markers = List.filled_by(count, at => statement(u32(at), u32(at)))
+  var session = Session(flat(List.filled(count, Instruction.nop) + [:halt], markers))
+  for marker in markers {
+    expect session.run_to_line("main.c", marker.line).position.line == marker.line
+  }
+}
+
+test "nor is it slow on a line with many statements, whether or not they share addresses" {
+  (count, addresses) = (400_000, each(1, 3, 400_000))
+  markers = List.filled_by(count, index => statement(u32(1 + index % addresses), 1))
+  var session = Session(flat(List.filled(addresses, Instruction.nop) + [:halt], markers))
+  stop = session.run_to_line("main.c", 1)
+  expect summary(stop) == "stepped: main at main.c:1" and stop.work.planted.size == addresses
+  expect session.stop_addresses().is_empty()
+}

@@ -34,7 +34,8 @@ pub fn Model.new(take image: Image) -> Model {
   Model { calls: [Call { number: 0, address: image.entry }], image }
 }
 
-pub fn Model.run(edit self, command: Command, budget: Int) -> Reason {
+// Any statement on the `target` line ends the command too.
+pub fn Model.run(edit self, command: Command, budget: Int, target: (Text, u32)? = none) -> Reason {
   @moves.clear()
   if @ending is some(ending) { return :ended(ending) }
   before = @frames()
@@ -49,6 +50,7 @@ pub fn Model.run(edit self, command: Command, budget: Int) -> Reason {
       now = @frames()[0]
       file = @image.scopes[now.scope].file
       if @breakpoints.any(each => each.0 == file and each.1 == now.line) { return :breakpoint }
+      if target is some(named) and named.0 == file and named.1 == now.line { return :stepped }
 
       // A caller's statement ends the calls that it made, and a later run of one is a new call.
       same = before.find_where(
@@ -74,6 +76,12 @@ pub fn Model.run(edit self, command: Command, budget: Int) -> Reason {
     @moves.push(Move { from, to: @top().address, depth_before, depth_after: @calls.size - 1 })
     @waiting = @statement_markers()
   }
+}
+
+// This is none if no statement starts on the line.
+pub fn Model.run_to_line(edit self, file: Str, line: u32, budget: Int) -> Reason? {
+  target: (Text, u32) = (file, line)
+  if @addresses_on([target]).is_empty() { none } else { @run(:resume, budget, target) }
 }
 
 data SourceFrame { call: Call, scope: Int, line: u32? }
@@ -159,11 +167,13 @@ fn Model.statement_markers(self) -> List<Int> {
   found
 }
 
-pub fn Model.breakpoint_addresses(self) -> List<u32> {
+pub fn Model.breakpoint_addresses(self) -> List<u32> { @addresses_on(@breakpoints) }
+
+pub fn Model.addresses_on(self, lines: [(Text, u32)]) -> List<u32> {
   var addresses = List<u32>()
   for index, marker in @image.markers {
     line = (@image.scopes[@marker_scope(index)].file, marker.line)
-    if marker.is_statement and @breakpoints.has(line) { addresses.push_unique(marker.address) }
+    if marker.is_statement and lines.has(line) { addresses.push_unique(marker.address) }
   }
 
   addresses.sorted()

@@ -1,7 +1,7 @@
 // Compares every answer with the plain version's, down to the order of the stops that were planted.
 
 import random { Rng }
-import stepper { Capacity, Image, Instruction, Invalid, Marker, Session, Skip }
+import stepper { Capacity, Image, Instruction, Invalid, Marker, NoStatement, Session, Skip, Stop }
 import ../bench/session/workload { Shape, generate }
 import ../src/build { function, statement }
 import ./model { Command }
@@ -25,6 +25,21 @@ fn Pair.step(edit self, budget: Int, edit rng: Rng) -> Bool {
     :resume => (@fast.resume(budget), @plain.resume(budget))
   }
 
+  @compare(stop, expected)
+}
+
+// The same for run to line.
+fn Pair.run_to_line(edit self, file: Str, line: u32, budget: Int) -> Bool {
+  expected = @plain.run_to_line(file, line, budget) catch _ {
+    expect @fast.run_to_line(file, line, budget) fails NoStatement { .. }
+    return true
+  }
+
+  stop = @fast.run_to_line(file, line, budget)
+  @compare(stop, expected)
+}
+
+fn Pair.compare(self, stop: Stop, expected: Stop) -> Bool {
   expect stop == expected
   expect @fast.stack() == @plain.stack() and @fast.position() == @plain.position()
   expect @fast.registers() == @plain.registers()
@@ -95,14 +110,27 @@ test "so do the same 600 with skips in every run" {
   for seed in 0..600 { compare_skipping(seed) }
 }
 
-fn compare_skipping(seed: Int) {
+test "run to line answers as its three calls would, and adds no work to later commands" {
+  set_time_limit(120s)
+  for seed in 0..600 { compare_skipping(seed, runs_to_lines: true) }
+}
+
+fn compare_skipping(seed: Int, runs_to_lines: Bool = false) {
   var rng = random.new(seed)
   image = with_libraries(random_image(edit rng), edit rng)
   var pair = Pair(image, Capacity { memory_words: 4, call_depth: 40 })
   for _ in 0..30 {
     if rng.chance(0.15) { pair.remove_skips() }
     while rng.chance(0.3) { pair.toggle_skip(random_skip(image, edit rng)) }
-    is_running = pair.step(1 + rng.below(pick([3, 40, 300], edit rng)), edit rng)
+    budget = 1 + rng.below(pick([3, 40, 300], edit rng))
+    is_running = if runs_to_lines and rng.chance(0.4) {
+      file = pick(image.scopes, edit rng).file
+      pair.set_breakpoint(file, u32(rng.below(line_count)), rng.chance(0.3))
+      pair.run_to_line(file, u32(rng.below(line_count)), budget)
+    } else {
+      pair.step(budget, edit rng)
+    }
+
     pair.expect_same_state()
     if not is_running { return }
   }

@@ -53,6 +53,24 @@ pub fn Session.finish(edit self, budget: Budget = unlimited) -> Stop {
   @step(goal.in_caller(@program, goal.depth, caller), budget)
 }
 
+// Runs to the next statement on this line, by the three calls that the step replaces.
+pub fn Session.run_to_line(edit self, file: Str, line: Line, budget: Budget) -> Stop
+    fails NoStatement {
+  statements = @program.statements_on(file, line)
+  was_set = statements.any(index => @has_breakpoint[index])
+  @add_breakpoint(file, line)
+  var stop = @resume(budget)
+  if not was_set { @remove_breakpoint(file, line) }
+
+  if @progress is :at_statement(index) and not @has_breakpoint[index] { stop.reason = :stepped }
+  if stop.work.pauses > 0 {
+    stop.work.planted = statements.map(index => @program.statements[index].address)
+    stop.work.planted.dedup()
+  }
+
+  stop
+}
+
 // Runs until a breakpoint is hit or the program ends.
 pub fn Session.resume(edit self, budget: Budget = unlimited) -> Stop { @step(run_on, budget) }
 
