@@ -78,6 +78,22 @@ fn many_calls(count: Size) -> Image {
   Image { code, scopes, markers: [statement(0, 1), statement(code.size - 1, 2)] }
 }
 
+// This is what run to line replaces.
+fn resume_to(edit session: Session, line: u32) -> Stop {
+  session.add_breakpoint("bench.c", line) catch e { panic("{e}") }
+  stop = session.resume()
+  session.remove_breakpoint("bench.c", line) catch e { panic("{e}") }
+  stop
+}
+
+// Goes to this line, over and over, in both ways.
+fn measure_line(title: Str, image: Image, line: u32) {
+  measure("three calls, {title}", image, (edit run) => resume_to(edit run, line))
+  measure("run to line, {title}", image, (edit run) => {
+    run.run_to_line("bench.c", line) catch e { panic("{e}") }
+  })
+}
+
 // Repeats a command until the program ends.
 fn measure(title: Str, take image: Image, command: fn(edit Session) -> Stop) {
   start = Clock.monotonic()
@@ -103,4 +119,7 @@ fn main() {
   measure("next line, computed jumps", computed_jumps(10_000_000), (edit run) => run.next_line())
   measure("step into, many calls", many_calls(10_000), (edit run) => run.step_into())
   measure("step into, no markers", unmarked_library(1_000_000), (edit run) => run.step_into())
+  measure_line("a long loop", one_line_loop(500_000_000), 2)
+  measure_line("a million short runs", recursion(1_000_000), 1)
+  measure_line("many inlined copies", many_lines(5000), 5001)
 }
