@@ -31,6 +31,11 @@ pub spec fn Aim.targets(self, program: Program, statement: Statement) -> Bool {
   @target is some(line) and program.has_on(line, statement)
 }
 
+// No other statement meets it, since the outermost frame has no caller.
+pub spec fn Aim.has_only_target(self) -> Bool {
+  @depth == 0 and @scope is none and not @enters_calls
+}
+
 spec fn Aim.is_after(self, scopes: [Scope], statement: Statement, level: Level) -> Bool {
   if level is :callee { return @enters_calls }
   scope = @scope else return @enters_calls
@@ -58,7 +63,7 @@ pub spec fn Aim.in_caller(self, program: Program, depth: Int, caller: Int) -> Ai
 // The aim once it has passed this address's statements, of those from `first` up to `end`.
 pub spec fn Aim.past(self, program: Program, state: State, first: Int, end: Int) -> Aim {
   decreases end
-  claim result.depth == @depth and result.enters_calls == @enters_calls
+  claim result.depth == @depth and result.enters_calls == @enters_calls and result.target == @target
   claim if @scope is none { result == self }
 
   if end <= max(first, 0) { return self }
@@ -100,13 +105,20 @@ pub spec fn Aim.passes(self, program: Program, at: Int, level: Level) -> Bool {
 pub spec fn Aim.ends_at(self, program: Program, at: Int, level: Level) -> Bool {
   opaque
 
-  claim if result { program.has_statement(at) and @may_end_in(level) }
+  claim if result {
+    program.has_statement(at) and (@may_end_in(level) or @has_target_at(program, at))
+  }
 
   any statement in program.statements {
     statement.address == at
       and (@accepts(program, statement, level)
         or @is_left_at(program.tree.scopes, statement, level))
   }
+}
+
+pub spec fn Aim.has_target_at(self, program: Program, at: Int) -> Bool {
+  opaque
+  any statement in program.statements { statement.address == at and @targets(program, statement) }
 }
 
 pub spec fn Aim.may_end_in(self, level: Level) -> Bool {

@@ -47,6 +47,7 @@ pub spec fn Plan.may_pass(self, at: Int, level: Level) -> Bool {
 
 // Whatever comes after this address is planned for, apart from where a junction leads.
 pub spec fn Plan.may_leave(self, at: Int, level: Level) -> Bool {
+  if not @guards_target() { return false }
   if not @aim.may_end_in(level) { return level is :callee or @guards_return() }
   is_followed(@code, @aim, at, level)
     and if level is :home and @code.setup().kind(at) is :ret { @guards_return() }
@@ -54,6 +55,12 @@ pub spec fn Plan.may_leave(self, at: Int, level: Level) -> Bool {
 
 pub spec fn Plan.guards_return(self) -> Bool {
   if @return_address is some(address) { @code.has(address, temporary_flag) }
+}
+
+pub spec fn Plan.guards_target(self) -> Bool {
+  every at: Int {
+    if @aim.has_target_at(@program, at) { @code.has(at, temporary_flag) }
+  }
 }
 
 pub spec fn is_followed(code: Code, aim: Aim, at: Int, level: Level) -> Bool {

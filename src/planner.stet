@@ -147,12 +147,26 @@ inline fn Planner.plant_exits(
 
   if may_return and goal.depth > 0 { code.plant(machine.returns[goal.depth - 1]) }
   if goal.target is some(line) { plant_line(program, line, edit code) }
+  prove before.on(code).guards_target()
   proof stays_complete(before, code)
 }
 
 // Plants a stop at each of the line's statements, whether or not the machine can get there.
 fn plant_line(program: Program, line: SourceLine, edit code: Code) {
-  for index in reverse program.statements_on(line) { code.plant(program.statements[index].address) }
+  claim code.adds_stops_to(old code)
+  claim every statement in program.statements {
+    if program.has_on(line, statement) { code.has(statement.address, temporary_flag) }
+  }
+
+  statements = program.statements_on(line)
+  for at, index in reverse statements {
+    invariant code.adds_stops_to(old code)
+    invariant every done in at..statements.size {
+      code.has(program.statements[statements[done]].address, temporary_flag)
+    }
+
+    code.plant(program.statements[index].address)
+  }
 }
 
 // Lets the machine pass this address from now on, at this level.

@@ -206,6 +206,10 @@ spec fn Session.aim_at_caller(self) -> Aim {
   Aim { depth: @machine.depth(), scope, skipped_line: none, enters_calls: false, is_exempt: false }
 }
 
+spec fn Session.aim_at_line(self, file: Str, line: Line) -> Aim {
+  Aim { ..run_on.aim(), target: @program.find_line(file, line) }
+}
+
 spec fn Session.is_at(self, position: Position) -> Bool {
   @program.tree.scopes.get(@scope()) is some(scope)
     and position.function == scope.function
@@ -251,7 +255,7 @@ spec fn is_first(program: Program, address: Int, start: Int, first: Int?) -> Boo
 }
 
 spec fn Session.may_begin(self, goal: Goal) -> Bool {
-  goal == run_on
+  goal.aim().has_only_target()
     or (goal.depth == @machine.depth()
       and not goal.aim().is_foreign(@program.tree.scopes, @machine.pc))
 }

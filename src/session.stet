@@ -22,7 +22,7 @@ import ./program { Frame, Position, Program, SourceLine, Statement, keeps_order_
 import ./scopes { index_scopes }
 import ./skips { NothingToSkip, Skip, is_changed_list }
 import ./step { Step, Work, is_walk_of, passing_keeps_it_ready }
-import ./walk { Walk, other_addresses_keep_the_aim }
+import ./walk { Walk, only_the_target_is_wanted, other_addresses_keep_the_aim }
 
 // The most instructions that one command may run.
 pub type Budget = Int where it >= 1
@@ -137,6 +137,20 @@ pub fn Session.finish(edit self, budget: Budget = unlimited) -> Stop {
 // Runs to the next statement on this line, in any call or inlined copy, skipped or not.
 pub fn Session.run_to_line(edit self, file: Str, line: Line, budget: Budget = unlimited) -> Stop
     fails NoStatement {
+  claim succeeds == (old self).has_statement_on(file, line)
+  claim if fails error {
+    error.file == file and error.line == line and identical(self, old self)
+  }
+
+  claim if succeeds { @ended_cleanly(old self, result) }
+  claim if succeeds {
+    @has_single_stepped(old self, (old self).aim_at_line(file, line), budget, result)
+  }
+
+  claim if succeeds {
+    @is_at_first(old self, result, at => @program.is_on(at.index, file, line))
+  }
+
   (target, _) = @look_up(file, line)
   @step(Goal { ..run_on, target }, budget, proof_only(@origin()))
 }
@@ -241,6 +255,8 @@ fn Session.unskipped_caller(self) -> ScopeId? {
 
 // The line that a user named, and the positions of its statements.
 fn Session.look_up(self, file: Str, line: Line) -> (SourceLine, List<Size>) fails NoStatement {
+  claim succeeds == @has_statement_on(file, line)
+
   found = @program.find_line(file, line) else fail NoStatement { file, line }
   statements = @program.statements_on(found)
   if statements.is_empty() { fail NoStatement { file, line } }
@@ -303,7 +319,12 @@ fn Session.step(edit self, goal: Goal, budget: Budget, origin: ProofOnly<Origin>
     @is_at_first(old self, result, at => is_wanted((old self).walk(goal.aim()), origin, at))
   }
 
+  claim if goal.aim().has_only_target() {
+    @is_at_first(old self, result, at => goal.aim().targets(@program, at.statement))
+  }
+
   proof stops_follow_the_rules(@walk(goal.aim()), origin)
+  proof only_the_target_is_wanted(@walk(goal.aim()))
   var work = Work {}
   if @progress is not :ended(_) { @run(goal, budget, edit work) }
   proof passed_statements_are_no_stops(self, old self, goal.aim(), budget, work.instructions)

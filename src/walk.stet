@@ -23,6 +23,7 @@ pub spec fn Walk.state(self, count: Int) -> State { @start.after(@code, count) }
 // This is as it comes to the address, before any of the statements there.
 pub spec fn Walk.aim(self, count: Int) -> Aim {
   claim if @first_aim.depth == 0 and @first_aim.scope is none { result == @first_aim }
+  claim result.target == @first_aim.target
 
   if count <= 0 { return @first_aim }
   @aim(count - 1)
@@ -101,4 +102,18 @@ pub proof fn other_addresses_keep_the_aim(walk: Walk, count: Int, start: Int, en
   claim walk.aim_at(count, end) == walk.aim_at(count, start) or start > end
 
   if end > start { other_addresses_keep_the_aim(walk, count, start, end - 1) }
+}
+
+pub proof fn only_the_target_is_wanted(walk: Walk) {
+  claim every count: Int {
+    every index, statement in walk.program.statements {
+      if walk.first_aim.has_only_target()
+          and statement.address == walk.state(count).pc
+          and index >= walk.unpassed(count) {
+        walk.may_stop_at(count, index)
+          == (walk.has_breakpoint.get(index) == true
+            or walk.first_aim.targets(walk.program, statement))
+      }
+    }
+  }
 }

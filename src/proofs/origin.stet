@@ -6,6 +6,7 @@ part of origin
 pub spec fn starts_from(walk: Walk, origin: Origin) -> Bool {
   aim = walk.first_aim
   starts_at_home(walk)
+    and aim.target is none
     and origin.scopes == walk.program.tree.scopes
     and origin.statements == walk.program.statements
     and origin.code == walk.code
@@ -21,7 +22,7 @@ pub spec fn starts_from(walk: Walk, origin: Origin) -> Bool {
     }
 }
 
-// The rule for all three steps.
+// The rule for next line, step into and finish.
 pub spec fn is_wanted(walk: Walk, origin: Origin, at: Arrival) -> Bool {
   (walk.first_aim.enters_calls or origin.has_call_of(at))
     and not origin.has_line_of(at)

@@ -87,7 +87,7 @@ proof fn no_stop_means_no_exit(plan: Plan, at: Int, level: Level) {
   spec setup = plan.code.setup()
 
   require plan.is_complete(), has_flags_for(plan.program, setup), has_skips_of(plan.program, setup)
-  require expects(plan, at, level), not plan.code.stops_at(at)
+  require expects(plan, at, level), plan.guards_target(), not plan.code.stops_at(at)
 
   claim plan.is_quiet(at, level) and plan.may_leave(at, level)
   claim not plan.aim.is_junction(setup.kind(at), level)
