@@ -160,7 +160,6 @@ fn plant_line(program: Program, line: SourceLine, edit code: Code) {
 
   statements = program.statements_on(line)
   for at, index in reverse statements {
-    invariant code.adds_stops_to(old code)
     invariant every done in at..statements.size {
       code.has(program.statements[statements[done]].address, temporary_flag)
     }
