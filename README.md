@@ -46,6 +46,7 @@ plants. Build it with `stet build demo/main.stet -o tmp/demo`.
 | `next_line()` | Runs to a statement on another line of the current call, or to any statement of a caller. |
 | `step_into()` | Runs to the first statement that isn't on the current line of the current call. |
 | `finish()` | Runs out of the current call, inlined or not, to the next statement of a caller. |
+| `run_to_line(file, line)` | Runs to the next statement on the line, in any call or inlined copy. It fails with `NoStatement` if the line has none, even after the program's end. |
 | `resume()` | Runs until a breakpoint is hit or the program ends. |
 | `add_breakpoint(file, line)`, `remove_breakpoint(file, line)` | Cover each statement on the line, in every inlined copy. They fail with `NoStatement` if it has none. |
 | `add_skip(skip)`, `remove_skip(skip)`, `skips()` | Change and list the code that steps pass through. A change fails with `NothingToSkip` if the skip covers no function or inlined copy. |
@@ -53,10 +54,23 @@ plants. Build it with `stet build demo/main.stet -o tmp/demo`.
 | `stop_addresses()` | Lists the stops that are in the machine. |
 | `registers()`, `memory()` | Give the machine's state, which you may change in place. |
 
-The four commands return a `Stop`, which has the new `position`, the `work` that it took and a
+The five commands return a `Stop`, which has the new `position`, the `work` that it took and a
 `reason`: `:stepped`, `:breakpoint`, `:ended(:exited(result))`, `:ended(:faulted(fault))` or
 `:out_of_budget`. The last needs a budget of instructions, as in `next_line(budget: 1_000_000)`. Give
 one if the program might loop forever. Only `:stepped` and `:breakpoint` promise a statement start.
+
+## Running to a line
+This is "run to cursor". In a new session of the program above:
+
+```stet
+Console.print("{session.run_to_line("a.h", 2).position}")  // square at a.h:2
+Console.print("{session.stop_addresses()}")  // []
+Console.print("{session.run_to_line("a.h", 2).reason}")  // ended(exited(49))
+```
+
+The statement that you're at doesn't count until it's reached again. A breakpoint on the way, the
+budget or the program's end stops it sooner. If the line has a breakpoint of yours, the reason there
+is `:breakpoint`, and the breakpoint stays.
 
 ## Skipping code
 A skip is `:function(name)`, `:file(name)`, or a folder, as in `:file("lib/")`. Say that `main` has
@@ -73,8 +87,8 @@ Console.print("{session.next_line().position}")  // main at app.c:11, past the r
 
 Next line, step into and finish end at the first statement that they're after and that isn't skipped.
 What skipped code calls isn't skipped for that reason, and breakpoints in it are still hit. The
-innermost call that a command starts in is exempt, so you can step on from such a breakpoint.
-[NOTES.md](NOTES.md) has all the rules.
+innermost call that a command starts in is exempt, so you can step on from such a breakpoint. Run to
+line ends on its line even if that's skipped. [NOTES.md](NOTES.md) has all the rules.
 
 ## The input
 [src/instruction.stet](src/instruction.stet) has the instruction set, and
@@ -111,6 +125,9 @@ A step takes time for the code that it searches, whatever the program's size.
   that aren't skipped. Next line and finish don't search a caller that they can't end in.
 - A skipped statement pauses the machine if it ends an inlined call that the step could have ended
   in, once for each such call. Otherwise skipped code runs like unmarked code.
+- Run to line searches no code. It plants a stop at each of its line's addresses, so it takes time for
+  the line's statements, and pauses once at most. It's about as fast as adding a breakpoint,
+  resuming and removing it.
 - Adding or removing a skip takes a pass over the program, about 10 ms for 4 million instructions, and
   step into then forgets what it had searched. No step reads the list of skips. While any is set, they
   take a byte for each instruction, and four for each scope.
@@ -130,8 +147,13 @@ are in [src/session.stet](src/session.stet), and their terms in [src/promises.st
   statement between, counts as staying in one call.
 - **Steps pass just the skipped statements.** In those three rules, "the first" leaves out each
   statement whose own function or inlined copy a skip covers, unless it's in the innermost call that
-  the command began in. So `:stepped` is never in any other skipped code, and skipping misses no
-  breakpoint, and no other statement that the step was after.
+  the command began in. So those steps never say `:stepped` in any other skipped code, and skipping
+  misses no breakpoint, and no other statement that the step was after.
+- **Run to line never passes a statement on its line,** skipped or not, and says `:stepped` nowhere
+  else. It fails, with the file and line, exactly when no statement starts there, and then changes
+  nothing. Otherwise, after the program's end, it reports that ending again and runs nothing.
+- **No later command stops because of a run to a line.** It leaves no stop of its own, and changes no
+  breakpoint or skip. The single stepper knows nothing of the lines that earlier commands named.
 - **Only the skips that are set count.** Where a command ends, why, and what the stack says all go by
   the list as it is then. A skip that was removed has no effect on them.
 - **Adding or removing a skip** fails, with its name, exactly when it covers no scope. Otherwise it puts
@@ -159,13 +181,15 @@ are in [src/session.stet](src/session.stet), and their terms in [src/promises.st
 - **That a step pauses seldom.** A drawn loop of branches and calls takes one pause, however long it
   runs. In random programs, the pauses are bounded by their causes, in the single stepper's moves.
   That goes for skipped code too, where a loop of ten million turns takes three pauses at most.
+  Run to line takes one pause if it runs the machine, and otherwise none.
 - **That a call's time doesn't grow much faster than its input.**
   [tests/growth.tests](tests/growth.tests) tries large libraries, skipped or not, deep stacks, many
-  skips, and many statements at one address.
+  skips, and many statements at one address or on one line. That run to line is as fast as the three
+  calls is only measured, by [bench/main.stet](bench/main.stet).
 - **Which images are refused, and why.** That's compared with a plain statement of what's valid, on
   damaged images and on small layouts of scopes. No test reaches `:too_large`.
 - **`work.pauses` and `work.planted`.** Like every other answer, they're compared with the untuned
   package in [tests/plain](tests/plain/session.tests). That remembers nothing between commands, so
-  it also shows that a removed skip has no effect on these two.
+  it also shows that a removed skip, or an earlier run to a line, has no effect on these two.
 - **That a call returns.** Indexes, sums and the planner's count of its replays are checked at run
   time, so a slip there would panic. Nothing proves that a command with a budget comes to an end.

@@ -154,3 +154,18 @@ test "moved code is no statement of its line" {
   expect summary(run_to(edit session, "main.c", 3)) == "stepped: main at main.c:3"
   expect session.stack()[0].address == 6
 }
+
+test "the README's example" {
+  var session = Session(Image {
+    code: [:set(1, 7), :multiply(0, 1, 1), :halt],
+    scopes: [
+      Scope { ..function("main", [(0, 3)]), file: "a.c" },
+      Scope { ..inlined("square", [(1, 2)], into: 0, line: 5), file: "a.h" },
+    ],
+    markers: [statement(0, 5), statement(1, 2), statement(2, 6)],
+  })
+
+  expect "{session.run_to_line("a.h", 2).position}" == "square at a.h:2"
+  expect "{session.stop_addresses()}" == "[]"
+  expect "{session.run_to_line("a.h", 2).reason}" == "ended(exited(49))"
+}
