@@ -133,45 +133,58 @@ A step takes time for the code that it searches, whatever the program's size.
   take a byte for each instruction, and four for each scope.
 
 ## What's proved
-These hold for every image that loads, after any series of calls, whenever a call returns. The claims
+These hold for every image that loads, after any series of commands, whenever one returns. The claims
 are in [src/session.stet](src/session.stet), and their terms in [src/promises.stet](src/promises.stet).
-- **Each command ends just where single stepping would,** for the same reason. So the planted stops
-  cover every exit, and no command passes a statement that it was after, or a breakpoint.
-  [src/walk.stet](src/walk.stet) is the single stepper.
+- **Each command ends just where single stepping would,** for the same reason. It never passes a
+  breakpoint, or a statement that should have ended it. [src/walk.stet](src/walk.stet) is the single
+  stepper.
 - **Next line and finish end in a call that you were already in,** if they say `:stepped`. That's never
-  a call made since, whether it's ordinary, inlined or a tail call, and even once the current function
-  has returned. Next line ends at the first such statement that's off the current line, and finish at
-  the first that's a caller's. Step into ends at the first of any call that's off the current line.
-  [src/origin.stet](src/origin.stet) says what those words mean. An inlined call ends at a caller's
-  statement, even a skipped one. A loop that comes back into the same inlined copy, with no caller's
-  statement between, counts as staying in one call.
-- **Steps pass just the skipped statements.** In those three rules, "the first" leaves out each
-  statement whose own function or inlined copy a skip covers, unless it's in the innermost call that
-  the command began in. So those steps never say `:stepped` in any other skipped code, and skipping
-  misses no breakpoint, and no other statement that the step was after.
+  a call made since, whether it's ordinary, inlined or a tail call. Next line ends at the first
+  statement that's on another line of the current call, or in a caller. Finish ends at the first
+  that's in a caller.
+- **Step into ends at the first statement that's on another line or in another call.** So it stops in
+  a recursive call even on the same line.
+- **Those three steps pass just the skipped statements.** In the two rules above, "the first" leaves
+  out a statement whose own function or inlined copy is skipped, unless it's in the innermost call
+  that the step began in. They never say `:stepped` in any other skipped code, and miss no breakpoint.
 - **Run to line never passes a statement on its line,** skipped or not, and says `:stepped` nowhere
   else. It fails, with the file and line, exactly when no statement starts there, and then changes
-  nothing. Otherwise, after the program's end, it reports that ending again and runs nothing.
+  nothing.
 - **No later command stops because of a run to a line.** It leaves no stop of its own, and changes no
-  breakpoint or skip. The single stepper knows nothing of the lines that earlier commands named.
-- **Only the skips that are set count.** Where a command ends, why, and what the stack says all go by
-  the list as it is then. A skip that was removed has no effect on them.
-- **Adding or removing a skip** fails, with its name, exactly when it covers no scope. Otherwise it puts
-  the skip at the end of the list unless it's there, or takes it out. It changes no other skip, no
-  breakpoint and nothing in the machine. [src/skips.stet](src/skips.stet) says what a skip covers.
+  breakpoint or skip.
+- **Only the skips that are set count.** One that you've removed has no effect on where a command ends,
+  why it ends, or what the stack says.
+- **Adding or removing a skip** fails, with its name, exactly when it covers no function or inlined
+  copy. Otherwise it puts the skip at the end of the list unless it's there, or takes it out. It
+  changes no other skip, no breakpoint and nothing in the machine.
 - **`:stepped` and `:breakpoint` are at one of the image's statement markers,** and the position has
-  that marker's function, file and line. The reason is `:breakpoint` exactly when it has one.
-- **A command keeps to its budget.** It says `:out_of_budget` only once all of that is used, and
-  `:ended` only at an instruction that ends the program in that way.
-- **Stepping doesn't change what the program computes.** The registers, memory and calls are what
-  `work.instructions` of the image's instructions make them, by [src/state.stet](src/state.stet).
-- **Nothing of a step outlives it,** however it ends: no temporary stop, and no flag of its search or
-  its pauses. What it remembers of callees leaves out none of their exits. The breakpoints are as they
-  were, and `stop_addresses` has just their addresses.
+  that marker's function, file and line. The reason is `:breakpoint` exactly when that statement has a
+  breakpoint.
+- **A command keeps to its budget.** It says `:out_of_budget` only once all of that is used.
+- **A command says `:ended` only where the program ends in that way.** Later commands report that
+  ending again, and run nothing.
+- **Stepping doesn't change what the program computes.** The registers, memory and calls are just as if
+  the program had run by itself for `work.instructions` instructions.
+  [src/state.stet](src/state.stet) says what each instruction does.
+- **No temporary stop outlives its step,** however the step ends. Your breakpoints are as they were,
+  and `stop_addresses` lists just their addresses.
 - **Adding or removing a breakpoint** changes every statement on that line, and no other. It fails
   exactly when the line has none.
 - **The stack has every call in progress,** inlined or not, in order, with its function, file and
   address, and whether a skip covers it. A frame that made an inlined call is at that call's line.
+  The line of a frame that made an ordinary call is only tested.
+
+The rules count calls and statements in these ways, which may not be how your source reads.
+[src/origin.stet](src/origin.stet) has the exact terms.
+- A tail call ends the call that made it, which then leaves the stack. A jump into another function is
+  a tail call.
+- A function that calls itself by a plain jump stays in one call, so next line can end in its next
+  round.
+- An inlined call lasts until a caller's statement is reached, even a skipped one. If a loop runs the
+  copy again with no such statement between, that's still one call, so next line can end in it.
+- A command doesn't stop at the statement that you're at until it's reached again. If a budget has just
+  run out, that goes for every statement at that address, even with a new breakpoint or a run to its
+  line.
 
 ## What's only tested
 - **The line of code that's between statements:** in a caller's frame, after `:out_of_budget` or
@@ -184,12 +197,14 @@ are in [src/session.stet](src/session.stet), and their terms in [src/promises.st
   Run to line takes one pause if it runs the machine, and otherwise none.
 - **That a call's time doesn't grow much faster than its input.**
   [tests/growth.tests](tests/growth.tests) tries large libraries, skipped or not, deep stacks, many
-  skips, and many statements at one address or on one line. That run to line is as fast as the three
-  calls is only measured, by [bench/main.stet](bench/main.stet).
+  skips, and many statements at one address or on one line. One exception is a step out of a deep
+  recursion, in a large function that's skipped or unmarked. That can take time for the depth times
+  the function's size. Run to line's speed is only measured, by [bench/main.stet](bench/main.stet).
 - **Which images are refused, and why.** That's compared with a plain statement of what's valid, on
   damaged images and on small layouts of scopes. No test reaches `:too_large`.
 - **`work.pauses` and `work.planted`.** Like every other answer, they're compared with the untuned
   package in [tests/plain](tests/plain/session.tests). That remembers nothing between commands, so
   it also shows that a removed skip, or an earlier run to a line, has no effect on these two.
-- **That a call returns.** Indexes, sums and the planner's count of its replays are checked at run
-  time, so a slip there would panic. Nothing proves that a command with a budget comes to an end.
+- **That a call to the package returns.** The proofs cover those that do. Indexes, sums and one of the
+  planner's own counts are checked at run time, so a slip there would panic. Nothing proves that a
+  command with a budget comes to an end.
