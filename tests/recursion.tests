@@ -1,0 +1,121 @@
+// Steps out of a deep recursion. Each takes about a second at most here, and would take many times
+// the limit of 30 s if it searched the recursive code again at each return.
+
+import stepper { Image, Session, Stop }
+import ../src/build { function, inlined, statement }
+import ./agreement { run }
+import ./model { Command }
+import ./samples { summary }
+
+const depths = [100_000, 1_000_000]
+
+// main calls walk(depth), which is `if (n == 0) return 0;` on line 11, and
+// `return check(walk(n - 1));` on line 12. `check` is inlined. It's large, but counts register 0
+// down, and goes no further unless that makes it 0.
+fn walking(depth: Int) -> Image {
+  var image = Image {
+    code: [:set(1, i32(depth)), :call(3), :halt],
+    scopes: [function("main", [(0, 3)])],
+    markers: [statement(0, 1), statement(2, 2)],
+  }
+
+  add_walk(edit image, "walk", callee: 3)
+  image
+}
+
+fn add_walk(edit image: Image, name: Str, callee: u32) {
+  (at, id) = (u32(image.code.size), u32(image.scopes.size))
+  image.code.extend([:jump_if_zero(1, at + 4), :add_constant(1, 1, -1), :call(callee)])
+  image.code.extend([:jump(at + 5), :ret, :add_constant(0, 0, -1)])
+  image.code.push(:jump_if_not_zero(0, at + 10_008))
+  image.code.grow_by(10_001, :nop)
+  image.code.push(:ret)
+
+  image.scopes.push(function(name, [(at, at + 10_009)]))
+  image.scopes.push(inlined("check", [(at + 5, at + 10_007)], into: id, line: 12))
+  image.markers.extend([statement(at, 10), statement(at + 1, 12), statement(at + 4, 11)])
+  image.markers.extend([statement(at + 5, 30), statement(at + 10_007, 13)])
+  for offset in 7..10_007 by 4 { image.markers.push(statement(at + u32(offset), 31)) }
+}
+
+fn at_deepest(take image: Image) -> Session {
+  for edit scope in image.scopes { scope.file = "a.c" }
+  var session = Session(image)
+  expect session.run_to_line("a.c", 11).reason == :stepped
+  session
+}
+
+fn get_out(edit session: Session, command: Command) -> Stop {
+  depth = session.stack().size - 2
+  stop = run(edit session, command, Int.max_value())
+  expect summary(stop) == "stepped: main at a.c:2" and stop.work.instructions == 4 * depth + 1
+  expect session.registers()[0] == -depth and session.stop_addresses().is_empty()
+  stop
+}
+
+test "next line and finish get out past a large inlined call" {
+  var session = at_deepest(walking(each(depths)))
+  _ = get_out(edit session, each(Command.next_line, :finish))
+}
+
+test "next line ends partway out, in the first call that reaches a statement" {
+  var session = at_deepest(walking(100_000))
+  session.registers()[0] = 40_000
+  stop = session.next_line()
+  expect summary(stop) == "stepped: walk at a.c:13" and stop.work.instructions == 170_000
+  expect session.stack().map(frame => frame.position.function)
+    == List.filled(60_001, Text("walk")) + ["main"]
+  expect session.stop_addresses().is_empty()
+}
+
+test "they get out of two functions that call each other" {
+  var image = walking(each(depths))
+  add_walk(edit image, "twin", callee: 3)
+  image.code[5] = :call(10_012)
+  var session = at_deepest(image)
+  _ = get_out(edit session, each(Command.next_line, :finish))
+}
+
+test "tail calls that never run aren't planted again at each return" {
+  var image = walking(each(depths))
+  for at in 18..10_010 by 10 {
+    image.code[at] = :jump_if_zero(2, u32(at + 2))
+    image.code[at + 1] = :tail_call(10_012)
+  }
+
+  image.code.push(:halt)
+  image.scopes.push(function("fail", [(10_012, 10_013)]))
+  var session = at_deepest(image)
+  expect get_out(edit session, :next_line).work.planted.size < 1_000_000
+}
+
+test "step into gets out of a large skipped function, or stops at a breakpoint in it" {
+  var session = at_deepest(walking(each(depths)))
+  session.add_skip(:function("walk"))
+  session.add_skip(:function("check"))
+  var other = copy session
+  _ = get_out(edit session, :step_into)
+
+  other.registers()[0] = 40_000
+  other.add_breakpoint("a.c", 31)
+  stop = other.step_into()
+  expect summary(stop) == "breakpoint: check at a.c:31" and stop.work.instructions == 160_000
+  expect other.stack()[0].address == 10
+}
+
+test "all three steps get out of a large unmarked function" {
+  var image = walking(each(depths))
+  image.markers.retain(marker => marker.line is 1 | 2 | 11)
+  var session = at_deepest(image)
+  _ = get_out(edit session, each(Command.next_line, :step_into, :finish))
+}
+
+test "step into gets out through a tail call to a large skipped function" {
+  var image = walking(each(depths))
+  image.code[6] = :tail_call(8)
+  image.scopes[1] = function("walk", [(3, 8)])
+  image.scopes[2] = function("check", [(8, 10_012)])
+  var session = at_deepest(image)
+  session.add_skip(:function("check"))
+  _ = get_out(edit session, :step_into)
+}
