@@ -79,6 +79,12 @@ pub fn Goal.may_end_in(self, level: Level) -> Bool {
   @enters_calls or (level is :home and @scope is not none)
 }
 
+// The level that this one's code is searched at. If the step only waits for its home frame to
+// return, that frame has a callee's exits, which are remembered.
+pub fn Goal.search_level(self, level: Level) -> Level {
+  if @scope is none { :callee } else { level }
+}
+
 pub fn Goal.watch(self) -> Watch {
   Watch { depth: @depth, follows_home: @may_end_in(:home), follows_callees: @may_end_in(:callee) }
 }

@@ -139,10 +139,9 @@ inline fn Planner.plant_exits(
   claim before.on(code).may_leave(machine.pc, here)
 
   level = goal.level(machine)
-  may_return = if goal.may_end_in(level) {
-    @search(program, goal, machine.pc, level, edit code)
-  } else {
-    level is :home
+  var may_return = level is :home and goal.scope is none
+  if goal.may_end_in(level) {
+    may_return |= @search(program, goal, machine.pc, goal.search_level(level), edit code)
   }
 
   if may_return and goal.depth > 0 { code.plant(machine.returns[goal.depth - 1]) }

@@ -56,14 +56,20 @@ pub fn Planner.plan(
   goal: Goal,
   edit stops: Stops,
 ) -> Move {
-  start = Point { address: machine.pc, level: goal.level(machine) }
+  // A home frame that the step only waits for has a callee's exits, and its return.
+  is_waiting = goal.level(machine) is :home and goal.scope is none
+  start = Point {
+    address: machine.pc,
+    level: if is_waiting { :callee } else { goal.level(machine) },
+  }
+
   if not goal.may_end_in(start.level) {
-    if start.level is :home { plant_return(machine, goal, edit stops) }
+    if is_waiting { plant_return(machine, goal, edit stops) }
     return :to_next_stop
   }
 
   // The start only counts as an exit if a loop leads back to it.
-  var next = @found.size, may_return = @follow(program, goal, start)
+  var next = @found.size, may_return = @follow(program, goal, start) or is_waiting
   while next < @found.size {
     point = @found[next]
     next += 1
