@@ -71,11 +71,12 @@ pub const no_exit_flag: u8 = 8    // A callee that's here leads to no exit that'
 pub const border_flag: u8 = 128   // A function's range starts here.
 pub const setup_flags: u8 = statement_flag | border_flag
 
-// These last as long as a step's goal does.
+// These last as long as a step's goal does, though a recursion carries the first on to the next.
 pub const found_flag: u8 = 16             // The search of the home frame has come here.
 pub const paused_at_home_flag: u8 = 32    // The step went on from a pause here, in its home frame.
 pub const paused_in_callee_flag: u8 = 64  // It did so in a deeper frame.
-pub const goal_flags: u8 = found_flag | paused_at_home_flag | paused_in_callee_flag
+pub const pause_flags: u8 = paused_at_home_flag | paused_in_callee_flag
+pub const goal_flags: u8 = found_flag | pause_flags
 
 pub type Flag = u8 where it is 1 | 2 | 4 | 8 | 16 | 32 | 64 | 128
 

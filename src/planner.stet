@@ -8,6 +8,7 @@ part proofs/planner
 
 import ./aim { Aim }
 import ./callees { Callees, Exit, flagged_code_has_no_exit, has_sound_dead_ends, is_among }
+import ./carried { Carried }
 import ./code { Code }
 import ./flags { has_flags_for }
 import ./goal { Goal, Level }
@@ -15,7 +16,7 @@ import ./instruction { Address }
 import ./machine { Machine }
 import ./op {
   Kind, border_flag, found_flag, no_exit_flag, paused_at_home_flag, paused_in_callee_flag,
-  statement_flag, temporary_flag, goal_flags,
+  statement_flag, temporary_flag, goal_flags, pause_flags,
 }
 import ./plan { Plan, has_stops_after, is_followed, stays_complete }
 import ./program { Program, SourceLine }
@@ -36,6 +37,7 @@ pub type Planner {
   queue: List<Visit> = [],  // This keeps the visits that are done, to have their flags cleared.
   replays: List<Replay> = [],
   callees: Callees = Callees(),
+  carried: Carried = Carried(),
 }
 
 pub fn Planner.new() -> Planner { Planner {} }
@@ -80,6 +82,22 @@ inline fn Planner.forget_goal(edit self, edit code: Code) {
   }
 
   @queue.clear()
+  @carried.forget(edit code)
+}
+
+// Keeps the search and its stops for a new goal, and adds the stops that they lack for that.
+pub fn Planner.carry(edit self, program: Program, machine: Machine, goal: Goal, edit code: Code) {
+  for visit in @queue {
+    match visit {
+      :home(address) | :foreign(address) => @carried.add(program, address, edit code)
+      :pause(address) => code.unmark(address, pause_flags)
+      :callee(_) | :replay(_) => {}
+    }
+  }
+
+  @queue.clear()
+  @carried.watch(program.tree, goal.innermost_watched(program), edit code)
+  plant_return(machine, goal, edit code)
 }
 
 // How far the machine may go on the stops that are planted.
@@ -144,10 +162,14 @@ inline fn Planner.plant_exits(
     may_return |= @search(program, goal, machine.pc, goal.search_level(level), edit code)
   }
 
-  if may_return and goal.depth > 0 { code.plant(machine.returns[goal.depth - 1]) }
+  if may_return { plant_return(machine, goal, edit code) }
   if goal.target is some(line) { plant_line(program, line, edit code) }
   prove before.on(code).guards_target()
   proof stays_complete(before, code)
+}
+
+inline fn plant_return(machine: Machine, goal: Goal, edit code: Code) {
+  if goal.depth > 0 { code.plant(machine.returns[goal.depth - 1]) }
 }
 
 // Plants a stop at each of the line's statements, whether or not the machine can get there.
@@ -307,9 +329,11 @@ inline fn Planner.find(
     if op.has(no_exit_flag) { return }
     if @callees.is_spent { code.mark(address, no_exit_flag) }
     @queue.push(:callee(address))
-  } else if not op.has(found_flag) {
-    code.mark(address, found_flag)
+  } else {
+    // An earlier goal may have found it in its own function, and given it no stop.
     is_foreign = may_leave and goal.is_foreign(program, address)
+    if op.has(found_flag) and (op.has(temporary_flag) or not is_foreign) { return }
+    code.mark(address, found_flag)
     @queue.push(if is_foreign { :foreign(address) } else { :home(address) })
   }
 }

@@ -369,7 +369,7 @@ fn Session.run(edit self, goal: Goal, budget: Budget, edit work: Work) {
       work.instructions,
       plan_for(@program, @machine, step.goal, @code),
     )
-    step.set_goal(next_goal, edit @code, edit @planner, edit work)
+    step.set_goal(@program, @machine, next_goal, edit @code, edit @planner, edit work)
     outcome =
       step.advance(@program, edit @machine, edit @code, edit @planner, edit work, proof_only(walk))
     if outcome is some(ending) {

@@ -13,6 +13,7 @@ import ./op { breakpoint_flag, found_flag, temporary_flag }
 import ./plan { Plan, is_expected }
 import ./planner { Planner, plan_for }
 import ./program { Program }
+import ./recursion { Recursion }
 import ./setup { Distance, Setup }
 import ./state { State }
 import ./trip { Trip }
@@ -30,6 +31,7 @@ pub type Step {
   pub readonly goal: Goal,
   pub readonly budget: Int,
   pub readonly has_paused: Bool = false,
+  recursion: Recursion = Recursion(),
 }
 
 pub fn Step.new(goal: Goal, budget: Int) -> Step { Step { goal, budget } }
@@ -88,13 +90,16 @@ pub inline fn Step.advance(
   prove if next_goal == @goal { @is_ready(program, machine, code, planner) }
   prove next_goal == @goal or next_goal.depth == machine.depth()
   @has_paused = true
-  @set_goal(next_goal, edit code, edit planner, edit work)
+  @set_goal(program, machine, next_goal, edit code, edit planner, edit work)
   none
 }
 
-// If the goal is a new one, this drops what was planned for the old.
+// If the goal is a new one, this drops what was planned for the old. In a recursion it carries that
+// on instead, since the same code would be searched again for each call.
 pub inline fn Step.set_goal(
   edit self,
+  program: Program,
+  machine: Machine,
   goal: Goal,
   edit code: Code,
   edit planner: Planner,
@@ -112,8 +117,15 @@ pub inline fn Step.set_goal(
   }
 
   if goal == @goal { return }
-  work.planted.extend(code.planted)
-  if @goal.enters_calls { planner.clear_home(edit code) } else { planner.clear(edit code) }
+
+  // A goal that skips a line has passed statements that the later ones are after.
+  if @goal.skipped_line is none and @recursion.is_found_by(program.tree, @goal, goal) {
+    planner.carry(program, machine, goal, edit code)
+  } else {
+    work.planted.extend(code.planted)
+    if @goal.enters_calls { planner.clear_home(edit code) } else { planner.clear(edit code) }
+  }
+
   (@goal, @has_paused) = (goal, false)
 }
 

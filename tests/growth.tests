@@ -41,7 +41,9 @@ test "step into takes time for a library's size, however it's entered" {
   for line in [1, 2, 1, 2] {
     stop = session.step_into()
     expect stop.work.planted.size <= image.code.size
-    expect stop.position.line == u32(line) and stop == untuned.step_into()
+    expected = untuned.step_into()
+    expect stop.position.line == u32(line) and untuned.agrees(expected, stop)
+    expect Set.of(stop.work.planted) == Set.of(expected.work.planted)
   }
 }
 
@@ -136,8 +138,9 @@ test "step into doesn't plant a library's stops again for each call that returns
   stop = session.step_into()
   expect summary(stop) == "stepped: main at main.c:2"
 
-  // It needs a stop for each return, and one for each computed call.
-  expect stop.work.planted.size == depth + 2 + exits
+  // It needs a stop for each computed call, and for each address that it returns to. The
+  // recursion's own is planted once more before that's noticed.
+  expect stop.work.planted.size == exits + 4
 }
 
 test "step into doesn't search a skipped library again for each step, or read the skips" {

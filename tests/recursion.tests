@@ -49,6 +49,7 @@ fn get_out(edit session: Session, command: Command) -> Stop {
   depth = session.stack().size - 2
   stop = run(edit session, command, Int.max_value())
   expect summary(stop) == "stepped: main at a.c:2" and stop.work.instructions == 4 * depth + 1
+  expect stop.work.pauses <= 2 * depth + 1  // That's one for each return, and each tail call.
   expect session.registers()[0] == -depth and session.stop_addresses().is_empty()
   stop
 }

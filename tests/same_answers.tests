@@ -40,7 +40,7 @@ fn Pair.run_to_line(edit self, file: Str, line: u32, budget: Int) -> Bool {
 }
 
 fn Pair.compare(self, stop: Stop, expected: Stop) -> Bool {
-  expect stop == expected
+  expect @plain.agrees(expected, stop)
   expect @fast.stack() == @plain.stack() and @fast.position() == @plain.position()
   expect @fast.registers() == @plain.registers()
   stop.reason is not :ended(_)

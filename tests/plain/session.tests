@@ -1,5 +1,5 @@
 // This folder keeps the package as it was before it was tuned. The tests compare every answer with
-// its, including the work that a command reports.
+// its, including the work that a command reports, unless that's a step out of a recursion.
 
 import stepper { Budget, Capacity, Ending, Frame, NoStatement, Position, Reason, Skip, Stop, Work }
 import ./goal { Goal, run_on }
@@ -22,6 +22,8 @@ pub type Session {
   planner: Planner,
   has_breakpoint: List<Bool>,  // This has an item for each statement.
   progress: Progress = :not_started,
+  // The latest command returned to these functions, or left these inlined calls.
+  calls_met: List<Text> = [],
 }
 
 // Checks and loads a program. Nothing runs until the first command.
@@ -86,6 +88,14 @@ pub fn Session.remove_breakpoint(edit self, file: Str, line: Line) fails NoState
 // Nothing is kept from one command to the next, so a change needs no more than this.
 pub fn Session.skips(self) -> edit List<Skip> { @program.skips }
 
+// Whether another answer is the same as this session's latest. On the way out of a recursion this
+// version plans afresh for each call, so there its pauses and stops may differ.
+pub fn Session.agrees(self, own: Stop, other: Stop) -> Bool {
+  if Set.of(@calls_met).size == @calls_met.size { return own == other }
+  (own.reason, own.position, own.work.instructions)
+    == (other.reason, other.position, other.work.instructions)
+}
+
 pub fn Session.position(self) -> Position { @program.position(@place()) }
 
 // The calls in progress, innermost first, including the inlined ones.
@@ -144,6 +154,7 @@ fn Session.leave_line(self) -> Goal {
 
 fn Session.step(edit self, goal: Goal, budget: Budget) -> Stop {
   var work = Work {}
+  @calls_met.clear()
   reason = @run(goal, budget, edit work)
   @drop_plan(edit work)
   Stop { reason, position: @position(), work }
@@ -174,6 +185,13 @@ fn Session.run(edit self, first_goal: Goal, budget: Budget, edit work: Work) -> 
 }
 
 fn Session.change_goal(edit self, edit goal: Goal, next_goal: Goal, edit work: Work) {
+  if next_goal != goal and goal.skipped_line is none and next_goal.scope is some(scope) {
+    var call = scope
+    while @program.scopes[call].inlined_at is some(site) { call = site.scope }
+    if next_goal.depth == goal.depth and goal.scope is some(left) { call = left }
+    @calls_met.push(@program.scopes[call].function)
+  }
+
   if next_goal != goal and goal.enters_calls {
     work.planted.extend(@stops.planted)
     @planner.clear_home(@program, goal, edit @stops)
