@@ -20,6 +20,8 @@ pub type Carried {
 
 pub fn Carried.new() -> Carried { Carried {} }
 
+pub fn Carried.scope_count(self) -> Size { @watched.size }
+
 // Takes over an address that the search has found.
 pub fn Carried.add(edit self, program: Program, address: Address, edit code: Code) {
   @found.push(address)

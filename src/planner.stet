@@ -38,9 +38,13 @@ pub type Planner {
   replays: List<Replay> = [],
   callees: Callees = Callees(),
   carried: Carried = Carried(),
+  found_count: Int = 0,
 }
 
 pub fn Planner.new() -> Planner { Planner {} }
+
+// What it would take to make the plan again. That leaves out callees, which are remembered.
+pub fn Planner.cost(self) -> Int { @found_count + @carried.scope_count() }
 
 // Removes the temporary stops, and forgets the search that planted them.
 pub fn Planner.clear(edit self, edit code: Code) {
@@ -83,6 +87,7 @@ inline fn Planner.forget_goal(edit self, edit code: Code) {
 
   @queue.clear()
   @carried.forget(edit code)
+  @found_count = 0
 }
 
 // Keeps the search and its stops for a new goal, and adds the stops that they lack for that.
@@ -128,17 +133,35 @@ pub fn Planner.plan(
   op = code.op(machine.pc)
   prove before.is_complete_at(machine.pc)
   if not op.has(level.paused_flag()) {
-    @plant_exits(program, machine, goal, edit code)
+    @plant_exits(program, machine, goal, machine.pc, level, edit code)
     if has_paused {
       @note_pause(machine.pc, level, edit code, proof_only(before.on(code)))
     }
   }
 
-  if goal.may_end_in(level) and is_junction(op.kind(), goal, level) {
-    :one_instruction
-  } else {
-    :to_next_stop
+  if must_see_move(machine, goal, code) { :one_instruction } else { :to_next_stop }
+}
+
+// Whether the step has to see where the machine's next instruction leads.
+pub inline fn must_see_move(machine: Machine, goal: Goal, code: Code) -> Bool {
+  level = goal.level(machine)
+  goal.may_end_in(level) and is_junction(code.op(machine.pc).kind(), goal, level)
+}
+
+// Plans for the home frame, while the machine is in a call that it has made.
+pub fn Planner.plan_after_call(
+  edit self,
+  program: Program,
+  machine: Machine,
+  goal: Goal,
+  edit code: Code,
+) {
+  call = machine.returns[goal.depth] - 1
+  if goal.is_foreign(program, call) or not code.op(call).kind().falls_through() {
+    panic("the home frame made a call from the function that's being stepped")
   }
+
+  @plant_exits(program, machine, goal, call, :home, edit code)
 }
 
 inline fn Planner.plant_exits(
@@ -146,20 +169,20 @@ inline fn Planner.plant_exits(
   program: Program,
   machine: Machine,
   goal: Goal,
+  start: Address,
+  level: Level,
   edit code: Code,
 ) {
   spec before = plan_for(program, machine, goal, old code)
-  spec here = goal.level(machine)
   proved require @stands_for(before)
-  proved require here is :callee or not goal.aim().is_foreign(program.tree.scopes, machine.pc)
+  proved require level is :callee or not goal.aim().is_foreign(program.tree.scopes, start)
   claim @stands_for(before.on(code)) and code.adds_to_plan(old code)
   claim code.differs_only_in(old code, temporary_flag | found_flag | no_exit_flag)
-  claim before.on(code).may_leave(machine.pc, here)
+  claim before.on(code).may_leave(start, level)
 
-  level = goal.level(machine)
   var may_return = level is :home and goal.scope is none
   if goal.may_end_in(level) {
-    may_return |= @search(program, goal, machine.pc, goal.search_level(level), edit code)
+    may_return |= @search(program, goal, start, goal.search_level(level), edit code)
   }
 
   if may_return { plant_return(machine, goal, edit code) }
@@ -334,6 +357,7 @@ inline fn Planner.find(
     is_foreign = may_leave and goal.is_foreign(program, address)
     if op.has(found_flag) and (op.has(temporary_flag) or not is_foreign) { return }
     code.mark(address, found_flag)
+    @found_count += 1
     @queue.push(if is_foreign { :foreign(address) } else { :home(address) })
   }
 }

@@ -11,7 +11,7 @@ import ./machine { Ending, Machine, Run }
 import ./meaning { function_of }
 import ./op { breakpoint_flag, found_flag, temporary_flag }
 import ./plan { Plan, is_expected }
-import ./planner { Planner, plan_for }
+import ./planner { Planner, must_see_move, plan_for }
 import ./program { Program }
 import ./recursion { Recursion }
 import ./setup { Distance, Setup }
@@ -32,6 +32,10 @@ pub type Step {
   pub readonly budget: Int,
   pub readonly has_paused: Bool = false,
   recursion: Recursion = Recursion(),
+  is_carried: Bool = false,  // The plan has earlier goals' stops.
+  // At this count of instructions, the step will have paid for the last such plan that it dropped.
+  paid_at: Int = 0,
+  listed: Set<Address> = Set(),  // The work has these stops of such plans, which often come back.
 }
 
 pub fn Step.new(goal: Goal, budget: Int) -> Step { Step { goal, budget } }
@@ -66,8 +70,9 @@ pub inline fn Step.advance(
       and old work.instructions < work.instructions <= @budget
   }
 
+  may_pass = @has_paused and @may_pass_again(program, machine, edit code, edit planner, edit work)
   spec before = plan_for(program, machine, @goal, code)
-  move = planner.plan(program, machine, @goal, @has_paused, edit code)
+  move = planner.plan(program, machine, @goal, may_pass, edit code)
   proof more_stops_cover_it_too(before, code, machine.state())
 
   is_tail_call = move is :one_instruction and code.op(machine.pc).kind() is :tail_call
@@ -121,12 +126,43 @@ pub inline fn Step.set_goal(
   // A goal that skips a line has passed statements that the later ones are after.
   if @goal.skipped_line is none and @recursion.is_found_by(program.tree, @goal, goal) {
     planner.carry(program, machine, goal, edit code)
+    @is_carried = true
   } else {
     work.planted.extend(code.planted)
-    if @goal.enters_calls { planner.clear_home(edit code) } else { planner.clear(edit code) }
+    drop_plan(@goal, edit code, edit planner)
   }
 
   (@goal, @has_paused) = (goal, false)
+}
+
+// Says whether the machine may pass this pause by itself from now on. It may not if an earlier
+// goal's stop could be the cause, since that would hold up each turn of a loop. So the step starts
+// a fresh plan, but it has to run an instruction for each address of the old before it does so
+// again.
+inline fn Step.may_pass_again(
+  edit self,
+  program: Program,
+  machine: Machine,
+  edit code: Code,
+  edit planner: Planner,
+  edit work: Work,
+) -> Bool {
+  if not @is_carried or not code.has_stop(machine.pc) { return true }
+  if must_see_move(machine, @goal, code) { return true }
+  if work.instructions < @paid_at { return false }
+
+  (@is_carried, @paid_at) = (false, work.instructions + planner.cost())
+  for address in code.planted {
+    if @listed.add(address) { work.planted.push(address) }
+  }
+
+  drop_plan(@goal, edit code, edit planner)
+  if @goal.level(machine) is :callee { planner.plan_after_call(program, machine, @goal, edit code) }
+  true
+}
+
+inline fn drop_plan(goal: Goal, edit code: Code, edit planner: Planner) {
+  if goal.enters_calls { planner.clear_home(edit code) } else { planner.clear(edit code) }
 }
 
 inline fn run_planned(

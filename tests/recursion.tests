@@ -1,7 +1,7 @@
 // Steps out of a deep recursion. Each takes about a second at most here, and would take many times
 // the limit of 30 s if it searched the recursive code again at each return.
 
-import stepper { Image, Session, Stop }
+import stepper { Image, Instruction, Session, Stop }
 import ../src/build { function, inlined, statement }
 import ./agreement { run }
 import ./model { Command }
@@ -119,4 +119,65 @@ test "step into gets out through a tail call to a large skipped function" {
   var session = at_deepest(image)
   session.add_skip(:function("check"))
   _ = get_out(edit session, :step_into)
+}
+
+// main's line calls walk twice. The first call recurses, and returns at once from each level. The
+// second goes on to a loop, which the first could have ended in.
+fn loop_after_recursion(depth: Int, turns: i32, unused: Int) -> Image {
+  var code: List<Instruction> = [:set(1, i32(depth)), :call(5), :set(2, turns), :call(8), :halt]
+  code.extend([:jump_if_zero(1, 12), :add_constant(1, 1, -1), :call(5), :jump_if_zero(2, 13)])
+  code.extend([:add_constant(2, 2, -1), :jump_if_not_zero(2, 9), :ret, :ret])
+  code.extend([:jump_if_not_zero(0, 15), :ret])
+  code.grow_by(unused, :nop)
+  code.push(:ret)
+  scopes = [function("main", [(0, 5)]), function("walk", [(5, u32(code.size))])]
+  Image { code, scopes, markers: [statement(4, 2), statement(9, 12), statement(12, 11)] }
+}
+
+test "the stops that were kept for a recursion don't hold up a loop that runs after it" {
+  (depth, unused) = each((5, 0), (100_000, 10_000), (5, 10_000))
+  var session = at_deepest(loop_after_recursion(depth, 10_000_000, unused))
+  stop = run(edit session, each(Command.next_line, :finish), Int.max_value())
+  expect summary(stop) == "stepped: main at a.c:2" and session.registers()[2] == 0
+
+  // It pauses at each return, once in the loop, and at the end.
+  expect stop.work.pauses == depth + 3 and session.stop_addresses().is_empty()
+}
+
+// walk and twin call each other. After that, twin calls a loop that walk could have ended in.
+fn loop_at_each_return(depth: Int, turns: i32, unused: Int) -> Image {
+  var code: List<Instruction> = [:set(1, i32(depth)), :call(7), :halt]
+  code.extend([:call(7), :set(2, turns), :call(10), :ret])
+  code.extend([:jump_if_zero(1, 14), :add_constant(1, 1, -1), :call(3), :jump_if_zero(2, 15)])
+  code.extend([:add_constant(2, 2, -1), :jump_if_not_zero(2, 11), :ret, :ret])
+  code.extend([:jump_if_not_zero(0, 17), :ret])
+  for _ in 0..unused / 2 {
+    code.extend([:jump_if_zero(0, u32(code.size + 2)), :tail_call(3)])
+  }
+
+  code.push(:ret)
+
+  scopes = [
+    function("main", [(0, 3)]),
+    function("twin", [(3, 7)]),
+    function("walk", [(7, u32(code.size))]),
+  ]
+
+  Image { code, scopes, markers: [statement(2, 2), statement(11, 12), statement(14, 11)] }
+}
+
+test "nor do they hold up a long loop that each of its calls runs" {
+  depth = 200
+  var session = at_deepest(loop_at_each_return(depth, 10_000, 10_000))
+  stop = run(edit session, each(Command.next_line, :finish), Int.max_value())
+
+  // Each level has two returns and a pause in the loop. A stop that comes back isn't listed again.
+  expect summary(stop) == "stepped: main at a.c:2" and stop.work.pauses <= 3 * depth + 1
+  expect stop.work.planted.size < 20_000
+}
+
+test "short loops that run into them don't have the function searched again for each call" {
+  var session = at_deepest(loop_at_each_return(200_000, 2, 100_000))
+  stop = run(edit session, each(Command.next_line, :finish), Int.max_value())
+  expect summary(stop) == "stepped: main at a.c:2" and stop.work.planted.size < 200_000
 }

@@ -75,11 +75,20 @@ fn compare(seed: Int) {
 
   for _ in 0..4 {
     (command, before) = (pick(steps, edit rng), model.instructions)
+    var fresh = with_nothing_remembered(session)
     stop = run(edit session, command, 300)
+    expect (seed, stop) == (seed, run(edit fresh, command, 300))
     expect (seed, stop.reason) == (seed, model.run(command, 300))
     expect (seed, stop.work.instructions) == (seed, model.instructions - before)
     expect session.stack() == model.stack() and session.stop_addresses().is_empty()
   }
+}
+
+// A change of skips makes a session forget what it has searched.
+fn with_nothing_remembered(take session: Session) -> Session {
+  session.add_skip(:file("main.c"))
+  session.remove_skip(:file("main.c"))
+  session
 }
 
 // The registers that a recursion uses. `returns_left` starts at 0, and so never counts down to it.
