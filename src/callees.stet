@@ -18,25 +18,25 @@ import ./setup { Distance, Setup }
 // The distance is the fewest instructions that lead to it.
 pub data Exit { address: Address, distance: u32 }
 
-// A start and an end in `exits`, and the last search that was given them.
-data Known { first: Size, end: Size, search: Int }
+// A start and an end in `exits`, and the last plan that was given them.
+data Known { first: Size, end: Size, plan: Int }
 
 pub type Callees {
   pub readonly exits: List<Exit> = [],
   known: Map<Address, Known> = Map(),
-  search: Int = 0,
+  plan: Int = 0,
   queue: List<Exit> = [],
   effort: Int = 0,  // This counts the addresses that the step has searched, and its replays' turns.
   pub readonly is_spent: Bool = false,
 }
   claim @queue.is_empty()
   claim every _, known in @known {
-    known.first <= known.end <= @exits.size and known.search <= @search
+    known.first <= known.end <= @exits.size and known.plan <= @plan
   }
 
 pub fn Callees.new() -> Callees { Callees {} }
 
-// The start and end, in `exits`, of those that an address leads to, nearest first. A search only
+// The start and end, in `exits`, of those that an address leads to, nearest first. A plan only
 // gets them once. If there are none, all the code that it leads to gets `no_exit_flag`.
 pub fn Callees.exits_from(edit self, edit code: Code, start: Address) -> (Size, Size) {
   claim code.has_setup_of(old code) and code.differs_only_in(old code, no_exit_flag)
@@ -53,9 +53,9 @@ pub fn Callees.exits_from(edit self, edit code: Code, start: Address) -> (Size, 
   }
 
   if edit @known.get(start) is some(known) {
-    Known { first, end, search } = known
-    if search == @search { return (end, end) }
-    known.search = @search
+    Known { first, end, plan } = known
+    if plan == @plan { return (end, end) }
+    known.plan = @plan
     @spend(end - first + @exits[end - 1].distance, code)
     return (first, end)
   }
@@ -86,7 +86,7 @@ pub fn Callees.exits_from(edit self, edit code: Code, start: Address) -> (Size, 
   proof all_exits_are_found(code, @exits, first, start)
   if @exits.size > first {
     unflag(@queue, edit code, proof_only(old code))
-    @known[start] = Known { first, end: @exits.size, search: @search }
+    @known[start] = Known { first, end: @exits.size, plan: @plan }
   }
 
   searched = @queue.size
@@ -133,15 +133,24 @@ fn unflag(queue: [Exit], edit code: Code, before: ProofOnly<Code>) {
   }
 }
 
-// This also forgets the exits if they've come to take more memory than the code. They're found
+// Each plan is given an exit once, however many searches and goals it lasts for.
+pub fn Callees.end_plan(edit self) {
+  claim every at: Int { not @has_given(at) }
+
+  @plan += 1
+}
+
+// This forgets the exits if they've come to take more memory than the code. They're found
 // again as they're needed.
 pub fn Callees.start_search(edit self, code_size: Size) {
-  claim every at: Int { not @has_given(at) }
+  claim every at: Int {
+    if @has_given(at) { (old self).has_given(at) }
+  }
+
   claim every setup: Setup {
     if (old self).is_sound(setup) { @is_sound(setup) }
   }
 
-  @search += 1
   if @exits.size <= code_size { return }
   @exits.clear()
   @known.clear()
@@ -161,11 +170,11 @@ pub spec fn Callees.is_sound(self, setup: Setup) -> Bool {
   }
 }
 
-// Whether the current search has been given an exit at this address.
+// Whether the current plan has been given an exit at this address.
 pub spec fn Callees.has_given(self, at: Int) -> Bool {
   opaque
   any _, known in @known {
-    known.search == @search and is_among(@exits, known.first, known.end, at)
+    known.plan == @plan and is_among(@exits, known.first, known.end, at)
   }
 }
 

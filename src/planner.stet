@@ -87,6 +87,7 @@ inline fn Planner.forget_goal(edit self, edit code: Code) {
 
   @queue.clear()
   @carried.forget(edit code)
+  @callees.end_plan()
   @found_count = 0
 }
 

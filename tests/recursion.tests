@@ -181,3 +181,29 @@ test "short loops that run into them don't have the function searched again for 
   stop = run(edit session, each(Command.next_line, :finish), Int.max_value())
   expect summary(stop) == "stepped: main at a.c:2" and stop.work.planted.size < 200_000
 }
+
+test "step into takes no time for the rest of the program, when each call may go on to a library" {
+  // main's loop calls a recursion. After each return, that calls a ladder of computed calls.
+  (depth, exits, unused) = (200, 5000, 1_000_000)
+  var code: List<Instruction> = [:set(1, i32(depth)), :call(3), :jump(0)]
+  code.extend([:jump_if_zero(1, 8), :add_constant(1, 1, -1), :call(3)])
+  code.extend([each(Instruction.call(9), :tail_call(9)), :ret, :ret])
+  code.extend([:jump_if_not_zero(0, 11), :ret])
+  for _ in 0..exits {
+    code.extend([:jump_if_zero(0, u32(code.size + 2)), :call_register(0)])
+  }
+
+  code.push(:ret)
+  code.grow_by(unused, :halt)
+  scopes = [
+    function("main", [(0, 3)]),
+    function("walk", [(3, 9)]),
+    function("library", [(9, u32(code.size))]),
+  ]
+
+  var session = at_deepest(Image { code, scopes, markers: [statement(2, 2), statement(8, 11)] })
+  for _ in 0..3000 {
+    expect summary(session.step_into()) == "stepped: main at a.c:2"
+    expect session.run_to_line("a.c", 11).reason == :stepped
+  }
+}

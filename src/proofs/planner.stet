@@ -210,7 +210,7 @@ spec fn Planner.has_done_in_callee(self, start: Int, first: Int, code: Code, aim
   }
 }
 
-// Each exit that this search was given is planted, or some replay has yet to come to it.
+// Each exit that this plan was given is planted, or some replay has yet to come to it.
 spec fn Planner.owes_given_exits(self, code: Code) -> Bool {
   every at: Int {
     if @callees.has_given(at) {
