@@ -2,7 +2,7 @@
 // most, and would take many times the limit of 30 s if the work were quadratic.
 
 import random { Rng }
-import stepper { Image, Instruction, Scope, Session }
+import stepper { Image, Instruction, Scope, Session, Skip }
 import ../src/build { function, statement }
 import ./plain/session as plain
 import ./programs { pick }
@@ -245,4 +245,41 @@ test "nor is it slow on a line with many statements, whether or not they share a
   stop = session.run_to_line("main.c", 1)
   expect summary(stop) == "stepped: main at main.c:1" and stop.work.planted.size == addresses
   expect session.stop_addresses().is_empty()
+}
+
+// main calls the first of 5,000 functions in lib.c, which each have 800 instructions.
+fn large_library() -> Image {
+  var image = Image {
+    code: [:call(2), :halt],
+    scopes: [Scope { ..function("main", [(0, 2)]), file: "a.c" }],
+    markers: [statement(0, 1), statement(1, 2)],
+  }
+
+  for index in 0..5000 {
+    start = u32(image.code.size)
+    image.code.grow_by(799, :nop)
+    image.code.push(:ret)
+    image.scopes.push(Scope { ..function("f{index}", [(start, start + 800)]), file: "lib.c" })
+    image.markers.push(statement(start, 10))
+  }
+
+  image
+}
+
+test "5,000 skips are quickly added to a large program, and removed again" {
+  skips = List.filled_by(5000, index => Skip.function("f{index}"))
+  var session = Session(large_library())
+  for skip in skips { session.add_skip(skip) }
+  expect session.skips() == skips
+
+  if each(true, false) {
+    expect summary(session.step_into()) == "stepped: main at a.c:1"
+    stop = session.step_into()
+    expect summary(stop) == "stepped: main at a.c:2" and stop.work.instructions == 801
+  } else {
+    for skip in skips { session.remove_skip(skip) }
+    expect session.skips().is_empty()
+    expect summary(session.step_into()) == "stepped: main at a.c:1"
+    expect summary(session.step_into()) == "stepped: f0 at lib.c:10"
+  }
 }
