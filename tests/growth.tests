@@ -3,7 +3,7 @@
 
 import random { Rng }
 import stepper { Image, Instruction, Scope, Session, Skip }
-import ../src/build { function, statement }
+import ../src/build { function, inlined, statement }
 import ./plain/session as plain
 import ./programs { pick }
 import ./samples { flat, session_at, summary }
@@ -282,4 +282,49 @@ test "5,000 skips are quickly added to a large program, and removed again" {
     expect summary(session.step_into()) == "stepped: main at a.c:1"
     expect summary(session.step_into()) == "stepped: f0 at lib.c:10"
   }
+}
+
+type SkipKind = function | file | folder
+
+test "a list of skips takes no pass over the code or the scopes for each, whatever it names" {
+  // main calls each function in turn. Each has its own file and folder, and many inlined calls.
+  (count, copies, kind) = (4000, 100, each(SkipKind.all))
+  var rng = random.new(Int(kind))
+  var code = List.filled_by(count, index => Instruction.call(u32(count + 1 + index * (copies + 1))))
+  code.push(:halt)
+  var scopes: List<Scope> = [function("main", [(0, u32(code.size))])]
+  for index in 0..count {
+    (start, id, file) = (u32(code.size), u32(scopes.size), "lib/{index}/f.c")
+    code.grow_by(copies, :nop)
+    code.push(:ret)
+    scopes.push(Scope { ..function("f{index}", [(start, u32(code.size))]), file })
+    for at in start..start + u32(copies) {
+      scopes.push(Scope { ..inlined("f{index}", [(at, at + 1)], into: id, line: 1), file })
+    }
+  }
+
+  markers = List.filled_by(code.size - count, at => statement(u32(count + at), 1))
+  var session = Session(Image { code, scopes, markers })
+  var skips = List.filled_by(count, index => match kind {
+    :function => Skip.function("f{index}")
+    :file => :file("lib/{index}/f.c")
+    :folder => :file("lib/{index}/")
+  })
+
+  // They're all added, and then most are removed, with the stack read after each change.
+  kept = Set.of(skips[..1 + rng.below(100)])
+  for is_adding in [true, false] {
+    rng.shuffle(edit skips)
+    for skip in skips {
+      if is_adding {
+        session.add_skip(skip)
+      } else if not kept.has(skip) {
+        session.remove_skip(skip)
+      }
+
+      expect not session.stack()[0].is_skipped
+    }
+  }
+
+  expect Set.of(session.skips()) == kept and session.step_into().position.function == "f{kept.size}"
 }
