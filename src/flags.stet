@@ -51,7 +51,7 @@ pub fn mark_skipped(edit code: Code, program: Program) {
         program.is_skipped(each.scope) or skipped.get(each.address) != true
       }
 
-      if not program.skips.covers(statement.scope) { skipped[statement.address] = false }
+      if not program.has_skip_on(statement.scope) { skipped[statement.address] = false }
     }
   }
 

@@ -43,7 +43,7 @@ pub fn Goal.accepts(self, program: Program, statement: Statement, level: Level) 
 
   if @target is some(line) and program.starts_on(statement, line) { return true }
 
-  is_skipped = program.skips.covers(statement.scope)
+  is_skipped = program.has_skip_on(statement.scope)
   if level is :home and statement.scope == @scope {
     return statement.line != @skipped_line and (@is_exempt or not is_skipped)
   }
@@ -66,7 +66,7 @@ pub fn Goal.is_left_at(self, tree: ScopeTree, statement: Statement, level: Level
 // scope for whether they're exits.
 pub fn Goal.innermost_watched(self, program: Program) -> ScopeId? {
   scope = try @scope
-  if @is_exempt or not program.skips.covers(scope) { return scope }
+  if @is_exempt or not program.has_skip_on(scope) { return scope }
   program.tree.inlined_at(scope)?.scope
 }
 

@@ -64,7 +64,7 @@ pub type Program {
   claim every index, statement in @statements { guess(@blocks, statement.address) <= index }
   claim every statement in @statements { statement.is_in_own_function(@tree.scopes) }
   claim has_keys_of(@by_line, @statements, @tree)
-  claim @skips.scopes == @tree.scopes
+  claim @skips.is_for(@tree)
 
 pub fn Program.new(
   take tree: ScopeTree,
@@ -286,12 +286,19 @@ pub fn Program.set_skip(edit self, skip: Skip, is_set: Bool) -> Bool fails Nothi
   @skips.set(@tree, skip, is_set)
 }
 
+// Whether any skip covers this scope itself.
+pub inline fn Program.has_skip_on(self, scope: ScopeId) -> Bool {
+  claim result == @is_skipped(scope)
+
+  @skips.covers(@tree, scope)
+}
+
 // The innermost of this scope and those that it was inlined into that isn't skipped.
 pub fn Program.first_unskipped(self, innermost: ScopeId) -> ScopeId? {
   claim result == @unskipped_from(innermost)
 
   var scope = innermost
-  while @skips.covers(scope) {
+  while @has_skip_on(scope) {
     invariant @unskipped_from(scope) == @unskipped_from(innermost)
 
     scope = (try @tree.inlined_at(scope)).scope
@@ -324,7 +331,7 @@ pub inline fn Program.frame_at(self, place: Place) -> (NumberedFrame, Place?) {
   Place { address, scope, line } = place
   call_site = @tree.inlined_at(scope)
   (function, file) = (@tree.name(scope), @tree.file(scope))
-  (is_inlined, is_skipped) = (call_site is not none, @skips.covers(scope))
+  (is_inlined, is_skipped) = (call_site is not none, @has_skip_on(scope))
   frame = NumberedFrame { function, file, line, address, is_inlined, is_skipped }
   (frame, call_site.map(site => Place { address, scope: site.scope, line: site.line }))
 }

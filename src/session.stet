@@ -51,8 +51,11 @@ pub type Session {
   callers: Callers = Callers(),
   has_breakpoint: List<Bool>,  // This has an item for each statement.
   progress: Progress = :not_started,
+  // The code and the planner still go by earlier skips, until the next command.
+  has_new_skips: Bool = false,
 }
-  claim has_flags_for(@program, @code.setup()) and has_skips_of(@program, @code.setup())
+  claim has_flags_for(@program, @code.setup())
+  claim @has_new_skips or has_skips_of(@program, @code.setup())
   claim has_breakpoint_flags(@program, @has_breakpoint, @code)
   // Nothing that a step plants or flags outlives it.
   claim @code.has_no_plan() and @planner.is_idle()
@@ -298,12 +301,18 @@ fn Session.set_skip(edit self, skip: Skip, is_set: Bool) fails NothingToSkip {
   claim @has_changed_skip(old self, skip, is_set)
 
   if not @program.set_skip(skip, is_set) { return }
+  @callers = Callers()
+  @has_new_skips = true
+}
+
+// This takes a pass over the program, so it's done once for any number of changes.
+fn Session.apply_skips(edit self) {
   mark_skipped(edit @code, @program)
 
   // What's remembered from earlier commands went by the old skips.
   @code.unmark_all(no_exit_flag)
   @planner = Planner()
-  @callers = Callers()
+  @has_new_skips = false
 }
 
 fn Session.leave_line(self) -> Goal {
@@ -325,6 +334,7 @@ fn Session.step(edit self, goal: Goal, budget: Budget, origin: ProofOnly<Origin>
 
   proof stops_follow_the_rules(@walk(goal.aim()), origin)
   proof only_the_target_is_wanted(@walk(goal.aim()))
+  if @has_new_skips { @apply_skips() }
   var work = Work {}
   if @progress is not :ended(_) { @run(goal, budget, edit work) }
   proof passed_statements_are_no_stops(self, old self, goal.aim(), budget, work.instructions)
