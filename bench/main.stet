@@ -42,6 +42,20 @@ fn recursion(depth: i32) -> Image {
   }
 }
 
+// Each return leads to a large inlined call, which returns at its first test.
+fn large_recursion(depth: i32, size: Size) -> Image {
+  var code: List<Instruction> = [:set(1, depth), :call(3), :halt]
+  code.extend([:jump_if_zero(1, 7), :add_constant(1, 1, -1), :call(3), :jump(8), :ret])
+  code.push(:jump_if_zero(0, u32(size + 9)))
+  code.grow_by(size, :nop)
+  code.push(:ret)
+
+  check = Scope { ..scope("check", 8, size + 9), inlined_at: CallSite { scope: 1, line: 12 } }
+  var markers: List<Marker> = [statement(2, 2), statement(7, 11)]
+  for at in 8..size + 9 by 4 { markers.push(statement(at, 30)) }
+  Image { code, scopes: [scope("main", 0, 3), scope("walk", 3, code.size), check], markers }
+}
+
 // The machine pauses before and after each computed jump.
 fn computed_jumps(count: i32) -> Image {
   Image {
@@ -94,6 +108,26 @@ fn measure_line(title: Str, image: Image, line: u32) {
   })
 }
 
+fn measure_way_out(depth: i32) {
+  var session = Session(large_recursion(depth, 10_000))
+  _ = session.run_to_line("bench.c", 11)
+  start = Clock.monotonic()
+  pauses = session.next_line().work.pauses
+  Console.print("next line, out of {depth} large calls: {Clock.monotonic() - start}")
+  Console.print("  {pauses} pauses")
+}
+
+// Skips this many of the program's inlined calls, one by one, and takes a step.
+fn measure_skips(count: Size) {
+  var image = many_lines(1_000_000)
+  for id in 1..=count { image.scopes[id].function = "tick{id}" }
+  var session = Session(image)
+  start = Clock.monotonic()
+  for id in 1..=count { session.add_skip(:function("tick{id}")) }
+  _ = session.step_into()
+  Console.print("{count.with_noun("skip", "skips")} and a step: {Clock.monotonic() - start}")
+}
+
 // Repeats a command until the program ends.
 fn measure(title: Str, take image: Image, command: fn(edit Session) -> Stop) {
   start = Clock.monotonic()
@@ -122,4 +156,6 @@ fn main() {
   measure_line("a long loop", one_line_loop(500_000_000), 2)
   measure_line("a million short runs", recursion(1_000_000), 1)
   measure_line("many inlined copies", many_lines(5000), 5001)
+  for depth in [100_000, 1_000_000] { measure_way_out(i32(depth)) }
+  for count in [1, 5000] { measure_skips(count) }
 }
