@@ -104,6 +104,7 @@ inline fn Callees.spend(edit self, effort: Int, code: Code) {
 pub fn Callees.end_step(edit self, edit code: Code) {
   claim code.has_setup_of(old code) and code.differs_only_in(old code, no_exit_flag)
   claim not @is_spent and if (old self).is_true_of(old code) { @is_true_of(code) }
+  claim if (old self).has_given_nothing() { @has_given_nothing() }
 
   if @is_spent { code.unmark_all(no_exit_flag) }
   (@effort, @is_spent) = (0, false)
@@ -135,7 +136,10 @@ fn unflag(queue: [Exit], edit code: Code, before: ProofOnly<Code>) {
 
 // Each plan is given an exit once, however many searches and goals it lasts for.
 pub fn Callees.end_plan(edit self) {
-  claim every at: Int { not @has_given(at) }
+  claim @has_given_nothing() and @is_spent == old @is_spent
+  claim every setup: Setup {
+    if (old self).is_sound(setup) { @is_sound(setup) }
+  }
 
   @plan += 1
 }
@@ -176,6 +180,10 @@ pub spec fn Callees.has_given(self, at: Int) -> Bool {
   any _, known in @known {
     known.plan == @plan and is_among(@exits, known.first, known.end, at)
   }
+}
+
+pub spec fn Callees.has_given_nothing(self) -> Bool {
+  every at: Int { not @has_given(at) }
 }
 
 // Code that has `no_exit_flag` has no exit, and only leads to more such code.

@@ -62,14 +62,6 @@ pub fn Goal.is_left_at(self, tree: ScopeTree, statement: Statement, level: Level
     and tree.encloses(statement.scope, scope)
 }
 
-// Only the statements of this scope, and of those that it was inlined into, depend on the goal's
-// scope for whether they're exits.
-pub fn Goal.innermost_watched(self, program: Program) -> ScopeId? {
-  scope = try @scope
-  if @is_exempt or not program.has_skip_on(scope) { return scope }
-  program.tree.inlined_at(scope)?.scope
-}
-
 // The goal once its call has ended, and the step is in this caller. It leaves out callers that are
 // skipped, since the step needn't see them end. Step into always keeps the function, or it would
 // search all the code that a tail call there might lead to.

@@ -14,6 +14,7 @@ pub fn Names.new() -> Names { Names {} }
 
 pub fn Names.add(edit self, name: Str) -> NameId {
   claim @texts.get(result) == name and (old @texts).is_prefix_of(@texts)
+  claim @texts.size == max(old @texts.size, result + 1) and result <= old @texts.size
 
   // Scopes that follow each other often share a file, and comparing costs less than hashing.
   if @texts.get(@latest) == name { return @latest }

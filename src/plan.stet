@@ -3,8 +3,9 @@
 import ./aim { Aim }
 import ./code { Code }
 import ./goal { Level }
+import ./meaning { function_at }
 import ./op {
-  breakpoint_flag, found_flag, paused_at_home_flag, paused_in_callee_flag, temporary_flag,
+  Kind, breakpoint_flag, found_flag, paused_at_home_flag, paused_in_callee_flag, temporary_flag,
 }
 import ./program { Program }
 
@@ -23,15 +24,28 @@ pub spec fn Plan.is_complete(self) -> Bool {
 
 pub spec fn Plan.is_complete_at(self, at: Int) -> Bool {
   opaque
-  (if @code.has(at, found_flag) and not @code.has(at, temporary_flag) {
-    @may_pass(at, :home) and not @aim.is_junction(@code.setup().kind(at), :home)
-  })
+  (if @code.has(at, found_flag) and not @code.has(at, temporary_flag) { @is_searched(at) })
     and (if @code.has(at, paused_at_home_flag) {
       @may_pass(at, :home) and not @code.has(at, breakpoint_flag)
     })
     and if @code.has(at, paused_in_callee_flag) {
       @may_pass(at, :callee) and not @code.has(at, breakpoint_flag)
     }
+}
+
+// This is no exit, and what comes after it is planned for. It may be in an earlier goal's function.
+pub spec fn Plan.is_searched(self, at: Int) -> Bool {
+  kind = @code.setup().kind(at)
+  not @aim.ends_at(@program, at, :home)
+    and is_straight(kind, @aim)
+    and is_followed(@code, @aim, at, :home)
+    and @guards_borders(at)
+    and if kind is :ret { @guards_return() }
+}
+
+// It's a junction for none of the step's goals.
+pub spec fn is_straight(kind: Kind, aim: Aim) -> Bool {
+  kind is not :jump_register | :tail_call and not (kind is :call_register and aim.enters_calls)
 }
 
 // The machine can't be left to pass a tail call that would change the goal.
@@ -48,9 +62,27 @@ pub spec fn Plan.may_pass(self, at: Int, level: Level) -> Bool {
 // Whatever comes after this address is planned for, apart from where a junction leads.
 pub spec fn Plan.may_leave(self, at: Int, level: Level) -> Bool {
   if not @guards_target() { return false }
-  if not @aim.may_end_in(level) { return level is :callee or @guards_return() }
-  is_followed(@code, @aim, at, level)
-    and if level is :home and @code.setup().kind(at) is :ret { @guards_return() }
+  if level is :callee or @aim.scope is none {
+    return (level is :callee or @guards_return())
+      and if @aim.enters_calls { is_followed(@code, @aim, at, :callee) }
+  }
+
+  not @aim.is_foreign(@program.tree.scopes, at)
+    and is_followed(@code, @aim, at, :home)
+    and @guards_borders(at)
+    and if @code.setup().kind(at) is :ret { @guards_return() }
+}
+
+// A fall or a jump from this address into another function has a stop.
+pub spec fn Plan.guards_borders(self, at: Int) -> Bool {
+  kind = @code.setup().kind(at)
+  (if kind.falls_through() { @guards_border(at, at + 1) })
+    and if kind.jumps() and kind is not :tail_call { @guards_border(at, @code.setup().target(at)) }
+}
+
+spec fn Plan.guards_border(self, from: Int, to: Int) -> Bool {
+  scopes = @program.tree.scopes
+  @code.has(to, temporary_flag) or function_at(scopes, to) == function_at(scopes, from)
 }
 
 pub spec fn Plan.guards_return(self) -> Bool {
@@ -81,6 +113,12 @@ pub spec fn has_stops_after(code: Code, start: Int) -> Bool {
   }
 }
 
+pub spec fn keeps_callee_stops(code: Code, before: Code) -> Bool {
+  every at: Int {
+    if has_stops_after(before, at) { has_stops_after(code, at) }
+  }
+}
+
 // Coming to this address is no reason to stop.
 pub spec fn Plan.is_quiet(self, at: Int, level: Level) -> Bool {
   @aim.passes(@program, at, level) and not @code.has(at, breakpoint_flag)
@@ -97,7 +135,7 @@ pub proof fn stays_complete(before: Plan, code: Code) {
     if code.has(at, found_flag)
         and not before.code.has(at, found_flag)
         and not code.has(at, temporary_flag) {
-      plan.may_pass(at, :home) and not plan.aim.is_junction(code.setup().kind(at), :home)
+      plan.is_searched(at)
     }
   }
 
@@ -110,6 +148,8 @@ pub proof fn stays_complete(before: Plan, code: Code) {
   claim plan.is_complete()
 
   prove every at: Int { plan.is_complete_at(at) } by {
+    prove before.is_complete_at(at)
+    prove if before.is_searched(at) { plan.is_searched(at) }
     prove if before.may_leave(at, :home) { plan.may_leave(at, :home) }
     prove if before.may_leave(at, :callee) { plan.may_leave(at, :callee) }
   }

@@ -14,11 +14,14 @@ import ./flags { has_flags_for }
 import ./goal { Goal, Level }
 import ./instruction { Address }
 import ./machine { Machine }
+import ./meaning { function_at }
 import ./op {
   Kind, border_flag, found_flag, no_exit_flag, paused_at_home_flag, paused_in_callee_flag,
   statement_flag, temporary_flag, goal_flags, pause_flags,
 }
-import ./plan { Plan, has_stops_after, is_followed, stays_complete }
+import ./plan {
+  Plan, has_stops_after, is_followed, is_straight, keeps_callee_stops, stays_complete,
+}
 import ./program { Program, SourceLine }
 import ./setup { Distance, Setup }
 
@@ -41,7 +44,11 @@ pub type Planner {
   found_count: Int = 0,
 }
 
-pub fn Planner.new() -> Planner { Planner {} }
+pub fn Planner.new() -> Planner {
+  claim result.is_idle()
+
+  Planner {}
+}
 
 // What it would take to make the plan again. That leaves out callees, which are remembered.
 pub fn Planner.cost(self) -> Int { @found_count + @carried.scope_count() }
@@ -60,9 +67,10 @@ pub fn Planner.clear(edit self, edit code: Code) {
 // The same when step into has a new goal. A callee's exits are exits for each of its goals, so they
 // keep their stops, and aren't planted again for each call that returns.
 pub fn Planner.clear_home(edit self, edit code: Code) {
-  proved require @knows(code) and @has_listed_flags(code) and @covers_flagged_callees(code)
+  proved require @knows(code) and @has_listed_flags(code) and @covers_callees(code)
   claim code.differs_only_in_plan(old code) and code.has_no_goal()
-  claim @knows(code) and @covers_flagged_callees(code)
+  claim @knows(code) and @covers_callees(code) and @carries_nothing()
+  claim keeps_callee_stops(code, old code)
 
   @forget_goal(edit code)
   code.keep_only_exits()
@@ -72,11 +80,17 @@ pub fn Planner.clear_home(edit self, edit code: Code) {
 inline fn Planner.forget_goal(edit self, edit code: Code) {
   claim code.has_setup_of(old code) and code.differs_only_in(old code, goal_flags)
   claim if (old self).has_listed_flags(old code) { code.has_no_goal() }
+  claim @carries_nothing() and @callees.has_given_nothing()
+  claim @callees.is_spent == old @callees.is_spent
+  claim if (old self).knows(old code) { @knows(code) }
 
   for done, visit in @queue {
+    invariant code.has_setup_of(old code) and code.differs_only_in(old code, goal_flags)
     invariant if (old self).has_listed_flags(old code) {
       every at: Int {
-        if has_goal_flag(code, at) { is_listed(@queue, done, at) }
+        if has_goal_flag(code, at) {
+          is_found_by(@queue, done, at) or is_pause_in(@queue, done, at) or @carried.has(at)
+        }
       }
     }
 
@@ -92,8 +106,25 @@ inline fn Planner.forget_goal(edit self, edit code: Code) {
 }
 
 // Keeps the search and its stops for a new goal, and adds the stops that they lack for that.
-pub fn Planner.carry(edit self, program: Program, machine: Machine, goal: Goal, edit code: Code) {
-  for visit in @queue {
+pub fn Planner.carry(
+  edit self,
+  program: Program,
+  machine: Machine,
+  goal: Goal,
+  edit code: Code,
+  before: ProofOnly<Plan>,
+) {
+  proved require identical(before.program, program) and identical(before.code, code)
+  proved require @stands_for(before) and before.aim.skipped_line is none
+  proved require goal.enters_calls == before.aim.enters_calls and goal.target == before.aim.target
+  claim @stands_for(plan_for(program, machine, goal, code)) and code.differs_only_in_plan(old code)
+  claim code.lacks(paused_at_home_flag)
+
+  for done, visit in @queue {
+    invariant code.has_setup_of(old code) and code.keeps(old code, temporary_flag)
+    invariant code.differs_only_in(old code, temporary_flag | pause_flags)
+    invariant @carried.is_sound(program, code) and @has_listed_from(done, code)
+
     match visit {
       :home(address) | :foreign(address) => @carried.add(program, address, edit code)
       :pause(address) => code.unmark(address, pause_flags)
@@ -102,8 +133,9 @@ pub fn Planner.carry(edit self, program: Program, machine: Machine, goal: Goal, 
   }
 
   @queue.clear()
-  @carried.watch(program.tree, goal.innermost_watched(program), edit code)
+  @carried.watch(program, goal, edit code)
   plant_return(machine, goal, edit code)
+  proof the_search_still_holds(before, plan_for(program, machine, goal, code), @carried)
 }
 
 // How far the machine may go on the stops that are planted.
@@ -157,6 +189,14 @@ pub fn Planner.plan_after_call(
   goal: Goal,
   edit code: Code,
 ) {
+  spec before = plan_for(program, machine, goal, old code)
+  proved require @stands_for(before)
+  claim @stands_for(before.on(code)) and code.adds_to_plan(old code)
+  claim code.differs_only_in(old code, temporary_flag | found_flag | no_exit_flag)
+  claim machine.state().returns.get(goal.depth) is some(address)
+    and before.on(code).may_leave(address - 1, :home)
+    and code.setup().kind(address - 1).falls_through()
+
   call = machine.returns[goal.depth] - 1
   if goal.is_foreign(program, call) or not code.op(call).kind().falls_through() {
     panic("the home frame made a call from the function that's being stepped")
@@ -242,10 +282,12 @@ fn Planner.search(
   edit code: Code,
 ) -> Bool {
   proved require @knows(code) and has_flags_for(program, code.setup()) and goal.may_end_in(level)
-  proved require level is :callee or not goal.aim().is_foreign(program.tree.scopes, start)
-  proved require @covers_flagged_callees(code)
+  proved require level is :callee
+    or (goal.scope is not none and not goal.aim().is_foreign(program.tree.scopes, start))
+  proved require @covers_callees(code)
   claim @extends(code, old self, old code) and @knows(code) and has_stops_after_flags(code)
-  claim is_followed(code, goal.aim(), start, level)
+  claim @covers_callees(code) and is_followed(code, goal.aim(), start, level)
+  claim if level is :home { has_guarded_borders([], 0, code, program, goal.aim(), start) }
   claim if level is :home and code.setup().kind(start) is :ret { result }
   claim every at: Int {
     if code.has(at, found_flag)
@@ -253,10 +295,11 @@ fn Planner.search(
         and not code.has(at, temporary_flag) {
       is_no_exit(program, code.setup(), goal.aim(), at, result)
         and is_followed(code, goal.aim(), at, :home)
+        and has_guarded_borders([], 0, code, program, goal.aim(), at)
     }
   }
 
-  proof if @is_idle() { dead_ends_have_no_exits(code) }
+  proof if not @callees.is_spent { dead_ends_have_no_exits(code) }
   @replays.clear()
   @callees.start_search(code.ops.size)
 
@@ -268,6 +311,10 @@ fn Planner.search(
       and @knows(code)
       and old @queue.size <= next <= @queue.size
     invariant has_followed(@queue, old @queue.size, code, goal.aim(), start, level)
+    invariant if level is :home {
+      has_guarded_borders(@queue, old @queue.size, code, program, goal.aim(), start)
+    }
+
     invariant are_own(@queue, old @queue.size, program, goal.aim())
     invariant @owes_given_exits(code) and @has_queued_replays(next, -1)
     invariant every turn in old @queue.size..next {
@@ -311,9 +358,14 @@ inline fn Planner.follow(
   level: Level,
 ) -> Bool {
   proved require has_flags_for(program, code.setup()) and @knows(code) and goal.may_end_in(level)
-  proved require level is :callee or not goal.aim().is_foreign(program.tree.scopes, address)
+  proved require level is :callee
+    or (goal.scope is not none and not goal.aim().is_foreign(program.tree.scopes, address))
   claim @extends(code, old self, old code) and are_own(@queue, old @queue.size, program, goal.aim())
   claim has_followed(@queue, old @queue.size, code, goal.aim(), address, level)
+  claim if level is :home {
+    has_guarded_borders(@queue, old @queue.size, code, program, goal.aim(), address)
+  }
+
   claim result == (level is :home and code.setup().kind(address) is :ret)
 
   op = code.op(address)
@@ -342,11 +394,15 @@ inline fn Planner.find(
   may_leave: Bool,
 ) {
   proved require @knows(code) and goal.may_end_in(level)
+  proved require level is :callee or goal.scope is not none
   proved require level is :callee
     or may_leave
     or not goal.aim().is_foreign(program.tree.scopes, address)
   claim @extends(code, old self, old code) and are_own(@queue, old @queue.size, program, goal.aim())
   claim has_found(@queue, old @queue.size, code, address, level)
+  claim if level is :home {
+    has_guarded_border(@queue, old @queue.size, code, program, goal.aim(), address)
+  }
 
   op = code.op(address)
   if level is :callee {
@@ -477,19 +533,23 @@ pub spec fn Planner.has_listed_flags(self, code: Code) -> Bool {
 
   claim if code.has_no_goal() { result }
 
-  every at: Int {
-    if has_goal_flag(code, at) { is_listed(@queue, 0, at) }
-  }
+  @has_listed_from(0, code)
 }
 
 // What it remembers of callees, from one step to the next, is true of this code.
 pub spec fn Planner.knows(self, code: Code) -> Bool { @callees.is_true_of(code) }
 
-// No flag says that a callee's exits are planted.
-pub spec fn Planner.is_idle(self) -> Bool { not @callees.is_spent }
+// Nothing says that a stop is planted.
+pub spec fn Planner.is_idle(self) -> Bool {
+  not @callees.is_spent and @callees.has_given_nothing() and @carries_nothing()
+}
 
-pub spec fn Planner.covers_flagged_callees(self, code: Code) -> Bool {
-  @is_idle() or has_stops_after_flags(code)
+pub spec fn Planner.carries_nothing(self) -> Bool { @carried.is_empty() }
+
+pub spec fn Planner.covers_callees(self, code: Code) -> Bool {
+  (if @callees.is_spent { has_stops_after_flags(code) }) and every at: Int {
+    if @callees.has_given(at) { code.has(at, temporary_flag) }
+  }
 }
 
 pub spec fn plan_for(program: Program, machine: Machine, goal: Goal, code: Code) -> Plan {
@@ -505,7 +565,8 @@ pub spec fn plan_for(program: Program, machine: Machine, goal: Goal, code: Code)
 pub spec fn Planner.stands_for(self, plan: Plan) -> Bool {
   plan.is_complete()
     and @knows(plan.code)
-    and @covers_flagged_callees(plan.code)
+    and @covers_callees(plan.code)
     and @has_listed_flags(plan.code)
+    and @carried.is_sound(plan.program, plan.code)
     and has_flags_for(plan.program, plan.code.setup())
 }

@@ -14,7 +14,7 @@ spec fn Session.ended_cleanly(self, before: Session, stop: Stop) -> Bool {
 spec fn Session.keeps_setup_of(self, before: Session) -> Bool {
   identical(@program, before.program)
     and @has_breakpoint == before.has_breakpoint
-    and @code.has_setup_of(before.code)
+    and @code.differs_only_in(before.code, no_exit_flag)
 }
 
 // A step or a breakpoint leaves the machine at a statement's start, and a breakpoint was asked for.
@@ -78,7 +78,7 @@ spec fn Session.has_changed_skip(self, before: Session, skip: Skip, is_set: Bool
     and identical(@machine, before.machine)
     and @progress == before.progress
     and @has_breakpoint == before.has_breakpoint
-    and @code.differs_only_in(before.code, no_exit_flag)
+    and identical(@code, before.code)
 }
 
 spec fn Session.is_skipped(self, at: Arrival) -> Bool { @program.is_skipped(at.statement.scope) }

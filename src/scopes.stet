@@ -30,6 +30,7 @@ pub type ScopeTree {
   claim every id, node in @nodes { node.describes(@scopes, id) }
   claim every id, node in @nodes { @names.texts.get(node.name) == @scopes[id].function }
   claim every id, node in @nodes { @files.texts.get(node.file) == @scopes[id].file }
+  claim uses_all_names(@nodes, @names, @files)
 
 // Also gives all the ranges, in the order of their scopes.
 pub fn index_scopes(take scopes: List<Scope>) -> (ScopeTree, List<Span>) fails Invalid {
@@ -44,6 +45,7 @@ pub fn index_scopes(take scopes: List<Scope>) -> (ScopeTree, List<Span>) fails I
   for done, scope in take scopes {
     invariant nodes.size == done and are_spans_of(given, done, spans)
     invariant every at, node in nodes { node.describes(given, at) and node.size == 1 }
+    invariant uses_all_names(nodes, names, files)
 
     id = u32(nodes.size)
     (name, file) = (names.add(scope.function), files.add(scope.file))

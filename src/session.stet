@@ -307,6 +307,9 @@ fn Session.set_skip(edit self, skip: Skip, is_set: Bool) fails NothingToSkip {
 
 // This takes a pass over the program, so it's done once for any number of changes.
 fn Session.apply_skips(edit self) {
+  claim @keeps_setup_of(old self) and not @has_new_skips
+  claim identical(@machine, old @machine) and @progress == old @progress
+
   mark_skipped(edit @code, @program)
 
   // What's remembered from earlier commands went by the old skips.
@@ -343,7 +346,7 @@ fn Session.step(edit self, goal: Goal, budget: Budget, origin: ProofOnly<Origin>
 
 fn Session.run(edit self, goal: Goal, budget: Budget, edit work: Work) {
   spec walk = (old self).walk(goal.aim())
-  proved require work.instructions == 0 and @may_begin(goal)
+  proved require work.instructions == 0 and @may_begin(goal) and not @has_new_skips
   claim @keeps_setup_of(old self) and @is_at_end_of(walk, budget, work.instructions)
 
   var step = Step(goal, budget), first = @first_unpassed(), progress = Progress.mid_statement
@@ -374,12 +377,17 @@ fn Session.run(edit self, goal: Goal, budget: Budget, edit work: Work) {
 
     if work.instructions >= budget { break }
 
-    proof passing_keeps_it_ready(
-      walk,
-      work.instructions,
-      plan_for(@program, @machine, step.goal, @code),
+    spec plan = plan_for(@program, @machine, step.goal, @code)
+    proof passing_keeps_it_ready(walk, work.instructions, plan)
+    step.set_goal(
+      @program,
+      @machine,
+      next_goal,
+      edit @code,
+      edit @planner,
+      edit work,
+      proof_only(plan),
     )
-    step.set_goal(@program, @machine, next_goal, edit @code, edit @planner, edit work)
     outcome =
       step.advance(@program, edit @machine, edit @code, edit @planner, edit work, proof_only(walk))
     if outcome is some(ending) {

@@ -92,6 +92,8 @@ pub fn Skip.name(self) -> Str {
 
 // The number of the first function's or file's name that the skip covers.
 fn first_under(skip: Skip, tree: ScopeTree) -> Size? {
+  claim (result is not none) == any scope in tree.scopes { skip.covers(scope) }
+
   match skip {
     :function(name) => Size(try tree.names.find(name))
     :file(name) if is_folder(name) => tree.files.texts.find_where(file => file.starts_with(name))

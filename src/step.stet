@@ -9,8 +9,8 @@ import ./goal { Goal, Level }
 import ./instruction { Address }
 import ./machine { Ending, Machine, Run }
 import ./meaning { function_of }
-import ./op { breakpoint_flag, found_flag, temporary_flag }
-import ./plan { Plan, is_expected }
+import ./op { breakpoint_flag, found_flag, paused_at_home_flag, temporary_flag }
+import ./plan { Plan, is_expected, keeps_callee_stops }
 import ./planner { Planner, must_see_move, plan_for }
 import ./program { Program }
 import ./recursion { Recursion }
@@ -95,7 +95,15 @@ pub inline fn Step.advance(
   prove if next_goal == @goal { @is_ready(program, machine, code, planner) }
   prove next_goal == @goal or next_goal.depth == machine.depth()
   @has_paused = true
-  @set_goal(program, machine, next_goal, edit code, edit planner, edit work)
+  @set_goal(
+    program,
+    machine,
+    next_goal,
+    edit code,
+    edit planner,
+    edit work,
+    proof_only(before.on(code)),
+  )
   none
 }
 
@@ -109,23 +117,26 @@ pub inline fn Step.set_goal(
   edit code: Code,
   edit planner: Planner,
   edit work: Work,
+  before: ProofOnly<Plan>,
 ) {
-  proved require planner.knows(code) and planner.has_listed_flags(code)
-  proved require planner.covers_flagged_callees(code)
+  proved require identical(before.program, program) and identical(before.code, code)
+  proved require before.aim == @goal.aim() and planner.stands_for(before)
+  proved require goal.enters_calls == @goal.enters_calls and goal.target == @goal.target
   claim @goal == goal and @budget == old @budget and work.instructions == old work.instructions
-  claim planner.knows(code) and planner.covers_flagged_callees(code)
   claim code.differs_only_in_plan(old code)
   claim if goal == old @goal {
-    self == old self and identical(code, old code) and identical(planner, old planner)
+    identical(self, old self) and identical(code, old code) and identical(planner, old planner)
   } else {
-    code.has_no_goal() and not @has_paused
+    planner.stands_for(plan_for(program, machine, goal, code))
+      and code.lacks(paused_at_home_flag)
+      and not @has_paused
   }
 
   if goal == @goal { return }
 
   // A goal that skips a line has passed statements that the later ones are after.
   if @goal.skipped_line is none and @recursion.is_found_by(program.tree, @goal, goal) {
-    planner.carry(program, machine, goal, edit code)
+    planner.carry(program, machine, goal, edit code, before)
     @is_carried = true
   } else {
     work.planted.extend(code.planted)
@@ -147,6 +158,11 @@ inline fn Step.may_pass_again(
   edit planner: Planner,
   edit work: Work,
 ) -> Bool {
+  spec before = plan_for(program, machine, old @goal, old code)
+  proved require @is_ready(program, machine, code, planner)
+  claim @is_ready(program, machine, code, planner) and code.differs_only_in_plan(old code)
+  claim @goal == old @goal and @budget == old @budget and work.instructions == old work.instructions
+
   if not @is_carried or not code.has_stop(machine.pc) { return true }
   if must_see_move(machine, @goal, code) { return true }
   if work.instructions < @paid_at { return false }
@@ -158,10 +174,17 @@ inline fn Step.may_pass_again(
 
   drop_plan(@goal, edit code, edit planner)
   if @goal.level(machine) is :callee { planner.plan_after_call(program, machine, @goal, edit code) }
+  proof a_fresh_plan_covers_it(before, code, machine.state())
   true
 }
 
 inline fn drop_plan(goal: Goal, edit code: Code, edit planner: Planner) {
+  proved require planner.knows(code) and planner.has_listed_flags(code)
+  proved require planner.covers_callees(code)
+  claim code.differs_only_in_plan(old code) and code.has_no_goal()
+  claim planner.knows(code) and planner.covers_callees(code) and planner.carries_nothing()
+  claim if goal.enters_calls { keeps_callee_stops(code, old code) }
+
   if goal.enters_calls { planner.clear_home(edit code) } else { planner.clear(edit code) }
 }
 

@@ -8,11 +8,49 @@ spec fn has_goal_flag(code: Code, at: Int) -> Bool {
     or code.has(at, paused_in_callee_flag)
 }
 
-spec fn is_listed(queue: [Visit], start: Int, at: Int) -> Bool {
+spec fn is_found_by(queue: [Visit], start: Int, at: Int) -> Bool {
   any turn, visit in queue {
-    turn >= start
-      and visit is :home(address) | :foreign(address) | :pause(address)
-      and address == at
+    turn >= start and visit is :home(address) | :foreign(address) and address == at
+  }
+}
+
+spec fn is_pause_in(queue: [Visit], start: Int, at: Int) -> Bool {
+  any turn, visit in queue { turn >= start and visit is :pause(address) and address == at }
+}
+
+// Each of the goal's flags has a visit from this turn on, or else is carried.
+spec fn Planner.has_listed_from(self, start: Int, code: Code) -> Bool {
+  every at: Int {
+    (if code.has(at, found_flag) { is_found_by(@queue, start, at) or @carried.has(at) })
+      and if code.has(at, paused_at_home_flag) or code.has(at, paused_in_callee_flag) {
+        is_pause_in(@queue, start, at)
+      }
+  }
+}
+
+// An address that was no exit for the last goal is none for this one, unless it has been planted.
+proof fn the_search_still_holds(before: Plan, plan: Plan, carried: Carried) {
+  spec (program, code) = (plan.program, plan.code)
+
+  require before.is_complete(), before.aim.skipped_line is none, identical(before.program, program)
+  require plan.aim.enters_calls == before.aim.enters_calls, plan.aim.target == before.aim.target
+  require code.has_setup_of(before.code), code.keeps(before.code, temporary_flag)
+  require code.differs_only_in(before.code, temporary_flag | pause_flags), plan.guards_return()
+  require code.lacks(paused_at_home_flag), code.lacks(paused_in_callee_flag)
+  require carried.is_sound(program, code), carried.watches(program, plan.aim)
+  require every at: Int {
+    if code.has(at, found_flag) { carried.has(at) }
+  }
+
+  claim plan.is_complete()
+
+  prove every at: Int { plan.is_complete_at(at) } by {
+    if code.has(at, found_flag) and not code.has(at, temporary_flag) {
+      prove before.is_complete_at(at)
+      prove before.is_searched(at)
+      prove not plan.aim.ends_at(program, at, :home)
+      prove plan.is_searched(at)
+    }
   }
 }
 
@@ -25,6 +63,7 @@ spec fn Planner.extends(self, code: Code, before: Planner, old_code: Code) -> Bo
     and code.keeps(old_code, no_exit_flag)
     and (if before.knows(old_code) { @knows(code) })
     and before.queue.is_prefix_of(@queue)
+    and identical(@carried, before.carried)
     and (every at: Int {
       if code.has(at, no_exit_flag) and not old_code.has(at, no_exit_flag) {
         has_no_exit(code.setup(), at) or is_queued(@queue, before.queue.size, at)
@@ -42,8 +81,9 @@ spec fn Planner.extends(self, code: Code, before: Planner, old_code: Code) -> Bo
 // From `start` on, no home visit is to another function, and only step into visits callees.
 spec fn are_own(queue: [Visit], start: Int, program: Program, aim: Aim) -> Bool {
   every turn, visit in queue {
-    (if turn >= start and visit is :home(at) { not aim.is_foreign(program.tree.scopes, at) })
-      and if turn >= start and visit is :callee(_) { aim.enters_calls }
+    (if turn >= start and visit is :home(at) {
+      aim.scope is not none and not aim.is_foreign(program.tree.scopes, at)
+    }) and if turn >= start and visit is :callee(_) { aim.enters_calls }
   }
 }
 
@@ -180,8 +220,40 @@ spec fn has_followed(
     }
 }
 
+// Where this address leads into another function, there's a stop, or a visit that will plant one.
+spec fn has_guarded_borders(
+  queue: [Visit],
+  first: Int,
+  code: Code,
+  program: Program,
+  aim: Aim,
+  at: Int,
+) -> Bool {
+  (kind, target) = (code.setup().kind(at), code.setup().target(at))
+  (if kind.falls_through() { has_guarded_border(queue, first, code, program, aim, at + 1) })
+    and if kind.jumps() and kind is not :tail_call {
+      has_guarded_border(queue, first, code, program, aim, target)
+    }
+}
+
+spec fn has_guarded_border(
+  queue: [Visit],
+  first: Int,
+  code: Code,
+  program: Program,
+  aim: Aim,
+  at: Int,
+) -> Bool {
+  not aim.is_foreign(program.tree.scopes, at)
+    or code.has(at, temporary_flag)
+    or any turn, visit in queue {
+      turn >= first and visit is :foreign(address) and address == at
+    }
+}
+
 spec fn is_no_exit(program: Program, setup: Setup, aim: Aim, at: Int, may_return: Bool) -> Bool {
   aim.passes(program, at, :home)
+    and aim.scope is not none
     and not aim.is_junction(setup.kind(at), :home)
     and (may_return or setup.kind(at) is not :ret)
 }
@@ -198,7 +270,8 @@ spec fn Planner.has_done_at_home(
   match visit {
     :home(at) => code.has(at, temporary_flag)
       or (is_no_exit(program, code.setup(), aim, at, may_return)
-        and has_followed(@queue, first, code, aim, at, :home))
+        and has_followed(@queue, first, code, aim, at, :home)
+        and has_guarded_borders(@queue, first, code, program, aim, at))
     :foreign(at) => code.has(at, temporary_flag)
     else => true
   }

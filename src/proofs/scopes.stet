@@ -11,6 +11,15 @@ spec fn Node.describes(self, scopes: [Scope], id: Int) -> Bool {
     and if scopes[id].inlined_at is some(site) { site.scope < id and @call_line == site.line }
 }
 
+spec fn uses_all_names(nodes: [Node], names: Names, files: Names) -> Bool {
+  (every id, _ in names.texts {
+    any node in nodes { node.name == id }
+  })
+    and every id, _ in files.texts {
+      any node in nodes { node.file == id }
+    }
+}
+
 spec fn have_same_facts(nodes: [Node], before: [Node]) -> Bool {
   nodes.size == before.size and every id, node in nodes {
     node == Node { ..before[id], rank: node.rank, size: node.size }

@@ -15,8 +15,13 @@ spec fn covers_stack(plan: Plan, state: State) -> Bool {
 
 spec fn expects(plan: Plan, at: Int, level: Level) -> Bool {
   opaque
-  if plan.aim.may_end_in(level) { return is_expected(plan.code, at, level) }
-  level is :callee or plan.guards_return()
+  if level is :callee or plan.aim.scope is none {
+    return (level is :callee or plan.guards_return())
+      and if plan.aim.enters_calls { is_expected(plan.code, at, :callee) }
+  }
+
+  is_expected(plan.code, at, :home)
+    and (plan.code.has(at, temporary_flag) or not plan.aim.is_foreign(plan.program.tree.scopes, at))
 }
 
 spec fn is_at_junction(plan: Plan, state: State) -> Bool {
@@ -31,6 +36,19 @@ spec fn may_go_on(plan: Plan, state: State) -> Bool {
 proof fn more_stops_cover_it_too(plan: Plan, code: Code, state: State) {
   require covers_stack(plan, state), code.adds_to_plan(plan.code)
   claim covers_stack(plan.on(code), state)
+}
+
+// Of the deeper frames, only the first returns to code that a dropped plan had to find.
+proof fn a_fresh_plan_covers_it(before: Plan, code: Code, state: State) {
+  spec plan = before.on(code)
+
+  require covers_stack(before, state), code.has_setup_of(before.code)
+  require if before.aim.enters_calls { keeps_callee_stops(code, before.code) }
+  require if state.returns.get(plan.aim.depth) is some(address) {
+    plan.may_leave(address - 1, :home) and code.setup().kind(address - 1).falls_through()
+  }
+
+  claim covers_stack(plan, state)
 }
 
 proof fn moves_by_its_kind(setup: Setup, state: State) {
@@ -92,7 +110,7 @@ proof fn no_stop_means_no_exit(plan: Plan, at: Int, level: Level) {
   claim plan.is_quiet(at, level) and plan.may_leave(at, level)
   claim not plan.aim.is_junction(setup.kind(at), level)
 
-  if level is :home {
+  if level is :home and plan.aim.scope is not none {
     if plan.code.has(at, found_flag) { prove plan.is_complete_at(at) }
   } else if plan.aim.enters_calls {
     prove every exit: Int {
