@@ -84,12 +84,7 @@ fn plant_all(addresses: [Address], edit code: Code) {
   claim code.adds_stops_to(old code)
   claim every address in addresses { code.has(address, temporary_flag) }
 
-  for done, address in addresses {
-    invariant code.adds_stops_to(old code)
-      and every each in addresses[..done] { code.has(each, temporary_flag) }
-
-    code.plant(address)
-  }
+  for address in addresses { code.plant(address) }
 }
 
 pub inline fn Carried.forget(edit self, edit code: Code) {
@@ -102,7 +97,6 @@ pub inline fn Carried.forget(edit self, edit code: Code) {
 
   if @found.is_empty() and @watched.is_empty() { return }
   for done, address in @found {
-    invariant code.has_setup_of(old code) and code.differs_only_in(old code, goal_flags)
     invariant every at: Int, flag: Flag {
       if code.has(at, flag) {
         (old code).has(at, flag)

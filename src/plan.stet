@@ -149,8 +149,6 @@ pub proof fn stays_complete(before: Plan, code: Code) {
 
   prove every at: Int { plan.is_complete_at(at) } by {
     prove before.is_complete_at(at)
-    prove if before.is_searched(at) { plan.is_searched(at) }
     prove if before.may_leave(at, :home) { plan.may_leave(at, :home) }
-    prove if before.may_leave(at, :callee) { plan.may_leave(at, :callee) }
   }
 }

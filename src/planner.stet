@@ -85,7 +85,6 @@ inline fn Planner.forget_goal(edit self, edit code: Code) {
   claim if (old self).knows(old code) { @knows(code) }
 
   for done, visit in @queue {
-    invariant code.has_setup_of(old code) and code.differs_only_in(old code, goal_flags)
     invariant if (old self).has_listed_flags(old code) {
       every at: Int {
         if has_goal_flag(code, at) {

@@ -298,11 +298,7 @@ pub fn Program.first_unskipped(self, innermost: ScopeId) -> ScopeId? {
   claim result == @unskipped_from(innermost)
 
   var scope = innermost
-  while @has_skip_on(scope) {
-    invariant @unskipped_from(scope) == @unskipped_from(innermost)
-
-    scope = (try @tree.inlined_at(scope)).scope
-  }
+  while @has_skip_on(scope) { scope = (try @tree.inlined_at(scope)).scope }
 
   scope
 }

@@ -46,10 +46,8 @@ proof fn the_search_still_holds(before: Plan, plan: Plan, carried: Carried) {
 
   prove every at: Int { plan.is_complete_at(at) } by {
     if code.has(at, found_flag) and not code.has(at, temporary_flag) {
-      prove before.is_complete_at(at)
       prove before.is_searched(at)
       prove not plan.aim.ends_at(program, at, :home)
-      prove plan.is_searched(at)
     }
   }
 }
