@@ -42,9 +42,9 @@ test "a step out of a recursion takes time and stops for its depth plus its size
 
 test "however deep it starts, it ends where single stepping does" (seed: u32) { compare(seed) }
 
-test "so it does in the same 1,000 recursions in every run" {
+test "so it does in the same 3,000 recursions in every run" {
   set_time_limit(120s)
-  for seed in 0..1000 { compare(seed) }
+  for seed in 0..3000 { compare(seed) }
 }
 
 fn compare(seed: Int) {
@@ -140,6 +140,9 @@ fn recursion(shape: Shape, edit rng: Rng) -> Image {
   image.code[1] = :call(sites[0])
   for index, site in sites {
     image.code[site + 4] = :call(sites[(index + 1) % sites.size])
+
+    // What a site leaves out may go on to another's, in any function, so that their searches meet.
+    if rng.chance(0.7) { image.code[site + 11] = :jump(pick(sites, edit rng) + 11) }
   }
 
   image
@@ -170,7 +173,7 @@ fn add_site(edit image: Image, owner: u32, next: u32, edit rng: Rng) -> u32 {
     :jump_if_zero(choice, start + 12),
   ])
   image.code.extend([:nop, :jump(next)])
-  image.markers.push(statement(start + 11, 10))
+  if rng.chance(0.6) { image.markers.push(statement(start + 11, 10)) }
 
   var scope = owner
   if rng.chance(0.3) {
