@@ -1,9 +1,7 @@
 # Notes
 
 ## Open questions
-- What should run to line do on a line that has one of my breakpoints? The ticket says that it ends
-  "stepped" and leaves the line clear, but rule 3 keeps my breakpoints. So the breakpoint stays, and
-  for now the reason is "breakpoint", as for any other step that ends on one.
+None.
 
 ## Rules that must always hold
 1. Stepping over a line never leaves me inside a function that it calls, inlined or not, unless I hit
@@ -21,6 +19,10 @@
 10. Once I've removed my skips, each command answers as if I had never had any.
 11. Run to line never passes a statement on the line that I named, and says "stepped" nowhere else.
 12. Once a run to a line is over, no later command stops because of it.
+13. A step out of a recursion takes time and memory for its depth plus the size of its code, never for
+    the one times the other.
+14. However deep it starts, a step ends just where single stepping would, and leaves no temporary stop.
+15. Loading a list of skips doesn't cost a pass over the program's instructions for each skip.
 
 ## Other rules
 - Rule 2 is about where a step ends. On its way, a step may pause the machine at a return address, a
@@ -34,11 +36,16 @@
 - Rule 7 allows a pause on each turn of a loop in two cases: a loop that the step has to follow
   through a computed address, and one that runs into a stop that's meant for another call of the same
   code, as in a recursion.
+- A step is in a recursion once it has come back to two calls with the same name. From then on it may
+  keep its stops from one call to the next, so its work doesn't list them again for each. If the
+  machine runs into one that's of no use, the step drops them all, and searches afresh. It doesn't do
+  that again until it has run as many instructions as it had searched.
 - An inlined call lasts until a caller's statement is reached, even a skipped one. A later run of that
   copy is then a new call: step into stops in it, even on the same line, and next line and finish
   don't. If a loop runs the copy again with no caller's statement between, that's the same call: next
   line goes on into it, and finish runs the whole loop. A function that calls itself by a plain jump
-  is likewise looping.
+  is likewise looping. The owner has settled both.
+- Code has the line of its scope's nearest earlier marker, even one in another range. That's settled.
 - A jump into another function is a tail call, and so is a fall or a return into one. So if a
   function's cold part is given as a function of its own, next line there runs on to the caller, or in
   `main` to the program's end.
@@ -49,6 +56,7 @@
 - Finish in the outermost function runs until a breakpoint or the program's end.
 - Once the program has ended, each command reports that ending again, and the stack stays readable.
 - A step that hits a breakpoint or uses up its budget is over. The next starts from where it stopped.
+  A statement where a budget ran out doesn't count until it's reached again. That's settled.
 - The function that made a tail call is no longer in the stack.
 - Adding a breakpoint that's already set, or removing one that isn't, changes nothing.
 
@@ -57,6 +65,7 @@
   in any call or inlined copy, skipped or not.
 - The statement that I'm at doesn't count until it's reached again. A later one at the same address
   does, and takes no instruction. If a budget ran out there, all of the address's are behind me.
+- If the line has one of my breakpoints, that stays, and the reason is "breakpoint". That's settled.
 - If no statement starts on the line, it fails, with the file and line, and changes nothing, even after
   the program's end.
 - It pauses the machine once at most, and takes about as long as adding a breakpoint, resuming and
@@ -80,4 +89,5 @@
 - Passing through skipped code doesn't pause the machine at each statement, or on each turn of a loop,
   apart from the pauses above. It pauses once where a skipped statement ends an inlined call that the
   step could have ended in, as it would at that call's return.
-- Changing a skip may take a pass over the program. A step's time doesn't grow with the number of skips.
+- The first command after any number of changes may take one pass over the program. A step's time
+  doesn't grow with the number of skips.

@@ -118,19 +118,27 @@ A step takes time for the code that it searches, whatever the program's size.
   call that runs into a stop that was planted for its caller. After the first time at an address,
   that takes a few nanoseconds. Step into also pauses twice for each computed call, in about 45 ns.
 - Step into searches the unmarked or skipped code that a line can call, at about 7 ms for a million
-  instructions. It remembers the result for each function that's called, though not for one that the
-  line reaches by a tail call. However many functions a step calls, their searches take a few passes
-  over the program at most, and their stops are planted once.
-- Each time that a step returns to a caller, it searches that function as far as its next statements
-  that aren't skipped. Next line and finish don't search a caller that they can't end in.
+  instructions. It remembers the result for each function that's called or tail-called. However many
+  functions a step calls, their searches take a few passes over the program at most, and their stops
+  are planted once.
+- When a step returns to a caller, it searches that function as far as its next statements that aren't
+  skipped. Next line and finish don't search a caller that they can't end in.
+- A step out of a recursion takes time and memory for its depth, counting inlined calls, plus the code
+  that it searches. It keeps its search and its stops from one call to the next, however many functions
+  and call sites there are. Each return takes about 50 ns, so a million calls take about 50 ms.
+- Those kept stops can get in the way, if the program runs the same code again on its way out. The step
+  then searches afresh, but not again until it has run as many instructions as it had searched. Until
+  then, each such stop pauses the machine every time, for about 65 ns.
 - A skipped statement pauses the machine if it ends an inlined call that the step could have ended
   in, once for each such call. Otherwise skipped code runs like unmarked code.
 - Run to line searches no code. It plants a stop at each of its line's addresses, so it takes time for
   the line's statements, and pauses once at most. It's about as fast as adding a breakpoint,
   resuming and removing it.
-- Adding or removing a skip takes a pass over the program, about 10 ms for 4 million instructions, and
-  step into then forgets what it had searched. No step reads the list of skips. While any is set, they
-  take a byte for each instruction, and four for each scope.
+- Adding or removing a skip reads the list of skips, and for a folder, the names of the files. The next
+  command takes one pass over the program for all the changes, about 12 ms for 4 million instructions,
+  and step into forgets what it had searched. So 5,000 skips and a step take about 50 ms. No step reads
+  the list. While any skip is set, they take a byte for each instruction and each function's name, and
+  four for each file.
 
 ## What's proved
 These hold for every image that loads, after any series of commands, whenever one returns. The claims
@@ -197,14 +205,18 @@ The rules count calls and statements in these ways, which may not be how your so
   Run to line takes one pause if it runs the machine, and otherwise none.
 - **That a call's time doesn't grow much faster than its input.**
   [tests/growth.tests](tests/growth.tests) tries large libraries, skipped or not, deep stacks, many
-  skips, and many statements at one address or on one line. One exception is a step out of a deep
-  recursion, in a large function that's skipped or unmarked. That can take time for the depth times
-  the function's size. Run to line's speed is only measured, by [bench/main.stet](bench/main.stet).
+  skips, and many statements at one address or on one line.
+  [tests/recursion.tests](tests/recursion.tests) and [tests/unwinding.tests](tests/unwinding.tests)
+  try steps out of deep recursions, with up to 5,000 functions or 20,000 call sites. Run to line's
+  speed is only measured, by [bench/main.stet](bench/main.stet).
 - **Which images are refused, and why.** That's compared with a plain statement of what's valid, on
   damaged images and on small layouts of scopes. No test reaches `:too_large`.
 - **`work.pauses` and `work.planted`.** Like every other answer, they're compared with the untuned
   package in [tests/plain](tests/plain/session.tests). That remembers nothing between commands, so
   it also shows that a removed skip, or an earlier run to a line, has no effect on these two.
-- **That a call to the package returns.** The proofs cover those that do. Indexes, sums and one of the
-  planner's own counts are checked at run time, so a slip there would panic. Nothing proves that a
-  command with a budget comes to an end.
+  A step out of a recursion has its own pauses and stops. Those are only compared with limits, and
+  with a copy of the session that has forgotten its searches.
+- **That a call to the package returns.** The proofs cover those that do. Indexes, sums, one of the
+  planner's own counts, and that a return address follows a call in the function being stepped, are
+  checked at run time. So a slip there would panic. Nothing proves that a command with a budget comes
+  to an end.
