@@ -1,4 +1,4 @@
-// Remembers where step into has to stop in the code that a line calls.
+// Remembers where step into has to stop in the code that a line calls, or tail-calls.
 //
 // In a deeper frame, every computed address and every statement that isn't skipped is an exit,
 // whatever line the step began on. So a library that's skipped or has no markers is searched once,

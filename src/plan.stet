@@ -44,7 +44,7 @@ pub spec fn Plan.is_searched(self, at: Int) -> Bool {
 }
 
 // It's a junction for none of the step's goals.
-pub spec fn is_straight(kind: Kind, aim: Aim) -> Bool {
+spec fn is_straight(kind: Kind, aim: Aim) -> Bool {
   kind is not :jump_register | :tail_call and not (kind is :call_register and aim.enters_calls)
 }
 

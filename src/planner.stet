@@ -14,14 +14,11 @@ import ./flags { has_flags_for }
 import ./goal { Goal, Level }
 import ./instruction { Address }
 import ./machine { Machine }
-import ./meaning { function_at }
 import ./op {
   Kind, border_flag, found_flag, no_exit_flag, paused_at_home_flag, paused_in_callee_flag,
   statement_flag, temporary_flag, goal_flags, pause_flags,
 }
-import ./plan {
-  Plan, has_stops_after, is_followed, is_straight, keeps_callee_stops, stays_complete,
-}
+import ./plan { Plan, has_stops_after, is_followed, keeps_callee_stops, stays_complete }
 import ./program { Program, SourceLine }
 import ./setup { Distance, Setup }
 
@@ -34,13 +31,15 @@ type Visit = home(Address) | foreign(Address) | callee(Address) | replay(u32) | 
 // The exits from `next` up to `end` are still to plant, and the replay has gone this distance.
 data Replay { next: Size, end: Size, distance: u32 = 0 }
 
-// What has been searched for the current goal. It's kept between pauses and reused between steps,
-// so a step takes time for the code that it searches, once, and not for the size of the program.
+// What has been searched for the current goal, and in a recursion for earlier ones. It's kept
+// between pauses and reused between steps, so a step takes time for the code that it searches,
+// once, and not for the size of the program.
 pub type Planner {
   queue: List<Visit> = [],  // This keeps the visits that are done, to have their flags cleared.
   replays: List<Replay> = [],
   callees: Callees = Callees(),
   carried: Carried = Carried(),
+  // This counts the home frames' addresses, including those that are carried.
   found_count: Int = 0,
 }
 

@@ -67,6 +67,8 @@ pub fn Skips.set(edit self, tree: ScopeTree, skip: Skip, is_set: Bool) -> Bool f
     }
     :file(name) => {
       @file_counts.grow_to(tree.files.texts.size, 0)
+
+      // A file's name only stands for itself, and not for longer names that begin with it.
       end = if is_folder(name) { tree.files.texts.size } else { first + 1 }
       for id in first..end {
         invariant @file_counts.size == @files.size and every at, file in @files {

@@ -1,4 +1,5 @@
 // Compares every answer with the plain version's, down to the order of the stops that were planted.
+// A step out of a recursion may have other pauses and stops.
 
 import random { Rng }
 import stepper { Capacity, Image, Instruction, Invalid, Marker, NoStatement, Session, Skip, Stop }
