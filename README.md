@@ -58,6 +58,7 @@ The five commands return a `Stop`, which has the new `position`, the `work` that
 `reason`: `:stepped`, `:breakpoint`, `:ended(:exited(result))`, `:ended(:faulted(fault))` or
 `:out_of_budget`. The last needs a budget of instructions, as in `next_line(budget: 1_000_000)`. Give
 one if the program might loop forever. Only `:stepped` and `:breakpoint` promise a statement start.
+The others end a command wherever it is, even inside a call, and the stack stays readable.
 
 ## Running to a line
 This is "run to cursor". In a new session of the program above:
@@ -73,8 +74,10 @@ budget or the program's end stops it sooner. If the line has a breakpoint of you
 is `:breakpoint`, and the breakpoint stays.
 
 ## Skipping code
-A skip is `:function(name)`, `:file(name)`, or a folder, as in `:file("lib/")`. Say that `main` has
-`each`, from lib/algo.h, call your `visit` three times. Whether or not they're inlined:
+A skip is `:function(name)`, `:file(name)`, or a folder, which is a file name that ends in "/". It
+covers each function and inlined copy that has exactly that name, is in that file, or is in a file
+whose name begins with that folder. Say that `main` has `each`, from lib/algo.h, call your `visit`
+three times. Whether or not they're inlined:
 
 ```stet
 session.add_skip(:file("lib/"))
@@ -86,9 +89,14 @@ Console.print("{session.next_line().position}")  // main at app.c:11, past the r
 ```
 
 Next line, step into and finish end at the first statement that they're after and that isn't skipped.
-What skipped code calls isn't skipped for that reason, and breakpoints in it are still hit. The
-innermost call that a command starts in is exempt, so you can step on from such a breakpoint. Run to
-line ends on its line even if that's skipped. [NOTES.md](NOTES.md) has all the rules.
+Next line and finish go on through skipped callers, and step over the calls that those make. What
+skipped code calls, or has inlined into it, isn't skipped for that reason, and breakpoints in it are
+still hit. The innermost call that a command starts in is exempt for as long as it lasts, so you can
+step on from such a breakpoint. Its callers, its callees and other calls of the same function aren't.
+Run to line ends on its line even if that's skipped.
+
+A change of skips moves nothing, and counts from the next command, also in code that was stepped
+before. A frame's `is_skipped` says whether a skip covers it, exempt or not, and isn't printed.
 
 ## The input
 [src/instruction.stet](src/instruction.stet) has the instruction set, and
@@ -184,12 +192,13 @@ are in [src/session.stet](src/session.stet), and their terms in [src/promises.st
 
 The rules count calls and statements in these ways, which may not be how your source reads.
 [src/origin.stet](src/origin.stet) has the exact terms.
-- A tail call ends the call that made it, which then leaves the stack. A jump into another function is
-  a tail call.
+- A tail call ends the call that made it, which then leaves the stack. A jump, a fall or a return into
+  another function is a tail call.
 - A function that calls itself by a plain jump stays in one call, so next line can end in its next
   round.
-- An inlined call lasts until a caller's statement is reached, even a skipped one. If a loop runs the
-  copy again with no such statement between, that's still one call, so next line can end in it.
+- An inlined call lasts until a caller's statement is reached, even a skipped one. A later run of the
+  copy is then a new call. If a loop runs the copy again with no such statement between, that's still
+  one call, so next line can end in it, and finish runs the whole loop.
 - A command doesn't stop at the statement that you're at until it's reached again. If a budget has just
   run out, that goes for every statement at that address, even with a new breakpoint or a run to its
   line.
