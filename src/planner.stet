@@ -139,21 +139,21 @@ pub fn Planner.carry(
 // How far the machine may go on the stops that are planted.
 pub type Move = one_instruction | to_next_stop
 
-// Adds the stops that the machine needs in order to go on from where it is. `has_paused` says that
-// it came here with this same goal, and has been through all of the address's statements.
+// Adds the stops that the machine needs in order to go on from where it is. If `may_pass_here`, the
+// machine passes this address by itself from now on, at this level, even if it has a stop.
 pub fn Planner.plan(
   edit self,
   program: Program,
   machine: Machine,
   goal: Goal,
-  has_paused: Bool,
+  may_pass_here: Bool,
   edit code: Code,
 ) -> Move {
   spec before = plan_for(program, machine, goal, old code)
   spec here = goal.level(machine)
   proved require @stands_for(before) and before.heeds_tail_calls()
   proved require here is :callee or not goal.aim().is_foreign(program.tree.scopes, machine.pc)
-  proved require if has_paused { before.is_quiet(machine.pc, here) }
+  proved require if may_pass_here { before.is_quiet(machine.pc, here) }
   claim @stands_for(before.on(code)) and code.adds_to_plan(old code)
   claim before.on(code).may_leave(machine.pc, here)
   claim before.on(code).heeds_tail_calls()
@@ -165,7 +165,7 @@ pub fn Planner.plan(
   prove before.is_complete_at(machine.pc)
   if not op.has(level.paused_flag()) {
     @plant_exits(program, machine, goal, machine.pc, level, edit code)
-    if has_paused {
+    if may_pass_here {
       @note_pause(machine.pc, level, edit code, proof_only(before.on(code)))
     }
   }

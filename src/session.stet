@@ -398,8 +398,7 @@ fn Session.run(edit self, goal: Goal, budget: Budget, edit work: Work) {
     first = first_at(@program, @code, @machine.pc)
   }
 
-  work.planted.extend(@code.planted)
-  @planner.clear(edit @code)
+  step.drop_plan(:end_of_step, edit @code, edit @planner, edit work)
   @callers.update(@program, @machine.returns)
   @progress = progress
 }

@@ -1,4 +1,5 @@
-// Takes a step from one pause of the machine to the next.
+// Takes a step from one pause of the machine to the next. recursion.stet decides what becomes of
+// its plan on the way.
 
 part proofs/step
 
@@ -11,9 +12,9 @@ import ./machine { Ending, Machine, Run }
 import ./meaning { function_of }
 import ./op { breakpoint_flag, found_flag, paused_at_home_flag, temporary_flag }
 import ./plan { Plan, is_expected, keeps_callee_stops }
-import ./planner { Planner, must_see_move, plan_for }
+import ./planner { Planner, plan_for }
 import ./program { Program }
-import ./recursion { Recursion }
+import ./recursion { Cause, Recursion }
 import ./setup { Distance, Setup }
 import ./state { State }
 import ./trip { Trip }
@@ -32,10 +33,6 @@ pub type Step {
   pub readonly budget: Int,
   pub readonly has_paused: Bool = false,
   recursion: Recursion = Recursion(),
-  is_carried: Bool = false,  // The plan has earlier goals' stops.
-  // At this count of instructions, the step will have paid for the last such plan that it dropped.
-  paid_at: Int = 0,
-  listed: Set<Address> = Set(),  // The work has these stops of such plans, which often come back.
 }
 
 pub fn Step.new(goal: Goal, budget: Int) -> Step { Step { goal, budget } }
@@ -70,9 +67,18 @@ pub inline fn Step.advance(
       and old work.instructions < work.instructions <= @budget
   }
 
-  may_pass = @has_paused and @may_pass_again(program, machine, edit code, edit planner, edit work)
+  var may_pass_here = false
+  if @has_paused {
+    response = @recursion.response_to_pause(machine, @goal, code, work.instructions)
+    if response is :plan_afresh {
+      @plan_afresh(program, machine, edit code, edit planner, edit work)
+    }
+
+    may_pass_here = response is not :pause_again
+  }
+
   spec before = plan_for(program, machine, @goal, code)
-  move = planner.plan(program, machine, @goal, may_pass, edit code)
+  move = planner.plan(program, machine, @goal, may_pass_here, edit code)
   proof more_stops_cover_it_too(before, code, machine.state())
 
   is_tail_call = move is :one_instruction and code.op(machine.pc).kind() is :tail_call
@@ -107,8 +113,7 @@ pub inline fn Step.advance(
   none
 }
 
-// If the goal is a new one, this drops what was planned for the old. In a recursion it carries that
-// on instead, since the same code would be searched again for each call.
+// If the goal is a new one, this drops what was planned for the old, or carries it on.
 pub inline fn Step.set_goal(
   edit self,
   program: Program,
@@ -134,58 +139,61 @@ pub inline fn Step.set_goal(
 
   if goal == @goal { return }
 
-  // A goal that skips a line has passed statements that the later ones are after.
-  if @goal.skipped_line is none and @recursion.is_found_by(program.tree, @goal, goal) {
-    planner.carry(program, machine, goal, edit code, before)
-    @is_carried = true
-  } else {
-    work.planted.extend(code.planted)
-    drop_plan(@goal, edit code, edit planner)
+  match @recursion.record_new_goal(program.tree, @goal, goal) {
+    :carry => planner.carry(program, machine, goal, edit code, before)
+    :drop => @drop_plan(:new_goal, edit code, edit planner, edit work)
   }
 
   (@goal, @has_paused) = (goal, false)
 }
 
-// Says whether the machine may pass this pause by itself from now on. It may not if an earlier
-// goal's stop could be the cause, since that would hold up each turn of a loop. So the step starts
-// a fresh plan, but it has to run an instruction for each address of the old before it does so
-// again.
-inline fn Step.may_pass_again(
+// Drops a carried plan that's in the way. If the machine is in a call, the home frame's part of the
+// new plan is made here, since no pause will come before that call returns.
+inline fn Step.plan_afresh(
   edit self,
   program: Program,
   machine: Machine,
   edit code: Code,
   edit planner: Planner,
   edit work: Work,
-) -> Bool {
+) {
   spec before = plan_for(program, machine, old @goal, old code)
   proved require @is_ready(program, machine, code, planner)
   claim @is_ready(program, machine, code, planner) and code.differs_only_in_plan(old code)
   claim @goal == old @goal and @budget == old @budget and work.instructions == old work.instructions
 
-  if not @is_carried or not code.has_stop(machine.pc) { return true }
-  if must_see_move(machine, @goal, code) { return true }
-  if work.instructions < @paid_at { return false }
-
-  (@is_carried, @paid_at) = (false, work.instructions + planner.cost())
-  for address in code.planted {
-    if @listed.add(address) { work.planted.push(address) }
-  }
-
-  drop_plan(@goal, edit code, edit planner)
+  @recursion.record_fresh_plan(work.instructions, planner.cost())
+  @drop_plan(:in_the_way, edit code, edit planner, edit work)
   if @goal.level(machine) is :callee { planner.plan_after_call(program, machine, @goal, edit code) }
   proof a_fresh_plan_covers_it(before, code, machine.state())
-  true
 }
 
-inline fn drop_plan(goal: Goal, edit code: Code, edit planner: Planner) {
+// Lists the plan's stops in the work, and removes them. Step into leaves its callees' exits planted
+// until it ends.
+pub inline fn Step.drop_plan(
+  edit self,
+  cause: Cause,
+  edit code: Code,
+  edit planner: Planner,
+  edit work: Work,
+) {
   proved require planner.knows(code) and planner.has_listed_flags(code)
-  proved require planner.covers_callees(code)
+  proved require cause is :end_of_step or planner.covers_callees(code)
+  claim @goal == old @goal and @budget == old @budget and work.instructions == old work.instructions
   claim code.differs_only_in_plan(old code) and code.has_no_goal()
   claim planner.knows(code) and planner.covers_callees(code) and planner.carries_nothing()
-  claim if goal.enters_calls { keeps_callee_stops(code, old code) }
+  claim if cause is :end_of_step {
+    code.has_no_plan() and planner.is_idle()
+  } else {
+    if @goal.enters_calls { keeps_callee_stops(code, old code) }
+  }
 
-  if goal.enters_calls { planner.clear_home(edit code) } else { planner.clear(edit code) }
+  @recursion.list_stops(cause, code.planted, edit work.planted)
+  if @goal.enters_calls and cause is not :end_of_step {
+    planner.clear_home(edit code)
+  } else {
+    planner.clear(edit code)
+  }
 }
 
 inline fn run_planned(
