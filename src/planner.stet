@@ -157,7 +157,7 @@ inline fn Planner.note_pause(
   proof stays_complete(before, code)
 }
 
-// `clear` will find each flag that lasts as long as the goal.
+// `forget_search` will find each flag that lasts as long as the goal.
 pub spec fn Planner.has_listed_flags(self, code: Code) -> Bool {
   opaque
 
@@ -191,7 +191,7 @@ pub spec fn plan_for(program: Program, machine: Machine, goal: Goal, code: Code)
   }
 }
 
-// The plan covers every exit, and this planner can add to it or clear it.
+// The plan covers every exit, and this planner can add to it or drop it.
 pub spec fn Planner.stands_for(self, plan: Plan) -> Bool {
   plan.is_complete()
     and @knows(plan.code)

@@ -190,9 +190,9 @@ pub inline fn Step.drop_plan(
 
   @recursion.list_stops(cause, code.planted, edit work.planted)
   if @goal.enters_calls and cause is not :end_of_step {
-    planner.clear_home(edit code)
+    planner.drop_all_but_callee_exits(edit code)
   } else {
-    planner.clear(edit code)
+    planner.drop_all(edit code)
   }
 }
 
