@@ -7,12 +7,21 @@
 // Callees that share code each have it searched, though, and one step may have thousands of them.
 // So a step that has spent a pass over the program here gets no more, and the planner searches the
 // rest of its callees together.
+//
+// `callee_seen_flag` tells any search of callees to leave an address out. An op has no bit to
+// spare, so it serves for three reasons, which last for different times. Only this module sets or
+// clears it.
+// - The running `exits_from` has been there. That lasts from `visit` to `unmark_visited`.
+// - It's a dead end, which leads to no exit. A search that finds none leaves its visits marked, and
+//   that lasts from command to command, until `forget_dead_ends`.
+// - The step is spent, and the planner has searched there and planted the exits. That lasts from
+//   `mark_searched` to `end_step`, which can't tell these from the dead ends, and so forgets both.
 
 part proofs/callees
 
 import ./code { Code }
 import ./instruction { Address }
-import ./op { no_exit_flag }
+import ./op { callee_seen_flag }
 import ./setup { Distance, Setup }
 
 // The distance is the fewest instructions that lead to it.
@@ -37,10 +46,10 @@ pub type Callees {
 pub fn Callees.new() -> Callees { Callees {} }
 
 // The start and end, in `exits`, of those that an address leads to, nearest first. A plan only
-// gets them once. If there are none, all the code that it leads to gets `no_exit_flag`.
+// gets them once. If there are none, all the code that it leads to is left as a dead end.
 pub fn Callees.exits_from(edit self, edit code: Code, start: Address) -> (Size, Size) {
-  claim code.has_setup_of(old code) and code.differs_only_in(old code, no_exit_flag)
-  claim code.keeps(old code, no_exit_flag)
+  claim code.has_setup_of(old code) and code.differs_only_in(old code, callee_seen_flag)
+  claim code.keeps(old code, callee_seen_flag)
   proved require @is_sound(code.setup()) and has_sound_dead_ends(code)
   claim @is_sound(code.setup()) and has_sound_dead_ends(code)
   claim (old @exits).is_prefix_of(@exits) and result.0 <= result.1 <= @exits.size
@@ -62,9 +71,9 @@ pub fn Callees.exits_from(edit self, edit code: Code, start: Address) -> (Size, 
 
   first = @exits.size
   var next = 0
-  find(edit @queue, edit code, start, 0)
+  visit(edit @queue, edit code, start, 0)
   while next < @queue.size {
-    invariant has_flagged(code, old code, @queue) and code.has(start, no_exit_flag)
+    invariant has_flagged(code, old code, @queue) and code.has(start, callee_seen_flag)
     invariant every turn in 0..next {
       @queue.get(turn) is some(each) and is_visited(code, @exits, first, each.address)
     }
@@ -79,13 +88,13 @@ pub fn Callees.exits_from(edit self, edit code: Code, start: Address) -> (Size, 
 
     // A return needs nothing, since the code after its call is searched anyway.
     kind = op.kind()
-    if kind.falls_through() { find(edit @queue, edit code, address + 1, distance + 1) }
-    if kind.has_target() { find(edit @queue, edit code, op.target(), distance + 1) }
+    if kind.falls_through() { visit(edit @queue, edit code, address + 1, distance + 1) }
+    if kind.has_target() { visit(edit @queue, edit code, op.target(), distance + 1) }
   }
 
   proof all_exits_are_found(code, @exits, first, start)
   if @exits.size > first {
-    unflag(@queue, edit code, proof_only(old code))
+    unmark_visited(@queue, edit code, proof_only(old code))
     @known[start] = Known { first, end: @exits.size, plan: @plan }
   }
 
@@ -100,37 +109,47 @@ inline fn Callees.spend(edit self, effort: Int, code: Code) {
   @is_spent = @effort > code.ops.size
 }
 
+// Keeps the planner from searching this address twice in a step that's spent.
+pub inline fn Callees.mark_searched(self, edit code: Code, address: Address) {
+  proved require @is_spent
+
+  code.mark(address, callee_seen_flag)
+}
+
 // If the planner searched callees itself, it flagged code whose exits only this step has planted.
 pub fn Callees.end_step(edit self, edit code: Code) {
-  claim code.has_setup_of(old code) and code.differs_only_in(old code, no_exit_flag)
+  claim code.has_setup_of(old code) and code.differs_only_in(old code, callee_seen_flag)
   claim not @is_spent and if (old self).is_true_of(old code) { @is_true_of(code) }
   claim if (old self).has_given_nothing() { @has_given_nothing() }
 
-  if @is_spent { code.unmark_all(no_exit_flag) }
+  if @is_spent { forget_dead_ends(edit code) }
   (@effort, @is_spent) = (0, false)
 }
 
-// The flag also keeps this search from visiting an address twice.
-fn find(edit queue: List<Exit>, edit code: Code, address: Address, distance: u32) {
-  if code.op(address).has(no_exit_flag) { return }
-  code.mark(address, no_exit_flag)
+// This takes a pass over the code.
+pub fn forget_dead_ends(edit code: Code) { code.unmark_all(callee_seen_flag) }
+
+// Queues an address, unless it's a dead end or this search has visited it.
+fn visit(edit queue: List<Exit>, edit code: Code, address: Address, distance: u32) {
+  if code.op(address).has(callee_seen_flag) { return }
+  code.mark(address, callee_seen_flag)
   queue.push(Exit { address, distance })
 }
 
-fn unflag(queue: [Exit], edit code: Code, before: ProofOnly<Code>) {
+fn unmark_visited(queue: [Exit], edit code: Code, before: ProofOnly<Code>) {
   proved require has_flagged(code, before, queue)
   claim code.has_setup_of(before) and code.differs_only_in(before, 0)
 
   for done, each in queue {
-    invariant code.has_setup_of(before) and code.differs_only_in(before, no_exit_flag)
-    invariant code.keeps(before, no_exit_flag)
+    invariant code.has_setup_of(before) and code.differs_only_in(before, callee_seen_flag)
+    invariant code.keeps(before, callee_seen_flag)
     invariant every at: Int {
-      if code.has(at, no_exit_flag) {
-        before.has(at, no_exit_flag) or is_among(queue, done, queue.size, at)
+      if code.has(at, callee_seen_flag) {
+        before.has(at, callee_seen_flag) or is_among(queue, done, queue.size, at)
       }
     }
 
-    code.unmark(each.address, no_exit_flag)
+    code.unmark(each.address, callee_seen_flag)
   }
 }
 
@@ -186,10 +205,11 @@ pub spec fn Callees.has_given_nothing(self) -> Bool {
   every at: Int { not @has_given(at) }
 }
 
-// Code that has `no_exit_flag` has no exit, and only leads to more such code.
+// The flag only stands for dead ends: code that has it is no exit, and only leads to more such
+// code.
 pub spec fn has_sound_dead_ends(code: Code) -> Bool {
   opaque
   every at: Int {
-    if code.has(at, no_exit_flag) { is_passed(code, at) }
+    if code.has(at, callee_seen_flag) { is_passed(code, at) }
   }
 }

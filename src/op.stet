@@ -66,9 +66,9 @@ pub data Op { handler: Handler, flags: u8 = 0, first: Register, second: Register
 
 pub const temporary_flag: u8 = 1
 pub const breakpoint_flag: u8 = 2
-pub const statement_flag: u8 = 4  // A statement starts here.
-pub const no_exit_flag: u8 = 8    // A callee that's here leads to no exit that's still to find.
-pub const border_flag: u8 = 128   // A function's range starts here.
+pub const statement_flag: u8 = 4    // A statement starts here.
+pub const callee_seen_flag: u8 = 8  // A search of callees needn't come here. See callees.stet.
+pub const border_flag: u8 = 128     // A function's range starts here.
 pub const setup_flags: u8 = statement_flag | border_flag
 
 // These last as long as a step's goal does, though a recursion carries the first on to the next.

@@ -16,7 +16,7 @@ import ./instruction { Address }
 import ./line_stops { plant_line }
 import ./machine { Machine }
 import ./op {
-  Kind, border_flag, found_flag, no_exit_flag, paused_at_home_flag, paused_in_callee_flag,
+  Kind, border_flag, found_flag, callee_seen_flag, paused_at_home_flag, paused_in_callee_flag,
   statement_flag, temporary_flag, goal_flags, pause_flags,
 }
 import ./plan { Plan, has_stops_after, is_followed, keeps_callee_stops, stays_complete }
@@ -95,7 +95,7 @@ pub fn Planner.plan_after_call(
   spec before = plan_for(program, machine, goal, old code)
   proved require @stands_for(before)
   claim @stands_for(before.on(code)) and code.adds_to_plan(old code)
-  claim code.differs_only_in(old code, temporary_flag | found_flag | no_exit_flag)
+  claim code.differs_only_in(old code, temporary_flag | found_flag | callee_seen_flag)
   claim machine.state().returns.get(goal.depth) is some(address)
     and before.on(code).may_leave(address - 1, :home)
     and code.setup().kind(address - 1).falls_through()
@@ -121,7 +121,7 @@ inline fn Planner.plant_exits(
   proved require @stands_for(before)
   proved require level is :callee or not goal.aim().is_foreign(program.tree.scopes, start)
   claim @stands_for(before.on(code)) and code.adds_to_plan(old code)
-  claim code.differs_only_in(old code, temporary_flag | found_flag | no_exit_flag)
+  claim code.differs_only_in(old code, temporary_flag | found_flag | callee_seen_flag)
   claim before.on(code).may_leave(start, level)
 
   var may_return = level is :home and goal.scope is none

@@ -14,7 +14,7 @@ spec fn Session.ended_cleanly(self, before: Session, stop: Stop) -> Bool {
 spec fn Session.keeps_setup_of(self, before: Session) -> Bool {
   identical(@program, before.program)
     and @has_breakpoint == before.has_breakpoint
-    and @code.differs_only_in(before.code, no_exit_flag)
+    and @code.differs_only_in(before.code, callee_seen_flag)
 }
 
 // A step or a breakpoint leaves the machine at a statement's start, and a breakpoint was asked for.

@@ -3,6 +3,7 @@
 part promises, proofs/session
 
 import ./aim { Aim }
+import ./callees { forget_dead_ends }
 import ./callers { Callers }
 import ./code { Code }
 import ./flags {
@@ -15,7 +16,7 @@ import ./instruction { Address }
 import ./layout { Place }
 import ./machine { Capacity, Ending, Machine }
 import ./meaning { caller_of, function_at, scope_at }
-import ./op { breakpoint_flag, no_exit_flag, statement_flag }
+import ./op { breakpoint_flag, callee_seen_flag, statement_flag }
 import ./origin { Arrival, Origin, is_wanted, starts_from, stops_follow_the_rules }
 import ./planner { Planner, plan_for }
 import ./program { Frame, Position, Program, SourceLine, Statement, keeps_order_of, statement_of }
@@ -313,7 +314,7 @@ fn Session.apply_skips(edit self) {
   mark_skipped(edit @code, @program)
 
   // What's remembered from earlier commands went by the old skips.
-  @code.unmark_all(no_exit_flag)
+  forget_dead_ends(edit @code)
   @planner = Planner()
   @has_new_skips = false
 }

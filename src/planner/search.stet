@@ -147,8 +147,8 @@ inline fn Planner.find(
 
   op = code.op(address)
   if level is :callee {
-    if op.has(no_exit_flag) { return }
-    if @callees.is_spent { code.mark(address, no_exit_flag) }
+    if op.has(callee_seen_flag) { return }
+    if @callees.is_spent { @callees.mark_searched(edit code, address) }
     @queue.push(:callee(address))
   } else {
     // An earlier goal may have found it in its own function, and given it no stop.

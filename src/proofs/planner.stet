@@ -55,15 +55,15 @@ proof fn the_search_still_holds(before: Plan, plan: Plan, carried: Carried) {
 // A search only adds stops and visits, and each address that it finds gets a visit.
 spec fn Planner.extends(self, code: Code, before: Planner, old_code: Code) -> Bool {
   code.has_setup_of(old_code)
-    and code.differs_only_in(old_code, temporary_flag | found_flag | no_exit_flag)
+    and code.differs_only_in(old_code, temporary_flag | found_flag | callee_seen_flag)
     and code.keeps(old_code, temporary_flag)
     and code.keeps(old_code, found_flag)
-    and code.keeps(old_code, no_exit_flag)
+    and code.keeps(old_code, callee_seen_flag)
     and (if before.knows(old_code) { @knows(code) })
     and before.queue.is_prefix_of(@queue)
     and identical(@carried, before.carried)
     and (every at: Int {
-      if code.has(at, no_exit_flag) and not old_code.has(at, no_exit_flag) {
+      if code.has(at, callee_seen_flag) and not old_code.has(at, callee_seen_flag) {
         has_no_exit(code.setup(), at) or is_queued(@queue, before.queue.size, at)
       }
     })
@@ -91,7 +91,7 @@ spec fn has_only_replays(queue: [Visit], start: Int) -> Bool {
 
 spec fn has_found(queue: [Visit], first: Int, code: Code, at: Int, level: Level) -> Bool {
   if level is :home { return code.has(at, found_flag) }
-  code.has(at, no_exit_flag) or is_queued(queue, first, at)
+  code.has(at, callee_seen_flag) or is_queued(queue, first, at)
 }
 
 spec fn is_queued(queue: [Visit], first: Int, at: Int) -> Bool {
@@ -102,14 +102,14 @@ spec fn is_queued(queue: [Visit], first: Int, at: Int) -> Bool {
 
 spec fn has_stops_after_flags(code: Code) -> Bool {
   every at: Int {
-    if code.has(at, no_exit_flag) { has_stops_after(code, at) }
+    if code.has(at, callee_seen_flag) { has_stops_after(code, at) }
   }
 }
 
 proof fn dead_ends_have_no_exits(code: Code) {
   require has_sound_dead_ends(code)
   claim every at: Int {
-    if code.has(at, no_exit_flag) { has_no_exit(code.setup(), at) }
+    if code.has(at, callee_seen_flag) { has_no_exit(code.setup(), at) }
   } by {
     flagged_code_has_no_exit(code, at)
   }
