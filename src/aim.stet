@@ -10,7 +10,7 @@ import ./state { State }
 pub spec data Aim {
   depth: Int,
   scope: Int?,
-  skipped_line: Line?,
+  line_to_leave: Line?,
   enters_calls: Bool,
   is_exempt: Bool,
   target: SourceLine? = none,
@@ -31,15 +31,16 @@ pub spec fn Aim.targets(self, program: Program, statement: Statement) -> Bool {
   @target is some(line) and program.has_on(line, statement)
 }
 
-// No other statement meets it, since the outermost frame has no caller.
-pub spec fn Aim.has_only_target(self) -> Bool {
-  @depth == 0 and @scope is none and not @enters_calls
-}
+// It waits for the outermost frame to return. That has no caller, so the aim never changes again.
+pub spec fn Aim.is_final(self) -> Bool { @depth == 0 and @scope is none }
+
+// This is the aim of resume and of run to line. No statement meets it, unless it has a target.
+pub spec fn Aim.is_run_on(self) -> Bool { @is_final() and not @enters_calls }
 
 spec fn Aim.is_after(self, scopes: [Scope], statement: Statement, level: Level) -> Bool {
   if level is :callee { return @enters_calls }
   scope = @scope else return @enters_calls
-  if statement.scope == scope { return statement.line != @skipped_line }
+  if statement.scope == scope { return statement.line != @line_to_leave }
   @enters_calls or is_inside(scopes, scope, statement.scope)
 }
 
@@ -52,7 +53,7 @@ pub spec fn Aim.in_caller(self, program: Program, depth: Int, caller: Int) -> Ai
     ..self,
     depth,
     scope: program.unskipped_from(caller),
-    skipped_line: none,
+    line_to_leave: none,
     is_exempt: false,
   }
 

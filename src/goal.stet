@@ -14,8 +14,8 @@ pub data Goal {
   // The step may end in this scope, or in one that it was inlined into. If it's none, the step
   // waits for the home frame to return.
   scope: ScopeId?,
-  // Statements of `scope` on this line don't end the step.
-  skipped_line: Line? = none,
+  // The step began on this line of `scope`, so the statements there don't end it.
+  line_to_leave: Line? = none,
   // If this is true, a statement in any other scope or frame ends the step too.
   enters_calls: Bool = false,
   // This says that `scope` is still the call that the step began in, which no skip applies to.
@@ -24,7 +24,8 @@ pub data Goal {
   target: SourceLine? = none,
 }
 
-// No statement meets this goal, since the outermost frame has no caller.
+// Resume's goal, to which run to line adds a target. It waits for the outermost frame to return,
+// and that has no caller, so no other statement meets it.
 pub const run_on = Goal { depth: 0, scope: none }
 
 // Which machine frame some code runs in: a step's home frame, or any deeper one.
@@ -45,7 +46,7 @@ pub fn Goal.accepts(self, program: Program, statement: Statement, level: Level) 
 
   is_skipped = program.has_skip_on(statement.scope)
   if level is :home and statement.scope == @scope {
-    return statement.line != @skipped_line and (@is_exempt or not is_skipped)
+    return statement.line != @line_to_leave and (@is_exempt or not is_skipped)
   }
 
   not is_skipped and (@enters_calls or @is_left_at(program.tree, statement, level))
@@ -120,7 +121,7 @@ pub spec fn Goal.aim(self) -> Aim {
   Aim {
     depth: @depth,
     scope: @scope,
-    skipped_line: @skipped_line,
+    line_to_leave: @line_to_leave,
     enters_calls: @enters_calls,
     is_exempt: @is_exempt,
     target: @target,

@@ -194,7 +194,7 @@ spec fn Session.aim_past_line(self, enters_calls: Bool) -> Aim {
   Aim {
     depth: @machine.depth(),
     scope: @scope(),
-    skipped_line: @line(),
+    line_to_leave: @line(),
     enters_calls,
     is_exempt: true,
   }
@@ -203,7 +203,7 @@ spec fn Session.aim_past_line(self, enters_calls: Bool) -> Aim {
 spec fn Session.aim_at_caller(self) -> Aim {
   caller = caller_of(@program.tree.scopes, @scope())
   scope = if caller is some(id) { @program.unskipped_from(id) } else { none }
-  Aim { depth: @machine.depth(), scope, skipped_line: none, enters_calls: false, is_exempt: false }
+  Aim { depth: @machine.depth(), scope, line_to_leave: none, enters_calls: false, is_exempt: false }
 }
 
 spec fn Session.aim_at_line(self, file: Str, line: Line) -> Aim {
@@ -255,7 +255,7 @@ spec fn is_first(program: Program, address: Int, start: Int, first: Int?) -> Boo
 }
 
 spec fn Session.may_begin(self, goal: Goal) -> Bool {
-  goal.aim().has_only_target()
+  goal.aim().is_run_on()
     or (goal.depth == @machine.depth()
       and not goal.aim().is_foreign(@program.tree.scopes, @machine.pc))
 }

@@ -44,7 +44,7 @@ pub inline fn Recursion.record_new_goal(
   after: Goal,
 ) -> Fate {
   // The search for a goal that leaves a line has passed statements that the later goals are after.
-  if before.skipped_line is not none { return :drop }
+  if before.line_to_leave is not none { return :drop }
   if @stage is :not_found {
     call = call_met(tree, before, after) else return :drop
     if @names.add(tree.name(call)) { return :drop }

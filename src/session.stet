@@ -23,7 +23,7 @@ import ./program { Frame, Position, Program, SourceLine, Statement, keeps_order_
 import ./scopes { index_scopes }
 import ./skips { NothingToSkip, Skip, is_changed_list }
 import ./step { Step, Work, is_walk_of, passing_keeps_it_ready }
-import ./walk { Walk, only_the_target_is_wanted, other_addresses_keep_the_aim }
+import ./walk { Walk, running_on_wants_only_a_target, other_addresses_keep_the_aim }
 
 // The most instructions that one command may run.
 pub type Budget = Int where it >= 1
@@ -321,7 +321,7 @@ fn Session.apply_skips(edit self) {
 
 fn Session.leave_line(self) -> Goal {
   place = @place()
-  Goal { depth: @machine.depth(), scope: place.scope, skipped_line: place.line, is_exempt: true }
+  Goal { depth: @machine.depth(), scope: place.scope, line_to_leave: place.line, is_exempt: true }
 }
 
 fn Session.step(edit self, goal: Goal, budget: Budget, origin: ProofOnly<Origin>) -> Stop {
@@ -332,12 +332,12 @@ fn Session.step(edit self, goal: Goal, budget: Budget, origin: ProofOnly<Origin>
     @is_at_first(old self, result, at => is_wanted((old self).walk(goal.aim()), origin, at))
   }
 
-  claim if goal.aim().has_only_target() {
+  claim if goal.aim().is_run_on() {
     @is_at_first(old self, result, at => goal.aim().targets(@program, at.statement))
   }
 
   proof stops_follow_the_rules(@walk(goal.aim()), origin)
-  proof only_the_target_is_wanted(@walk(goal.aim()))
+  proof running_on_wants_only_a_target(@walk(goal.aim()))
   if @has_new_skips { @apply_skips() }
   var work = Work {}
   if @progress is not :ended(_) { @run(goal, budget, edit work) }

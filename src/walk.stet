@@ -22,7 +22,7 @@ pub spec fn Walk.state(self, count: Int) -> State { @start.after(@code, count) }
 
 // This is as it comes to the address, before any of the statements there.
 pub spec fn Walk.aim(self, count: Int) -> Aim {
-  claim if @first_aim.depth == 0 and @first_aim.scope is none { result == @first_aim }
+  claim if @first_aim.is_final() { result == @first_aim }
   claim result.target == @first_aim.target
 
   if count <= 0 { return @first_aim }
@@ -104,10 +104,10 @@ pub proof fn other_addresses_keep_the_aim(walk: Walk, count: Int, start: Int, en
   if end > start { other_addresses_keep_the_aim(walk, count, start, end - 1) }
 }
 
-pub proof fn only_the_target_is_wanted(walk: Walk) {
+pub proof fn running_on_wants_only_a_target(walk: Walk) {
   claim every count: Int {
     every index, statement in walk.program.statements {
-      if walk.first_aim.has_only_target()
+      if walk.first_aim.is_run_on()
           and statement.address == walk.state(count).pc
           and index >= walk.unpassed(count) {
         walk.may_stop_at(count, index)

@@ -44,7 +44,7 @@ pub fn Planner.carry(
   before: ProofOnly<Plan>,
 ) {
   proved require identical(before.program, program) and identical(before.code, code)
-  proved require @stands_for(before) and before.aim.skipped_line is none
+  proved require @stands_for(before) and before.aim.line_to_leave is none
   proved require goal.enters_calls == before.aim.enters_calls and goal.target == before.aim.target
   claim @stands_for(plan_for(program, machine, goal, code)) and code.differs_only_in_plan(old code)
   claim code.lacks(paused_at_home_flag)

@@ -12,7 +12,7 @@ pub spec fn starts_from(walk: Walk, origin: Origin) -> Bool {
     and origin.code == walk.code
     and origin.start == walk.start
     and origin.first_unpassed == walk.first_unpassed
-    and origin.line == aim.skipped_line
+    and origin.line == aim.line_to_leave
     and if aim.is_exempt {
       aim.scope == origin.scope
     } else {
@@ -170,7 +170,7 @@ spec fn is_in_step(
   origin.lasts(aim.depth, own, count, index)
     and (if is_wanted { is_inside(origin.scopes, own, scope) })
     and aim.is_exempt == (is_exempt and origin.is_innermost(aim.depth, own))
-    and aim.skipped_line == if aim.is_exempt { origin.line } else { none }
+    and aim.line_to_leave == if aim.is_exempt { origin.line } else { none }
 }
 
 proof fn a_statement_ends_calls(origin: Origin, depth: Int, scope: Int, count: Int, index: Int) {

@@ -32,7 +32,7 @@ spec fn Planner.has_listed_from(self, start: Int, code: Code) -> Bool {
 proof fn the_search_still_holds(before: Plan, plan: Plan, carried: Carried) {
   spec (program, code) = (plan.program, plan.code)
 
-  require before.is_complete(), before.aim.skipped_line is none, identical(before.program, program)
+  require before.is_complete(), before.aim.line_to_leave is none, identical(before.program, program)
   require plan.aim.enters_calls == before.aim.enters_calls, plan.aim.target == before.aim.target
   require code.has_setup_of(before.code), code.keeps(before.code, temporary_flag)
   require code.differs_only_in(before.code, temporary_flag | pause_flags), plan.guards_return()

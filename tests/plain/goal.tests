@@ -12,8 +12,8 @@ pub data Goal {
   // The step may end in this scope, or in one that it was inlined into. If it's none, the step
   // waits for the home frame to return.
   scope: ScopeId?,
-  // Statements of `scope` on this line don't end the step.
-  skipped_line: Line? = none,
+  // The step began on this line of `scope`, so the statements there don't end it.
+  line_to_leave: Line? = none,
   // If this is true, a statement in any other scope or frame ends the step too.
   enters_calls: Bool = false,
   // This says that `scope` is still the call that the step began in, which no skip applies to.
@@ -34,7 +34,7 @@ pub fn Goal.accepts(self, program: Program, statement: Statement, level: Level) 
   is_exempt = @is_exempt and level is :home and statement.scope == @scope
   if program.is_skipped(statement.scope) and not is_exempt { return false }
   if level is :callee { return @enters_calls }
-  if statement.scope == @scope { return statement.line != @skipped_line }
+  if statement.scope == @scope { return statement.line != @line_to_leave }
   @enters_calls or @is_left_at(program.tree, statement, level)
 }
 

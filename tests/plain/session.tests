@@ -149,7 +149,7 @@ fn Session.set_breakpoint(edit self, file: Str, line: Line, is_set: Bool) fails 
 
 fn Session.leave_line(self) -> Goal {
   place = @place()
-  Goal { depth: @machine.depth(), scope: place.scope, skipped_line: place.line, is_exempt: true }
+  Goal { depth: @machine.depth(), scope: place.scope, line_to_leave: place.line, is_exempt: true }
 }
 
 fn Session.step(edit self, goal: Goal, budget: Budget) -> Stop {
@@ -185,7 +185,7 @@ fn Session.run(edit self, first_goal: Goal, budget: Budget, edit work: Work) -> 
 }
 
 fn Session.change_goal(edit self, edit goal: Goal, next_goal: Goal, edit work: Work) {
-  if next_goal != goal and goal.skipped_line is none and next_goal.scope is some(scope) {
+  if next_goal != goal and goal.line_to_leave is none and next_goal.scope is some(scope) {
     var call = scope
     while @program.scopes[call].inlined_at is some(site) { call = site.scope }
     if next_goal.depth == goal.depth and goal.scope is some(left) { call = left }
