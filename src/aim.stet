@@ -28,7 +28,7 @@ pub spec fn Aim.accepts(self, program: Program, statement: Statement, level: Lev
 }
 
 pub spec fn Aim.targets(self, program: Program, statement: Statement) -> Bool {
-  @target is some(line) and program.has_on(line, statement)
+  @target is some(line) and program.is_on_source_line_spec(statement, line)
 }
 
 // It waits for the outermost frame to return. That has no caller, so the aim never changes again.

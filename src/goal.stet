@@ -42,7 +42,7 @@ pub fn Goal.level(self, machine: Machine) -> Level {
 pub fn Goal.accepts(self, program: Program, statement: Statement, level: Level) -> Bool {
   claim result == @aim().accepts(program, statement, level)
 
-  if @target is some(line) and program.starts_on(statement, line) { return true }
+  if @target is some(line) and program.is_on_source_line(statement, line) { return true }
 
   is_skipped = program.has_skip_on(statement.scope)
   if level is :home and statement.scope == @scope {

@@ -8,7 +8,9 @@ import ./program { Program, SourceLine }
 pub fn plant_line(program: Program, line: SourceLine, edit code: Code) {
   claim code.adds_stops_to(old code)
   claim every statement in program.statements {
-    if program.has_on(line, statement) { code.has(statement.address, temporary_flag) }
+    if program.is_on_source_line_spec(statement, line) {
+      code.has(statement.address, temporary_flag)
+    }
   }
 
   statements = program.statements_on(line)

@@ -13,7 +13,7 @@ import ./skips { NothingToSkip, Skip, Skips }
 
 pub data Statement { address: Address, scope: ScopeId, line: Line }
 
-// A line of one file.
+// A line of one file, which it gives by its number and not by its name.
 pub data SourceLine { file: NameId, number: Line }
 
 // The line is none if no marker covers the code.
@@ -252,14 +252,15 @@ pub fn Program.function_at(self, address: Address) -> ScopeId {
 // This is none if the program has no such file.
 pub fn Program.find_line(self, file: Str, line: Line) -> SourceLine? {
   claim every index, statement in @statements {
-    @is_on(index, file, line) == (result is some(found) and @has_on(found, statement))
+    @is_on_named_line(index, file, line)
+      == (result is some(found) and @is_on_source_line_spec(statement, found))
   }
 
   SourceLine { file: try @tree.files.find(file), number: line }
 }
 
-pub fn Program.starts_on(self, statement: Statement, line: SourceLine) -> Bool {
-  claim result == @has_on(line, statement)
+pub fn Program.is_on_source_line(self, statement: Statement, line: SourceLine) -> Bool {
+  claim result == @is_on_source_line_spec(statement, line)
 
   statement.line == line.number and @tree.file(statement.scope) == line.file
 }
@@ -267,16 +268,17 @@ pub fn Program.starts_on(self, statement: Statement, line: SourceLine) -> Bool {
 // The positions, in `statements`, of those on this line, latest first.
 pub fn Program.statements_on(self, line: SourceLine) -> List<Size> {
   claim every index in result {
-    @statements.get(index) is some(found) and @has_on(line, found)
+    @statements.get(index) is some(found) and @is_on_source_line_spec(found, line)
   }
 
   claim every index, statement in @statements {
-    if @has_on(line, statement) {
+    if @is_on_source_line_spec(statement, line) {
       any found in result { found == index }
     }
   }
 
-  @by_line.candidates(line.file, line.number).filter(index => @starts_on(@statements[index], line))
+  @by_line.candidates(line.file, line.number)
+    .filter(index => @is_on_source_line(@statements[index], line))
 }
 
 // Adds or removes a skip, and says whether that changed anything.
@@ -457,8 +459,9 @@ pub spec fn Program.has_statement(self, address: Int) -> Bool {
   any statement in @statements { statement.address == address }
 }
 
-// Whether the statement at this position is on this line.
-pub spec fn Program.is_on(self, index: Int, file: Str, line: Line) -> Bool {
+// Whether the statement at this position is on the line that a user named. The session's claims are
+// in these terms, and `find_line` ties them to a SourceLine.
+pub spec fn Program.is_on_named_line(self, index: Int, file: Str, line: Line) -> Bool {
   opaque
 
   claim if result { 0 <= index < @statements.size }
@@ -469,8 +472,8 @@ pub spec fn Program.is_on(self, index: Int, file: Str, line: Line) -> Bool {
     and scope.file == file
 }
 
-// The same, by the file's number.
-pub spec fn Program.has_on(self, line: SourceLine, statement: Statement) -> Bool {
+// What `is_on_source_line` has to answer, by the image's own scopes and not by the tree's index.
+pub spec fn Program.is_on_source_line_spec(self, statement: Statement, line: SourceLine) -> Bool {
   opaque
   statement.line == line.number
     and @tree.scopes.get(statement.scope) is some(scope)

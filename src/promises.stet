@@ -45,7 +45,7 @@ spec fn Session.is_at_start_of(self, image: Image, capacity: Capacity) -> Bool {
 }
 
 spec fn Session.has_statement_on(self, file: Str, line: Line) -> Bool {
-  any index in 0..@program.statements.size { @program.is_on(index, file, line) }
+  any index in 0..@program.statements.size { @program.is_on_named_line(index, file, line) }
 }
 
 // Each statement on the line now has a breakpoint, or doesn't, and nothing else has changed.
@@ -61,7 +61,8 @@ spec fn Session.has_changed_line(
     and @progress == before.progress
     and @code.differs_only_in(before.code, breakpoint_flag)
     and every index, was_set in before.has_breakpoint {
-      @has_breakpoint.get(index) == if @program.is_on(index, file, line) { is_set } else { was_set }
+      @has_breakpoint.get(index)
+        == if @program.is_on_named_line(index, file, line) { is_set } else { was_set }
     }
 }
 

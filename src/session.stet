@@ -152,7 +152,7 @@ pub fn Session.run_to_line(edit self, file: Str, line: Line, budget: Budget = un
   }
 
   claim if succeeds {
-    @is_at_first(old self, result, at => @program.is_on(at.index, file, line))
+    @is_at_first(old self, result, at => @program.is_on_named_line(at.index, file, line))
   }
 
   (target, _) = @look_up(file, line)
@@ -274,7 +274,7 @@ fn Session.set_breakpoint(edit self, file: Str, line: Line, is_set: Bool) fails 
   (_, statements) = @look_up(file, line)
   for index in statements {
     invariant every each, was_set in old @has_breakpoint {
-      @program.is_on(each, file, line) or @has_breakpoint.get(each) == was_set
+      @program.is_on_named_line(each, file, line) or @has_breakpoint.get(each) == was_set
     }
 
     @has_breakpoint[index] = is_set
