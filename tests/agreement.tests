@@ -1,7 +1,8 @@
 // Compares the package with the model, on programs far more tangled than a compiler's.
 
 import random { Rng }
-import stepper { Capacity, NoStatement, Reason, Session, Skip, Stop }
+import stepper { Capacity, NoStatement, Reason, Session, Stop }
+import ./commands { run, toggle_skip }
 import ./model { Command, Model, call_depth, memory_words }
 import ./programs { line_count, names, pick, random_image, random_skip, with_libraries }
 
@@ -60,15 +61,6 @@ fn compare(seed: Int, has_skips: Bool = false, runs_to_lines: Bool = false) {
   }
 }
 
-pub fn run(edit session: Session, command: Command, budget: Int) -> Stop {
-  match command {
-    :next_line => session.next_line(budget)
-    :step_into => session.step_into(budget)
-    :finish => session.finish(budget)
-    :resume => session.resume(budget)
-  }
-}
-
 // Gives the session's answer and the model's, or none if both refuse the line.
 fn run_to_line(
   edit session: Session,
@@ -100,16 +92,4 @@ fn toggle_breakpoint(edit session: Session, edit model: Model, edit rng: Rng) {
     model.breakpoints.push((file, line))
     session.add_breakpoint(file, line) catch _ {}  // The model never reaches such a line either.
   }
-}
-
-pub fn toggle_skip(edit session: Session, edit model: Model, skip: Skip) {
-  if model.skips.find(skip) is some(index) {
-    _ = model.skips.remove(index)
-    session.remove_skip(skip)
-  } else {
-    model.skips.push(skip)
-    session.add_skip(skip)
-  }
-
-  expect session.skips() == model.skips and session.stack() == model.stack()
 }

@@ -3,7 +3,7 @@
 import random { Rng }
 import stepper { Capacity, Image, Instruction, Range, Scope, Session }
 import ../src/build { function, inlined, moved, statement }
-import ./agreement { run, toggle_skip }
+import ./commands { run, toggle_skip }
 import ./model { Command, Model, Move, call_depth, memory_words }
 import ./programs { pick, random_image, random_skip, with_libraries }
 import ./samples { Build, callback, session_at, summary }

@@ -3,7 +3,7 @@
 
 import stepper { Image, Instruction, Session, Stop }
 import ../src/build { function, inlined, statement }
-import ./agreement { run }
+import ./commands { run }
 import ./model { Command }
 import ./samples { summary }
 

@@ -4,7 +4,7 @@
 import random { Rng }
 import stepper { Capacity, Image, Instruction, Range, Scope, Session }
 import ../src/build { function, inlined, statement }
-import ./agreement { run, toggle_skip }
+import ./commands { run, toggle_skip }
 import ./model { Command, Model, call_depth, memory_words }
 import ./programs { pick }
 import ./samples { summary }
