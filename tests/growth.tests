@@ -1,5 +1,6 @@
 // A call's work mustn't grow much faster than its input. Each run here takes about a second at
-// most, and would take many times the limit of 30 s if the work were quadratic.
+// most, and would take many times the limit of 30 s if the work were quadratic. Steps out of a
+// recursion are in recursion.tests.
 
 import random { Rng }
 import stepper { Image, Instruction, Scope, Session, Skip }
@@ -114,35 +115,6 @@ fn add_library_function(edit code: List<Instruction>, library: u32, edit rng: Rn
   code.push(:ret)
 }
 
-test "step into doesn't plant a library's stops again for each call that returns" {
-  // A recursion with no markers calls back at its deepest. After each return, it might call the
-  // library, which is a ladder of computed calls.
-  (depth, exits) = (100_000, 100)
-  var code: List<Instruction> = [:set(1, i32(depth)), :call(3), :halt]
-  code.extend([:jump_if_zero(1, 9), :add_constant(1, 1, -1), :call(3)])
-  code.extend([:jump_if_zero(0, 8), :call(12), :ret, :call(11), :ret, :ret])
-  for _ in 0..exits {
-    code.extend([:jump_if_zero(0, u32(code.size + 2)), :call_register(0)])
-  }
-
-  code.push(:ret)
-
-  scopes = [
-    function("main", [(0, 3)]),
-    function("callback", [(11, 12)]),
-    function("library", [(3, 11), (12, u32(code.size))]),
-  ]
-
-  markers = [statement(2, 2), statement(11, 10)]
-  var session = session_at(Image { code, scopes, markers }, "callback.c", 10)
-  stop = session.step_into()
-  expect summary(stop) == "stepped: main at main.c:2"
-
-  // It needs a stop for each computed call, and for each address that it returns to. The
-  // recursion's own is planted once more before that's noticed.
-  expect stop.work.planted.size == exits + 4
-}
-
 test "step into doesn't search a skipped library again for each step, or read the skips" {
   // The loop's line calls the library, which has a statement at each address. It returns at once,
   // but might go on through all of its functions, which are skipped one by one.
@@ -162,31 +134,6 @@ test "step into doesn't search a skipped library again for each step, or read th
     stop = session.step_into()
     expect stop.position.line == u32(step % 2) and stop.work.pauses <= 1
   }
-}
-
-test "a step out of a deep skipped recursion doesn't search a library at each return" {
-  // The recursion calls back at its deepest. After each return, it might go on to the library.
-  (depth, size) = (100_000, 500_000)
-  entry = each(Instruction.call(12), :tail_call(12))
-  var code: List<Instruction> = [:set(1, i32(depth)), :call(3), :halt]
-  code.extend([:jump_if_zero(1, 9), :add_constant(1, 1, -1), :call(3)])
-  code.extend([:jump_if_zero(0, 8), entry, :ret, :call(11), :ret, :ret])
-  code.grow_by(size, :nop)
-  code.push(:ret)
-
-  scopes = [
-    function("main", [(0, 3)]),
-    function("walk", [(3, 11)]),
-    function("callback", [(11, 12)]),
-    function("library", [(12, u32(code.size))]),
-  ]
-
-  markers = List.filled_by(code.size, at => statement(u32(at), u32(at)))
-  var session = session_at(Image { code, scopes, markers }, "callback.c", 11)
-  session.add_skip(:function("walk"))
-  session.add_skip(:function("library"))
-  stop = if each(true, false) { session.step_into() } else { session.next_line() }
-  expect summary(stop) == "stepped: main at main.c:2" and stop.work.pauses == depth + 2
 }
 
 test "a breakpoint is added quickly on a line whose statements share one address" {

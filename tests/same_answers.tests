@@ -8,7 +8,7 @@ import ../src/build { function, statement }
 import ./model { Command }
 import ./plain/session as plain
 import ./programs { damage, line_count, names, pick, random_image, random_skip, with_libraries }
-import ./samples { flat, recursive }
+import ./samples { add_ladder, flat, recursive }
 
 type Pair { fast: Session, plain: plain.Session }
 
@@ -234,11 +234,7 @@ test "lines that each reach much of a library give the same answers" {
   }
 
   code.push(:jump(0))
-  for _ in 0..40 {
-    code.extend([:jump_if_zero(0, u32(code.size + 2)), :call_register(0), :nop])
-  }
-
-  code.push(:ret)
+  add_ladder(edit code, rungs: 40, gap: 1)
 
   var pair = Pair(flat(code, markers), Capacity { memory_words: 0 })
   for _ in 0..90 { expect pair.fast.step_into() == pair.plain.step_into() }

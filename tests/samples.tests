@@ -122,6 +122,17 @@ pub fn flat(code: [Instruction], markers: [Marker]) -> Image {
   Image { code, scopes: [function("main", [(0, u32(code.size))])], markers }
 }
 
+// Adds a ladder of computed calls, and a return. Each call is an exit for step into, and none is
+// made while register 0 is 0. `gap` is the number of idle instructions after each.
+pub fn add_ladder(edit code: List<Instruction>, rungs: Int, gap: Int = 0) {
+  for _ in 0..rungs {
+    code.extend([:jump_if_zero(0, u32(code.size + 2)), :call_register(0)])
+    code.grow_by(gap, :nop)
+  }
+
+  code.push(:ret)
+}
+
 // Runs to a line, and leaves no breakpoint there.
 pub fn session_at(take image: Image, file: Str, line: u32) -> Session {
   var session = Session(image)
