@@ -215,8 +215,8 @@ The rules count calls and statements in these ways, which may not be how your so
 - **That a call's time doesn't grow much faster than its input.**
   [tests/growth.tests](tests/growth.tests) tries large libraries, skipped or not, deep stacks, many
   skips, and many statements at one address or on one line.
-  [tests/recursion.tests](tests/recursion.tests) and [tests/unwinding.tests](tests/unwinding.tests)
-  try steps out of deep recursions, with up to 5,000 functions or 20,000 call sites. Run to line's
+  [tests/recursion.tests](tests/recursion.tests)
+  tries steps out of deep recursions, with up to 5,000 functions or 20,000 call sites. Run to line's
   speed is only measured, by [bench/main.stet](bench/main.stet).
 - **Which images are refused, and why.** That's compared with a plain statement of what's valid, on
   damaged images and on small layouts of scopes. No test reaches `:too_large`.

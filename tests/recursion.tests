@@ -1,9 +1,12 @@
 // Steps out of a deep recursion. Each takes about a second at most here, and would take many times
 // the limit of 30 s if it searched the recursive code again at each return.
 
-import stepper { Image, Session, Stop }
-import ./commands { run }
-import ./model { Command }
+import random
+import stepper { Capacity, Image, Session, Stop }
+import ./commands { run, toggle_skip }
+import ./drawn_recursions { Place, Shape, choice, drawn_recursion, returns_left }
+import ./model { Command, Model, call_depth, memory_words }
+import ./programs { pick }
 import ./recursive_programs {
   Entry, loop_after_recursion, loop_at_each_return, marked_callback, repeated_recursion,
   unmarked_callback, walking, walking_past_tail_calls, walking_to_tail_call, walking_with_twin,
@@ -11,6 +14,7 @@ import ./recursive_programs {
 import ./samples { session_at, summary }
 
 const depths = [100_000, 1_000_000]
+const steps: List<Command> = [:next_line, :step_into, :finish]
 
 fn at_deepest(take image: Image) -> Session {
   for edit scope in image.scopes { scope.file = "a.c" }
@@ -71,7 +75,7 @@ test "all three steps get out of a large unmarked function" {
   var image = walking(each(depths))
   image.markers.retain(marker => marker.line is 1 | 2 | 11)
   var session = at_deepest(image)
-  _ = get_out(edit session, each(Command.next_line, :step_into, :finish))
+  _ = get_out(edit session, each(steps))
 }
 
 test "step into gets out through a tail call to a large skipped function" {
@@ -134,4 +138,80 @@ test "step into takes no time for the rest of the program, when each call may go
     expect summary(session.step_into()) == "stepped: main at a.c:2"
     expect session.run_to_line("a.c", 11).reason == :stepped
   }
+}
+
+// A run takes about a second. It would take many minutes for the depth times the size, or for the
+// call sites times the size.
+test "a step out of a recursion takes time and stops for its depth plus its size" {
+  (place, (functions, sites)) = (each(Place.all), each((1, 1), (3, 2), (1, 20_000), (5000, 1)))
+  var rng = random.new(Int(place) + functions + sites)
+  shape = Shape { depth: 200_000, functions, sites, size: 300_000 / functions, place }
+  image = drawn_recursion(shape, edit rng)
+  var start = Session(image)
+  if image.scopes.any(scope => scope.function == "each") { start.add_skip(:function("each")) }
+  if rng.chance(0.5) { start.add_skip(:function("check")) }
+  expect start.run_to_line("bottom.c", 1).reason == :stepped
+
+  var other = copy start
+  instructions = other.run_to_line("main.c", 2).work.instructions
+  for command in steps {
+    var session = copy start
+    stop = run(edit session, command, Int.max_value())
+    expect summary(stop) == "stepped: main at main.c:2" and stop.work.instructions == instructions
+    expect stop.work.planted.size <= shape.depth + image.code.size
+    expect session.stop_addresses().is_empty()
+  }
+}
+
+test "however deep it starts, it ends where single stepping does" (seed: u32) {
+  compare_with_model(seed)
+}
+
+test "so it does in the same 3,000 recursions in every run" {
+  set_time_limit(120s)
+  for seed in 0..3000 { compare_with_model(seed) }
+}
+
+fn compare_with_model(seed: Int) {
+  var rng = random.new(seed)
+  shape = Shape {
+    depth: call_depth - 2,
+    functions: 1 + rng.below(3),
+    sites: 1 + rng.below(4),
+    size: rng.below(30),
+    place: pick(Place.all, edit rng),
+  }
+
+  image = drawn_recursion(shape, edit rng)
+  var session = Session(image, Capacity { memory_words, call_depth }), model = Model(image)
+  for name in Set.of(image.scopes.map(scope => scope.function)) {
+    if rng.chance(if name == "each" { 0.9 } else { 0.3 }) {
+      toggle_skip(edit session, edit model, :function(name))
+    }
+  }
+
+  expect session.run_to_line("bottom.c", 1).reason == model.run_to_line("bottom.c", 1, 1000)
+
+  // After this many returns, the code that was left out begins to run.
+  for register in [returns_left, choice] {
+    session.registers()[register] = if register == choice { rng.below(2) } else { rng.below(12) }
+    model.registers[register] = session.registers()[register]
+  }
+
+  for _ in 0..4 {
+    (command, before) = (pick(steps, edit rng), model.instructions)
+    var fresh = with_nothing_remembered(session)
+    stop = run(edit session, command, 300)
+    expect (seed, stop) == (seed, run(edit fresh, command, 300))
+    expect (seed, stop.reason) == (seed, model.run(command, 300))
+    expect (seed, stop.work.instructions) == (seed, model.instructions - before)
+    expect session.stack() == model.stack() and session.stop_addresses().is_empty()
+  }
+}
+
+// A change of skips makes a session forget what it has searched.
+fn with_nothing_remembered(take session: Session) -> Session {
+  session.add_skip(:file("main.c"))
+  session.remove_skip(:file("main.c"))
+  session
 }
