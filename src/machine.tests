@@ -46,7 +46,7 @@ test "a computed address has to be in the code" {
   expect ending_of([:set(0, each(-1, 3)), transfer, :halt]) == :faulted(:outside_code)
 }
 
-test "it stops before a planted instruction, and can go on from there" {
+test "the machine stops before a planted instruction, and can go on from there" {
   var code = Code([:set(0, 2), :add_constant(0, 0, -1), :jump_if_not_zero(0, 1), :halt])
   var machine = Machine(0, small)
   code.plant(1)

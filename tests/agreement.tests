@@ -8,23 +8,25 @@ import ./programs { line_count, names, pick, random_image, random_skip, with_lib
 
 test "every command ends where single stepping does" (seed: u32) { compare(seed) }
 
-test "they agree on the same 1,500 programs in every run" {
+test "commands end where single stepping does, in 1,500 fixed programs" {
   set_time_limit(120s)
   for seed in 0..1500 { compare(seed) }
 }
 
-test "so it does while skips come and go" (seed: u32) { compare(seed, has_skips: true) }
+test "commands end where single stepping does while skips come and go" (seed: u32) {
+  compare(seed, has_skips: true)
+}
 
-test "they agree on the same 3,000 programs with skips in every run" {
+test "commands end where single stepping does, in 3,000 fixed programs with skips" {
   set_time_limit(120s)
   for seed in 0..3000 { compare(seed, has_skips: true) }
 }
 
-test "so does run to line, and each command after it" (seed: u32) {
+test "run to line and later commands end where single stepping does" (seed: u32) {
   compare(seed, has_skips: each(false, true), runs_to_lines: true)
 }
 
-test "they agree on the same 2,000 programs with runs to lines in every run" {
+test "run to line and later commands end where single stepping does, in 2,000 fixed programs" {
   set_time_limit(120s)
   for seed in 0..2000 { compare(seed, has_skips: seed % 2 == 0, runs_to_lines: true) }
 }

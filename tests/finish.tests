@@ -2,31 +2,31 @@ import stepper { Image }
 import ../src/build { function, statement }
 import ./samples { nested, recursive, session_at, stack_of, summary, two_calls }
 
-test "it leaves one inlined call at a time" {
+test "finish leaves one inlined call at a time" {
   var session = session_at(nested(), "inner.c", 20)
   expect summary(session.finish()) == "stepped: outer at outer.c:12"
   expect summary(session.finish()) == "stepped: main at main.c:3"
 }
 
-test "the caller's code in the middle of an inlined call doesn't finish it" {
+test "the caller's code in the middle of an inlined call doesn't end finish" {
   var session = session_at(nested(), "outer.c", 10)
   expect session.finish().work.planted == [6]
   expect session.stack()[0].address == 6
 }
 
-test "it passes a caller that has no statement left" {
+test "finish passes a caller that has no statement left" {
   var session = session_at(nested(), "leaf.c", 30)
   expect summary(session.finish()) == "stepped: outer at outer.c:12"
 }
 
-test "it goes on from the return address to the start of a statement" {
+test "finish goes on from the return address to the start of a statement" {
   var session = session_at(two_calls(), "leaf.c", 10)
   stop = session.finish()
   expect summary(stop) == "stepped: main at main.c:2" and stop.work.planted == [1, 3]
   expect session.stop_addresses().is_empty()
 }
 
-test "a deeper call that returns to the same address doesn't finish it" {
+test "a deeper call that returns to the same address doesn't end finish" {
   var session = session_at(recursive(), "count.c", 10)
   session.add_breakpoint("count.c", 10)
   _ = session.resume()
@@ -37,7 +37,7 @@ test "a deeper call that returns to the same address doesn't finish it" {
   expect stack_of(session) == ["count at count.c:12", "main at main.c:1"]
 }
 
-test "in the outermost function, it runs to the end" {
+test "finish in the outermost function runs to the program's end" {
   var session = session_at(nested(), "main.c", 1)
   expect session.finish().reason == :ended(:exited(7))
 }

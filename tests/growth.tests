@@ -185,7 +185,7 @@ test "run to line takes no time for the program's other lines" {
   }
 }
 
-test "nor is it slow on a line with many statements, whether or not they share addresses" {
+test "run to line is quick on a line with many statements, whether or not they share addresses" {
   (count, addresses) = (400_000, each(1, 3, 400_000))
   markers = List.filled_by(count, index => statement(u32(1 + index % addresses), 1))
   var session = Session(flat(List.filled(addresses, Instruction.nop) + [:halt], markers))

@@ -2,7 +2,7 @@ import stepper { Image, Instruction, Session, Work }
 import ../src/build { function, inlined, moved, statement }
 import ./samples { flat, nested, recursive, session_at, stack_of, summary, two_calls }
 
-test "it visits each line once, and passes inlined calls and moved code" {
+test "next line visits each line once, and passes inlined calls and moved code" {
   var session = Session(nested())
   for line in 1..=3 {
     expect summary(session.next_line()) == "stepped: main at main.c:{line}"
@@ -11,14 +11,14 @@ test "it visits each line once, and passes inlined calls and moved code" {
   expect session.next_line().reason == :ended(:exited(7))
 }
 
-test "it steps through an inlined call and out to its caller" {
+test "next line steps through an inlined call and out to its caller" {
   var session = session_at(nested(), "outer.c", 10)
   expect summary(session.next_line()) == "stepped: outer at outer.c:11"
   expect summary(session.next_line()) == "stepped: outer at outer.c:12"
   expect summary(session.next_line()) == "stepped: main at main.c:3"
 }
 
-test "it doesn't wander into an inlined call that's interleaved with this one" {
+test "next line doesn't wander into an inlined call that's interleaved with this one" {
   image = Image {
     code: [:nop, :nop, :nop, :nop, :halt],
     scopes: [

@@ -143,14 +143,16 @@ test "next line and finish don't follow a skipped caller's computed jumps" {
 
 test "in a tangled program, each pause has a cause" (seed: u32) { check_pauses(seed) }
 
-test "so it has in the same 1,000 programs in every run" {
+test "each pause has a cause, in 1,000 fixed programs" {
   set_time_limit(120s)
   for seed in 0..1000 { check_pauses(seed) }
 }
 
-test "a skipped statement is no cause" (seed: u32) { check_pauses(seed, has_skips: true) }
+test "each pause has a cause while skips come and go" (seed: u32) {
+  check_pauses(seed, has_skips: true)
+}
 
-test "nor is it in the same 1,000 programs in every run" {
+test "each pause has a cause, in 1,000 fixed programs with skips" {
   set_time_limit(120s)
   for seed in 0..1000 { check_pauses(seed, has_skips: true) }
 }

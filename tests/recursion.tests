@@ -32,12 +32,12 @@ fn get_out(edit session: Session, command: Command) -> Stop {
   stop
 }
 
-test "next line and finish get out past a large inlined call" {
+test "next line and finish get out of a recursion past a large inlined call" {
   var session = at_deepest(walking(each(depths)))
   _ = get_out(edit session, each(Command.next_line, :finish))
 }
 
-test "next line ends partway out, in the first call that reaches a statement" {
+test "next line ends partway out of a recursion, in the first call that reaches a statement" {
   var session = at_deepest(walking(100_000))
   session.registers()[0] = 40_000
   stop = session.next_line()
@@ -47,7 +47,7 @@ test "next line ends partway out, in the first call that reaches a statement" {
   expect session.stop_addresses().is_empty()
 }
 
-test "they get out of two functions that call each other" {
+test "next line and finish get out of two functions that call each other" {
   var session = at_deepest(walking_with_twin(each(depths)))
   _ = get_out(edit session, each(Command.next_line, :finish))
 }
@@ -71,7 +71,7 @@ test "step into gets out of a large skipped function, or stops at a breakpoint i
   expect other.stack()[0].address == 10
 }
 
-test "all three steps get out of a large unmarked function" {
+test "next line, step into and finish get out of a large unmarked recursive function" {
   var image = walking(each(depths))
   image.markers.retain(marker => marker.line is 1 | 2 | 11)
   var session = at_deepest(image)
@@ -105,7 +105,7 @@ test "a step out of a deep skipped recursion doesn't search a library at each re
   expect summary(stop) == "stepped: main at main.c:2" and stop.work.pauses == depth + 2
 }
 
-test "the stops that were kept for a recursion don't hold up a loop that runs after it" {
+test "a recursion's carried stops don't hold up a loop that runs after it" {
   (depth, unused) = each((5, 0), (100_000, 10_000), (5, 10_000))
   var session = at_deepest(loop_after_recursion(depth, 10_000_000, unused))
   stop = run(edit session, each(Command.next_line, :finish), Int.max_value())
@@ -115,7 +115,7 @@ test "the stops that were kept for a recursion don't hold up a loop that runs af
   expect stop.work.pauses == depth + 3 and session.stop_addresses().is_empty()
 }
 
-test "nor do they hold up a long loop that each of its calls runs" {
+test "a recursion's carried stops don't hold up a long loop that each of its calls runs" {
   depth = 200
   var session = at_deepest(loop_at_each_return(depth, 10_000, 10_000))
   stop = run(edit session, each(Command.next_line, :finish), Int.max_value())
@@ -125,7 +125,7 @@ test "nor do they hold up a long loop that each of its calls runs" {
   expect stop.work.planted.size < 20_000
 }
 
-test "short loops that run into them don't have the function searched again for each call" {
+test "short loops that run into carried stops don't cause a fresh search for each call" {
   var session = at_deepest(loop_at_each_return(200_000, 2, 100_000))
   stop = run(edit session, each(Command.next_line, :finish), Int.max_value())
   expect summary(stop) == "stepped: main at a.c:2" and stop.work.planted.size < 200_000
@@ -163,11 +163,11 @@ test "a step out of a recursion takes time and stops for its depth plus its size
   }
 }
 
-test "however deep it starts, it ends where single stepping does" (seed: u32) {
+test "a step out of a recursion ends where single stepping does" (seed: u32) {
   compare_with_model(seed)
 }
 
-test "so it does in the same 3,000 recursions in every run" {
+test "a step out of a recursion ends where single stepping does, in 3,000 fixed programs" {
   set_time_limit(120s)
   for seed in 0..3000 { compare_with_model(seed) }
 }

@@ -46,7 +46,7 @@ test "run to line ends at the line's next statement, in any call" {
   expect session.registers()[0] == 3
 }
 
-test "a breakpoint on the way ends it, and leaves the line clear" {
+test "a breakpoint on the way ends run to line, and leaves the line clear" {
   var session = Session(callback(each(Build.all)))
   session.add_breakpoint("app.c", 20)
   expect summary(session.run_to_line("lib/algo.h", 51)) == "breakpoint: visit at app.c:20"
@@ -57,19 +57,19 @@ test "a breakpoint on the way ends it, and leaves the line clear" {
   expect session.resume().reason == :ended(:exited(3))
 }
 
-test "so does its budget" {
+test "a used-up budget ends run to line, and leaves the line clear" {
   var session = Session(callback(each(Build.all)))
   expect session.run_to_line("app.c", 11, budget: 1).reason == :out_of_budget
   expect session.stack()[0].address == 1 and session.stop_addresses().is_empty()
   expect session.resume().reason == :ended(:exited(3))
 }
 
-test "so does a fault" {
+test "a fault ends run to line, and leaves the line clear" {
   var session = Session(flat([:divide(0, 0, 0), :halt], [statement(1, 2)]))
   expect run_to(edit session, "main.c", 2).reason == :ended(:faulted(:divide_by_zero))
 }
 
-test "it ends on a line that's skipped, and that call is then exempt" {
+test "run to line ends on a line that's skipped, and that call is then exempt" {
   var session = Session(callback(each(Build.all)))
   session.add_skip(:file("lib/"))
   expect summary(run_to(edit session, "lib/algo.h", 51)) == "stepped: each at lib/algo.h:51"
@@ -90,7 +90,7 @@ test "a line with no statement is refused, before the program's end and after it
   expect session.run_to_line("app.c", 12) fails NoStatement { file: "app.c", line: 12 }
 }
 
-test "it passes a long loop in one pause" {
+test "run to line passes a long loop in one pause" {
   set_time_limit(120s)
   var session = Session(callback(each(Build.all), 10_000_000))
   stop = run_to(edit session, "app.c", 11)
@@ -98,7 +98,7 @@ test "it passes a long loop in one pause" {
   expect session.registers()[0] == 10_000_000
 }
 
-test "it ends in each inlined copy, even at the address that it's at" {
+test "run to line ends in each inlined copy, even at the address that it's at" {
   var session = Session(two_squares())
   caller = run_to(edit session, "a.c", 6)
   expect summary(caller) == "stepped: main at a.c:6" and caller.work.instructions == 1
@@ -138,7 +138,7 @@ test "a statement where the budget ran out doesn't count until it's reached agai
   expect session.registers()[0] == 1
 }
 
-test "it ends in a recursion's deeper calls, and then in their callers" {
+test "run to line ends in a recursion's deeper calls, and then in their callers" {
   var session = Session(recursive()), depths = List<Int>()
   for line in [11, 11, 12, 12, 12] {
     expect run_to(edit session, "count.c", u32(line)).reason == :stepped
@@ -155,7 +155,7 @@ test "moved code is no statement of its line" {
   expect session.stack()[0].address == 6
 }
 
-test "the README's example" {
+test "the README's example of run to line prints what it shows" {
   var session = Session(Image {
     code: [:set(1, 7), :multiply(0, 1, 1), :halt],
     scopes: [

@@ -79,9 +79,11 @@ fn Pair.expect_same_state(self) {
   expect @fast.memory() == @plain.memory() and @fast.stop_addresses() == @plain.stop_addresses()
 }
 
-test "random programs give the same answers" (seed: u32) { compare_random(seed) }
+test "the plain version gives the same answers in random programs" (seed: u32) {
+  compare_random(seed)
+}
 
-test "so do the same 600 in every run" {
+test "the plain version gives the same answers in 600 fixed programs" {
   set_time_limit(120s)
   for seed in 0..600 { compare_random(seed) }
 }
@@ -102,11 +104,11 @@ fn compare_random(seed: Int) {
   }
 }
 
-test "they give the same answers with skips, and once those are removed" (seed: u32) {
+test "the plain version gives the same answers while skips come and go" (seed: u32) {
   compare_skipping(seed)
 }
 
-test "so do the same 600 with skips in every run" {
+test "the plain version gives the same answers in 600 fixed programs with skips" {
   set_time_limit(120s)
   for seed in 0..600 { compare_skipping(seed) }
 }
@@ -137,7 +139,7 @@ fn compare_skipping(seed: Int, runs_to_lines: Bool = false) {
   }
 }
 
-test "a small copy of the timed session gives the same answers" {
+test "the plain version gives the same answers in a small copy of the timed session" {
   set_time_limit(120s)
   callback_chance = each(0.0, 0.2)
   shape = Shape { functions: 500, lines_per_heavy_line: 40, heavy_instructions: 3000 }
@@ -154,7 +156,7 @@ test "a small copy of the timed session gives the same answers" {
   pair.expect_same_state()
 }
 
-test "so does one in which many functions are skipped" {
+test "the plain version gives the same answers in a small timed session with many skips" {
   set_time_limit(120s)
   shape = Shape { functions: 500, lines_per_heavy_line: 40, heavy_instructions: 3000 }
   workload = generate(Shape { ..shape, callback_chance: 0.2 }, 1)

@@ -125,7 +125,7 @@ test "a skipped caller's statement ends an inlined call, even at the callee's ow
   }
 }
 
-test "the README's example" {
+test "the README's example of skips prints what it shows" {
   var session = skipping(callback(each(Build.all)), [:file("lib/")])
   expect "{session.step_into().position}" == "main at app.c:10"
   expect "{session.step_into().position}" == "visit at app.c:20"

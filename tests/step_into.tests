@@ -2,7 +2,7 @@ import stepper { Image, Instruction }
 import ../src/build { function, statement }
 import ./samples { flat, nested, session_at, stack_of, summary, two_calls }
 
-test "it visits every statement, and skips a prologue" {
+test "step into visits every statement, and skips a prologue" {
   var session = session_at(nested(), "main.c", 1)
   for line in [2, 10, 11, 20, 30, 31, 12, 3] {
     expect session.step_into().position.line == u32(line)
@@ -17,7 +17,7 @@ test "an inlined call at the start of a line is entered without running anything
   expect stack_of(session) == ["outer at outer.c:10 (inlined)", "main at main.c:2"]
 }
 
-test "it goes from the end of one call into the next" {
+test "step into goes from the end of one call into the next" {
   var session = session_at(two_calls(), "leaf.c", 11)
   expect summary(session.step_into()) == "stepped: leaf at leaf.c:10"
 }
@@ -29,7 +29,7 @@ test "a one-line function that calls itself is entered" {
   expect session.stack().size == frames
 }
 
-test "it passes through code with no markers, to a callback and back" {
+test "step into passes through code with no markers, to a callback and back" {
   image = Image {
     code: [:set(1, 5), :call(3), :halt, :call_register(1), :ret, :ret],
     scopes: [function("main", [(0, 3)]), function("sort", [(3, 5)]), function("less", [(5, 6)])],

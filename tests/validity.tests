@@ -9,7 +9,7 @@ test "an image is refused just if it has a fault, and for one that it has" (seed
   _ = check(damaged_image(seed))
 }
 
-test "the same 3,000 images have each kind of fault, or none" {
+test "3,000 fixed images are refused just for their faults, and have each kind or none" {
   set_time_limit(120s)
   var outcomes = Set<Text>()
   for seed in 0..3000 {
@@ -20,7 +20,7 @@ test "the same 3,000 images have each kind of fault, or none" {
   expect outcomes.size == 10  // No test has the memory for `:too_large`.
 }
 
-test "so it is for every way to lay two scopes over a function" {
+test "each way to lay two scopes over a function is refused just if it has a fault" {
   set_time_limit(120s)
   var ranges = List<(u32, u32)>()
   for start in 0..=3 {
