@@ -220,8 +220,8 @@ The rules count calls and statements in these ways, which may not be how your so
   speed is only measured, by [bench/main.stet](bench/main.stet).
 - **Which images are refused, and why.** That's compared with a plain statement of what's valid, on
   damaged images and on small layouts of scopes. No test reaches `:too_large`.
-- **`work.pauses` and `work.planted`.** Like every other answer, they're compared with the untuned
-  package in [tests/plain](tests/plain/session.tests). That remembers nothing between commands, so
+- **`work.pauses` and `work.planted`.** Like every other answer, they're compared with the plain
+  version in [tests/plain](tests/plain/session.tests). That remembers nothing between commands, so
   it also shows that a removed skip, or an earlier run to a line, has no effect on these two.
   A step out of a recursion has its own pauses and stops. Those are only compared with limits, and
   with a copy of the session that has forgotten its searches.

@@ -1,7 +1,8 @@
-// Gives a session the commands that the model takes.
+// Helps to give a session the same commands as the model or the plain version, and to compare them.
 
 import stepper { Session, Skip, Stop }
 import ./model { Command, Model }
+import ./plain/session as plain
 
 pub fn run(edit session: Session, command: Command, budget: Int) -> Stop {
   match command {
@@ -23,4 +24,12 @@ pub fn toggle_skip(edit session: Session, edit model: Model, skip: Skip) {
   }
 
   expect session.skips() == model.skips and session.stack() == model.stack()
+}
+
+// Whether the package's answer is the same as the plain version's latest. On the way out of a
+// recursion that one plans afresh for each call, so there their pauses and stops may differ.
+pub fn agrees(stop: Stop, reference: plain.Session, expected: Stop) -> Bool {
+  if not reference.has_met_recursion() { return stop == expected }
+  (stop.reason, stop.position, stop.work.instructions)
+    == (expected.reason, expected.position, expected.work.instructions)
 }

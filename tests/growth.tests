@@ -5,6 +5,7 @@
 import random { Rng }
 import stepper { Image, Instruction, Scope, Session, Skip }
 import ../src/build { function, inlined, statement }
+import ./commands { agrees }
 import ./plain/session as plain
 import ./programs { pick }
 import ./samples { flat, session_at, summary }
@@ -36,14 +37,14 @@ test "step into takes time for a library's size, however it's entered" {
   (user, ways) = (each(User.all), each([Way.call; 3], [Way.computed_call; 3], Way.all))
   var rng = random.new(3 * Int(user) + Int(ways[1]))
   image = tangled_library(user, ways, edit rng)
-  var session = Session(image), untuned = plain.Session(image)
+  var session = Session(image), reference = plain.Session(image)
 
   // The program loops, so the later steps have what the earlier ones remembered.
   for line in [1, 2, 1, 2] {
     stop = session.step_into()
     expect stop.work.planted.size <= image.code.size
-    expected = untuned.step_into()
-    expect stop.position.line == u32(line) and untuned.agrees(expected, stop)
+    expected = reference.step_into()
+    expect stop.position.line == u32(line) and agrees(stop, reference, expected)
     expect Set.of(stop.work.planted) == Set.of(expected.work.planted)
   }
 }

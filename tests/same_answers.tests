@@ -5,6 +5,7 @@ import random { Rng }
 import stepper { Capacity, Image, Instruction, Invalid, Marker, NoStatement, Session, Skip, Stop }
 import ../bench/session/workload { Shape, generate }
 import ../src/build { function, statement }
+import ./commands { agrees }
 import ./model { Command }
 import ./plain/session as plain
 import ./programs { damage, line_count, names, pick, random_image, random_skip, with_libraries }
@@ -41,7 +42,7 @@ fn Pair.run_to_line(edit self, file: Str, line: u32, budget: Int) -> Bool {
 }
 
 fn Pair.compare(self, stop: Stop, expected: Stop) -> Bool {
-  expect @plain.agrees(expected, stop)
+  expect agrees(stop, @plain, expected)
   expect @fast.stack() == @plain.stack() and @fast.position() == @plain.position()
   expect @fast.registers() == @plain.registers()
   stop.reason is not :ended(_)

@@ -1,5 +1,6 @@
-// This folder keeps the package as it was before it was tuned. The tests compare every answer with
-// its, including the work that a command reports, unless that's a step out of a recursion.
+// This folder is a plain version of the package, for the tests to compare it with. It has the same
+// commands and skips, and plans its steps, but remembers nothing from one command to the next and
+// never carries a plan. So it's slow, and is a check on all that makes the package fast.
 
 import stepper { Budget, Capacity, Ending, Frame, NoStatement, Position, Reason, Skip, Stop, Work }
 import ./goal { Goal, run_on }
@@ -88,13 +89,8 @@ pub fn Session.remove_breakpoint(edit self, file: Str, line: Line) fails NoState
 // Nothing is kept from one command to the next, so a change needs no more than this.
 pub fn Session.skips(self) -> edit List<Skip> { @program.skips }
 
-// Whether another answer is the same as this session's latest. On the way out of a recursion this
-// version plans afresh for each call, so there its pauses and stops may differ.
-pub fn Session.agrees(self, own: Stop, other: Stop) -> Bool {
-  if Set.of(@calls_met).size == @calls_met.size { return own == other }
-  (own.reason, own.position, own.work.instructions)
-    == (other.reason, other.position, other.work.instructions)
-}
+// Whether the latest command came back to two calls with the same name.
+pub fn Session.has_met_recursion(self) -> Bool { Set.of(@calls_met).size < @calls_met.size }
 
 pub fn Session.position(self) -> Position { @program.position(@place()) }
 
