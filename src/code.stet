@@ -9,12 +9,14 @@ import ./op {
 }
 import ./setup { Setup }
 
-// `planted` lists the temporary stops, so that removing them doesn't take a pass over the code.
-// Those that have outlasted the goal that they were planted for are in `kept` instead.
+// Each temporary stop is in one of two lists, so that removing them doesn't take a pass over the
+// code. `planted` has the current plan's, including any that it carries from earlier goals.
+// `callee_exits` has those that step into left in place when it dropped a plan, which its work has
+// listed already.
 pub type Code {
   pub readonly ops: List<Op>,
   pub readonly planted: List<Address> = [],
-  kept: List<Address> = [],
+  callee_exits: List<Address> = [],
   // This says of each address whether all of its statements are skipped. It's empty if no skip is
   // set.
   pub readonly skipped: List<Bool> = [],
@@ -26,7 +28,7 @@ pub type Code {
   claim every address in @planted { address < @ops.size }
   claim every at, op in @ops {
     if op.has(temporary_flag) {
-      (any address in @planted { address == at }) or any address in @kept { address == at }
+      (any address in @planted { address == at }) or any address in @callee_exits { address == at }
     }
   }
   claim has_sound_stops(@ops)
@@ -108,9 +110,9 @@ pub fn Code.remove_temporary(edit self) {
   claim @has_setup_of(old self)
 
   unplant(edit @ops, @planted)
-  unplant(edit @ops, @kept)
+  unplant(edit @ops, @callee_exits)
   @planted.clear()
-  @kept.clear()
+  @callee_exits.clear()
 }
 
 // Removes the temporary stops, apart from those that are exits in any callee.
@@ -122,7 +124,7 @@ pub fn Code.keep_only_exits(edit self) {
     }
   }
 
-  @kept.extend(@planted.filter(address => @is_exit_in_callee(address)))
+  @callee_exits.extend(@planted.filter(address => @is_exit_in_callee(address)))
   others = @planted.filter(address => not @is_exit_in_callee(address))
   unplant(edit @ops, others)
   prove every at, op in @ops { op.flags & setup_flags == (old @ops)[at].flags & setup_flags }

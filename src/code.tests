@@ -10,7 +10,7 @@ test "a breakpoint outlasts a temporary stop at the same address" {
   expect code.has_stop(1) and not code.has_stop(2) and code.planted.is_empty()
 }
 
-test "a stop that's kept for a callee's exit goes with the others in the end" {
+test "a stop that's left for a callee's exit goes with the others in the end" {
   var code = Code([:nop, :call_register(0), :halt])
   code.plant(1)
   code.plant(2)

@@ -16,14 +16,14 @@ import ./instruction { Address }
 import ./line_stops { plant_line }
 import ./machine { Machine }
 import ./op {
-  Kind, border_flag, found_flag, callee_seen_flag, paused_at_home_flag, paused_in_callee_flag,
+  Kind, border_flag, callee_seen_flag, found_flag, paused_at_home_flag, paused_in_callee_flag,
   statement_flag, temporary_flag, goal_flags, pause_flags,
 }
 import ./plan { Plan, has_stops_after, is_followed, keeps_callee_stops, stays_complete }
 import ./program { Program }
 import ./setup { Distance, Setup }
 
-// What has been searched for the current goal, and in a recursion for earlier ones. It's kept
+// What has been searched for the current goal, and what's carried from earlier ones. It's kept
 // between pauses and reused between steps, so a step takes time for the code that it searches,
 // once, and not for the size of the program.
 pub type Planner {

@@ -5,13 +5,14 @@ part of session
 // What every command promises, however it ends.
 spec fn Session.ended_cleanly(self, before: Session, stop: Stop) -> Bool {
   @code.has_no_plan()
-    and @keeps_setup_of(before)
+    and @keeps_program_and_breakpoints_of(before)
     and @has_grounds_for(stop.reason)
     and @is_at(stop.position)
     and @has_heeded_breakpoints(before, stop)
 }
 
-spec fn Session.keeps_setup_of(self, before: Session) -> Bool {
+// The code's table of skipped addresses, and its dead ends, may have been brought up to date.
+spec fn Session.keeps_program_and_breakpoints_of(self, before: Session) -> Bool {
   identical(@program, before.program)
     and @has_breakpoint == before.has_breakpoint
     and @code.differs_only_in(before.code, callee_seen_flag)

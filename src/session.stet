@@ -308,7 +308,7 @@ fn Session.set_skip(edit self, skip: Skip, is_set: Bool) fails NothingToSkip {
 
 // This takes a pass over the program, so it's done once for any number of changes.
 fn Session.apply_skips(edit self) {
-  claim @keeps_setup_of(old self) and not @has_new_skips
+  claim @keeps_program_and_breakpoints_of(old self) and not @has_new_skips
   claim identical(@machine, old @machine) and @progress == old @progress
 
   mark_skipped(edit @code, @program)
@@ -348,7 +348,8 @@ fn Session.step(edit self, goal: Goal, budget: Budget, origin: ProofOnly<Origin>
 fn Session.run(edit self, goal: Goal, budget: Budget, edit work: Work) {
   spec walk = (old self).walk(goal.aim())
   proved require work.instructions == 0 and @may_begin(goal) and not @has_new_skips
-  claim @keeps_setup_of(old self) and @is_at_end_of(walk, budget, work.instructions)
+  claim @keeps_program_and_breakpoints_of(old self)
+    and @is_at_end_of(walk, budget, work.instructions)
 
   var step = Step(goal, budget), first = @first_unpassed(), progress = Progress.mid_statement
   loop {

@@ -1,5 +1,6 @@
-// The part of the code that never changes once it's loaded, and where its control flow leads. This
-// is only for claims.
+// The part of the code that no plan or breakpoint changes, and where its control flow leads. The
+// instructions and flags are fixed when it's loaded, and `skipped` is made again at the first
+// command after a change of skips. This is only for claims.
 
 import ./instruction { Instruction }
 import ./op { Kind, statement_flag }

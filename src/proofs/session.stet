@@ -11,7 +11,7 @@ proof fn passed_statements_are_no_stops(
 ) {
   spec walk = before.walk(aim)
 
-  require after.keeps_setup_of(before)
+  require after.keeps_program_and_breakpoints_of(before)
   require if before.progress is :ended(_) {
     last == 0
   } else {
