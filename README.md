@@ -1,16 +1,31 @@
 # stepper
-Turns next line, step into and finish into the right machine stops, even in reordered and inlined
-code. Give it an invented machine's code, its statement markers and the ranges of its functions and
-inlined calls. For each step it finds the exits from the current statement, plants a temporary stop
-at each, runs the machine at full speed, and removes them again.
+This package is the stepping part of a debugger, for an invented machine. You give it a compiled
+program and its debug information. It carries out next line, step into and finish, and tells you the
+new source position and the call stack. It gets these right in optimized code, where instructions
+have been reordered, and calls have been inlined, meaning copied into their callers.
 
-Add it to your project with `stet add DIR local/stepper`, where DIR is this folder.
+The simple way to step is to run one instruction at a time, which is called single stepping, and is
+slow. This package instead works out each address where the step could end, and plants a temporary
+stop there, which makes the machine pause. It then runs the machine at full speed, and removes those
+stops when the step is over. Each command is [proved](#whats-proved) to end just where single
+stepping would. That it does so quickly is [only tested](#whats-only-tested).
+
+## Stepping through a program
+Add the package to your project with `stet add DIR local/stepper`, where DIR is this folder. Then
+describe your program as an `Image`, which has three lists.
+- `code` has the machine's instructions. An instruction's address is its position in the list.
+- `scopes` has each function, and each inlined copy of one, with the ranges of addresses it covers.
+- `markers` gives the addresses where statements start, and their lines.
+
+A `Session` is one run of that program. Save this example as main.stet, and run it with
+`stet run main.stet`. The comments show what it prints.
 
 ```stet
 import local/stepper { CallSite, Image, Marker, Range, Scope, Session }
 
 fn main() {
-  var session = Session(Image {
+  // Line 5 of a.c calls square(7), which has been inlined.
+  image = Image {
     code: [:set(1, 7), :multiply(0, 1, 1), :halt],
     scopes: [
       Scope { function: "main", file: "a.c", ranges: [Range { start: 0, end: 3 }] },
@@ -26,20 +41,27 @@ fn main() {
       Marker { address: 1, line: 2 },
       Marker { address: 2, line: 6 },
     ],
-  })
+  }
 
+  var session = Session(image)
   Console.print("{session.next_line().position}")  // main at a.c:5
   Console.print("{session.step_into().position}")  // square at a.h:2
   Console.print("{session.stack()}")  // [square at a.h:2 (inlined), main at a.c:5]
   Console.print("{session.finish().position}")  // main at a.c:6
   Console.print("{session.resume().reason}")  // ended(exited(49))
+
+  // A new session runs straight to a line. The program only comes to that line once.
+  session = Session(image)
+  Console.print("{session.run_to_line("a.h", 2).position}")  // square at a.h:2
+  Console.print("{session.stop_addresses()}")  // []
+  Console.print("{session.run_to_line("a.h", 2).reason}")  // ended(exited(49))
 }
 ```
 
 [demo/main.stet](demo/main.stet) steps through an optimized loop, and prints the stops that each step
-plants. Build it with `stet build demo/main.stet -o tmp/demo`.
+plants. Run it from this folder with `stet run demo/main.stet`.
 
-## A session
+## A session's calls
 | Call | What it does |
 |-|-|
 | `Session(image, capacity)` | Loads a program, or fails with `Invalid`. By default the machine has 65,536 words of memory, and room for 1,048,576 nested calls. |
@@ -49,43 +71,82 @@ plants. Build it with `stet build demo/main.stet -o tmp/demo`.
 | `run_to_line(file, line)` | Runs to the next statement on the line, in any call or inlined copy. It fails with `NoStatement` if the line has none, even after the program's end. |
 | `resume()` | Runs until a breakpoint is hit or the program ends. |
 | `add_breakpoint(file, line)`, `remove_breakpoint(file, line)` | Cover each statement on the line, in every inlined copy. They fail with `NoStatement` if it has none. |
-| `add_skip(skip)`, `remove_skip(skip)`, `skips()` | Change and list the code that steps pass through. A change fails with `NothingToSkip` if the skip covers no function or inlined copy. |
+| `add_skip(skip)`, `remove_skip(skip)`, `skips()` | Change and list the code that steps pass through. Skips are listed in the order added. A change fails with `NothingToSkip` if the skip covers no function or inlined copy. |
 | `position()`, `stack()` | Say where the run is. The stack is innermost first, and includes inlined calls. |
-| `stop_addresses()` | Lists the stops that are in the machine. |
+| `stop_addresses()` | Lists the addresses where the machine has a stop. Between commands, those are just your breakpoints'. |
 | `registers()`, `memory()` | Give the machine's state, which you may change in place. |
 
-The five commands return a `Stop`, which has the new `position`, the `work` that it took and a
-`reason`: `:stepped`, `:breakpoint`, `:ended(:exited(result))`, `:ended(:faulted(fault))` or
-`:out_of_budget`. The last needs a budget of instructions, as in `next_line(budget: 1_000_000)`. Give
-one if the program might loop forever. Only `:stepped` and `:breakpoint` promise a statement start.
-The others end a command wherever it is, even inside a call, and the stack stays readable.
+Next line, step into, finish, run to line and resume are the five commands. Each returns a `Stop`,
+which has the new `position`, the `work` that it took and a `reason`. The work counts the instructions
+that were run and the times that the machine paused, and lists the temporary stops that were planted.
 
-## Running to a line
-This is "run to cursor". In a new session of the program above:
+| Reason | What it means |
+|-|-|
+| `:stepped` | The command came to a statement that it was after. |
+| `:breakpoint` | It came to a statement that has one of your breakpoints. |
+| `:ended(:exited(result))`, `:ended(:faulted(fault))` | The program ended. |
+| `:out_of_budget` | It ran as many instructions as you allowed, as in `next_line(budget: 1_000_000)`. |
 
-```stet
-Console.print("{session.run_to_line("a.h", 2).position}")  // square at a.h:2
-Console.print("{session.stop_addresses()}")  // []
-Console.print("{session.run_to_line("a.h", 2).reason}")  // ended(exited(49))
-```
+Give a budget if the program might loop forever, or the command may never return. Only `:stepped` and
+`:breakpoint` promise a statement start. The others end a command wherever it is, even inside a call,
+and the stack stays readable.
 
-The statement that you're at doesn't count until it's reached again. A breakpoint on the way, the
-budget or the program's end stops it sooner. If the line has a breakpoint of yours, the reason there
-is `:breakpoint`, and the breakpoint stays.
+Run to line is what some debuggers call "run to cursor". The statement that you're at doesn't count
+until it's reached again. A breakpoint on the way, the budget or the program's end stops it sooner. If
+the line has a breakpoint of yours, the reason there is `:breakpoint`, and the breakpoint stays.
+
+[NOTES.md](NOTES.md) has the rules that must always hold, and a few finer points.
 
 ## Skipping code
-A skip is `:function(name)`, `:file(name)`, or a folder, which is a file name that ends in "/". It
-covers each function and inlined copy that has exactly that name, is in that file, or is in a file
-whose name begins with that folder. Say that `main` has `each`, from lib/algo.h, call your `visit`
-three times. Whether or not they're inlined:
+A skip makes steps pass through code that you don't want to see, such as a library. It's
+`:function(name)`, `:file(name)`, or a folder, which is a file name that ends in "/". It covers each
+function and inlined copy that has exactly that name, is in that file, or is in a file whose name
+begins with that folder.
+
+In this program, `main` has `each`, from lib/algo.h, call your `visit` three times. It would print the
+same if those two were inlined.
 
 ```stet
-session.add_skip(:file("lib/"))
-Console.print("{session.step_into().position}")  // main at app.c:10
-Console.print("{session.step_into().position}")  // visit at app.c:20, past each's statement
-Console.print("{session.stack().map(frame => frame.is_skipped)}")  // [false, true, false]
-Console.print("{session.step_into().position}")  // visit at app.c:20, in its second call
-Console.print("{session.next_line().position}")  // main at app.c:11, past the rest of each
+import local/stepper { Image, Marker, Range, Scope, Session }
+
+fn main() {
+  var session = Session(Image {
+    code: [
+      :set(1, 3),  // main
+      :call(3),
+      :halt,
+      :call(7),  // each
+      :add_constant(1, 1, -1),
+      :jump_if_not_zero(1, 3),
+      :ret,
+      :add_constant(0, 0, 1),  // visit
+      :ret,
+    ],
+    scopes: [
+      Scope { function: "main", file: "app.c", ranges: [Range { start: 0, end: 3 }] },
+      Scope { function: "each", file: "lib/algo.h", ranges: [Range { start: 3, end: 7 }] },
+      Scope { function: "visit", file: "app.c", ranges: [Range { start: 7, end: 9 }] },
+    ],
+    markers: [
+      Marker { address: 0, line: 10 },
+      Marker { address: 2, line: 11 },
+      Marker { address: 3, line: 50 },
+      Marker { address: 4, line: 51 },
+      Marker { address: 7, line: 20 },
+    ],
+  })
+
+  session.add_skip(:file("lib/"))
+  Console.print("{session.step_into().position}")  // main at app.c:10
+
+  // Step into passes each's statements, and ends in the first call of visit, and then in the second.
+  Console.print("{session.step_into().position}")  // visit at app.c:20
+  Console.print("{session.stack().map(frame => frame.is_skipped)}")  // [false, true, false]
+  Console.print("{session.step_into().position}")  // visit at app.c:20
+
+  // Next line passes the rest of each, including its third call.
+  Console.print("{session.next_line().position}")  // main at app.c:11
+}
 ```
 
 Next line, step into and finish end at the first statement that they're after and that isn't skipped.
@@ -98,11 +159,12 @@ Run to line ends on its line even if that's skipped.
 A change of skips moves nothing, and counts from the next command, also in code that was stepped
 before. A frame's `is_skipped` says whether a skip covers it, exempt or not, and isn't printed.
 
-## The input
+## Describing a program
 [src/instruction.stet](src/instruction.stet) has the instruction set, and
 [src/image.stet](src/image.stet) describes the debug information.
 - Every instruction has to be in a function. A function's code may be scattered, and it needn't have
-  any markers. Give a cold part as one of its ranges, since a jump to another function is a tail call.
+  any markers. Give a part that was moved away, such as rarely run code, as one of its ranges. A jump
+  to another function counts as a tail call, which ends the call that made it.
 - Code has the line of its scope's nearest marker at or before it, even one in another range. So begin
   each range with a marker.
 - Mark code that was moved away from its statement with `is_statement: false`. It then has the right
@@ -110,47 +172,37 @@ before. A frame's `is_skipped` says whether a skip covers it, exempt or not, and
 - If a statement begins with an inlined call, give their address two markers: first the caller's,
   with its `scope`, and then the callee's. Next line passes a line that has no marker of its own.
 
-## Speed
-[bench/session](bench/session/main.stet) loads a program of 4 million instructions and a million
-markers in 0.15 s. It then gives a million commands, and reads the stack after each, in about 3.3 s.
-Two thirds of that is the machine running 1.2 billion instructions, and a fifth is the stack, whose
-frames each own a copy of their names. The session holds 77 MB. The peak is 131 MB, while the 111 MB
-image is being converted, so don't use the image again, or it will be copied. Loading slows
-down if calls are inlined very deeply: a million markers that are 1,000 calls deep take about 0.6 s.
+## Speed and limits
+[bench/main.stet](bench/main.stet) and [bench/session](bench/session/main.stet) measure most of these
+costs. Build them with `stet build`, since `stet run` doesn't optimize.
 
-A step takes time for the code that it searches, whatever the program's size.
-[bench/main.stet](bench/main.stet) times the extremes.
-- A short step takes about 0.1 µs.
-- Stepping over a loop of a billion instructions pauses the machine once, and takes 1.2 s.
-- Each computed jump in the code that's being stepped pauses the machine, and so does each recursive
-  call that runs into a stop that was planted for its caller. After the first time at an address,
-  that takes a few nanoseconds. Step into also pauses twice for each computed call, in about 45 ns.
-- Step into searches the unmarked or skipped code that a line can call, at about 7 ms for a million
-  instructions. It remembers the result for each function that's called or tail-called. However many
-  functions a step calls, their searches take a few passes over the program at most, and their stops
-  are planted once.
-- When a step returns to a caller, it searches that function as far as its next statements that aren't
-  skipped. Next line and finish don't search a caller that they can't end in.
-- A step out of a recursion takes time and memory for its depth, counting inlined calls, plus the code
-  that it searches. It keeps its search and its stops from one call to the next, however many functions
-  and call sites there are. Each return takes about 50 ns, so a million calls take about 50 ms.
-- Those kept stops can get in the way, if the program runs the same code again on its way out. The step
-  then searches afresh, but not again until it has run as many instructions as it had searched. Until
-  then, each such stop pauses the machine every time, for about 65 ns.
-- A skipped statement pauses the machine if it ends an inlined call that the step could have ended
-  in, once for each such call. Otherwise skipped code runs like unmarked code.
-- Run to line searches no code. It plants a stop at each of its line's addresses, so it takes time for
-  the line's statements, and pauses once at most. It's about as fast as adding a breakpoint,
-  resuming and removing it.
-- Adding or removing a skip reads the list of skips, and for a folder, the names of the files. The next
-  command takes one pass over the program for all the changes, about 12 ms for 4 million instructions,
-  and step into forgets what it had searched. So 5,000 skips and a step take about 50 ms. No step reads
-  the list. While any skip is set, they take a byte for each instruction and each function's name, and
-  four for each file.
+| Job | Cost |
+|-|-|
+| Loading 4 million instructions and a million markers | It takes 0.15 s, and the session holds 77 MB. The peak is 131 MB, with the 111 MB image. If you use the image again, it's copied. |
+| Loading a million markers that are inlined 1,000 calls deep | It takes about 0.6 s. |
+| A million mixed commands that run 1.2 billion instructions, with the stack read after each | They take about 3.3 s. |
+| A short step | It takes about 0.1 µs. A step's planning takes time for the code that it could run, and not for the program's size. |
+| Stepping over a loop of a billion instructions | It takes 1.2 s, and one pause. |
+| Step into, where the line can call unmarked or skipped code | The first takes about 7 ms for a million such instructions, and later ones reuse that work. One step takes a few passes over the program at most. |
+| A step out of a recursion | It takes time and memory for the depth plus the size of the code. A million calls take about 50 ms. |
+| Run to line | It takes time for the line's statements, and one pause at most. That's about the same as adding a breakpoint, resuming and removing it. |
+| Adding or removing a skip | It takes time for the number of skips, and for a folder, the number of files. The next command takes one pass over the program for all the changes, about 12 ms for 4 million instructions, and step into starts its work again. So 5,000 skips and a step take about 50 ms. |
+| Having skips set | They take a byte for each instruction and each function's name, and four for each file. A step's time doesn't grow with their number. |
+
+Some code makes a step pause the machine again and again, for up to about 65 ns each time.
+- Each computed jump in the code that's being stepped takes a pause, and step into takes two for each
+  computed call. Those are the jumps and calls whose address comes from a register.
+- In a recursion, each return takes a pause, and so can each call or turn of a loop that runs into a
+  stop that's meant for another call.
+- A skipped statement takes a pause if it ends an inlined call that the step could have ended in, once
+  for each such call. Otherwise skipped code runs like code with no markers.
+
+An image's instructions, scopes and markers each have to be numbered in 32 bits.
 
 ## What's proved
-These hold for every image that loads, after any series of commands, whenever one returns. The claims
-are in [src/session.stet](src/session.stet), and their terms in [src/promises.stet](src/promises.stet).
+These hold for every image that loads, after any series of commands, whenever one returns.
+`stet prove` checks them. The claims are in [src/session.stet](src/session.stet), and their terms are in
+[src/promises.stet](src/promises.stet).
 - **Each command ends just where single stepping would,** for the same reason. It never passes a
   breakpoint, or a statement that should have ended it. [src/walk.stet](src/walk.stet) is the single
   stepper.
@@ -204,28 +256,29 @@ The rules count calls and statements in these ways, which may not be how your so
   line.
 
 ## What's only tested
-- **The line of code that's between statements:** in a caller's frame, after `:out_of_budget` or
-  `:ended`, and so the line that a step leaves if it starts there. It's compared with an independent
-  single stepper, [tests/model.tests](tests/model.tests), on random programs. So is each command,
-  with skips and without, which checks the definitions that the proofs rest on.
-- **That a step pauses seldom.** A drawn loop of branches and calls takes one pause, however long it
-  runs. In random programs, the pauses are bounded by their causes, in the single stepper's moves.
-  That goes for skipped code too, where a loop of ten million turns takes three pauses at most.
-  Run to line takes one pause if it runs the machine, and otherwise none.
-- **That a call's time doesn't grow much faster than its input.**
+`stet test --scripts` runs the tests, which check these things that no proof covers.
+- **Code that's between statements has the right line.** That's the line in a caller's frame,
+  the line after `:out_of_budget` or `:ended`, and so the line that a step leaves if it starts there.
+  It's compared with an independent single stepper, [tests/model.tests](tests/model.tests), on random
+  programs. So is each command, with skips and without, which checks the definitions that the proofs
+  rest on.
+- **A step pauses seldom.** A random loop of branches and calls takes one pause, however long it runs.
+  In random programs, each pause has to have a cause in what the single stepper did. That goes for
+  skipped code too, where a loop of ten million turns takes three pauses at most. Run to line takes
+  one pause if it runs the machine, and otherwise none.
+- **A call's time doesn't grow much faster than its input.**
   [tests/growth.tests](tests/growth.tests) tries large libraries, skipped or not, deep stacks, many
   skips, and many statements at one address or on one line.
-  [tests/recursion.tests](tests/recursion.tests)
-  tries steps out of deep recursions, with up to 5,000 functions or 20,000 call sites. Run to line's
-  speed is only measured, by [bench/main.stet](bench/main.stet).
-- **Which images are refused, and why.** That's compared with a plain statement of what's valid, on
-  damaged images and on small layouts of scopes. No test reaches `:too_large`.
-- **`work.pauses` and `work.planted`.** Like every other answer, they're compared with the plain
-  version in [tests/plain](tests/plain/session.tests). That remembers nothing between commands, so
-  it also shows that a removed skip, or an earlier run to a line, has no effect on these two.
-  A step out of a recursion has its own pauses and stops. Those are only compared with limits, and
-  with a copy of the session that has forgotten its searches.
-- **That a call to the package returns.** The proofs cover those that do. Indexes, sums, one of the
-  planner's own counts, and that a return address follows a call in the function being stepped, are
-  checked at run time. So a slip there would panic. Nothing proves that a command with a budget comes
-  to an end.
+  [tests/recursion.tests](tests/recursion.tests) tries steps out of deep recursions, with up to 5,000
+  functions or 20,000 call sites. The times above are only measured.
+- **An image is refused just if it has a fault, and for one that it has.** That's compared with a plain
+  statement of what's valid, on damaged images and on small layouts of scopes. No test reaches
+  `:too_large`.
+- **`work.pauses` and `work.planted` are right.** Like every other answer, they're compared with a slow,
+  plain version of the package, in [tests/plain](tests/plain/session.tests). That remembers nothing
+  between commands, so it also shows that a removed skip, or an earlier run to a line, has no effect on
+  these two. A step out of a recursion has its own pauses and stops. Those are only compared with
+  limits, and with a copy of the session that has forgotten its earlier work.
+- **A call to the package returns.** The proofs cover those that do. Indexes, sums, one of the package's
+  own counts, and that a return address follows a call in the function being stepped, are checked at
+  run time. So a slip there would panic. Nothing proves that a command with a budget comes to an end.
