@@ -28,7 +28,7 @@ pub fn Planner.new(code_size: Size) -> Planner {
 }
 
 // Removes the temporary stops, and forgets the search that planted them.
-pub fn Planner.clear(edit self, edit stops: Stops) {
+pub fn Planner.drop_all(edit self, edit stops: Stops) {
   for point in @found + @kept { @is_found[point.index()] = false }
   @found.clear()
   @kept.clear()
@@ -36,7 +36,12 @@ pub fn Planner.clear(edit self, edit stops: Stops) {
 }
 
 // The same when step into has a new goal, except for what holds good in any callee.
-pub fn Planner.clear_home(edit self, program: Program, goal: Goal, edit stops: Stops) {
+pub fn Planner.drop_all_but_callee_exits(
+  edit self,
+  program: Program,
+  goal: Goal,
+  edit stops: Stops,
+) {
   for point in @found {
     if point.level is :callee { @kept.push(point) } else { @is_found[point.index()] = false }
   }

@@ -190,7 +190,7 @@ fn Session.change_goal(edit self, edit goal: Goal, next_goal: Goal, edit work: W
 
   if next_goal != goal and goal.enters_calls {
     work.planted.extend(@stops.planted)
-    @planner.clear_home(@program, goal, edit @stops)
+    @planner.drop_all_but_callee_exits(@program, goal, edit @stops)
   } else if next_goal != goal {
     @drop_plan(edit work)
   }
@@ -200,7 +200,7 @@ fn Session.change_goal(edit self, edit goal: Goal, next_goal: Goal, edit work: W
 
 fn Session.drop_plan(edit self, edit work: Work) {
   work.planted.extend(@stops.planted)
-  @planner.clear(edit @stops)
+  @planner.drop_all(edit @stops)
 }
 
 // The first statement at the machine's address that earlier commands didn't reach.
